@@ -1,0 +1,92 @@
+// These tests run the real main on simulated machines, each with its own disk and clock.
+import streams
+import server/scenarios { host }
+
+with scenarios
+
+const roster_file = "id,name\ns1,Ann\ns2,Bo\ns3,Cy\n"
+
+fn arguments(bus: Str) -> Text { "--bus {bus} --roster roster.csv --data data --control 8090" }
+
+// Each bus runs on the machine of the same name.
+fn with_buses(buses: [Str], scene: fn()) {
+  scenarios.run(main, autostart: false, () => {
+    for bus in buses {
+      host(bus).write_file("roster.csv", roster_file)
+      host(bus).start_service(arguments(bus))
+    }
+
+    scene()
+  })
+}
+
+// Types one line at a bus's server, and returns the lines of the reply. There are none if the
+// server is down.
+fn ask(bus: Str, line: Str) -> List<Text> {
+  host(bus).run_function(() => ask_locally(line) catch _ { List<Text>() })
+}
+
+fn ask_locally(line: Str) -> List<Text> {
+  connection = net.connect("127.0.0.1", 8090)
+  connection.add("{line}\n")
+  var reader = streams.LineReader.new(1_024), lines = List<Text>()
+  while connection.next_line(edit reader) and not reader.line().is_empty() {
+    lines.push(reader.line().utf8_lossy())
+  }
+
+  lines
+}
+
+fn is_ok(reply: [Text]) -> Bool {
+  reply.first() is some(headline) and headline.starts_with("OK")
+}
+
+// Types lines that have to succeed.
+fn tell(bus: Str, lines: [Str]) {
+  for line in lines { expect is_ok(ask(bus, line)) }
+}
+
+test "a chaperone signs students in and out" {
+  with_buses(["red"], () => {
+    expect ask("red", "in s2") == ["OK s2 (Bo) is aboard"]
+    expect ask("red", "in s2")
+      == ["ERR already_aboard: that student is already signed in on this bus"]
+    expect ask("red", "in s9") == ["ERR unknown_student: that identifier isn't on the roster"]
+    expect ask("red", "out s1") == ["ERR not_aboard: that student isn't signed in on this bus"]
+    tell("red", ["in s1", "\r\n in  s3\r", "help"])
+    expect ask("red", "out s3") == ["OK s3 (Cy) is signed out"]
+    expect ask("red", "aboard") == ["OK 2 aboard red", "  s1 (Ann)", "  s2 (Bo)"]
+  })
+}
+
+test "the lines after one that isn't a command aren't run" {
+  with_buses(["red"], () => {
+    expect ask("red", "HELO\nin s1") == ["ERR unknown_command: connect again, and try help"]
+    expect ask("red", "{"x".repeat(2_000)}\nin s1") == ["ERR too_long: that line isn't a command"]
+    expect ask("red", "aboard") == ["OK 0 aboard red"]
+  })
+}
+
+test "when several people sign a student in at once, one of them succeeds" {
+  with_buses(["red"], () => {
+    replies = simulate(only: [], () => tasks.map_index(3, _ => ask("red", "in s1")))
+    expect replies.count(reply => is_ok(reply)) == 1
+  })
+}
+
+test "whatever fails, a sign-in that was confirmed is kept" {
+  with_buses(["red"], () => {
+    reply = simulate(() => ask("red", "in s1"))
+    aboard = ask("red", "aboard")
+    expect aboard == ["OK 1 aboard red", "  s1 (Ann)"]
+      or (aboard == ["OK 0 aboard red"] and not is_ok(reply))
+  })
+}
+
+test "a server doesn't start with a bad roster" {
+  with_buses([], () => {
+    host("red").write_file("roster.csv", "id,name\ns1,Ann\ns1,Bo\n")
+    run = host("red").run_command(arguments("red"))
+    expect run.exit_code == 2 and run.stderr.contains("twice")
+  })
+}

@@ -1,0 +1,61 @@
+// Handles a chaperone's connection. A command is confirmed only once it's on disk, and a query sees
+// only what's on disk.
+import error
+import net
+import server/listener
+import server/rules
+import ./commands { Refusal }
+import ./controls { Command }
+import ./replies { Reply }
+import ./setup { Setup }
+import ./state { database }
+
+const max_line_size = 1_024
+
+pub const options: listener.Options = listener.Options {
+  idle_timeout: 12h,  // A chaperone may keep one connection open all day.
+  shutdown_timeout: 4s,
+}
+
+pub fn handle_connection(edit connection: listener.Connection, setup: Setup) {
+  loop {
+    connection.mark_idle()
+    line = connection.read_line(max_line_size)
+    if line.trim().is_empty() { continue }
+
+    // The client may be speaking another protocol, so its later lines mustn't run as commands.
+    request = controls.parse(line)
+      else return connection.send("ERR unknown_command: connect again, and try help\n\n")
+    reply = match request {
+      :command(command) => run(setup, command)
+      :query(query) => replies.answer(setup, database.state().trip, query)
+    }
+
+    connection.send(reply.lines())
+  }
+}
+
+pub fn send_goodbye(socket: net.Conn, reason: listener.EndReason) {
+  match reason {
+    :full => _ = Net.write(socket, "ERR busy: there are too many connections\n\n")
+    :too_long => _ = Net.write(socket, "ERR too_long: that line isn't a command\n\n")
+    :draining | :idle | :stopped(_) | :closed | :aborted => {}
+  }
+}
+
+fn run(setup: Setup, command: Command) -> Reply {
+  database.change(rules.no_caller(), (state, _) => {
+    event = commands.decide(setup, state.trip, command)
+    state.trip.apply(setup.bus, event)
+    replies.done(setup, event)
+  }) catch e {
+    match e {
+      Refusal(refusal) => replies.refused(refusal)
+      error.Error(failure) => {
+        Log.line("can't save a command: {failure}")
+        if failure.had_no_effect() { return Reply { headline: "ERR not_saved: try again" } }
+        Reply { headline: "ERR unsure: that may not have been saved, so check" }
+      }
+    }
+  }
+}
