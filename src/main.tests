@@ -56,6 +56,8 @@ test "a chaperone signs students in and out" {
     tell("red", ["in s1", "\r\n in  s3\r", "help"])
     expect ask("red", "out s3") == ["OK s3 (Cy) is signed out"]
     expect ask("red", "aboard") == ["OK 2 aboard red", "  s1 (Ann)", "  s2 (Bo)"]
+    expect ask("red", "missing") == ["OK 1 missing", "  s3 (Cy)"]
+    expect ask("red", "count") == ["OK 2 of 3 aboard, 1 missing, 0 in conflict"]
   })
 }
 

@@ -1,6 +1,7 @@
 // Words what a chaperone is told.
 import ./commands { Refusal }
 import ./controls { Query }
+import ./headcount
 import ./names { Student }
 import ./setup { Setup }
 import ./trip { Event, Trip }
@@ -27,14 +28,42 @@ pub fn done(setup: Setup, event: Event) -> Reply {
 pub fn answer(setup: Setup, trip: Trip, query: Query) -> Reply {
   match query {
     :aboard => {
-      aboard = setup.roster.keys().filter(student => trip.is_aboard(student, setup.bus))
+      aboard = headcount.aboard(setup.roster, trip, setup.bus)
       Reply {
         headline: "OK {aboard.size} aboard {setup.bus}",
         details: aboard.map(student => label(setup, student)),
       }
     }
+    :count => count(setup, trip)
+    :missing => {
+      missing = headcount.missing(setup.roster, trip)
+      Reply {
+        headline: "OK {missing.size} missing",
+        details: missing.map(student => label(setup, student)),
+      }
+    }
     :help => Reply { headline: "OK commands", details: controls.help.map(line => "{line}") }
   }
+}
+
+fn count(setup: Setup, trip: Trip) -> Reply {
+  conflicts = headcount.conflicts(setup.roster, trip)
+  Reply {
+    headline: "OK {totals(setup, trip)}",
+    details: conflicts.map(student => describe_conflict(setup, trip, student)),
+  }
+}
+
+fn totals(setup: Setup, trip: Trip) -> Text {
+  total = headcount.total(setup.roster, trip)
+  missing = headcount.missing(setup.roster, trip)
+  conflicts = headcount.conflicts(setup.roster, trip)
+  "{total} of {setup.roster.size} aboard, {missing.size} missing, {conflicts.size} in conflict"
+}
+
+fn describe_conflict(setup: Setup, trip: Trip, student: Student) -> Text {
+  buses = trip.buses_of(student).keys().sorted().join(" and ")
+  "conflict: {label(setup, student)} is signed in on {buses}"
 }
 
 fn label(setup: Setup, student: Student) -> Text {
