@@ -1,14 +1,32 @@
 // What a server keeps on disk.
 import server/saved_state
 import server/store
-import ./trip { Trip }
+import ./journal { Journal }
+import ./names { Bus }
+import ./trip { Event, Trip }
 
-pub type State { pub trip: Trip = Trip() }
+pub type State {
+  pub readonly journal: Journal = Journal(),
+  pub readonly trip: Trip = Trip(),  // what the journal's events add up to
+}
 
 pub State is store.Tables
 
 pub State is saved_state.Stored {
-  fn rules(_before: State, _after: State, edit _tx: saved_state.Tx) {}
+  fn rules(before: State, after: State, edit tx: saved_state.Tx) {
+    tx.guard_rule(
+      "an event is never changed or removed",
+      after.journal.only_adds_to(before.journal),
+    )
+  }
 }
 
 pub const database = saved_state.Database<State>.new()
+
+pub fn State.new() -> State { State {} }
+
+// Adds a bus's next event.
+pub fn State.record(edit self, bus: Bus, event: Event) {
+  @journal.append(bus, event)
+  @trip.apply(bus, event)
+}

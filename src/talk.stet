@@ -46,7 +46,7 @@ pub fn send_goodbye(socket: net.Conn, reason: listener.EndReason) {
 fn run(setup: Setup, command: Command) -> Reply {
   database.change(rules.no_caller(), (state, _) => {
     event = commands.decide(setup, state.trip, command)
-    state.trip.apply(setup.bus, event)
+    state.record(setup.bus, event)
     replies.done(setup, event)
   }) catch e {
     match e {

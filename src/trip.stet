@@ -1,9 +1,12 @@
 // What one server knows about the trip. It changes only by applying the events of each bus.
+import bytes { Bytes }
 import server/store
 import ./names { Bus, Student }
 
 // Something that a bus did.
 pub type Event = signed_in(Student) | signed_out(Student)
+
+pub Event is Bytes
 
 pub type Trip {
   // The buses that have each student signed in.

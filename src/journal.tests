@@ -1,0 +1,32 @@
+fn journal_of(sign_ins: [(Bus, names.Student)]) -> Journal {
+  var journal = Journal()
+  for (bus, student) in sign_ins { journal.append(bus, :signed_in(student)) }
+  journal
+}
+
+test "what another server lacks comes in the order that it was learned" {
+  ahead = journal_of([("red", "s1"), ("red", "s2"), ("blue", "s3"), ("red", "s4"), ("blue", "s5")])
+  behind = journal_of([("red", "s1")])
+  buses: List<Bus> = ["blue", "red"]
+  marks = Map.of(buses, bus => (bus, behind.mark(bus)))
+  lacking: List<Text> = ["red 2", "blue 1", "red 3", "blue 2"]
+  limit = each(0..=5)
+  expect ahead.entries_after(marks, limit).map(entry => "{entry.bus} {entry.number}")
+    == lacking.first_items(limit)
+}
+
+test "a mark is contradicted by any earlier event that differs" {
+  journal = journal_of([("red", "s1"), ("red", "s2")])
+  expect not journal.contradicts("red", Mark {})
+  expect not journal.contradicts("red", journal_of([("red", "s1")]).mark("red"))
+  expect journal.contradicts("red", journal_of([("red", "s9"), ("red", "s2")]).mark("red"))
+}
+
+test "rewriting an event breaks the store's rule, and adding one doesn't" {
+  before = journal_of([("red", "s1")])
+  var after = copy before
+  after.append("red", :signed_in("s2"))
+  expect after.only_adds_to(before)
+  expect after.rows.update(("red", 1), row => { row.event = :signed_in("s3") })
+  expect not after.only_adds_to(before)
+}
