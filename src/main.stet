@@ -15,6 +15,7 @@ import ./talk
 
 // Keeps one bus's headcount, and reconciles it with the other buses on the trip.
 data Options is cli.Cli {
+  trip: Text,         // a name for this count, the same on every bus
   bus: Bus,           // this bus's name
   roster: cli.File,   // a CSV file with the columns id and name
   data: cli.File,     // the folder where this bus keeps its records
@@ -26,7 +27,7 @@ fn read_setup(options: Options) -> Setup {
     fail config.exit_error(2, "can't use the roster: {e}")
   }
 
-  Setup { bus: options.bus, roster: students }
+  Setup { trip_name: options.trip, roster: students, bus: options.bus, peers: [] }
 }
 
 fn serve(options: Options, setup: Setup) {

@@ -6,7 +6,9 @@ with scenarios
 
 const roster_file = "id,name\ns1,Ann\ns2,Bo\ns3,Cy\n"
 
-fn arguments(bus: Str) -> Text { "--bus {bus} --roster roster.csv --data data --control 8090" }
+fn arguments(bus: Str) -> Text {
+  "--trip zoo --bus {bus} --roster roster.csv --data data --control 8090"
+}
 
 // Each bus runs on the machine of the same name.
 fn with_buses(buses: [Str], scene: fn()) {

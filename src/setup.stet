@@ -1,8 +1,25 @@
 // What a server is told when it starts.
+import bytes
+import sha256
 import ./names { Bus }
 import ./roster { Roster }
 
+// A message has a mark for each bus, and has to fit in one datagram.
+pub const max_buses = 32
+
 pub data Setup {
-  bus: Bus,  // the one that this server speaks for
+  trip_name: Text,
   roster: Roster,
+  bus: Bus,          // the one that this server speaks for
+  peers: List<Bus>,  // all the others
+}
+
+// Every server on the trip gets the same list.
+pub fn Setup.buses(self) -> List<Bus> { (@peers + [@bus]).sorted() }
+
+// Servers exchange events only if their fingerprints match. One that didn't know of some bus could
+// be cleared without hearing from it.
+pub fn Setup.fingerprint(self) -> u64 {
+  hash = sha256.sha256(bytes.encode((@trip_name, @buses(), @roster.keys().sorted())))
+  hash.be64(0) else panic("a hash has 32 bytes")
 }

@@ -1,0 +1,78 @@
+// How two servers reconcile their journals. Each keeps polling the others with what it has, and is
+// sent some of what it lacks. So a poll is also the acknowledgment, the request to resend and the
+// way to catch up after a restart, and any message can be lost, repeated or late.
+import bytes { Bytes }
+import ./journal { Entry, Mark }
+import ./names { Bus }
+import ./setup { Setup }
+import ./state { State }
+
+// With its envelope, sealed, a message of this size still fits in an unfragmented datagram.
+const max_message_size = 880
+
+// More than this many never fit in a message.
+const max_entries = 128
+
+// Marks are in the order of `Setup.buses`.
+pub type Message =
+  | poll(marks: List<Mark>)  // the events that the sender has
+  | news(News)
+  | dispute(Dispute)
+
+// Some of the events that follow the marks of a poll.
+pub data News { after: List<Mark>, entries: List<Entry> }
+
+// Two servers have different events from this bus under the same number.
+pub data Dispute { bus: Bus }
+
+pub Message is Bytes
+
+pub fn poll(setup: Setup, state: State) -> Message {
+  :poll(setup.buses().map(bus => state.journal.mark(bus)))
+}
+
+// Returns none if the server that polled lacks nothing.
+pub fn news_for(setup: Setup, state: State, marks: [Mark]) -> News? fails Dispute {
+  var news = News { after: marks, entries: [] }
+  for entry in state.journal.entries_after(check_marks(setup, state, marks), max_entries) {
+    news.entries.push(entry)
+    if bytes.encode(Message.news(news)).size > max_message_size {
+      _ = news.entries.pop()
+      break
+    }
+  }
+
+  if news.entries.is_empty() { none } else { news }
+}
+
+// Records the events that are new to this server, and returns whether there were any. If this
+// fails, discard the state.
+pub fn absorb(setup: Setup, edit state: State, news: News) -> Bool fails Dispute {
+  // News that was meant for this server before it lost its disk would leave a gap.
+  after = check_marks(setup, state, news.after)
+  if after.any((bus, mark) => mark.count > state.journal.count(bus)) { return false }
+
+  var has_learned = false
+  for entry in news.entries {
+    if state.journal.event(entry.bus, entry.number) is some(known) {
+      if known != entry.event { fail Dispute { bus: entry.bus } }
+    } else {
+      if entry.number != state.journal.count(entry.bus) + 1 { panic("news has no gaps") }
+      state.record(entry.bus, entry.event)
+      has_learned = true
+    }
+  }
+
+  has_learned
+}
+
+// Pairs each bus with its mark.
+fn check_marks(setup: Setup, state: State, marks: [Mark]) -> Map<Bus, Mark> fails Dispute {
+  var by_bus = Map<Bus, Mark>()
+  for index, bus in setup.buses() {
+    if state.journal.contradicts(bus, marks[index]) { fail Dispute { bus } }
+    by_bus[bus] = marks[index]
+  }
+
+  by_bus
+}

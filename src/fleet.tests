@@ -1,0 +1,82 @@
+// Several buses' states with no sockets or disks, so that a test decides what becomes of each
+// message.
+import ./commands
+import ./controls
+import ./exchange { News }
+import ./names { Bus }
+import ./replies
+import ./roster
+import ./setup { Setup }
+import ./state { State }
+
+pub data Server { setup: Setup, state: State }
+pub data Fleet { servers: Map<Bus, Server> }
+
+pub fn Fleet.new(buses: [Bus]) -> Fleet {
+  students = roster.parse("id,name\ns1,Ann\ns2,Bo\ns3,Cy\n") catch _ { panic("that's a roster") }
+  var servers = Map<Bus, Server>()
+  for bus in buses {
+    peers = buses.filter(other => other != bus)
+    servers[bus] = Server {
+      setup: Setup { trip_name: "zoo", roster: students, bus, peers },
+      state: State(),
+    }
+  }
+
+  Fleet { servers }
+}
+
+// Types one line at a bus's server, and returns the lines of the reply.
+pub fn Fleet.ask(edit self, bus: Bus, line: Str) -> List<Text> {
+  edit server = @servers[bus]
+  reply = match controls.parse(line) else panic("tests type real commands") {
+    :query(query) => replies.answer(server.setup, server.state.trip, query)
+    :command(command) => {
+      event = commands.decide(server.setup, server.state.trip, command) catch refusal {
+        return ["ERR {refusal.name}"]
+      }
+
+      server.state.record(bus, event)
+      replies.done(server.setup, event)
+    }
+  }
+
+  var lines: List<Text> = [reply.headline]
+  lines.extend(reply.details)
+  lines
+}
+
+// Types lines that have to succeed.
+pub fn Fleet.tell(edit self, bus: Bus, lines: [Str]) {
+  for line in lines { expect @ask(bus, line)[0].starts_with("OK") }
+}
+
+// Has `to` poll `from`, and returns the answer without delivering it.
+pub fn Fleet.news(self, from: Bus, to: Bus) -> News? {
+  :poll(marks) = exchange.poll(@servers[to].setup, @servers[to].state) else panic("that's a poll")
+  exchange.news_for(@servers[from].setup, @servers[from].state, marks)
+}
+
+pub fn Fleet.deliver(edit self, news: News?, to: Bus) -> Bool {
+  edit server = @servers[to]
+  exchange.absorb(server.setup, edit server.state, news else return false)
+}
+
+// Tells `to` all that `from` knows.
+pub fn Fleet.pass(edit self, from: Bus, to: Bus) {
+  while @deliver(@news(from, to), to) {}
+}
+
+// Lets messages through until nobody has anything to learn.
+pub fn Fleet.settle(edit self) {
+  buses = @servers.keys()
+  var has_learned = true
+  while has_learned {
+    has_learned = false
+    for from in buses {
+      for to in buses {
+        if @deliver(@news(from, to), to) { has_learned = true }
+      }
+    }
+  }
+}
