@@ -2,6 +2,7 @@ stet 55 sha384:26ddffcae810c9e652173bd82c143449b901fbec22662ef3d37be99e9c436ea6b
 
 // All that this program may access. If its code needs more, stet check says what to add.
 limits src/main.stet
-  may listen on 127.0.0.1:$--control
+  may listen on 127.0.0.1:$--control, $--listen
   may read $--roster, $BACKUP_SENT
   may edit $--data
+  may connect to args  // `$--peer` would allow only the last of them.

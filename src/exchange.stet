@@ -7,8 +7,8 @@ import ./names { Bus }
 import ./setup { Setup }
 import ./state { State }
 
-// With its envelope, sealed, a message of this size still fits in an unfragmented datagram.
-const max_message_size = 880
+// Sealed in its envelope, news of this size still fits in an unfragmented datagram.
+const max_news_size = 880
 
 // More than this many never fit in a message.
 const max_entries = 128
@@ -20,7 +20,7 @@ pub type Message =
   | dispute(Dispute)
 
 // Some of the events that follow the marks of a poll.
-pub data News { after: List<Mark>, entries: List<Entry> }
+pub data News is Bytes { after: List<Mark>, entries: List<Entry> }
 
 // Two servers have different events from this bus under the same number.
 pub data Dispute { bus: Bus }
@@ -36,7 +36,7 @@ pub fn news_for(setup: Setup, state: State, marks: [Mark]) -> News? fails Disput
   var news = News { after: marks, entries: [] }
   for entry in state.journal.entries_after(check_marks(setup, state, marks), max_entries) {
     news.entries.push(entry)
-    if bytes.encode(Message.news(news)).size > max_message_size {
+    if bytes.encode(news).size > max_news_size {
       _ = news.entries.pop()
       break
     }

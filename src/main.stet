@@ -1,43 +1,80 @@
 // One bus's headcount server. README.md says how to run it.
 import cli
 import io
+import keys
 import net
+import settings
 import system
 import tasks
 import server/config
 import server/listener
 import server/saved_state
+import ./link { Link }
 import ./names { Bus }
 import ./roster
-import ./setup { Setup }
+import ./setup { max_buses, Setup }
 import ./state { database }
 import ./talk
 
+const min_key_size = 16
+
 // Keeps one bus's headcount, and reconciles it with the other buses on the trip.
-data Options is cli.Cli {
-  trip: Text,         // a name for this count, the same on every bus
-  bus: Bus,           // this bus's name
-  roster: cli.File,   // a CSV file with the columns id and name
-  data: cli.File,     // the folder where this bus keeps its records
-  control: net.Port,  // where the chaperone connects, on this machine
+data Options {
+  trip: Text,                         // a name for this count, the same on every bus
+  bus: Bus,                           // this bus's name
+  roster: cli.File,                   // a CSV file with the columns id and name
+  data: cli.File,                     // the folder where this bus keeps its records
+  control: net.Port,                  // where the chaperone connects, on this machine
+  listen: net.Address,                // where the other buses send their datagrams
+  peers: List<(Bus, settings.Peer)>,  // another bus and its address, once for each
 }
+
+Options is cli.Cli { peers as "--peer BUS=ADDRESS" }
 
 fn read_setup(options: Options) -> Setup {
   students = roster.parse(io.read_text(options.roster.path())) catch e {
     fail config.exit_error(2, "can't use the roster: {e}")
   }
 
-  Setup { trip_name: options.trip, roster: students, bus: options.bus, peers: [] }
+  peers = options.peers.map(((bus, _)) => bus)
+  if peers.has(options.bus) or Set.of(peers).size < peers.size {
+    fail config.exit_error(2, "each bus needs a name of its own")
+  }
+
+  if peers.size >= max_buses {
+    fail config.exit_error(2, "a trip has at most {max_buses} buses")
+  }
+
+  Setup { trip_name: options.trip, roster: students, bus: options.bus, peers }
 }
 
-fn serve(options: Options, setup: Setup) {
+fn read_key() -> keys.Key {
+  key = config.key("TRIP_KEY")
+  if not keys.has_min_size(key, min_key_size) {
+    fail config.exit_error(2, "TRIP_KEY needs at least {min_key_size} bytes")
+  }
+
+  key
+}
+
+fn exchange_with_peers(link: Link) {
+  link.run()
+  if not tasks.is_canceled() {
+    Log.line("the socket for the other buses failed")
+    tasks.quit(1)
+  }
+}
+
+fn serve(options: Options, link: Link) {
+  setup = link.setup
   has_listened = listener.serve(
     "127.0.0.1",
     options.control,
     talk.options,
-    port => Console.line("{setup.bus} takes commands on port {port}"),
+    port => Console.line("taking commands on port {port}"),
     connection => talk.handle_connection(edit connection, setup),
     talk.send_goodbye,
+    background: () => exchange_with_peers(link),
   )
   if not has_listened { tasks.quit(1) }
 }
@@ -48,7 +85,15 @@ fn main() {
   system.private_file_modes()
   options = cli.read<Options>("headcount")
   setup = read_setup(options)
+  link = Link {
+    setup,
+    fingerprint: setup.fingerprint(),
+    addresses: Map.of_pairs(options.peers),
+    key: read_key(),
+    socket: net.listen_udp(options.listen.host, options.listen.port),
+  }
+
   with saved_state.Store = database.open_in(options.data.path()) {
-    database.upkeep().run(() => serve(options, setup))
+    database.upkeep().run(() => serve(options, link))
   }
 }

@@ -1,13 +1,20 @@
 // These tests run the real main on simulated machines, each with its own disk and clock.
 import streams
-import server/scenarios { host }
+import server/scenarios { heal_network, host, partition, wait }
 
 with scenarios
 
 const roster_file = "id,name\ns1,Ann\ns2,Bo\ns3,Cy\n"
 
-fn arguments(bus: Str) -> Text {
-  "--trip zoo --bus {bus} --roster roster.csv --data data --control 8090"
+fn arguments(
+  bus: Str,
+  buses: [Str] = [],
+  trip: Str = "zoo",
+  key: Str = "0123456789abcdef",
+) -> Text {
+  peers = buses.filter(other => other != bus).map(other => " --peer {other}={other}:7000").join("")
+  "TRIP_KEY={key} --trip {trip} --bus {bus} --roster roster.csv --data data"
+    + " --control 8090 --listen 0.0.0.0:7000{peers}"
 }
 
 // Each bus runs on the machine of the same name.
@@ -15,7 +22,7 @@ fn with_buses(buses: [Str], scene: fn()) {
   scenarios.run(main, autostart: false, () => {
     for bus in buses {
       host(bus).write_file("roster.csv", roster_file)
-      host(bus).start_service(arguments(bus))
+      host(bus).start_service(arguments(bus, buses))
     }
 
     scene()
@@ -92,5 +99,60 @@ test "a server doesn't start with a bad roster" {
     host("red").write_file("roster.csv", "id,name\ns1,Ann\ns1,Bo\n")
     run = host("red").run_command(arguments("red"))
     expect run.exit_code == 2 and run.stderr.contains("twice")
+  })
+}
+
+test "a server doesn't start with a short key, or two buses of one name" {
+  with_buses([], () => {
+    host("red").write_file("roster.csv", roster_file)
+    (line, reason) = each(
+      (arguments("red", key: "short"), "TRIP_KEY"),
+      (arguments("red", ["blue", "blue"]), "a name of its own"),
+      ("{arguments("red")} --peer red=blue:7000", "a name of its own"),
+    )
+    run = host("red").run_command(line)
+    expect run.exit_code == 2 and run.stderr.contains(reason)
+  })
+}
+
+test "buses that were cut off from each other reconcile, and raise a conflict" {
+  with_buses(["red", "blue"], () => {
+    partition([host("red")])
+    tell("red", ["in s1", "in s2"])
+    tell("blue", ["in s1"])
+    wait(2s)
+    expect ask("blue", "count")[0] == "OK 1 of 3 aboard, 2 missing, 0 in conflict"
+
+    heal_network()
+    wait(1s)
+    for bus in ["red", "blue"] {
+      expect ask(bus, "count")[0] == "OK 2 of 3 aboard, 1 missing, 1 in conflict"
+    }
+  })
+}
+
+test "a restarted server catches up, even on a bus that has since gone quiet" {
+  with_buses(["red", "blue", "green"], () => {
+    tell("red", ["in s1"])
+    host("red").power_loss()
+    tell("blue", ["in s2"])
+    wait(1s)
+    host("blue").kill()
+    host("red").start()
+    wait(1s)
+    expect ask("red", "missing") == ["OK 1 missing", "  s3 (Cy)"]
+  })
+}
+
+test "a server with another key or another trip isn't believed" {
+  with_buses([], () => {
+    for bus in ["red", "blue", "green"] { host(bus).write_file("roster.csv", roster_file) }
+    host("red").start_service(arguments("red", ["blue", "green"]))
+    host("blue").start_service(arguments("blue", ["red", "green"], key: "fedcba9876543210"))
+    host("green").start_service(arguments("green", ["red", "blue"], trip: "farm"))
+    tell("blue", ["in s1"])
+    tell("green", ["in s2"])
+    wait(1s)
+    expect ask("red", "count") == ["OK 0 of 3 aboard, 3 missing, 0 in conflict"]
   })
 }

@@ -1,0 +1,55 @@
+// A message's form on the network. It's sealed with the trip's key, since anyone can forge a
+// sender's address, and a forged event could clear a bus.
+import bytes { Bytes }
+import keys
+import ./exchange { Message, News }
+import ./names { Bus }
+import ./setup { Setup }
+import ./trip { Event }
+
+pub const max_size = 1_400
+
+const context = "bus headcount 1"
+
+pub data Envelope is Bytes { fingerprint: u64, sender: Bus, message: Message }
+
+// Returns none if the task was canceled, or the host didn't answer.
+pub fn seal(key: keys.Key, envelope: Envelope) -> Text? {
+  :ok(sealed) = Keys.seal(key, context, bytes.encode(envelope)) else return none
+  sealed
+}
+
+// Returns none unless the datagram is known to have been sealed with this key.
+pub fn open(key: keys.Key, datagram: [u8]) -> Envelope? {
+  plain = keys.unseal(key, context, try datagram.utf8()) catch _ { return none }
+  bytes.try_decode<Envelope>(try plain)
+}
+
+// Whether a server on this trip could have written the message.
+pub fn is_well_formed(setup: Setup, message: Message) -> Bool {
+  buses = setup.buses()
+  match message {
+    :poll(marks) => marks.size == buses.size
+    :news(news) =>
+      is_in_sequence(buses, news) and news.entries.all(entry => belongs(setup, entry.event))
+    :dispute(dispute) => buses.has(dispute.bus)
+  }
+}
+
+fn is_in_sequence(buses: [Bus], news: News) -> Bool {
+  if news.after.size != buses.size { return false }
+  var counts = news.after.map(mark => mark.count)
+  for entry in news.entries {
+    index = buses.find(entry.bus) else return false
+    if entry.number != counts[index] + 1 { return false }
+    counts[index] = entry.number
+  }
+
+  true
+}
+
+fn belongs(setup: Setup, event: Event) -> Bool {
+  match event {
+    :signed_in(student) | :signed_out(student) => setup.roster.has(student)
+  }
+}

@@ -1,0 +1,18 @@
+import ./fleet { Fleet }
+import ./journal { Entry, Mark }
+
+test "news is refused if it skips a number, or names a stranger" {
+  red = Fleet(["red", "blue"]).servers["red"].setup
+  after: List<Mark> = [Mark {}, Mark {}]
+  good = Entry { bus: "blue", number: 1, event: :signed_in("s1") }
+  expect is_well_formed(red, :news(News { after, entries: [good] }))
+  expect not is_well_formed(red, :news(News { after: [], entries: [good] }))
+  expect not is_well_formed(red, :poll([Mark {}]))
+
+  bad = each(
+    Entry { ..good, number: 2 },
+    Entry { ..good, bus: "pink" },
+    Entry { ..good, event: :signed_in("s9") },
+  )
+  expect not is_well_formed(red, :news(News { after, entries: [bad] }))
+}

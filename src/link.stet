@@ -1,0 +1,106 @@
+// Carries the exchange over UDP. A datagram that can't be sent, read or saved is as good as lost,
+// and the next poll makes up for it.
+import error
+import keys
+import net
+import settings
+import tasks
+import server/rules
+import ./datagram { Envelope }
+import ./exchange { Dispute, Message, News }
+import ./names { Bus }
+import ./setup { Setup }
+import ./state { database }
+
+const poll_interval = 250ms
+
+// In a flood, the rest wait in the socket's buffer, or are lost.
+const max_datagrams_at_once = 64
+
+pub data Link {
+  setup: Setup,
+  fingerprint: u64,  // the setup's, which takes a while to work out for a long roster
+  addresses: Map<Bus, settings.Peer>,
+  socket: net.Socket,
+  key: keys.Key,
+}
+
+// Returns when the task is canceled, or the socket fails.
+pub fn Link.run(self) {
+  tasks.cancel_when(
+    () => @receive_all(),
+    () => {
+      // Each peer has its own task, so that a slow lookup of one host doesn't delay the others.
+      _ = tasks.map(@setup.peers, peer => @keep_polling(peer))
+      _ = tasks.sleep(forever)  // A trip may have only one bus.
+    },
+  )
+}
+
+fn Link.keep_polling(self, peer: Bus) {
+  @poll(peer)
+  while tasks.sleep(poll_interval) is :woke { @poll(peer) }
+}
+
+fn Link.poll(self, peer: Bus) {
+  poll = exchange.poll(@setup, database.state())
+  @send(peer, poll)
+}
+
+// Even an answer goes to the configured address, so a replayed poll can't direct it elsewhere.
+fn Link.send(self, peer: Bus, message: Message) {
+  envelope = Envelope { fingerprint: @fingerprint, sender: @setup.bus, message }
+  sealed = datagram.seal(@key, envelope) else return
+  address = @addresses[peer]
+  _ = Udp.send(@socket, address.host, address.port, sealed)
+}
+
+fn Link.receive_all(self) {
+  tasks.workers<List<u8>>(
+    max_tasks: max_datagrams_at_once,
+    limits: tasks.request_limits,
+    () => @next_datagram(),
+    received => @handle_datagram(received),
+  )
+}
+
+fn Link.next_datagram(self) -> tasks.Next<List<u8>> {
+  var received = List<u8>()
+  match Udp.receive(@socket, edit received, datagram.max_size) {
+    :ok(_, _) => :ok(received)
+    :refused | :timed_out => :not_yet
+    :closed | :canceled | :malformed => :done
+  }
+}
+
+fn Link.handle_datagram(self, received: [u8]) {
+  Envelope { fingerprint, sender, message } = datagram.open(@key, received) else return
+  if not @setup.peers.has(sender) { return }
+  if fingerprint != @fingerprint { return }
+  if not datagram.is_well_formed(@setup, message) { return }
+  @handle_message(sender, message) catch dispute { @send(sender, :dispute(dispute)) }
+}
+
+fn Link.handle_message(self, sender: Bus, message: Message) fails Dispute {
+  match message {
+    :poll(marks) => {
+      news = exchange.news_for(@setup, database.state(), marks) else return
+      @send(sender, :news(news))
+    }
+    // There may be more. Asking only after progress keeps repeated news from multiplying.
+    :news(news) => if @save(news) { @poll(sender) }
+    :dispute(_) => {}
+  }
+}
+
+// Returns whether anything new was saved.
+fn Link.save(self, news: News) -> Bool fails Dispute {
+  setup = @setup
+  database.change(
+    rules.no_caller(),
+    (state, _) => exchange.absorb(setup, edit state, news),
+  ) catch error.Error(failure) {
+    Log.line("can't save another bus's news: {failure}")
+    false
+  }
+}
