@@ -30,7 +30,7 @@ pub fn Fleet.new(buses: [Bus]) -> Fleet {
 pub fn Fleet.ask(edit self, bus: Bus, line: Str) -> List<Text> {
   edit server = @servers[bus]
   reply = match controls.parse(line) else panic("tests type real commands") {
-    :query(query) => replies.answer(server.setup, server.state.trip, query)
+    :query(query) => replies.answer(server.setup, server.state.trip, Map(), query)
     :command(command) => {
       event = commands.decide(server.setup, server.state.trip, command) catch refusal {
         return ["ERR {refusal.name}"]

@@ -6,6 +6,7 @@ import net
 import settings
 import tasks
 import server/rules
+import ./contacts { Contacts, Standing }
 import ./datagram { Envelope }
 import ./exchange { Dispute, Message, News }
 import ./names { Bus }
@@ -74,23 +75,34 @@ fn Link.next_datagram(self) -> tasks.Next<List<u8>> {
 }
 
 fn Link.handle_datagram(self, received: [u8]) {
-  Envelope { fingerprint, sender, message } = datagram.open(@key, received) else return
-  if not @setup.peers.has(sender) { return }
-  if fingerprint != @fingerprint { return }
-  if not datagram.is_well_formed(@setup, message) { return }
-  @handle_message(sender, message) catch dispute { @send(sender, :dispute(dispute)) }
+  envelope = datagram.open(@key, received) else return
+  if not @setup.peers.has(envelope.sender) { return }
+  standing = @handle_envelope(envelope) catch dispute {
+    @send(envelope.sender, :dispute(dispute))
+    Standing.disputed(dispute.bus)
+  }
+
+  Contacts.note(envelope.sender, standing, Clock.monotonic())
 }
 
-fn Link.handle_message(self, sender: Bus, message: Message) fails Dispute {
+fn Link.handle_envelope(self, envelope: Envelope) -> Standing fails Dispute {
+  Envelope { fingerprint, sender, message } = envelope
+  if fingerprint != @fingerprint or not datagram.is_well_formed(@setup, message) {
+    return :other_trip
+  }
+
   match message {
     :poll(marks) => {
-      news = exchange.news_for(@setup, database.state(), marks) else return
-      @send(sender, :news(news))
+      news = exchange.news_for(@setup, database.state(), marks)
+      if news is some(found) { @send(sender, :news(found)) }
     }
     // There may be more. Asking only after progress keeps repeated news from multiplying.
     :news(news) => if @save(news) { @poll(sender) }
-    :dispute(_) => {}
+    // This gets no answer, or two servers would answer each other forever.
+    :dispute(dispute) => return :disputed(dispute.bus)
   }
+
+  :in_step
 }
 
 // Returns whether anything new was saved.

@@ -9,6 +9,7 @@ import tasks
 import server/config
 import server/listener
 import server/saved_state
+import ./contacts { Contacts, Logbook }
 import ./link { Link }
 import ./names { Bus }
 import ./roster
@@ -93,7 +94,7 @@ fn main() {
     socket: net.listen_udp(options.listen.host, options.listen.port),
   }
 
-  with saved_state.Store = database.open_in(options.data.path()) {
+  with saved_state.Store = database.open_in(options.data.path()), Contacts = Logbook() {
     database.upkeep().run(() => serve(options, link))
   }
 }

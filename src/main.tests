@@ -66,7 +66,8 @@ test "a chaperone signs students in and out" {
     expect ask("red", "out s3") == ["OK s3 (Cy) is signed out"]
     expect ask("red", "aboard") == ["OK 2 aboard red", "  s1 (Ann)", "  s2 (Bo)"]
     expect ask("red", "missing") == ["OK 1 missing", "  s3 (Cy)"]
-    expect ask("red", "count") == ["OK 2 of 3 aboard, 1 missing, 0 in conflict"]
+    expect ask("red", "count")
+      == ["OK 2 of 3 aboard, 1 missing, 0 in conflict", "  red: 2 aboard (this bus)"]
   })
 }
 
@@ -117,11 +118,16 @@ test "a server doesn't start with a short key, or two buses of one name" {
 
 test "buses that were cut off from each other reconcile, and raise a conflict" {
   with_buses(["red", "blue"], () => {
+    wait(1s)
     partition([host("red")])
     tell("red", ["in s1", "in s2"])
     tell("blue", ["in s1"])
     wait(2s)
-    expect ask("blue", "count")[0] == "OK 1 of 3 aboard, 2 missing, 0 in conflict"
+    expect ask("blue", "count") == [
+      "OK 1 of 3 aboard, 2 missing, 0 in conflict",
+      "  blue: 1 aboard (this bus)",
+      "  red: 0 aboard (heard 2s ago)",
+    ]
 
     heal_network()
     wait(1s)
@@ -153,6 +159,11 @@ test "a server with another key or another trip isn't believed" {
     tell("blue", ["in s1"])
     tell("green", ["in s2"])
     wait(1s)
-    expect ask("red", "count") == ["OK 0 of 3 aboard, 3 missing, 0 in conflict"]
+    expect ask("red", "count") == [
+      "OK 0 of 3 aboard, 3 missing, 0 in conflict",
+      "  blue: 0 aboard (not heard from)",
+      "  green: 0 aboard (ignored: its trip name, roster or list of buses differs from ours)",
+      "  red: 0 aboard (this bus)",
+    ]
   })
 }

@@ -1,8 +1,9 @@
 // Words what a chaperone is told.
 import ./commands { Refusal }
+import ./contacts { Contact }
 import ./controls { Query }
 import ./headcount
-import ./names { Student }
+import ./names { Bus, Student }
 import ./setup { Setup }
 import ./trip { Event, Trip }
 
@@ -25,7 +26,7 @@ pub fn done(setup: Setup, event: Event) -> Reply {
   }
 }
 
-pub fn answer(setup: Setup, trip: Trip, query: Query) -> Reply {
+pub fn answer(setup: Setup, trip: Trip, heard: Map<Bus, Contact>, query: Query) -> Reply {
   match query {
     :aboard => {
       aboard = headcount.aboard(setup.roster, trip, setup.bus)
@@ -34,7 +35,7 @@ pub fn answer(setup: Setup, trip: Trip, query: Query) -> Reply {
         details: aboard.map(student => label(setup, student)),
       }
     }
-    :count => count(setup, trip)
+    :count => count(setup, trip, heard)
     :missing => {
       missing = headcount.missing(setup.roster, trip)
       Reply {
@@ -46,11 +47,12 @@ pub fn answer(setup: Setup, trip: Trip, query: Query) -> Reply {
   }
 }
 
-fn count(setup: Setup, trip: Trip) -> Reply {
+fn count(setup: Setup, trip: Trip, heard: Map<Bus, Contact>) -> Reply {
+  buses = setup.buses().map(bus => describe_bus(setup, trip, heard, bus))
   conflicts = headcount.conflicts(setup.roster, trip)
   Reply {
     headline: "OK {totals(setup, trip)}",
-    details: conflicts.map(student => describe_conflict(setup, trip, student)),
+    details: buses + conflicts.map(student => describe_conflict(setup, trip, student)),
   }
 }
 
@@ -59,6 +61,21 @@ fn totals(setup: Setup, trip: Trip) -> Text {
   missing = headcount.missing(setup.roster, trip)
   conflicts = headcount.conflicts(setup.roster, trip)
   "{total} of {setup.roster.size} aboard, {missing.size} missing, {conflicts.size} in conflict"
+}
+
+fn describe_bus(setup: Setup, trip: Trip, heard: Map<Bus, Contact>, bus: Bus) -> Text {
+  aboard = headcount.aboard(setup.roster, trip, bus)
+  source: Text = if bus == setup.bus { "this bus" } else { describe_contact(heard.get(bus)) }
+  "{bus}: {aboard.size} aboard ({source})"
+}
+
+fn describe_contact(contact: Contact?) -> Text {
+  latest = contact else return "not heard from"
+  match latest.standing {
+    :in_step => "heard {latest.age.seconds()}s ago"
+    :other_trip => "ignored: its trip name, roster or list of buses differs from ours"
+    :disputed(bus) => "ignored: its record of what {bus} did differs from ours"
+  }
 }
 
 fn describe_conflict(setup: Setup, trip: Trip, student: Student) -> Text {

@@ -5,6 +5,7 @@ import net
 import server/listener
 import server/rules
 import ./commands { Refusal }
+import ./contacts { Contacts }
 import ./controls { Command }
 import ./replies { Reply }
 import ./setup { Setup }
@@ -28,7 +29,10 @@ pub fn handle_connection(edit connection: listener.Connection, setup: Setup) {
       else return connection.send("ERR unknown_command: connect again, and try help\n\n")
     reply = match request {
       :command(command) => run(setup, command)
-      :query(query) => replies.answer(setup, database.state().trip, query)
+      :query(query) => {
+        heard = Contacts.as_of(Clock.monotonic())
+        replies.answer(setup, database.state().trip, heard, query)
+      }
     }
 
     connection.send(reply.lines())

@@ -1,0 +1,24 @@
+// When this server last heard from each of the others. It only tells a chaperone how fresh a count
+// is, and why a bus is silent. No decision depends on it.
+import ./names { Bus }
+
+pub type Standing = in_step | other_trip | disputed(Bus)
+
+// The latest message from a bus.
+pub data Contact { standing: Standing, age: Duration }
+
+pub type Logbook { latest: Map<Bus, (Standing, MonotonicTime)> = Map() }
+
+pub shared port Contacts = Logbook { note, as_of }
+
+pub fn Logbook.new() -> Logbook { Logbook {} }
+
+pub fn Logbook.note(edit self, bus: Bus, standing: Standing, now: MonotonicTime) {
+  @latest[bus] = (standing, now)
+}
+
+pub fn Logbook.as_of(self, now: MonotonicTime) -> Map<Bus, Contact> {
+  var contacts = Map<Bus, Contact>()
+  for bus, (standing, heard) in @latest { contacts[bus] = Contact { standing, age: now - heard } }
+  contacts
+}
