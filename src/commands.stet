@@ -1,13 +1,19 @@
 // Decides whether a chaperone's command is allowed, and which event it makes.
 import ./controls { Command }
-import ./names { Student }
+import ./names { Bus, Student }
 import ./setup { Setup }
+import ./transfer { Transfer, TransferId }
 import ./trip { Event, Trip }
 
 pub table Refusal | advice: Str {
   unknown_student | "that identifier isn't on the roster"
   already_aboard  | "that student is already signed in on this bus"
   not_aboard      | "that student isn't signed in on this bus"
+  unknown_bus     | "that isn't one of the other buses"
+  in_transfer     | "this bus's offer of that student has to be settled first"
+  no_offer        | "no such offer is open, so see transfers"
+  canceled        | "the other bus has canceled that offer, so decline it to confirm"
+  already_off     | "this bus has called that off, and the other has yet to confirm"
 }
 
 pub fn decide(setup: Setup, trip: Trip, command: Command) -> Event fails Refusal {
@@ -19,10 +25,56 @@ pub fn decide(setup: Setup, trip: Trip, command: Command) -> Event fails Refusal
     }
     :sign_out(id) => {
       student = find_student(setup, id)
-      if not trip.is_aboard(student, setup.bus) { fail :not_aboard }
+      check_can_release(setup, trip, student)
       :signed_out(student)
     }
+    :offer(id, name) => {
+      student = find_student(setup, id)
+      to = find_peer(setup, name)
+      check_can_release(setup, trip, student)
+      :offered(student, to)
+    }
+    :accept(id, name) => {
+      student = find_student(setup, id)
+      (transfer_id, offer) = unanswered_offer(setup, trip, student, find_peer(setup, name))
+      if offer.is_canceled { fail :canceled }
+      check_not_offered(setup, trip, student)
+      :accepted(transfer_id)
+    }
+    :decline(id, name) => {
+      student = find_student(setup, id)
+      (transfer_id, _) = unanswered_offer(setup, trip, student, find_peer(setup, name))
+      :called_off(transfer_id)
+    }
+    :cancel(id) => {
+      (transfer_id, offer) = trip.open_offer(find_student(setup, id), setup.bus) else fail :no_offer
+      if offer.is_canceled { fail :already_off }
+      :called_off(transfer_id)
+    }
   }
+}
+
+fn check_can_release(setup: Setup, trip: Trip, student: Student) fails Refusal {
+  if not trip.is_aboard(student, setup.bus) { fail :not_aboard }
+  check_not_offered(setup, trip, student)
+}
+
+// While a student is on offer, only the other bus's acceptance may change their seat here. If this
+// bus could too, servers that heard of the two changes in different orders would disagree.
+fn check_not_offered(setup: Setup, trip: Trip, student: Student) fails Refusal {
+  if trip.open_offer(student, setup.bus) is not none { fail :in_transfer }
+}
+
+fn unanswered_offer(setup: Setup, trip: Trip, student: Student, from: Bus) -> (TransferId, Transfer)
+    fails Refusal {
+  (id, offer) = trip.open_offer(student, from) else fail :no_offer
+  if offer.to != setup.bus { fail :no_offer }
+  if offer.answer is :declined { fail :already_off }
+  (id, offer)
+}
+
+fn find_peer(setup: Setup, name: Str) -> Bus fails Refusal {
+  setup.peers.first_where(peer => peer == name) else fail :unknown_bus
 }
 
 fn find_student(setup: Setup, id: Str) -> Student fails Refusal {

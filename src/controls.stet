@@ -1,12 +1,24 @@
 // The lines that a chaperone can type.
 
-pub type Command = sign_in(student: Text) | sign_out(student: Text)
-pub type Query = aboard | count | missing | help
+pub type Command =
+  | sign_in(student: Text)
+  | sign_out(student: Text)
+  | offer(student: Text, to: Text)
+  | accept(student: Text, from: Text)
+  | decline(student: Text, from: Text)
+  | cancel(student: Text)
+
+pub type Query = aboard | count | missing | transfers | help
 pub type Request = command(Command) | query(Query)
 
 pub const help: [Str] = [
   "in STUDENT           sign a student in on this bus",
   "out STUDENT          sign a student out",
+  "offer STUDENT BUS    offer one of this bus's students to another bus",
+  "accept STUDENT BUS   take the student that a bus has offered",
+  "decline STUDENT BUS  turn down a bus's offer, or confirm its cancellation",
+  "cancel STUDENT       withdraw an offer, or confirm that a declined one is off",
+  "transfers            the transfers to and from this bus",
   "aboard               who is on this bus",
   "count                the trip's total, each bus's count, and any conflicts",
   "missing              who isn't on any bus",
@@ -16,6 +28,11 @@ pub fn parse(line: [u8]) -> Request? {
   match (try line.utf8()).words().list() {
     ["in", student] => :command(:sign_in(student))
     ["out", student] => :command(:sign_out(student))
+    ["offer", student, bus] => :command(:offer(student, bus))
+    ["accept", student, bus] => :command(:accept(student, bus))
+    ["decline", student, bus] => :command(:decline(student, bus))
+    ["cancel", student] => :command(:cancel(student))
+    ["transfers"] => :query(:transfers)
     ["aboard"] => :query(:aboard)
     ["count"] => :query(:count)
     ["missing"] => :query(:missing)

@@ -37,7 +37,7 @@ pub fn Fleet.ask(edit self, bus: Bus, line: Str) -> List<Text> {
       }
 
       server.state.record(bus, event)
-      replies.done(server.setup, event)
+      replies.done(server.setup, server.state.trip, event)
     }
   }
 

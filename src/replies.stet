@@ -5,6 +5,7 @@ import ./controls { Query }
 import ./headcount
 import ./names { Bus, Student }
 import ./setup { Setup }
+import ./transfer { Transfer }
 import ./trip { Event, Trip }
 
 pub data Reply { headline: Text, details: List<Text> = [] }
@@ -18,11 +19,17 @@ pub fn refused(refusal: Refusal) -> Reply {
   Reply { headline: "ERR {refusal.name}: {refusal.advice}" }
 }
 
-// The reply to the command that made this event.
-pub fn done(setup: Setup, event: Event) -> Reply {
+// The reply to the command that made this event, which `trip` includes.
+pub fn done(setup: Setup, trip: Trip, event: Event) -> Reply {
   match event {
     :signed_in(student) => Reply { headline: "OK {label(setup, student)} is aboard" }
     :signed_out(student) => Reply { headline: "OK {label(setup, student)} is signed out" }
+    :offered(student, to) => {
+      Reply { headline: "OK {describe_transfer(setup, Transfer(student, setup.bus, to))}" }
+    }
+    :accepted(id) | :called_off(id) => {
+      Reply { headline: "OK {describe_transfer(setup, trip.transfer(id))}" }
+    }
   }
 }
 
@@ -41,6 +48,13 @@ pub fn answer(setup: Setup, trip: Trip, heard: Map<Bus, Contact>, query: Query) 
       Reply {
         headline: "OK {missing.size} missing",
         details: missing.map(student => label(setup, student)),
+      }
+    }
+    :transfers => {
+      ours = trip.transfers.all().values().filter(offer => offer.involves(setup.bus))
+      Reply {
+        headline: "OK {ours.count(offer => not offer.is_settled())} of {ours.size} unsettled",
+        details: ours.map(offer => describe_transfer(setup, offer)),
       }
     }
     :help => Reply { headline: "OK commands", details: controls.help.map(line => "{line}") }
@@ -81,6 +95,18 @@ fn describe_contact(contact: Contact?) -> Text {
 fn describe_conflict(setup: Setup, trip: Trip, student: Student) -> Text {
   buses = trip.buses_of(student).keys().sorted().join(" and ")
   "conflict: {label(setup, student)} is signed in on {buses}"
+}
+
+fn describe_transfer(setup: Setup, offer: Transfer) -> Text {
+  progress: Text = match offer.stage() {
+    :offered => "waiting for {offer.to} to accept or decline"
+    :canceled => "canceled, waiting for {offer.to} to confirm with decline"
+    :declined => "declined, waiting for {offer.from} to confirm with cancel"
+    :off => "called off"
+    :completed => "completed"
+  }
+
+  "{label(setup, offer.student)} from {offer.from} to {offer.to}: {progress}"
 }
 
 fn label(setup: Setup, student: Student) -> Text {

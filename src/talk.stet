@@ -51,7 +51,7 @@ fn run(setup: Setup, command: Command) -> Reply {
   database.change(rules.no_caller(), (state, _) => {
     event = commands.decide(setup, state.trip, command)
     state.record(setup.bus, event)
-    replies.done(setup, event)
+    replies.done(setup, state.trip, event)
   }) catch e {
     match e {
       Refusal(refusal) => replies.refused(refusal)

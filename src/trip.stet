@@ -2,15 +2,22 @@
 import bytes { Bytes }
 import server/store
 import ./names { Bus, Student }
+import ./transfer { Answer, Transfer, TransferId }
 
 // Something that a bus did.
-pub type Event = signed_in(Student) | signed_out(Student)
+pub type Event =
+  | signed_in(Student)
+  | signed_out(Student)
+  | offered(student: Student, to: Bus)
+  | accepted(TransferId)
+  | called_off(TransferId)
 
 pub Event is Bytes
 
 pub type Trip {
   // The buses that have each student signed in.
   seats: store.Table<Student, Set<Bus>> = store.Table(),
+  pub readonly transfers: store.Table<TransferId, Transfer> = store.Table(),
 }
 
 pub Trip is store.Tables
@@ -21,11 +28,73 @@ pub fn Trip.buses_of(self, student: Student) -> Set<Bus> { @seats.get(student) e
 
 pub fn Trip.is_aboard(self, student: Student, bus: Bus) -> Bool { @buses_of(student).has(bus) }
 
+pub fn Trip.transfer(self, id: TransferId) -> Transfer {
+  @transfers.get(id) else panic("an offer is learned before anything that's said about it")
+}
+
+// A bus has at most one unsettled offer of a student.
+pub fn Trip.open_offer(self, student: Student, from: Bus) -> (TransferId, Transfer)? {
+  for row in @transfers.all().under(from).reversed() {
+    offer = row.value()
+    if offer.student == student and not offer.is_settled() { return (row.key(), offer) }
+  }
+
+  none
+}
+
 pub fn Trip.apply(edit self, bus: Bus, event: Event) {
+  // A transfer's answer is final. Only the receiving bus gives it, and only the other cancels.
+  claim every id: TransferId {
+    if (old self).transfers.row(id) is some(was) {
+      @transfers.row(id) is some(now)
+        and now.student == was.student
+        and now.from == was.from
+        and now.to == was.to
+        and (now.answer == was.answer
+          or (was.answer is :awaited and bus == was.to and says(event, id, now.answer)))
+        and (now.is_canceled == was.is_canceled
+          or (now.is_canceled and bus == was.from and event == :called_off(id)))
+    }
+  }
+
+  // A new transfer starts with nothing agreed.
+  claim every id: TransferId {
+    if (old self).transfers.row(id) is none and @transfers.row(id) is some(now) {
+      now.answer is :awaited and not now.is_canceled
+    }
+  }
+
+  // Nothing that's said about a transfer after its answer moves anyone.
+  claim if event is :accepted(id) | :called_off(id)
+      and (old self).transfers.row(id)?.answer != Answer.awaited {
+    identical(@seats, old @seats)
+  }
+
   match event {
     :signed_in(student) => @seat(student, bus)
     :signed_out(student) => @unseat(student, bus)
+    :offered(student, to) => {
+      @transfers.insert((bus, @transfers.count_under(bus) + 1), Transfer(student, bus, to))
+    }
+    :accepted(id) => {
+      var offer = @transfer(id)
+      if offer.accept(bus) {
+        @unseat(offer.student, offer.from)
+        @seat(offer.student, offer.to)
+      }
+
+      @transfers.put(id, offer)
+    }
+    :called_off(id) => {
+      var offer = @transfer(id)
+      offer.call_off(bus)
+      @transfers.put(id, offer)
+    }
   }
+}
+
+spec fn says(event: Event, id: TransferId, answer: Answer) -> Bool {
+  if answer is :accepted { event == :accepted(id) } else { event == :called_off(id) }
 }
 
 fn Trip.seat(edit self, student: Student, bus: Bus) {
