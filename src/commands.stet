@@ -14,9 +14,17 @@ pub table Refusal | advice: Str {
   no_offer        | "no such offer is open, so see transfers"
   canceled        | "the other bus has canceled that offer, so decline it to confirm"
   already_off     | "this bus has called that off, and the other has yet to confirm"
+  unsettled       | "this bus has a transfer to settle first, so see transfers"
+  doors_closed    | "this bus's doors are closed, and only open can change that"
+  doors_open      | "this bus's doors are already open"
+  bus_closed      | "that bus has closed its doors"
+  out_of_touch    | "that bus hasn't yet heard that this one reopened, so try again"
 }
 
 pub fn decide(setup: Setup, trip: Trip, command: Command) -> Event fails Refusal {
+  claim if succeeds and result is :offered(_, to) { trip.doors.can_offer(setup.bus, to) }
+
+  if trip.doors.of(setup.bus).is_closed and command is not :open_doors { fail :doors_closed }
   match command {
     :sign_in(id) => {
       student = find_student(setup, id)
@@ -32,6 +40,10 @@ pub fn decide(setup: Setup, trip: Trip, command: Command) -> Event fails Refusal
       student = find_student(setup, id)
       to = find_peer(setup, name)
       check_can_release(setup, trip, student)
+      if not trip.doors.can_offer(setup.bus, to) {
+        fail if trip.doors.of(to).is_closed { :bus_closed } else { :out_of_touch }
+      }
+
       :offered(student, to)
     }
     :accept(id, name) => {
@@ -50,6 +62,15 @@ pub fn decide(setup: Setup, trip: Trip, command: Command) -> Event fails Refusal
       (transfer_id, offer) = trip.open_offer(find_student(setup, id), setup.bus) else fail :no_offer
       if offer.is_canceled { fail :already_off }
       :called_off(transfer_id)
+    }
+    :close_doors => {
+      // Other buses don't wait for a closed one, so it mustn't still need an answer from them.
+      if not trip.unsettled_transfers(setup.bus).is_empty() { fail :unsettled }
+      :closed_doors
+    }
+    :open_doors => {
+      if not trip.doors.of(setup.bus).is_closed { fail :doors_open }
+      :opened_doors
     }
   }
 }

@@ -77,3 +77,30 @@ test "two buses in conflict can't both take the student from each other" {
   expect buses.ask("blue", "accept s1 red") == ["ERR in_transfer"]
   expect buses.ask("red", "accept s1 blue") == ["ERR in_transfer"]
 }
+
+test "a bus can't close its doors on a transfer that it knows is unsettled" {
+  var buses = buses_with_offer()
+  expect buses.ask(each("red", "blue"), "close") == ["ERR unsettled"]
+  buses.tell("green", ["close"])
+}
+
+test "a closed bus can do nothing but open, and isn't offered anyone" {
+  var buses = Fleet(["red", "blue"])
+  expect buses.ask("blue", "open") == ["ERR doors_open"]
+  buses.tell("blue", ["in s2", "close"])
+  buses.tell("red", ["in s1"])
+  buses.settle()
+  expect buses.ask("blue", each("in s3", "out s2", "offer s2 red", "close")) == ["ERR doors_closed"]
+  expect buses.ask("red", "offer s1 blue") == ["ERR bus_closed"]
+  expect buses.ask("red", "count")[1] == "blue: 1 aboard, doors closed (not heard from)"
+}
+
+test "a bus that reopens makes no offer until the other has heard" {
+  var buses = Fleet(["red", "blue"])
+  buses.tell("red", ["in s1", "close"])
+  buses.settle()
+  buses.tell("red", ["open"])
+  expect buses.ask("red", "offer s1 blue") == ["ERR out_of_touch"]
+  buses.settle()
+  buses.tell("red", ["offer s1 blue"])
+}

@@ -7,6 +7,8 @@ pub type Command =
   | accept(student: Text, from: Text)
   | decline(student: Text, from: Text)
   | cancel(student: Text)
+  | close_doors
+  | open_doors
 
 pub type Query = aboard | count | missing | transfers | help
 pub type Request = command(Command) | query(Query)
@@ -18,6 +20,8 @@ pub const help: [Str] = [
   "accept STUDENT BUS   take the student that a bus has offered",
   "decline STUDENT BUS  turn down a bus's offer, or confirm its cancellation",
   "cancel STUDENT       withdraw an offer, or confirm that a declined one is off",
+  "close                close the doors, to get ready to leave",
+  "open                 open them again",
   "transfers            the transfers to and from this bus",
   "aboard               who is on this bus",
   "count                the trip's total, each bus's count, and any conflicts",
@@ -32,6 +36,8 @@ pub fn parse(line: [u8]) -> Request? {
     ["accept", student, bus] => :command(:accept(student, bus))
     ["decline", student, bus] => :command(:decline(student, bus))
     ["cancel", student] => :command(:cancel(student))
+    ["close"] => :command(:close_doors)
+    ["open"] => :command(:open_doors)
     ["transfers"] => :query(:transfers)
     ["aboard"] => :query(:aboard)
     ["count"] => :query(:count)

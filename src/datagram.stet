@@ -53,5 +53,7 @@ fn belongs(setup: Setup, event: Event) -> Bool {
     :signed_in(student) | :signed_out(student) => setup.roster.has(student)
     :offered(student, to) => setup.roster.has(student) and setup.buses().has(to)
     :accepted((from, _)) | :called_off((from, _)) => setup.buses().has(from)
+    :saw_doors(bus, _) => setup.buses().has(bus)
+    :closed_doors | :opened_doors => true
   }
 }

@@ -63,7 +63,17 @@ pub fn absorb(setup: Setup, edit state: State, news: News) -> Bool fails Dispute
     }
   }
 
+  acknowledge_doors(setup, edit state)
   has_learned
+}
+
+// An acknowledgment is an event, so whoever has it also has every offer that this bus made before.
+fn acknowledge_doors(setup: Setup, edit state: State) {
+  for peer in setup.peers {
+    if not state.trip.doors.has_seen(setup.bus, peer) {
+      state.record(setup.bus, :saw_doors(peer, state.trip.doors.of(peer).turn))
+    }
+  }
 }
 
 // Pairs each bus with its mark.

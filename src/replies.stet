@@ -30,6 +30,9 @@ pub fn done(setup: Setup, trip: Trip, event: Event) -> Reply {
     :accepted(id) | :called_off(id) => {
       Reply { headline: "OK {describe_transfer(setup, trip.transfer(id))}" }
     }
+    :closed_doors => Reply { headline: "OK the doors are closed, but ask leave before you go" }
+    :opened_doors => Reply { headline: "OK the doors are open" }
+    :saw_doors(_, _) => panic("no command acknowledges another bus's doors")
   }
 }
 
@@ -80,7 +83,8 @@ fn totals(setup: Setup, trip: Trip) -> Text {
 fn describe_bus(setup: Setup, trip: Trip, heard: Map<Bus, Contact>, bus: Bus) -> Text {
   aboard = headcount.aboard(setup.roster, trip, bus)
   source: Text = if bus == setup.bus { "this bus" } else { describe_contact(heard.get(bus)) }
-  "{bus}: {aboard.size} aboard ({source})"
+  doors = if trip.doors.of(bus).is_closed { ", doors closed" } else { "" }
+  "{bus}: {aboard.size} aboard{doors} ({source})"
 }
 
 fn describe_contact(contact: Contact?) -> Text {

@@ -1,6 +1,7 @@
 // What one server knows about the trip. It changes only by applying the events of each bus.
 import bytes { Bytes }
 import server/store
+import ./doors { Doors }
 import ./names { Bus, Student }
 import ./transfer { Answer, Transfer, TransferId }
 
@@ -11,6 +12,9 @@ pub type Event =
   | offered(student: Student, to: Bus)
   | accepted(TransferId)
   | called_off(TransferId)
+  | closed_doors
+  | opened_doors
+  | saw_doors(bus: Bus, turn: Size)
 
 pub Event is Bytes
 
@@ -18,6 +22,7 @@ pub type Trip {
   // The buses that have each student signed in.
   seats: store.Table<Student, Set<Bus>> = store.Table(),
   pub readonly transfers: store.Table<TransferId, Transfer> = store.Table(),
+  pub readonly doors: Doors = Doors(),
 }
 
 pub Trip is store.Tables
@@ -30,6 +35,10 @@ pub fn Trip.is_aboard(self, student: Student, bus: Bus) -> Bool { @buses_of(stud
 
 pub fn Trip.transfer(self, id: TransferId) -> Transfer {
   @transfers.get(id) else panic("an offer is learned before anything that's said about it")
+}
+
+pub fn Trip.unsettled_transfers(self, bus: Bus) -> List<Transfer> {
+  @transfers.all().values().filter(offer => offer.involves(bus) and not offer.is_settled())
 }
 
 // A bus has at most one unsettled offer of a student.
@@ -90,6 +99,9 @@ pub fn Trip.apply(edit self, bus: Bus, event: Event) {
       offer.call_off(bus)
       @transfers.put(id, offer)
     }
+    :closed_doors => @doors.turn(bus, is_closed: true)
+    :opened_doors => @doors.turn(bus, is_closed: false)
+    :saw_doors(other, turn) => @doors.acknowledge(bus, other, turn)
   }
 }
 
