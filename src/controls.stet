@@ -10,7 +10,7 @@ pub type Command =
   | close_doors
   | open_doors
 
-pub type Query = aboard | count | missing | transfers | help
+pub type Query = aboard | count | missing | transfers | leave | help
 pub type Request = command(Command) | query(Query)
 
 pub const help: [Str] = [
@@ -22,6 +22,7 @@ pub const help: [Str] = [
   "cancel STUDENT       withdraw an offer, or confirm that a declined one is off",
   "close                close the doors, to get ready to leave",
   "open                 open them again",
+  "leave                whether this bus may leave, or why not",
   "transfers            the transfers to and from this bus",
   "aboard               who is on this bus",
   "count                the trip's total, each bus's count, and any conflicts",
@@ -42,6 +43,7 @@ pub fn parse(line: [u8]) -> Request? {
     ["aboard"] => :query(:aboard)
     ["count"] => :query(:count)
     ["missing"] => :query(:missing)
+    ["leave"] => :query(:leave)
     ["help"] => :query(:help)
     else => none
   }

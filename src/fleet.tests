@@ -51,6 +51,10 @@ pub fn Fleet.tell(edit self, bus: Bus, lines: [Str]) {
   for line in lines { expect @ask(bus, line)[0].starts_with("OK") }
 }
 
+pub fn Fleet.is_cleared(edit self, bus: Bus) -> Bool {
+  @ask(bus, "leave")[0].starts_with("CLEARED")
+}
+
 // Has `to` poll `from`, and returns the answer without delivering it.
 pub fn Fleet.news(self, from: Bus, to: Bus) -> News? {
   :poll(marks) = exchange.poll(@servers[to].setup, @servers[to].state) else panic("that's a poll")

@@ -50,6 +50,8 @@ fn is_ok(reply: [Text]) -> Bool {
   reply.first() is some(headline) and headline.starts_with("OK")
 }
 
+fn is_cleared(bus: Str) -> Bool { ask(bus, "leave")[0].starts_with("CLEARED") }
+
 // Types lines that have to succeed.
 fn tell(bus: Str, lines: [Str]) {
   for line in lines { expect is_ok(ask(bus, line)) }
@@ -165,5 +167,47 @@ test "a server with another key or another trip isn't believed" {
       "  green: 0 aboard (ignored: its trip name, roster or list of buses differs from ours)",
       "  red: 0 aboard (this bus)",
     ]
+  })
+}
+
+test "neither silence nor a restart clears a bus whose offer was lost" {
+  with_buses(["red", "blue"], () => {
+    partition([host("red")])
+    tell("red", ["in s1", "offer s1 blue"])
+    tell("blue", ["close"])
+    wait(2h)
+    for bus in ["red", "blue"] {
+      expect not is_cleared(bus)
+      host(bus).power_loss()
+      host(bus).start()
+      expect not is_cleared(bus)
+    }
+
+    heal_network()
+    wait(1s)
+    expect not is_cleared("red") and not is_cleared("blue")
+    tell("blue", ["open", "accept s1 red", "close"])
+    wait(1s)
+    tell("red", ["close"])
+    expect is_cleared("red") and is_cleared("blue")
+  })
+}
+
+test "whatever fails as an acceptance races a cancellation, the buses end up agreeing" {
+  set_time_limit(120s)
+  with_buses(["red", "blue"], () => {
+    tell("red", ["in s1", "offer s1 blue"])
+    wait(500ms)
+    (acceptance, _) = simulate(() => {
+      replies = tasks.all(() => ask("blue", "accept s1 red"), () => ask("red", "cancel s1"))
+      wait(500ms)
+      replies
+    })
+
+    wait(1s)
+    expect ask("red", "transfers") == ask("blue", "transfers")
+    has_moved = ask("blue", "aboard").has("  s1 (Ann)")
+    expect ask("red", "aboard").has("  s1 (Ann)") != has_moved
+    expect has_moved or not is_ok(acceptance)
   })
 }

@@ -2,6 +2,7 @@
 import ./commands { Refusal }
 import ./contacts { Contact }
 import ./controls { Query }
+import ./departure
 import ./headcount
 import ./names { Bus, Student }
 import ./setup { Setup }
@@ -60,6 +61,7 @@ pub fn answer(setup: Setup, trip: Trip, heard: Map<Bus, Contact>, query: Query) 
         details: ours.map(offer => describe_transfer(setup, offer)),
       }
     }
+    :leave => leave(setup, trip, heard)
     :help => Reply { headline: "OK commands", details: controls.help.map(line => "{line}") }
   }
 }
@@ -70,6 +72,34 @@ fn count(setup: Setup, trip: Trip, heard: Map<Bus, Contact>) -> Reply {
   Reply {
     headline: "OK {totals(setup, trip)}",
     details: buses + conflicts.map(student => describe_conflict(setup, trip, student)),
+  }
+}
+
+fn leave(setup: Setup, trip: Trip, heard: Map<Bus, Contact>) -> Reply {
+  holds = departure.holds(setup, trip)
+  if holds.is_empty() {
+    aboard = headcount.aboard(setup.roster, trip, setup.bus)
+    return Reply {
+      headline: "CLEARED {setup.bus} may leave with {aboard.size} aboard",
+      details: ["the trip has {totals(setup, trip)}"],
+    }
+  }
+
+  Reply {
+    headline: "HOLD {setup.bus} may not leave",
+    details: holds.map(hold => describe_hold(setup, trip, heard, hold)),
+  }
+}
+
+fn describe_hold(setup: Setup, trip: Trip, heard: Map<Bus, Contact>, hold: departure.Hold) -> Text {
+  match hold {
+    :doors_open => "the doors are open"
+    :unconfirmed(bus) => {
+      contact = describe_contact(heard.get(bus))
+      "{bus} has yet to confirm that it has no offer for this bus ({contact})"
+    }
+    :transfer(offer) => describe_transfer(setup, offer)
+    :conflict(student) => describe_conflict(setup, trip, student)
   }
 }
 

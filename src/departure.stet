@@ -1,0 +1,44 @@
+// Decides whether a bus may leave.
+import ./headcount
+import ./names { Bus, Student }
+import ./setup { Setup }
+import ./transfer { Transfer, TransferId }
+import ./trip { Trip }
+
+// A reason to stay.
+pub type Hold = doors_open | unconfirmed(Bus) | transfer(Transfer) | conflict(Student)
+
+// The bus is cleared if there are none. This has no clock, so waiting can't clear a bus.
+pub fn holds(setup: Setup, trip: Trip) -> List<Hold> {
+  // Each of a cleared bus's transfers was accepted, or called off by both sides.
+  claim if result.is_empty() {
+    every id: TransferId {
+      if trip.transfers.row(id) is some(offer)
+          and (offer.from == setup.bus or offer.to == setup.bus) {
+        offer.answer is :accepted or (offer.answer is :declined and offer.is_canceled)
+      }
+    }
+  }
+
+  claim result.is_empty()
+    == (trip.doors.of(setup.bus).is_closed
+      and setup.peers.all(peer => trip.doors.has_all_offers(peer, setup.bus))
+      and trip.unsettled_transfers(setup.bus).is_empty()
+      and conflicts_aboard(setup, trip).is_empty())
+
+  var found = List<Hold>()
+  if trip.doors.of(setup.bus).is_closed {
+    unconfirmed = setup.peers.filter(peer => not trip.doors.has_all_offers(peer, setup.bus))
+    found.append(unconfirmed.map(peer => Hold.unconfirmed(peer)))
+  } else {
+    found.push(:doors_open)
+  }
+
+  found.append(trip.unsettled_transfers(setup.bus).map(offer => Hold.transfer(offer)))
+  found.append(conflicts_aboard(setup, trip).map(student => Hold.conflict(student)))
+  found
+}
+
+fn conflicts_aboard(setup: Setup, trip: Trip) -> List<Student> {
+  headcount.conflicts(setup.roster, trip).filter(student => trip.is_aboard(student, setup.bus))
+}
