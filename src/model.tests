@@ -1,0 +1,128 @@
+// Checks the servers against an observer who sees every chaperone at once. The observer is written
+// from the spec, and goes only by what was typed and whether the reply was OK.
+import random
+import ./exchange { News }
+import ./fleet { Fleet }
+import ./names { Bus }
+
+const all_buses: List<Bus> = ["red", "blue", "green"]
+const students: List<Text> = ["s1", "s2"]
+
+type Verb = sign_in | sign_out | offer | accept | decline | cancel | close | open
+data Action { bus: Bus, verb: Verb, student: Text, other: Bus }
+
+fn Action.line(self) -> Text {
+  match @verb {
+    :sign_in => "in {@student}"
+    :sign_out => "out {@student}"
+    :offer | :accept | :decline => "{@verb.name} {@student} {@other}"
+    :cancel => "cancel {@student}"
+    :close | :open => @verb.name
+  }
+}
+
+// A student, the bus that offered them, and the bus that they were offered to.
+type Move = (Text, Bus, Bus)
+
+data Observer {
+  seats: Set<(Text, Bus)> = Set(),
+  pending: Map<Move, Set<Bus>> = Map(),  // with the sides that have called it off
+}
+
+fn Observer.see(edit self, action: Action) {
+  Action { bus, verb, student, other } = action
+  match verb {
+    :sign_in => _ = @seats.add((student, bus))
+    :sign_out => _ = @seats.swap_remove((student, bus))
+    :offer => @pending[(student, bus, other)] = Set()
+    :accept => {
+      expect @pending.swap_remove((student, other, bus)) is not none
+      expect @seats.swap_remove((student, other))
+      @seats.add((student, bus))
+    }
+    :decline => @call_off((student, other, bus), bus)
+    :cancel => for to in all_buses { @call_off((student, bus, to), bus) }
+    :close | :open => {}
+  }
+}
+
+fn Observer.call_off(edit self, move: Move, side: Bus) {
+  edit sides = @pending.get(move) else return
+  sides.add(side)
+  if sides.size == 2 { _ = @pending.swap_remove(move) }
+}
+
+fn Observer.has_pending(self, bus: Bus) -> Bool {
+  @pending.any((move, _) => move.1 == bus or move.2 == bus)
+}
+
+fn Observer.buses_of(self, student: Text) -> List<Bus> {
+  all_buses.filter(bus => @seats.has((student, bus)))
+}
+
+// Any message that was ever sent may arrive at any later time, or never.
+data World { buses: Fleet, observer: Observer = Observer {}, sent: List<(News, Bus)> = [] }
+
+fn World.act(edit self, action: Action) {
+  if @buses.ask(action.bus, action.line())[0].starts_with("OK") { @observer.see(action) }
+}
+
+fn World.take_random_step(edit self, edit rng: random.Rng) {
+  var order = copy all_buses
+  rng.shuffle(edit order)
+  (bus, other) = (order[0], order[1])
+  match rng.below(8) {
+    0 | 1 => {
+      news = @buses.news(other, bus) else return
+      @sent.push((news, bus))
+      if rng.below(3) > 0 { _ = @buses.deliver(news, bus) }
+    }
+    2 => if rng.choice(@sent) is some((news, to)) { _ = @buses.deliver(news, to) }
+    else => {
+      verb = Verb.all[rng.below(Verb.all.size)]
+
+      // After her first sign-in, s1 only moves by transfer.
+      student = if verb is :sign_in | :sign_out { students[1] } else { students[rng.below(2)] }
+      @act(Action { bus, verb, student, other })
+    }
+  }
+}
+
+fn World.check_at_any_moment(edit self) {
+  for bus in all_buses {
+    expect not (@buses.is_cleared(bus) and @observer.has_pending(bus))
+    expect @buses.servers[bus].state.trip.buses_of("s1").size == 1
+  }
+}
+
+fn World.check_once_settled(edit self) {
+  observer = copy @observer
+  total = students.count(student => observer.buses_of(student).size > 0)
+  conflicts = students.filter(student => observer.buses_of(student).size > 1)
+  for bus in all_buses {
+    expect @buses.ask(bus, "count")[0]
+      == "OK {total} of 3 aboard, {3 - total} missing, {conflicts.size} in conflict"
+    for student in students {
+      expect @buses.servers[bus].state.trip.buses_of(student) == Set.of(observer.buses_of(student))
+    }
+
+    has_conflict = conflicts.any(student => observer.seats.has((student, bus)))
+    expect @buses.is_cleared(bus) == not (observer.has_pending(bus) or has_conflict)
+  }
+}
+
+test "the servers keep the rules however messages are lost, repeated and reordered" {
+  set_time_limit(120s)
+  var rng = random.new(each(0..200)), world = World { buses: Fleet(all_buses) }
+  world.act(Action { bus: "red", verb: :sign_in, student: "s1", other: "blue" })
+  world.buses.settle()
+  for _ in 0..600 {
+    world.take_random_step(edit rng)
+    world.check_at_any_moment()
+  }
+
+  world.buses.settle()
+  for bus in all_buses { _ = world.buses.ask(bus, "close") }
+  world.buses.settle()
+  world.check_once_settled()
+}
