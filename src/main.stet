@@ -8,13 +8,14 @@ import system
 import tasks
 import server/config
 import server/listener
+import server/rules
 import server/saved_state
 import ./contacts { Contacts, Logbook }
 import ./link { Link }
 import ./names { Bus }
 import ./roster
 import ./setup { max_buses, Setup }
-import ./state { database }
+import ./state { database, Owner }
 import ./talk
 
 const min_key_size = 16
@@ -58,6 +59,17 @@ fn read_key() -> keys.Key {
   key
 }
 
+// Another count's records could clear this bus with students who boarded yesterday.
+fn claim_records(owner: Owner) {
+  if database.state().owner is none {
+    database.change(rules.no_caller(), (state, _) => state.owner = owner)
+  }
+
+  if database.state().owner != owner {
+    fail config.exit_error(2, "the data folder is for another bus, trip, roster or list of buses")
+  }
+}
+
 fn exchange_with_peers(link: Link) {
   link.run()
   if not tasks.is_canceled() {
@@ -95,6 +107,7 @@ fn main() {
   }
 
   with saved_state.Store = database.open_in(options.data.path()), Contacts = Logbook() {
+    claim_records(Owner { bus: setup.bus, fingerprint: link.fingerprint })
     database.upkeep().run(() => serve(options, link))
   }
 }

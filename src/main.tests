@@ -211,3 +211,14 @@ test "whatever fails as an acceptance races a cancellation, the buses end up agr
     expect has_moved or not is_ok(acceptance)
   })
 }
+
+test "a server doesn't start on the records of another bus or trip" {
+  with_buses(["red", "blue"], () => {
+    tell("red", ["in s1"])
+    host("red").send_sigterm()
+    line =
+      each(arguments("blue", ["red"]), arguments("red", ["blue"], trip: "farm"), arguments("red"))
+    run = host("red").run_command(line)
+    expect run.exit_code == 2 and run.stderr.contains("the data folder is for another")
+  })
+}

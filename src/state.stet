@@ -5,7 +5,11 @@ import ./journal { Journal }
 import ./names { Bus }
 import ./trip { Event, Trip }
 
+// The bus and the trip whose records these are.
+pub data Owner { bus: Bus, fingerprint: u64 }
+
 pub type State {
+  pub owner: Owner? = none,
   pub readonly journal: Journal = Journal(),
   pub readonly trip: Trip = Trip(),  // what the journal's events add up to
 }
