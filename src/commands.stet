@@ -2,6 +2,7 @@
 import ./controls { Command }
 import ./names { Bus, Student }
 import ./setup { Setup }
+import ./state { State }
 import ./transfer { Transfer, TransferId }
 import ./trip { Event, Trip }
 
@@ -19,9 +20,18 @@ pub table Refusal | advice: Str {
   doors_open      | "this bus's doors are already open"
   bus_closed      | "that bus has closed its doors"
   out_of_touch    | "that bus hasn't yet heard that this one reopened, so try again"
+  recovering      | "this server is fetching its lost records from the other buses, so see leave"
 }
 
-pub fn decide(setup: Setup, trip: Trip, command: Command) -> Event fails Refusal {
+// Returns the event that it recorded.
+pub fn run(setup: Setup, edit state: State, command: Command) -> Event fails Refusal {
+  if not state.recovering_from.is_empty() { fail :recovering }
+  event = decide(setup, state.trip, command)
+  state.record(setup.bus, event)
+  event
+}
+
+fn decide(setup: Setup, trip: Trip, command: Command) -> Event fails Refusal {
   claim if succeeds and result is :offered(_, to) { trip.doors.can_offer(setup.bus, to) }
 
   if trip.doors.of(setup.bus).is_closed and command is not :open_doors { fail :doors_closed }

@@ -2,6 +2,10 @@
 // is, and why a bus is silent. No decision depends on it.
 import ./names { Bus }
 
+// Only the server with more events can see a dispute. To the other, its polls look fine, and would
+// hide its complaints.
+const dispute_lasts = 2s
+
 pub type Standing = in_step | other_trip | disputed(Bus)
 
 // The latest message from a bus.
@@ -14,6 +18,12 @@ pub shared port Contacts = Logbook { note, as_of }
 pub fn Logbook.new() -> Logbook { Logbook {} }
 
 pub fn Logbook.note(edit self, bus: Bus, standing: Standing, now: MonotonicTime) {
+  if standing is :in_step
+      and @latest.get(bus) is some((:disputed(_), heard))
+      and now - heard < dispute_lasts {
+    return
+  }
+
   @latest[bus] = (standing, now)
 }
 

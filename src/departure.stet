@@ -2,18 +2,24 @@
 import ./headcount
 import ./names { Bus, Student }
 import ./setup { Setup }
+import ./state { State }
 import ./transfer { Transfer, TransferId }
 import ./trip { Trip }
 
 // A reason to stay.
-pub type Hold = doors_open | unconfirmed(Bus) | transfer(Transfer) | conflict(Student)
+pub type Hold =
+  | recovering_from(Bus)
+  | doors_open
+  | unconfirmed(Bus)
+  | transfer(Transfer)
+  | conflict(Student)
 
 // The bus is cleared if there are none. This has no clock, so waiting can't clear a bus.
-pub fn holds(setup: Setup, trip: Trip) -> List<Hold> {
+pub fn holds(setup: Setup, state: State) -> List<Hold> {
   // Each of a cleared bus's transfers was accepted, or called off by both sides.
   claim if result.is_empty() {
     every id: TransferId {
-      if trip.transfers.row(id) is some(offer)
+      if state.trip.transfers.row(id) is some(offer)
           and (offer.from == setup.bus or offer.to == setup.bus) {
         offer.answer is :accepted or (offer.answer is :declined and offer.is_canceled)
       }
@@ -21,12 +27,14 @@ pub fn holds(setup: Setup, trip: Trip) -> List<Hold> {
   }
 
   claim result.is_empty()
-    == (trip.doors.of(setup.bus).is_closed
-      and setup.peers.all(peer => trip.doors.has_all_offers(peer, setup.bus))
-      and trip.unsettled_transfers(setup.bus).is_empty()
-      and conflicts_aboard(setup, trip).is_empty())
+    == (state.recovering_from.is_empty()
+      and state.trip.doors.of(setup.bus).is_closed
+      and setup.peers.all(peer => state.trip.doors.has_all_offers(peer, setup.bus))
+      and state.trip.unsettled_transfers(setup.bus).is_empty()
+      and conflicts_aboard(setup, state.trip).is_empty())
 
-  var found = List<Hold>()
+  trip = state.trip
+  var found = state.recovering_from.map(peer => Hold.recovering_from(peer))
   if trip.doors.of(setup.bus).is_closed {
     unconfirmed = setup.peers.filter(peer => not trip.doors.has_all_offers(peer, setup.bus))
     found.append(unconfirmed.map(peer => Hold.unconfirmed(peer)))

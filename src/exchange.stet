@@ -20,7 +20,11 @@ pub type Message =
   | dispute(Dispute)
 
 // Some of the events that follow the marks of a poll.
-pub data News is Bytes { after: List<Mark>, entries: List<Entry> }
+pub data News is Bytes {
+  after: List<Mark>,
+  entries: List<Entry> = [],
+  yours: Size = 0,  // how many of the polling bus's own events the sender has
+}
 
 // Two servers have different events from this bus under the same number.
 pub data Dispute { bus: Bus }
@@ -32,8 +36,8 @@ pub fn poll(setup: Setup, state: State) -> Message {
 }
 
 // Returns none if the server that polled lacks nothing.
-pub fn news_for(setup: Setup, state: State, marks: [Mark]) -> News? fails Dispute {
-  var news = News { after: marks, entries: [] }
+pub fn news_for(setup: Setup, state: State, peer: Bus, marks: [Mark]) -> News? fails Dispute {
+  var news = News { after: marks, yours: state.journal.count(peer) }
   for entry in state.journal.entries_after(check_marks(setup, state, marks), max_entries) {
     news.entries.push(entry)
     if bytes.encode(news).size > max_news_size {
@@ -52,6 +56,10 @@ pub fn absorb(setup: Setup, edit state: State, news: News) -> Bool fails Dispute
   after = check_marks(setup, state, news.after)
   if after.any((bus, mark) => mark.count > state.journal.count(bus)) { return false }
 
+  if state.recovering_from.is_empty() and news.yours > state.journal.count(setup.bus) {
+    state.recovering_from = setup.peers
+  }
+
   var has_learned = false
   for entry in news.entries {
     if state.journal.event(entry.bus, entry.number) is some(known) {
@@ -67,8 +75,16 @@ pub fn absorb(setup: Setup, edit state: State, news: News) -> Bool fails Dispute
   has_learned
 }
 
+// Stops waiting for a peer if its poll shows that it has no more of this bus's events.
+pub fn advance_recovery(setup: Setup, edit state: State, peer: Bus, marks: [Mark]) fails Dispute {
+  if check_marks(setup, state, marks)[setup.bus].count > state.journal.count(setup.bus) { return }
+  state.recovering_from.retain(bus => bus != peer)
+  acknowledge_doors(setup, edit state)
+}
+
 // An acknowledgment is an event, so whoever has it also has every offer that this bus made before.
 fn acknowledge_doors(setup: Setup, edit state: State) {
+  if not state.recovering_from.is_empty() { return }
   for peer in setup.peers {
     if not state.trip.doors.has_seen(setup.bus, peer) {
       state.record(setup.bus, :saw_doors(peer, state.trip.doors.of(peer).turn))

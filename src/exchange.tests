@@ -53,3 +53,51 @@ test "a fingerprint covers the trip's name, its buses and its students, in any o
   )
   expect other.fingerprint() != red.fingerprint()
 }
+
+test "a server that lost its disk does nothing until every bus has returned its events" {
+  var buses = Fleet(["red", "blue", "green"])
+  buses.tell("red", ["in s1", "close"])
+  buses.settle()
+  buses.tell("red", ["open", "in s2"])
+  buses.pass("red", "green")
+  buses.tell("blue", ["close"])
+
+  // From blue's copy alone, red would seem to be cleared.
+  buses.servers["red"].state = State()
+  buses.pass("blue", "red")
+  buses.report("blue", "red")
+  buses.report("green", "red")
+  expect buses.ask("red", "open") == ["ERR recovering"]
+  expect buses.ask("red", "leave") == [
+    "HOLD red may not leave",
+    "this server lost its records, and green may have more (not heard from)",
+  ]
+
+  buses.pass("green", "red")
+  buses.report("green", "red")
+  buses.tell("red", ["in s3"])
+  buses.settle()
+  expect buses.ask("blue", "missing") == ["OK 0 missing"]
+  expect buses.is_cleared("blue")
+}
+
+test "news that was sent before a disk was lost is ignored" {
+  var buses = Fleet(["red", "blue"])
+  buses.tell("blue", ["in s1"])
+  buses.settle()
+  buses.tell("blue", ["in s2"])
+  late = buses.news("blue", "red")
+  buses.servers["red"].state = State()
+  expect not buses.deliver(late, "red")
+}
+
+test "a server that acts before it learns of its lost events is disputed" {
+  var buses = Fleet(["red", "blue"])
+  buses.tell("red", ["in s1", "in s2"])
+  buses.settle()
+  buses.servers["red"].state = State()
+  late = buses.news("blue", "red")
+  buses.tell("red", ["in s3"])
+  expect buses.news("blue", "red") fails Dispute { bus: "red" }
+  expect buses.deliver(late, "red") fails Dispute { bus: "red" }
+}

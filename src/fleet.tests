@@ -3,6 +3,7 @@
 import ./commands
 import ./controls
 import ./exchange { News }
+import ./journal { Mark }
 import ./names { Bus }
 import ./replies
 import ./roster
@@ -30,13 +31,12 @@ pub fn Fleet.new(buses: [Bus]) -> Fleet {
 pub fn Fleet.ask(edit self, bus: Bus, line: Str) -> List<Text> {
   edit server = @servers[bus]
   reply = match controls.parse(line) else panic("tests type real commands") {
-    :query(query) => replies.answer(server.setup, server.state.trip, Map(), query)
+    :query(query) => replies.answer(server.setup, server.state, Map(), query)
     :command(command) => {
-      event = commands.decide(server.setup, server.state.trip, command) catch refusal {
+      event = commands.run(server.setup, edit server.state, command) catch refusal {
         return ["ERR {refusal.name}"]
       }
 
-      server.state.record(bus, event)
       replies.done(server.setup, server.state.trip, event)
     }
   }
@@ -57,13 +57,24 @@ pub fn Fleet.is_cleared(edit self, bus: Bus) -> Bool {
 
 // Has `to` poll `from`, and returns the answer without delivering it.
 pub fn Fleet.news(self, from: Bus, to: Bus) -> News? {
-  :poll(marks) = exchange.poll(@servers[to].setup, @servers[to].state) else panic("that's a poll")
-  exchange.news_for(@servers[from].setup, @servers[from].state, marks)
+  exchange.news_for(@servers[from].setup, @servers[from].state, to, @marks(to))
+}
+
+fn Fleet.marks(self, bus: Bus) -> List<Mark> {
+  :poll(marks) = exchange.poll(@servers[bus].setup, @servers[bus].state) else panic("that's a poll")
+  marks
 }
 
 pub fn Fleet.deliver(edit self, news: News?, to: Bus) -> Bool {
   edit server = @servers[to]
   exchange.absorb(server.setup, edit server.state, news else return false)
+}
+
+// Has `from` poll `to`, which may be recovering.
+pub fn Fleet.report(edit self, from: Bus, to: Bus) {
+  marks = @marks(from)
+  edit server = @servers[to]
+  exchange.advance_recovery(server.setup, edit server.state, from, marks)
 }
 
 // Tells `to` all that `from` knows.

@@ -9,6 +9,7 @@ import server/rules
 import ./contacts { Contacts, Standing }
 import ./datagram { Envelope }
 import ./exchange { Dispute, Message, News }
+import ./journal { Mark }
 import ./names { Bus }
 import ./setup { Setup }
 import ./state { database }
@@ -93,7 +94,8 @@ fn Link.handle_envelope(self, envelope: Envelope) -> Standing fails Dispute {
 
   match message {
     :poll(marks) => {
-      news = exchange.news_for(@setup, database.state(), marks)
+      if database.state().recovering_from.has(sender) { @advance_recovery(sender, marks) }
+      news = exchange.news_for(@setup, database.state(), sender, marks)
       if news is some(found) { @send(sender, :news(found)) }
     }
     // There may be more. Asking only after progress keeps repeated news from multiplying.
@@ -114,5 +116,15 @@ fn Link.save(self, news: News) -> Bool fails Dispute {
   ) catch error.Error(failure) {
     Log.line("can't save another bus's news: {failure}")
     false
+  }
+}
+
+fn Link.advance_recovery(self, peer: Bus, marks: [Mark]) fails Dispute {
+  setup = @setup
+  database.change(
+    rules.no_caller(),
+    (state, _) => exchange.advance_recovery(setup, edit state, peer, marks),
+  ) catch error.Error(failure) {
+    Log.line("can't save the progress of a recovery: {failure}")
   }
 }

@@ -222,3 +222,40 @@ test "a server doesn't start on the records of another bus or trip" {
     expect run.exit_code == 2 and run.stderr.contains("the data folder is for another")
   })
 }
+
+fn replace_disk(bus: Str) {
+  host(bus).send_sigterm()
+  host(bus).edit_disk(disk => disk.files.retain((path, _) => not path.starts_with("data/")))
+  host(bus).start()
+}
+
+test "a server that lost its disk gets its records back from the others" {
+  with_buses(["red", "blue"], () => {
+    tell("red", ["in s1", "offer s1 blue"])
+    wait(1s)
+    replace_disk("red")
+    wait(1s)
+    expect ask("red", "transfers")[0] == "OK 1 of 1 unsettled"
+    tell("red", ["in s2"])
+    wait(1s)
+    expect ask("blue", "missing") == ["OK 1 missing", "  s3 (Cy)"]
+  })
+}
+
+test "a server that lost its disk and carried on alone is held, until it starts afresh" {
+  with_buses(["red", "blue"], () => {
+    tell("red", ["in s1", "offer s1 blue"])
+    wait(1s)
+    partition([host("red")])
+    replace_disk("red")
+    tell("red", ["close"])
+    heal_network()
+    wait(1s)
+    expect ask("red", "leave")[1].contains("its record of what red did differs")
+    expect ask("blue", "count")[2].contains("its record of what red did differs")
+
+    replace_disk("red")
+    wait(1s)
+    tell("red", ["cancel s1"])
+  })
+}

@@ -6,6 +6,7 @@ import ./departure
 import ./headcount
 import ./names { Bus, Student }
 import ./setup { Setup }
+import ./state { State }
 import ./transfer { Transfer }
 import ./trip { Event, Trip }
 
@@ -37,7 +38,8 @@ pub fn done(setup: Setup, trip: Trip, event: Event) -> Reply {
   }
 }
 
-pub fn answer(setup: Setup, trip: Trip, heard: Map<Bus, Contact>, query: Query) -> Reply {
+pub fn answer(setup: Setup, state: State, heard: Map<Bus, Contact>, query: Query) -> Reply {
+  trip = state.trip
   match query {
     :aboard => {
       aboard = headcount.aboard(setup.roster, trip, setup.bus)
@@ -61,7 +63,7 @@ pub fn answer(setup: Setup, trip: Trip, heard: Map<Bus, Contact>, query: Query) 
         details: ours.map(offer => describe_transfer(setup, offer)),
       }
     }
-    :leave => leave(setup, trip, heard)
+    :leave => leave(setup, state, heard)
     :help => Reply { headline: "OK commands", details: controls.help.map(line => "{line}") }
   }
 }
@@ -75,8 +77,9 @@ fn count(setup: Setup, trip: Trip, heard: Map<Bus, Contact>) -> Reply {
   }
 }
 
-fn leave(setup: Setup, trip: Trip, heard: Map<Bus, Contact>) -> Reply {
-  holds = departure.holds(setup, trip)
+fn leave(setup: Setup, state: State, heard: Map<Bus, Contact>) -> Reply {
+  trip = state.trip
+  holds = departure.holds(setup, state)
   if holds.is_empty() {
     aboard = headcount.aboard(setup.roster, trip, setup.bus)
     return Reply {
@@ -93,6 +96,9 @@ fn leave(setup: Setup, trip: Trip, heard: Map<Bus, Contact>) -> Reply {
 
 fn describe_hold(setup: Setup, trip: Trip, heard: Map<Bus, Contact>, hold: departure.Hold) -> Text {
   match hold {
+    :recovering_from(bus) => {
+      "this server lost its records, and {bus} may have more ({describe_contact(heard.get(bus))})"
+    }
     :doors_open => "the doors are open"
     :unconfirmed(bus) => {
       contact = describe_contact(heard.get(bus))

@@ -12,6 +12,9 @@ pub type State {
   pub owner: Owner? = none,
   pub readonly journal: Journal = Journal(),
   pub readonly trip: Trip = Trip(),  // what the journal's events add up to
+  // After this server loses its disk, the buses that may still hold events that it made. It makes
+  // no more until there are none, or it could use a number twice.
+  pub recovering_from: List<Bus> = [],
 }
 
 pub State is store.Tables

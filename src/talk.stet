@@ -31,7 +31,7 @@ pub fn handle_connection(edit connection: listener.Connection, setup: Setup) {
       :command(command) => run(setup, command)
       :query(query) => {
         heard = Contacts.as_of(Clock.monotonic())
-        replies.answer(setup, database.state().trip, heard, query)
+        replies.answer(setup, database.state(), heard, query)
       }
     }
 
@@ -49,8 +49,7 @@ pub fn send_goodbye(socket: net.Conn, reason: listener.EndReason) {
 
 fn run(setup: Setup, command: Command) -> Reply {
   database.change(rules.no_caller(), (state, _) => {
-    event = commands.decide(setup, state.trip, command)
-    state.record(setup.bus, event)
+    event = commands.run(setup, edit state, command)
     replies.done(setup, state.trip, event)
   }) catch e {
     match e {
