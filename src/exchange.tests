@@ -101,3 +101,17 @@ test "a server that acts before it learns of its lost events is disputed" {
   expect buses.news("blue", "red") fails Dispute { bus: "red" }
   expect buses.deliver(late, "red") fails Dispute { bus: "red" }
 }
+
+// If it didn't, the exchange would stall at that event.
+test "the largest event fits in news beside the most marks" {
+  bus = Bus.of("b".repeat(names.max_bus_size)) else panic("that's a bus")
+  student = names.Student.of("s".repeat(names.max_student_size)) else panic("that's a student")
+  count = 1 << 40
+  news = News {
+    after: List.filled(setup.max_buses, Mark { count, digest: u64.max_value() }),
+    entries: [Entry { bus, number: count + 1, event: :offered(student, bus) }],
+    yours: count,
+  }
+
+  expect bytes.encode(news).size <= max_news_size
+}
