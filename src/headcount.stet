@@ -12,8 +12,10 @@ pub fn total(roster: Roster, trip: Trip) -> Int {
 }
 
 pub fn missing(roster: Roster, trip: Trip) -> List<Student> {
+  // Each student who is on no bus is listed once, and nobody else.
   claim every student: Student {
-    result.has(student) == (roster.has(student) and trip.buses_of(student).is_empty())
+    result.count_of(student)
+      == if roster.has(student) and trip.buses_of(student).is_empty() { 1 } else { 0 }
   }
 
   roster.keys().filter(student => trip.buses_of(student).is_empty())
@@ -30,9 +32,18 @@ pub fn conflicts(roster: Roster, trip: Trip) -> List<Student> {
     }
   }
 
+  // Nobody else is listed.
+  claim every student in result { roster.has(student) and trip.buses_of(student).size >= 2 }
+
   roster.keys().filter(student => trip.buses_of(student).size > 1)
 }
 
 pub fn aboard(roster: Roster, trip: Trip, bus: Bus) -> List<Student> {
+  // Each student on the bus is listed once, and nobody else.
+  claim every student: Student {
+    result.count_of(student)
+      == if roster.has(student) and trip.is_aboard(student, bus) { 1 } else { 0 }
+  }
+
   roster.keys().filter(student => trip.is_aboard(student, bus))
 }
