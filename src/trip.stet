@@ -73,6 +73,47 @@ pub fn Trip.apply(edit self, bus: Bus, event: Event) {
     }
   }
 
+  // An offer makes one transfer, from the bus that made it to the bus that it names, and nothing
+  // else makes any.
+  claim every id: TransferId {
+    if event is :offered(student, to) and id == (bus, (old self).offer_count(bus) + 1) {
+      (old self).transfers.row(id) is none
+        and @transfers.row(id) is some(now)
+        and now.student == student
+        and now.from == bus
+        and now.to == to
+    } else {
+      (@transfers.row(id) is none) == ((old self).transfers.row(id) is none)
+    }
+  }
+
+  // What a transfer's own buses say about it takes effect.
+  claim if event is :accepted(id) | :called_off(id) {
+    (old self).transfers.row(id) is some(was)
+      and @transfers.row(id) is some(now)
+      and (if bus == was.to and was.answer is :awaited {
+        says(event, id, now.answer) and now.answer is not :awaited
+      })
+      and (if bus == was.from and event is :called_off(_) { now.is_canceled })
+  }
+
+  // A sign-in or a sign-out changes that one seat. An acceptance moves its student from the
+  // offering bus to the receiving one. Nobody else moves, and no other event moves anyone.
+  claim every student: Student, seat: Bus {
+    @is_aboard(student, seat)
+      == if event == :signed_in(student) and seat == bus {
+        true
+      } else if event == :signed_out(student) and seat == bus {
+        false
+      } else if (old self).completed_by(bus, event) is some(offer)
+          and offer.student == student
+          and offer.involves(seat) {
+            seat == offer.to
+          } else {
+            (old self).is_aboard(student, seat)
+          }
+  }
+
   // Nothing that's said about a transfer after its answer moves anyone.
   claim if event is :accepted(id) | :called_off(id)
       and (old self).transfers.row(id)?.answer != Answer.awaited {
@@ -103,6 +144,15 @@ pub fn Trip.apply(edit self, bus: Bus, event: Event) {
     :opened_doors => @doors.turn(bus, is_closed: false)
     :saw_doors(other, turn) => @doors.acknowledge(bus, other, turn)
   }
+}
+
+pub spec fn Trip.offer_count(self, bus: Bus) -> Int { @transfers.count_in(:under(bus)) }
+
+// The transfer that this event would complete.
+pub spec fn Trip.completed_by(self, bus: Bus, event: Event) -> Transfer? {
+  :accepted(id) = event else return none
+  offer = try @transfers.row(id)
+  if offer.to == bus and offer.answer is :awaited { offer } else { none }
 }
 
 spec fn says(event: Event, id: TransferId, answer: Answer) -> Bool {
