@@ -32,7 +32,18 @@ pub fn run(setup: Setup, edit state: State, command: Command) -> Event fails Ref
 }
 
 fn decide(setup: Setup, trip: Trip, command: Command) -> Event fails Refusal {
-  claim if succeeds and result is :offered(_, to) { trip.doors.can_offer(setup.bus, to) }
+  claim if succeeds {
+    means(setup, trip, command, result) and is_allowed(setup, trip, result)
+  }
+
+  // Whatever is allowed isn't refused.
+  claim every event: Event {
+    if means(setup, trip, command, event)
+        and is_allowed(setup, trip, event)
+        and is_unambiguous(setup, trip, event) {
+      succeeds
+    }
+  }
 
   if trip.doors.of(setup.bus).is_closed and command is not :open_doors { fail :doors_closed }
   match command {
@@ -83,6 +94,64 @@ fn decide(setup: Setup, trip: Trip, command: Command) -> Event fails Refusal {
       :opened_doors
     }
   }
+}
+
+// Whether the event is what the chaperone asked for.
+spec fn means(setup: Setup, trip: Trip, command: Command, event: Event) -> Bool {
+  match (command, event) {
+    (:sign_in(typed), :signed_in(student)) | (:sign_out(typed), :signed_out(student)) =>
+      student == typed
+    (:offer(typed, name), :offered(student, to)) => student == typed and to == name
+    (:accept(typed, name), :accepted(id)) | (:decline(typed, name), :called_off(id)) => id.0 == name
+      and setup.peers.has(id.0)
+      and trip.transfers.row(id) is some(offer)
+      and offer.student == typed
+      and offer.to == setup.bus
+      and offer.answer is :awaited
+    (:cancel(typed), :called_off(id)) => id.0 == setup.bus
+      and trip.transfers.row(id) is some(offer)
+      and offer.student == typed
+      and not offer.is_canceled
+    (:close_doors, :closed_doors) | (:open_doors, :opened_doors) => true
+    else => false
+  }
+}
+
+// Whether a chaperone may do this, going by what their server knows.
+pub spec fn is_allowed(setup: Setup, trip: Trip, event: Event) -> Bool {
+  bus = setup.bus
+  if trip.doors.of(bus).is_closed { return event is :opened_doors }
+  match event {
+    :signed_in(student) => setup.roster.has(student) and not trip.is_aboard(student, bus)
+    :signed_out(student) => can_release(setup, trip, student)
+    :offered(student, to) =>
+      can_release(setup, trip, student) and setup.peers.has(to) and trip.doors.can_offer(bus, to)
+    :accepted(id) => trip.completed_by(bus, event) is some(offer)
+      and not offer.is_canceled
+      and not trip.is_on_offer(offer.student, bus)
+    :called_off(id) => trip.transfers.row(id) is some(offer) and not offer.is_settled()
+    :closed_doors => every id: TransferId {
+      if trip.transfers.row(id) is some(offer) and offer.involves(bus) { offer.is_settled() }
+    }
+    :opened_doors | :saw_doors(_, _) => false
+  }
+}
+
+// A command names a transfer by a student on the roster, whom its bus has on offer just once.
+spec fn is_unambiguous(setup: Setup, trip: Trip, event: Event) -> Bool {
+  if event is :accepted(id) | :called_off(id) and trip.transfers.row(id) is some(offer) {
+    setup.roster.has(offer.student) and every other: TransferId {
+      if other.0 == id.0 and trip.is_open(other, offer.student) { other == id }
+    }
+  } else {
+    true
+  }
+}
+
+spec fn can_release(setup: Setup, trip: Trip, student: Student) -> Bool {
+  setup.roster.has(student)
+    and trip.is_aboard(student, setup.bus)
+    and not trip.is_on_offer(student, setup.bus)
 }
 
 fn check_can_release(setup: Setup, trip: Trip, student: Student) fails Refusal {

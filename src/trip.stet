@@ -43,12 +43,25 @@ pub fn Trip.unsettled_transfers(self, bus: Bus) -> List<Transfer> {
 
 // A bus has at most one unsettled offer of a student.
 pub fn Trip.open_offer(self, student: Student, from: Bus) -> (TransferId, Transfer)? {
+  claim (result is none) == not @is_on_offer(student, from)
+  claim if result is some((id, offer)) {
+    id.0 == from and @transfers.row(id) == offer and @is_open(id, student)
+  }
+
   for row in @transfers.all().under(from).reversed() {
     offer = row.value()
     if offer.student == student and not offer.is_settled() { return (row.key(), offer) }
   }
 
   none
+}
+
+pub spec fn Trip.is_on_offer(self, student: Student, from: Bus) -> Bool {
+  any id: TransferId { id.0 == from and @is_open(id, student) }
+}
+
+pub spec fn Trip.is_open(self, id: TransferId, student: Student) -> Bool {
+  @transfers.row(id) is some(offer) and offer.student == student and not offer.is_settled()
 }
 
 pub fn Trip.apply(edit self, bus: Bus, event: Event) {
