@@ -126,13 +126,11 @@ pub spec fn is_allowed(setup: Setup, trip: Trip, event: Event) -> Bool {
     :signed_out(student) => can_release(setup, trip, student)
     :offered(student, to) =>
       can_release(setup, trip, student) and setup.peers.has(to) and trip.doors.can_offer(bus, to)
-    :accepted(id) => trip.completed_by(bus, event) is some(offer)
+    :accepted(_) => trip.completed_by(bus, event) is some(offer)
       and not offer.is_canceled
       and not trip.is_on_offer(offer.student, bus)
     :called_off(id) => trip.transfers.row(id) is some(offer) and not offer.is_settled()
-    :closed_doors => every id: TransferId {
-      if trip.transfers.row(id) is some(offer) and offer.involves(bus) { offer.is_settled() }
-    }
+    :closed_doors => trip.has_settled_all(bus)
     :opened_doors | :saw_doors(_, _) => false
   }
 }

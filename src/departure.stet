@@ -26,12 +26,7 @@ pub fn holds(setup: Setup, state: State) -> List<Hold> {
     }
   }
 
-  claim result.is_empty()
-    == (state.recovering_from.is_empty()
-      and state.trip.doors.of(setup.bus).is_closed
-      and setup.peers.all(peer => state.trip.doors.has_all_offers(peer, setup.bus))
-      and state.trip.unsettled_transfers(setup.bus).is_empty()
-      and conflicts_aboard(setup, state.trip).is_empty())
+  claim result.is_empty() == may_leave(setup, state)
 
   trip = state.trip
   var found = state.recovering_from.map(peer => Hold.recovering_from(peer))
@@ -45,6 +40,19 @@ pub fn holds(setup: Setup, state: State) -> List<Hold> {
   found.append(trip.unsettled_transfers(setup.bus).map(offer => Hold.transfer(offer)))
   found.append(conflicts_aboard(setup, trip).map(student => Hold.conflict(student)))
   found
+}
+
+pub spec fn may_leave(setup: Setup, state: State) -> Bool {
+  trip = state.trip
+  state.recovering_from.is_empty()
+    and trip.doors.of(setup.bus).is_closed
+    and every peer in setup.peers { trip.doors.has_all_offers(peer, setup.bus) }
+    and trip.has_settled_all(setup.bus)
+    and every student: Student {
+      if setup.roster.has(student) and trip.is_aboard(student, setup.bus) {
+        trip.buses_of(student).size == 1
+      }
+    }
 }
 
 fn conflicts_aboard(setup: Setup, trip: Trip) -> List<Student> {

@@ -97,6 +97,21 @@ test "whatever fails, a sign-in that was confirmed is kept" {
   })
 }
 
+test "a connection that stays open is told when a clearance ends" {
+  scenarios.run(main, autostart: false, () => {
+    scenarios.write_file("roster.csv", roster_file)
+    scenarios.main_host().start_service(arguments("red"))
+    for (line, reply) in [
+      ("close", "OK"),
+      ("leave", "CLEARED"),
+      ("open", "OK"),
+      ("leave", "HOLD"),
+    ] {
+      expect scenarios.write("chaperone", "{line}\n", 1s)[0].body.starts_with(reply)
+    }
+  })
+}
+
 test "a server doesn't start with a bad roster" {
   with_buses([], () => {
     host("red").write_file("roster.csv", "id,name\ns1,Ann\ns1,Bo\n")

@@ -14,15 +14,23 @@ pub data Reply { headline: Text, details: List<Text> = [] }
 
 // An empty line ends each reply.
 pub fn Reply.lines(self) -> Text {
+  claim is_clearance(result) == is_clearance(@headline)
+
   "{@headline}\n{@details.map(detail => "  {detail}\n").join("")}\n"
 }
 
+pub spec fn is_clearance(text: [u8]) -> Bool { text.starts_with("CLEARED") }
+
 pub fn refused(refusal: Refusal) -> Reply {
+  claim not is_clearance(result.headline)
+
   Reply { headline: "ERR {refusal.name}: {refusal.advice}" }
 }
 
 // The reply to the command that made this event, which `trip` includes.
 pub fn done(setup: Setup, trip: Trip, event: Event) -> Reply {
+  claim not is_clearance(result.headline)
+
   match event {
     :signed_in(student) => Reply { headline: "OK {label(setup, student)} is aboard" }
     :signed_out(student) => Reply { headline: "OK {label(setup, student)} is signed out" }
@@ -39,6 +47,8 @@ pub fn done(setup: Setup, trip: Trip, event: Event) -> Reply {
 }
 
 pub fn answer(setup: Setup, state: State, heard: Map<Bus, Contact>, query: Query) -> Reply {
+  claim is_clearance(result.headline) == (query is :leave and departure.may_leave(setup, state))
+
   trip = state.trip
   match query {
     :aboard => {
@@ -78,6 +88,8 @@ fn count(setup: Setup, trip: Trip, heard: Map<Bus, Contact>) -> Reply {
 }
 
 fn leave(setup: Setup, state: State, heard: Map<Bus, Contact>) -> Reply {
+  claim is_clearance(result.headline) == departure.may_leave(setup, state)
+
   trip = state.trip
   holds = departure.holds(setup, state)
   if holds.is_empty() {

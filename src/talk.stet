@@ -4,12 +4,14 @@ import error
 import net
 import server/listener
 import server/rules
+import server/saved_state
 import ./commands { Refusal }
 import ./contacts { Contacts }
 import ./controls { Command }
+import ./departure
 import ./replies { Reply }
 import ./setup { Setup }
-import ./state { database }
+import ./state { database, State }
 
 const max_line_size = 1_024
 
@@ -19,6 +21,13 @@ pub const options: listener.Options = listener.Options {
 }
 
 pub fn handle_connection(edit connection: listener.Connection, setup: Setup) {
+  // A chaperone is told CLEARED only if the saved state, as last read, has no holds.
+  claim before listener.Connection.send(_, text) {
+    if replies.is_clearance(text) {
+      last saved_state.Database<State>.state(_) returned saved and departure.may_leave(setup, saved)
+    }
+  }
+
   loop {
     connection.mark_idle()
     line = connection.read_line(max_line_size)

@@ -38,7 +38,17 @@ pub fn Trip.transfer(self, id: TransferId) -> Transfer {
 }
 
 pub fn Trip.unsettled_transfers(self, bus: Bus) -> List<Transfer> {
+  claim result.is_empty() == @has_settled_all(bus)
+
   @transfers.all().values().filter(offer => offer.involves(bus) and not offer.is_settled())
+}
+
+pub spec fn Trip.has_settled_all(self, bus: Bus) -> Bool {
+  every id: TransferId {
+    if @transfers.row(id) is some(offer) and (offer.from == bus or offer.to == bus) {
+      offer.is_settled()
+    }
+  }
 }
 
 // A bus has at most one unsettled offer of a student.
