@@ -1,4 +1,4 @@
-import ./fleet { Fleet }
+import ./fleet { cut_off, Fleet }
 
 test "a bus is cleared once every other has confirmed that its doors are closed" {
   var buses = Fleet(["red", "blue", "green"])
@@ -64,6 +64,68 @@ test "a late confirmation of an earlier closing doesn't clear a bus" {
   buses.tell("blue", ["close"])
   expect buses.deliver(late, "blue")
   expect not buses.is_cleared("blue")
+}
+
+// Red offers Ann to blue, and then acknowledges blue's closing, which crossed the offer. Each
+// `padding` puts two more events before the offer.
+fn buses_with_crossed_offer(padding: Size) -> Fleet {
+  var buses = Fleet(["red", "blue", "green"])
+  buses.tell("green", ["close"])
+  buses.settle()
+  for _ in 0..padding { buses.tell("red", ["in s2", "out s2"]) }
+  buses.tell("red", ["in s1", "offer s1 blue"])
+  buses.tell("blue", ["close"])
+  buses.pass("blue", "red")
+  buses.pass("red", "green")
+  buses
+}
+
+test "wherever news is cut off, an acknowledgment doesn't overtake the offer before it" {
+  var buses = buses_with_crossed_offer(padding: 0)
+  news = buses.news(each<Bus>("red", "green"), "blue") else panic("blue lacks the offer")
+  for count in 0..=news.entries.size {
+    _ = buses.deliver(cut_off(news, count), "blue")
+    expect not buses.is_cleared("blue")
+  }
+
+  expect buses.ask("blue", "leave") == [
+    "HOLD blue may not leave",
+    "s1 (Ann) from red to blue: waiting for blue to accept or decline",
+  ]
+}
+
+test "a bus stays held when a message fills up between an offer and the acknowledgment" {
+  sender: Bus = each("red", "green")
+  var was_split = false
+  for padding in 0..40 {
+    var buses = buses_with_crossed_offer(padding)
+    while buses.news(sender, "blue") is some(news) {
+      expect buses.deliver(news, "blue")
+      expect not buses.is_cleared("blue")
+      if news.entries.last()?.event is some(:offered(_, _)) { was_split = true }
+    }
+  }
+
+  expect was_split
+}
+
+// Blue relies on red's closing, and green passes on what red did next.
+test "wherever news is cut off, a bus that's cleared by another's closing gets no offer from it" {
+  var buses = Fleet(["red", "blue", "green"])
+  buses.tell("green", ["close"])
+  buses.tell("red", ["in s1", "close", "open"])
+  buses.pass("red", "green")
+  news = buses.news("green", "blue") else panic("blue lacks everything")
+  count = each(0..=5)
+  expect news.entries.size == 5
+  _ = buses.deliver(cut_off(news, count), "blue")
+  buses.pass("blue", "red")
+  has_offered = buses.ask("red", "offer s1 blue")[0].starts_with("OK")
+  buses.tell("blue", ["close"])
+
+  // After 3 events blue knows of the closing but not the reopening, and so red has to wait.
+  expect has_offered == (count >= 4)
+  expect buses.is_cleared("blue") == (count == 3)
 }
 
 test "the last bus can leave after the first is out of range" {

@@ -20,8 +20,10 @@ pub fn Doors.new() -> Doors { Doors {} }
 
 pub fn Doors.of(self, bus: Bus) -> Door { @doors.get(bus) else Door {} }
 
+pub fn Doors.turn_seen(self, witness: Bus, bus: Bus) -> Size { @seen.get((witness, bus)) else 0 }
+
 pub fn Doors.has_seen(self, witness: Bus, bus: Bus) -> Bool {
-  (@seen.get((witness, bus)) else 0) == @of(bus).turn
+  @turn_seen(witness, bus) == @of(bus).turn
 }
 
 // After reopening, a bus has to be acknowledged again, since the other may be relying on its having
@@ -45,9 +47,9 @@ pub fn Doors.acknowledge(edit self, witness: Bus, bus: Bus, turn: Size) {
 }
 
 // What `other`'s server has heard about `bus` is what that bus's own server says, or once said.
-pub spec fn trails(heard: Doors, own: Doors, bus: Bus, other: Bus) -> Bool {
+pub fn trails(heard: Doors, own: Doors, bus: Bus, other: Bus) -> Bool {
   (heard.of(bus) == own.of(bus) or heard.of(bus).turn < own.of(bus).turn)
-    and (heard.seen.row((bus, other)) else 0) <= own.of(other).turn
+    and heard.turn_seen(bus, other) <= own.of(other).turn
 }
 
 // However far behind each server is, one never allows an offer while the other thinks that it has

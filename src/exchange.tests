@@ -1,4 +1,4 @@
-import ./fleet { Fleet }
+import ./fleet { cut_off, Fleet }
 import ./roster
 
 test "a student counts once, however often and by whomever they're reported" {
@@ -41,6 +41,20 @@ test "a long journal arrives in several messages" {
   expect buses.news("red", "blue") is some(news) and 1 < news.entries.size < max_entries
   buses.pass("red", "blue")
   expect buses.ask("blue", "missing") == ["OK 2 missing", "s1 (Ann)", "s3 (Cy)"]
+}
+
+test "wherever news is cut off, a student who is passed around is on exactly one bus" {
+  var buses = Fleet(["red", "blue", "green"])
+  buses.tell("red", ["in s1", "offer s1 blue"])
+  buses.pass("red", "blue")
+  buses.tell("blue", ["accept s1 red", "offer s1 red"])
+  buses.pass("blue", "red")
+  buses.tell("red", ["accept s1 blue", "close"])
+  news = buses.news("red", "green") else panic("green lacks everything")
+  for index, seat in ["red", "red", "blue", "blue", "red", "red"] {
+    expect buses.deliver(cut_off(news, index + 1), "green")
+    expect buses.servers["green"].state.trip.buses_of("s1").keys() == [seat]
+  }
 }
 
 test "a fingerprint covers the trip's name, its buses and its students, in any order" {

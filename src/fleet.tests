@@ -70,6 +70,11 @@ pub fn Fleet.deliver(edit self, news: News?, to: Bus) -> Bool {
   exchange.absorb(server.setup, edit server.state, news else return false)
 }
 
+// What would have been sent if only `count` events had fitted.
+pub fn cut_off(news: News, count: Size) -> News {
+  News { ..news, entries: news.entries.first_items(count) }
+}
+
 // Has `from` poll `to`, which may be recovering.
 pub fn Fleet.report(edit self, from: Bus, to: Bus) {
   marks = @marks(from)

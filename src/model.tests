@@ -1,8 +1,9 @@
 // Checks the servers against an observer who sees every chaperone at once. The observer is written
 // from the spec, and goes only by what was typed and whether the reply was OK.
 import random
+import ./doors { trails }
 import ./exchange { News }
-import ./fleet { Fleet }
+import ./fleet { cut_off, Fleet }
 import ./names { Bus }
 
 const all_buses: List<Bus> = ["red", "blue", "green"]
@@ -60,11 +61,22 @@ fn Observer.buses_of(self, student: Text) -> List<Bus> {
   all_buses.filter(bus => @seats.has((student, bus)))
 }
 
-// Any message that was ever sent may arrive at any later time, or never.
-data World { buses: Fleet, observer: Observer = Observer {}, sent: List<(News, Bus)> = [] }
+// Any message that was ever sent may arrive at any later time, or never, and may have had room for
+// any number of its events.
+data World {
+  buses: Fleet,
+  is_cutting: Bool,
+  observer: Observer = Observer {},
+  sent: List<(News, Bus)> = [],
+}
 
 fn World.act(edit self, action: Action) {
   if @buses.ask(action.bus, action.line())[0].starts_with("OK") { @observer.see(action) }
+}
+
+fn World.deliver(edit self, news: News, to: Bus, edit rng: random.Rng) {
+  count = if @is_cutting { 1 + rng.below(news.entries.size) } else { news.entries.size }
+  _ = @buses.deliver(cut_off(news, count), to)
 }
 
 fn World.take_random_step(edit self, edit rng: random.Rng) {
@@ -75,9 +87,9 @@ fn World.take_random_step(edit self, edit rng: random.Rng) {
     0 | 1 => {
       news = @buses.news(other, bus) else return
       @sent.push((news, bus))
-      if rng.below(3) > 0 { _ = @buses.deliver(news, bus) }
+      if rng.below(3) > 0 { @deliver(news, bus, edit rng) }
     }
-    2 => if rng.choice(@sent) is some((news, to)) { _ = @buses.deliver(news, to) }
+    2 => if rng.choice(@sent) is some((news, to)) { @deliver(news, to, edit rng) }
     else => {
       verb = Verb.all[rng.below(Verb.all.size)]
 
@@ -92,6 +104,14 @@ fn World.check_at_any_moment(edit self) {
   for bus in all_buses {
     expect not (@buses.is_cleared(bus) and @observer.has_pending(bus))
     expect @buses.servers[bus].state.trip.buses_of("s1").size == 1
+    for other in all_buses {
+      expect trails(
+        @buses.servers[other].state.trip.doors,
+        @buses.servers[bus].state.trip.doors,
+        bus,
+        other,
+      )
+    }
   }
 }
 
@@ -111,9 +131,10 @@ fn World.check_once_settled(edit self) {
   }
 }
 
-test "the servers keep the rules however messages are lost, repeated and reordered" {
+test "the servers keep the rules however messages are lost, repeated, reordered and cut off" {
   set_time_limit(120s)
-  var rng = random.new(each(0..200)), world = World { buses: Fleet(all_buses) }
+  var rng = random.new(each(0..200))
+  var world = World { buses: Fleet(all_buses), is_cutting: each(false, true) }
   world.act(Action { bus: "red", verb: :sign_in, student: "s1", other: "blue" })
   world.buses.settle()
   for _ in 0..600 {
