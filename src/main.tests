@@ -52,6 +52,11 @@ fn is_ok(reply: [Text]) -> Bool {
 
 fn is_cleared(bus: Str) -> Bool { ask(bus, "leave")[0].starts_with("CLEARED") }
 
+// The same, but the server may be down.
+fn leaves(bus: Str) -> Bool {
+  ask(bus, "leave").first() is some(headline) and headline.starts_with("CLEARED")
+}
+
 // Types lines that have to succeed.
 fn tell(bus: Str, lines: [Str]) {
   for line in lines { expect is_ok(ask(bus, line)) }
@@ -208,6 +213,12 @@ test "neither silence nor a restart clears a bus whose offer was lost" {
   })
 }
 
+// A simulation may pause a server until after it has ended, so the time starts when both answer.
+fn catch_up() {
+  for bus in ["red", "blue"] { tell(bus, ["help"]) }
+  wait(1s)
+}
+
 test "whatever fails as an acceptance races a cancellation, the buses end up agreeing" {
   set_time_limit(120s)
   with_buses(["red", "blue"], () => {
@@ -219,11 +230,123 @@ test "whatever fails as an acceptance races a cancellation, the buses end up agr
       replies
     })
 
-    wait(1s)
+    catch_up()
     expect ask("red", "transfers") == ask("blue", "transfers")
     has_moved = ask("blue", "aboard").has("  s1 (Ann)")
     expect ask("red", "aboard").has("  s1 (Ann)") != has_moved
     expect has_moved or not is_ok(acceptance)
+  })
+}
+
+// A server that had forgotten an event which the other has would be disputed, or be recovering.
+fn expect_agreement() {
+  heal_network()
+  catch_up()
+  expect ask("red", "transfers") == ask("blue", "transfers")
+  for bus in ["red", "blue"] {
+    expect has_closed(bus, according_to: "red") == has_closed(bus, according_to: "blue")
+    expect ask(bus, "count").any(line => line.ends_with("(heard 0s ago)"))
+  }
+}
+
+// Whatever the bus had only in memory is lost.
+fn restart_alone(bus: Str) {
+  partition([host(bus)])
+  host(bus).power_loss()
+  host(bus).start()
+}
+
+fn has_closed(bus: Str, according_to: Str) -> Bool {
+  ask(according_to, "count")
+    .any(line => line.starts_with("  {bus}:") and line.contains("doors closed"))
+}
+
+test "whatever fails as a bus closes, one that leaves on its word is never offered anyone" {
+  set_time_limit(120s)
+  with_buses(["red", "blue"], () => {
+    tell("red", ["in s1"])
+    wait(500ms)
+    (closing, was_heard) = simulate(() => {
+      reply = ask("red", "close")
+      wait(300ms)
+      (reply, has_closed("red", according_to: "blue"))
+    })
+
+    // Red can't acknowledge anything now, so blue can only leave on having heard that it closed.
+    restart_alone("red")
+    tell("blue", ["close"])
+    has_left = is_cleared("blue")
+    expect has_left or not was_heard
+    if is_ok(closing) or has_left {
+      tell("red", ["open"])
+      expect ask("red", "offer s1 blue")[0].starts_with("ERR out_of_touch")
+    }
+
+    expect_agreement()
+  })
+}
+
+test "whatever fails as a bus acknowledges another's closing, it keeps its word" {
+  set_time_limit(120s)
+  with_buses(["red", "blue"], () => {
+    tell("red", ["in s1"])
+    wait(500ms)
+    has_left = simulate(() => {
+      _ = ask("blue", "close")
+      wait(600ms)
+      leaves("blue")
+    })
+
+    restart_alone("red")
+    if has_left {
+      expect ask("red", "offer s1 blue")[0].starts_with("ERR bus_closed")
+    }
+
+    expect_agreement()
+  })
+}
+
+test "whatever fails as an offer races a closing, the bus isn't cleared with the offer open" {
+  set_time_limit(120s)
+  with_buses(["red", "blue"], () => {
+    tell("red", ["in s1"])
+    wait(500ms)
+    (offer, has_left) = simulate(() => {
+      (reply, _) = tasks.all(() => ask("red", "offer s1 blue"), () => ask("blue", "close"))
+      wait(600ms)
+      (reply, leaves("blue"))
+    })
+
+    expect_agreement()
+    has_offered = ask("red", "transfers")[0] == "OK 1 of 1 unsettled"
+    expect has_offered or not is_ok(offer)
+    expect not (has_offered and has_left)
+    _ = ask("blue", "close")
+    catch_up()
+    expect is_cleared("blue") != has_offered
+  })
+}
+
+test "whatever fails as a bus reopens, it isn't cleared again on the old acknowledgment" {
+  set_time_limit(120s)
+  with_buses(["red", "blue"], () => {
+    tell("red", ["in s1"])
+    tell("blue", ["close"])
+    wait(1s)
+    expect is_cleared("blue")
+    (opening, offer) = simulate(() => {
+      reply = ask("blue", "open")
+      wait(300ms)
+      partition([host("blue")])
+      (reply, ask("red", "offer s1 blue"))
+    })
+
+    restart_alone("blue")
+    has_reopened = not has_closed("blue", according_to: "blue")
+    expect has_reopened or not (is_ok(opening) or is_ok(offer))
+    _ = ask("blue", "close")
+    expect is_cleared("blue") != has_reopened
+    expect_agreement()
   })
 }
 
