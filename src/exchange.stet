@@ -37,6 +37,11 @@ pub fn poll(setup: Setup, state: State) -> Message {
 
 // Returns none if the server that polled lacks nothing.
 pub fn news_for(setup: Setup, state: State, peer: Bus, marks: [Mark]) -> News? fails Dispute {
+  // A server passes on only what it has.
+  claim if succeeds and result is some(news) and state.journal.has_no_gaps() {
+    every entry in news.entries { state.journal.has(entry) }
+  }
+
   var news = News { after: marks, yours: state.journal.count(peer) }
   for entry in state.journal.entries_after(check_marks(setup, state, marks), max_entries) {
     news.entries.push(entry)
@@ -52,6 +57,30 @@ pub fn news_for(setup: Setup, state: State, peer: Bus, marks: [Mark]) -> News? f
 // Records the events that are new to this server, and returns whether there were any. If this
 // fails, discard the state.
 pub fn absorb(setup: Setup, edit state: State, news: News) -> Bool fails Dispute {
+  // No news takes an event away, or changes one.
+  claim state.journal.extends(old state.journal)
+
+  // All that's added is the news's own entries, and this bus's acknowledgments.
+  claim every entry: Entry {
+    if state.journal.has(entry) and not (old state.journal).has(entry) {
+      news.entries.has(entry) or (entry.bus == setup.bus and entry.event is :saw_doors(_, _))
+    }
+  }
+
+  // News that's repeated or late changes nothing.
+  claim if is_stale(setup, old state, news)
+      and has_acknowledged(setup, old state)
+      and (old state.journal).has_no_gaps() {
+    identical(state, old state) and (fails or not result)
+  }
+
+  claim if succeeds and has_acknowledged(setup, old state) { has_acknowledged(setup, state) }
+
+  // If anything is learned, then all of it is.
+  claim if succeeds and result and (old state.journal).has_no_gaps() {
+    every entry in news.entries { state.journal.has(entry) }
+  }
+
   // News that was meant for this server before it lost its disk would leave a gap.
   after = check_marks(setup, state, news.after)
   if after.any((bus, mark) => mark.count > state.journal.count(bus)) { return false }
@@ -61,7 +90,12 @@ pub fn absorb(setup: Setup, edit state: State, news: News) -> Bool fails Dispute
   }
 
   var has_learned = false
-  for entry in news.entries {
+  for done, entry in news.entries {
+    invariant if (old state.journal).has_no_gaps() {
+      state.journal.has_no_gaps()
+        and every earlier in news.entries[..done] { state.journal.has(earlier) }
+    }
+
     if state.journal.event(entry.bus, entry.number) is some(known) {
       if known != entry.event { fail Dispute { bus: entry.bus } }
     } else {
@@ -75,6 +109,16 @@ pub fn absorb(setup: Setup, edit state: State, news: News) -> Bool fails Dispute
   has_learned
 }
 
+spec fn is_stale(setup: Setup, state: State, news: News) -> Bool {
+  news.yours <= state.journal.history(setup.bus).size
+    and every entry in news.entries { state.journal.has(entry) }
+}
+
+pub spec fn has_acknowledged(setup: Setup, state: State) -> Bool {
+  not state.recovering_from.is_empty()
+    or every peer in setup.peers { state.trip.doors.has_seen(setup.bus, peer) }
+}
+
 // Stops waiting for a peer if its poll shows that it has no more of this bus's events.
 pub fn advance_recovery(setup: Setup, edit state: State, peer: Bus, marks: [Mark]) fails Dispute {
   if check_marks(setup, state, marks)[setup.bus].count > state.journal.count(setup.bus) { return }
@@ -84,6 +128,16 @@ pub fn advance_recovery(setup: Setup, edit state: State, peer: Bus, marks: [Mark
 
 // An acknowledgment is an event, so whoever has it also has every offer that this bus made before.
 fn acknowledge_doors(setup: Setup, edit state: State) {
+  claim has_acknowledged(setup, state)
+  claim if (old state.journal).has_no_gaps() { state.journal.has_no_gaps() }
+  claim if has_acknowledged(setup, old state) { identical(state, old state) }
+  claim state.journal.extends(old state.journal)
+  claim every entry: Entry {
+    if state.journal.has(entry) and not (old state.journal).has(entry) {
+      entry.bus == setup.bus and entry.event is :saw_doors(_, _)
+    }
+  }
+
   if not state.recovering_from.is_empty() { return }
   for peer in setup.peers {
     if not state.trip.doors.has_seen(setup.bus, peer) {

@@ -21,16 +21,60 @@ pub Journal is store.Tables
 
 pub fn Journal.new() -> Journal { Journal {} }
 
-pub fn Journal.count(self, bus: Bus) -> Size { @rows.count_under(bus) }
+// One bus's events, in the order that it made them.
+pub spec fn Journal.history(self, bus: Bus) -> [Event] {
+  opaque
+
+  claim result.size == @rows.count_in(:under(bus))
+  claim every index, event in result { event == @event_or_filler(bus, index + 1) }
+
+  range_list(0, @rows.count_in(:under(bus))).map(index => @event_or_filler(bus, index + 1))
+}
+
+// Only a journal with gaps would need the filler.
+spec fn Journal.event_or_filler(self, bus: Bus, number: Int) -> Event {
+  if 1 <= number <= Int.max_value() and @rows.row((bus, number)) is some(row) {
+    row.event
+  } else {
+    :closed_doors
+  }
+}
+
+pub spec fn Journal.has_no_gaps(self) -> Bool {
+  every bus: Bus, number: Int {
+    (@rows.row((bus, number)) is not none) == (1 <= number <= @rows.count_in(:under(bus)))
+  }
+}
+
+pub fn Journal.count(self, bus: Bus) -> Size {
+  claim result == @history(bus).size
+
+  @rows.count_under(bus)
+}
 
 pub fn Journal.mark(self, bus: Bus) -> Mark {
+  claim result.count == @history(bus).size
+
   count = @count(bus)
   if count == 0 { return Mark {} }
   last = @rows.get((bus, count)) else panic("a bus's events have no gaps")
   Mark { count, digest: last.digest }
 }
 
-pub fn Journal.event(self, bus: Bus, number: Int) -> Event? { @rows.get((bus, number))?.event }
+pub fn Journal.event(self, bus: Bus, number: Int) -> Event? {
+  claim if @has_no_gaps() { result == @history(bus).get(number - 1) }
+
+  @rows.get((bus, number))?.event
+}
+
+pub spec fn Journal.has(self, entry: Entry) -> Bool {
+  @history(entry.bus).get(entry.number - 1) == entry.event
+}
+
+// Whether this journal has all of the other's events, under the same numbers.
+pub spec fn Journal.extends(self, earlier: Journal) -> Bool {
+  every bus: Bus { earlier.history(bus).is_prefix_of(@history(bus)) }
+}
 
 // Whether this journal has other events under the numbers that the mark stands for.
 pub fn Journal.contradicts(self, bus: Bus, mark: Mark) -> Bool {
@@ -38,6 +82,10 @@ pub fn Journal.contradicts(self, bus: Bus, mark: Mark) -> Bool {
 }
 
 pub fn Journal.append(edit self, bus: Bus, event: Event) {
+  claim @history(bus) == (old self).history(bus) + [event]
+  claim every other: Bus { other == bus or @history(other) == (old self).history(other) }
+  claim if (old self).has_no_gaps() { @has_no_gaps() }
+
   previous = @mark(bus)
   hash = sha256.sha256(bytes.encode((previous.digest, event)))
   digest = hash.be64(0) else panic("a hash has 32 bytes")
@@ -47,13 +95,27 @@ pub fn Journal.append(edit self, bus: Bus, event: Event) {
 // Returns the first `limit` entries that a server with these marks lacks, in the order that this
 // server learned them. So no event comes before one that led to it, even on another bus.
 pub fn Journal.entries_after(self, marks: Map<Bus, Mark>, limit: Size) -> List<Entry> {
+  claim if @has_no_gaps() {
+    every entry in result { @has(entry) }
+  }
+
   var found = List<(Size, Entry)>()
   for bus, mark in marks {
+    invariant if @has_no_gaps() {
+      every (_, entry) in found { @has(entry) }
+    }
+
     for ((_, number), row) in @rows.all()
         .under(bus)
         .after((bus, mark.count))
         .limit(limit)
         .to_list() {
+      invariant if @has_no_gaps() {
+        every (_, entry) in found { @has(entry) }
+      }
+
+      prove @rows.row((bus, number)) is some(stored) and stored.event == row.event
+      prove if @has_no_gaps() { @history(bus)[number - 1] == row.event }
       found.push((row.position, Entry { bus, number, event: row.event }))
     }
   }

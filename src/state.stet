@@ -25,6 +25,10 @@ pub State is saved_state.Stored {
       "an event is never changed or removed",
       after.journal.only_adds_to(before.journal),
     )
+
+    // Every change keeps each bus's events, and their numbers.
+    proved require after.journal.extends(before.journal)
+    proved require if before.journal.has_no_gaps() { after.journal.has_no_gaps() }
   }
 }
 
@@ -34,6 +38,13 @@ pub fn State.new() -> State { State {} }
 
 // Adds a bus's next event.
 pub fn State.record(edit self, bus: Bus, event: Event) {
+  claim @journal.history(bus) == (old @journal).history(bus) + [event]
+  claim every other: Bus {
+    other == bus or @journal.history(other) == (old @journal).history(other)
+  }
+
+  claim if (old @journal).has_no_gaps() { @journal.has_no_gaps() }
+
   @journal.append(bus, event)
   @trip.apply(bus, event)
 }
