@@ -38,7 +38,7 @@ pub fn poll(setup: Setup, state: State) -> Message {
 // Returns none if the server that polled lacks nothing.
 pub fn news_for(setup: Setup, state: State, peer: Bus, marks: [Mark]) -> News? fails Dispute {
   // A server passes on only what it has.
-  claim if succeeds and result is some(news) and state.journal.has_no_gaps() {
+  claim if succeeds and result is some(news) and state.is_consistent() {
     every entry in news.entries { state.journal.has(entry) }
   }
 
@@ -59,6 +59,7 @@ pub fn news_for(setup: Setup, state: State, peer: Bus, marks: [Mark]) -> News? f
 pub fn absorb(setup: Setup, edit state: State, news: News) -> Bool fails Dispute {
   // No news takes an event away, or changes one.
   claim state.journal.extends(old state.journal)
+  claim if (old state).is_consistent() { state.is_consistent() }
 
   // All that's added is the news's own entries, and this bus's acknowledgments.
   claim every entry: Entry {
@@ -70,14 +71,14 @@ pub fn absorb(setup: Setup, edit state: State, news: News) -> Bool fails Dispute
   // News that's repeated or late changes nothing.
   claim if is_stale(setup, old state, news)
       and has_acknowledged(setup, old state)
-      and (old state.journal).has_no_gaps() {
+      and (old state).is_consistent() {
     identical(state, old state) and (fails or not result)
   }
 
   claim if succeeds and has_acknowledged(setup, old state) { has_acknowledged(setup, state) }
 
   // If anything is learned, then all of it is.
-  claim if succeeds and result and (old state.journal).has_no_gaps() {
+  claim if succeeds and result and (old state).is_consistent() {
     every entry in news.entries { state.journal.has(entry) }
   }
 
@@ -91,9 +92,8 @@ pub fn absorb(setup: Setup, edit state: State, news: News) -> Bool fails Dispute
 
   var has_learned = false
   for done, entry in news.entries {
-    invariant if (old state.journal).has_no_gaps() {
-      state.journal.has_no_gaps()
-        and every earlier in news.entries[..done] { state.journal.has(earlier) }
+    invariant if (old state).is_consistent() {
+      state.is_consistent() and every earlier in news.entries[..done] { state.journal.has(earlier) }
     }
 
     if state.journal.event(entry.bus, entry.number) is some(known) {
@@ -129,7 +129,7 @@ pub fn advance_recovery(setup: Setup, edit state: State, peer: Bus, marks: [Mark
 // An acknowledgment is an event, so whoever has it also has every offer that this bus made before.
 fn acknowledge_doors(setup: Setup, edit state: State) {
   claim has_acknowledged(setup, state)
-  claim if (old state.journal).has_no_gaps() { state.journal.has_no_gaps() }
+  claim if (old state).is_consistent() { state.is_consistent() }
   claim if has_acknowledged(setup, old state) { identical(state, old state) }
   claim state.journal.extends(old state.journal)
   claim every entry: Entry {

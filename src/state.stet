@@ -1,8 +1,10 @@
 // What a server keeps on disk.
 import server/saved_state
 import server/store
+import ./history { doors_follow, have_same_events, transfers_follow }
 import ./journal { Journal }
 import ./names { Bus }
+import ./transfer { TransferId }
 import ./trip { Event, Trip }
 
 // The bus and the trip whose records these are.
@@ -26,15 +28,30 @@ pub State is saved_state.Stored {
       after.journal.only_adds_to(before.journal),
     )
 
-    // Every change keeps each bus's events, and their numbers.
+    // No change, now or added later, can lose an event, or set the trip apart from the events.
     proved require after.journal.extends(before.journal)
-    proved require if before.journal.has_no_gaps() { after.journal.has_no_gaps() }
+    proved require if before.is_consistent() { after.is_consistent() }
   }
 }
 
 pub const database = saved_state.Database<State>.new()
 
 pub fn State.new() -> State { State {} }
+
+// Whether the doors and the transfers are just what the journal's events add up to.
+pub spec fn State.is_consistent(self) -> Bool {
+  @journal.has_no_gaps() and doors_follow(@trip, @journal) and transfers_follow(@trip, @journal)
+}
+
+pub proof fn new_state_is_consistent() { claim State().is_consistent() }
+
+// Servers with the same events agree on doors and transfers, in whatever order they learned them.
+pub proof fn same_events_give_same_transfers(one: State, other: State) {
+  require one.is_consistent(), other.is_consistent(), have_same_events(one.journal, other.journal)
+
+  claim every id: TransferId { one.trip.transfers.row(id) == other.trip.transfers.row(id) }
+  claim every bus: Bus { one.trip.doors.of(bus) == other.trip.doors.of(bus) }
+}
 
 // Adds a bus's next event.
 pub fn State.record(edit self, bus: Bus, event: Event) {
@@ -43,7 +60,7 @@ pub fn State.record(edit self, bus: Bus, event: Event) {
     other == bus or @journal.history(other) == (old @journal).history(other)
   }
 
-  claim if (old @journal).has_no_gaps() { @journal.has_no_gaps() }
+  claim if (old self).is_consistent() { @is_consistent() }
 
   @journal.append(bus, event)
   @trip.apply(bus, event)

@@ -137,6 +137,32 @@ pub fn Trip.apply(edit self, bus: Bus, event: Event) {
           }
   }
 
+  claim every other: Bus {
+    @offer_count(other)
+      == (old self).offer_count(other)
+        + if other == bus and event is :offered(_, _) { 1 } else { 0 }
+  }
+
+  // Only a bus's own events move its doors, or acknowledge another's.
+  claim every other: Bus {
+    was = (old @doors).of(other)
+    if other == bus and event is :closed_doors | :opened_doors {
+      @doors.of(other).turn == was.turn + 1
+        and @doors.of(other).is_closed == (event is :closed_doors)
+    } else {
+      @doors.of(other) == was
+    }
+  }
+
+  claim every witness: Bus, other: Bus {
+    @doors.turn_seen(witness, other)
+      == if witness == bus and event is :saw_doors(seen, turn) and seen == other {
+        turn
+      } else {
+        (old @doors).turn_seen(witness, other)
+      }
+  }
+
   // Nothing that's said about a transfer after its answer moves anyone.
   claim if event is :accepted(id) | :called_off(id)
       and (old self).transfers.row(id)?.answer != Answer.awaited {
