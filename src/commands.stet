@@ -1,5 +1,6 @@
 // Decides whether a chaperone's command is allowed, and which event it makes.
 import ./controls { Command }
+import ./exchange { has_acknowledged }
 import ./names { Bus, Student }
 import ./setup { Setup }
 import ./state { State }
@@ -25,6 +26,22 @@ pub table Refusal | advice: Str {
 
 // Returns the event that it recorded.
 pub fn run(setup: Setup, edit state: State, command: Command) -> Event fails Refusal {
+  claim if fails {
+    identical(state, old state)
+  } else {
+    means(setup, old state.trip, command, result)
+      and is_allowed(setup, old state.trip, result)
+      and state.journal.history(setup.bus) == (old state.journal).history(setup.bus) + [result]
+      and every other: Bus {
+        other == setup.bus or state.journal.history(other) == (old state.journal).history(other)
+      }
+  }
+
+  claim if (old state).is_consistent() { state.is_consistent() }
+  claim if has_acknowledged(setup, old state) and not setup.peers.has(setup.bus) {
+    has_acknowledged(setup, state)
+  }
+
   if not state.recovering_from.is_empty() { fail :recovering }
   event = decide(setup, state.trip, command)
   state.record(setup.bus, event)

@@ -62,11 +62,7 @@ pub fn absorb(setup: Setup, edit state: State, news: News) -> Bool fails Dispute
   claim if (old state).is_consistent() { state.is_consistent() }
 
   // All that's added is the news's own entries, and this bus's acknowledgments.
-  claim every entry: Entry {
-    if state.journal.has(entry) and not (old state.journal).has(entry) {
-      news.entries.has(entry) or (entry.bus == setup.bus and entry.event is :saw_doors(_, _))
-    }
-  }
+  claim adds_only(news.entries, setup.bus, old state, state)
 
   // News that's repeated or late changes nothing.
   claim if is_stale(setup, old state, news)
@@ -92,6 +88,7 @@ pub fn absorb(setup: Setup, edit state: State, news: News) -> Bool fails Dispute
 
   var has_learned = false
   for done, entry in news.entries {
+    invariant adds_only(news.entries, setup.bus, old state, state)
     invariant if (old state).is_consistent() {
       state.is_consistent() and every earlier in news.entries[..done] { state.journal.has(earlier) }
     }
@@ -109,6 +106,19 @@ pub fn absorb(setup: Setup, edit state: State, news: News) -> Bool fails Dispute
   has_learned
 }
 
+// Whether each new event is one of the entries, or `own` acknowledging doors that it has heard of.
+pub spec fn adds_only(entries: [Entry], own: Bus, was: State, now: State) -> Bool {
+  every bus: Bus {
+    every at in was.journal.history(bus).size..now.journal.history(bus).size {
+      event = now.journal.history(bus)[at]
+      entries.any(entry => entry.bus == bus and entry.number == at + 1 and entry.event == event)
+        or (bus == own
+          and event is :saw_doors(other, turn)
+          and turn <= now.trip.doors.of(other).turn)
+    }
+  }
+}
+
 spec fn is_stale(setup: Setup, state: State, news: News) -> Bool {
   news.yours <= state.journal.history(setup.bus).size
     and every entry in news.entries { state.journal.has(entry) }
@@ -121,6 +131,10 @@ pub spec fn has_acknowledged(setup: Setup, state: State) -> Bool {
 
 // Stops waiting for a peer if its poll shows that it has no more of this bus's events.
 pub fn advance_recovery(setup: Setup, edit state: State, peer: Bus, marks: [Mark]) fails Dispute {
+  claim state.journal.extends(old state.journal) and adds_only([], setup.bus, old state, state)
+  claim if (old state).is_consistent() { state.is_consistent() }
+  claim if has_acknowledged(setup, old state) { has_acknowledged(setup, state) }
+
   if check_marks(setup, state, marks)[setup.bus].count > state.journal.count(setup.bus) { return }
   state.recovering_from.retain(bus => bus != peer)
   acknowledge_doors(setup, edit state)
@@ -132,11 +146,7 @@ fn acknowledge_doors(setup: Setup, edit state: State) {
   claim if (old state).is_consistent() { state.is_consistent() }
   claim if has_acknowledged(setup, old state) { identical(state, old state) }
   claim state.journal.extends(old state.journal)
-  claim every entry: Entry {
-    if state.journal.has(entry) and not (old state.journal).has(entry) {
-      entry.bus == setup.bus and entry.event is :saw_doors(_, _)
-    }
-  }
+  claim adds_only([], setup.bus, old state, state)
 
   if not state.recovering_from.is_empty() { return }
   for peer in setup.peers {
