@@ -29,6 +29,7 @@ pub spec fn offers(events: [Event]) -> [Event] { events.filter(event => event is
 
 // The first thing that the receiving bus said about a transfer.
 pub spec fn answer_in(events: [Event], id: TransferId) -> Answer {
+  claim (result is :awaited) == not (events.has(:accepted(id)) or events.has(:called_off(id)))
   claim if result is :accepted { events.has(:accepted(id)) }
   claim if result is :declined { events.has(:called_off(id)) }
 

@@ -40,9 +40,38 @@ spec fn Journal.event_or_filler(self, bus: Bus, number: Int) -> Event {
   }
 }
 
-pub spec fn Journal.has_no_gaps(self) -> Bool {
+// When this server learned the event at this index of a bus's history.
+pub spec fn Journal.position(self, bus: Bus, at: Int) -> Int {
+  if 0 <= at < Int.max_value() and @rows.row((bus, at + 1)) is some(row) {
+    row.position
+  } else {
+    -1
+  }
+}
+
+// Each bus's events are numbered without gaps, and were learned in that order.
+pub spec fn Journal.is_numbered(self) -> Bool {
   every bus: Bus, number: Int {
     (@rows.row((bus, number)) is not none) == (1 <= number <= @rows.count_in(:under(bus)))
+  }
+    and every bus: Bus {
+      every at in 0..@history(bus).size {
+        @position(bus, at) < @rows.count_in(:all)
+          and every earlier in 0..at { @position(bus, earlier) < @position(bus, at) }
+      }
+    }
+}
+
+// Whether this journal is the earlier one with more events, all learned later.
+pub spec fn Journal.continues(self, earlier: Journal) -> Bool {
+  @extends(earlier) and every bus: Bus {
+    every at in 0..earlier.history(bus).size {
+      @position(bus, at) == earlier.position(bus, at) and every other: Bus {
+        every later in earlier.history(other).size..@history(other).size {
+          @position(bus, at) < @position(other, later)
+        }
+      }
+    }
   }
 }
 
@@ -62,7 +91,7 @@ pub fn Journal.mark(self, bus: Bus) -> Mark {
 }
 
 pub fn Journal.event(self, bus: Bus, number: Int) -> Event? {
-  claim if @has_no_gaps() { result == @history(bus).get(number - 1) }
+  claim if @is_numbered() { result == @history(bus).get(number - 1) }
 
   @rows.get((bus, number))?.event
 }
@@ -84,24 +113,31 @@ pub fn Journal.contradicts(self, bus: Bus, mark: Mark) -> Bool {
 pub fn Journal.append(edit self, bus: Bus, event: Event) {
   claim @history(bus) == (old self).history(bus) + [event]
   claim every other: Bus { other == bus or @history(other) == (old self).history(other) }
-  claim if (old self).has_no_gaps() { @has_no_gaps() }
+  claim if (old self).is_numbered() { @is_numbered() and @continues(old self) }
 
   previous = @mark(bus)
   hash = sha256.sha256(bytes.encode((previous.digest, event)))
   digest = hash.be64(0) else panic("a hash has 32 bytes")
   @rows.insert((bus, previous.count + 1), Row { event, digest, position: @rows.size() })
+  prove every other: Bus {
+    every at in 0..(old self).history(other).size {
+      @position(other, at) == (old self).position(other, at)
+    }
+  }
+
+  prove @position(bus, previous.count) == (old @rows).count_in(:all)
 }
 
 // Returns the first `limit` entries that a server with these marks lacks, in the order that this
 // server learned them. So no event comes before one that led to it, even on another bus.
 pub fn Journal.entries_after(self, marks: Map<Bus, Mark>, limit: Size) -> List<Entry> {
-  claim if @has_no_gaps() {
+  claim if @is_numbered() {
     every entry in result { @has(entry) }
   }
 
   var found = List<(Size, Entry)>()
   for bus, mark in marks {
-    invariant if @has_no_gaps() {
+    invariant if @is_numbered() {
       every (_, entry) in found { @has(entry) }
     }
 
@@ -110,12 +146,12 @@ pub fn Journal.entries_after(self, marks: Map<Bus, Mark>, limit: Size) -> List<E
         .after((bus, mark.count))
         .limit(limit)
         .to_list() {
-      invariant if @has_no_gaps() {
+      invariant if @is_numbered() {
         every (_, entry) in found { @has(entry) }
       }
 
       prove @rows.row((bus, number)) is some(stored) and stored.event == row.event
-      prove if @has_no_gaps() { @history(bus)[number - 1] == row.event }
+      prove if @is_numbered() { @history(bus)[number - 1] == row.event }
       found.push((row.position, Entry { bus, number, event: row.event }))
     }
   }

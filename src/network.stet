@@ -20,7 +20,7 @@ data Server { setup: Setup, state: State }
 // News, and the state of the server that sent it.
 data Letter { news: News, source: State }
 
-pub type Network { servers: Map<Bus, Server> = Map(), sent: List<Letter> = [] }
+pub type Network { servers: Map<Bus, Server>, sent: List<Letter> = [] }
   claim every bus, server in @servers { server.setup.bus == bus and is_sound(server) }
   claim every letter in @sent { is_honest(letter) }
 
@@ -45,10 +45,28 @@ spec fn is_honest(letter: Letter) -> Bool {
   every entry in letter.news.entries { letter.source.journal.has(entry) }
 }
 
+fn Server.new(setup: Setup) -> Server {
+  claim identical(result.setup, setup) and (setup.peers.has(setup.bus) or is_sound(result))
+  claim every bus: Bus { result.state.journal.history(bus).is_empty() }
+
+  Server { setup, state: State() }
+}
+
 pub fn Network.new(setups: [Setup]) -> Network {
   require every setup in setups { not setup.peers.has(setup.bus) }
 
-  Network { servers: Map.of(setups, setup => (setup.bus, Server { setup, state: State() })) }
+  var servers = Map<Bus, Server>()
+  for setup in setups {
+    invariant every bus, server in servers {
+      server.setup.bus == bus
+        and is_sound(server)
+        and every other: Bus { server.state.journal.history(other).is_empty() }
+    }
+
+    servers[setup.bus] = Server(setup)
+  }
+
+  Network { servers }
 }
 
 pub fn Network.type_command(edit self, bus: Bus, command: Command) {

@@ -3,7 +3,8 @@ import server/saved_state
 import server/store
 import ./history { doors_follow, have_same_events, transfers_follow }
 import ./journal { Journal }
-import ./names { Bus }
+import ./names { Bus, Student }
+import ./seats { boards, is_in_order, seats_follow, seats_keep_following, stays }
 import ./transfer { TransferId }
 import ./trip { Event, Trip }
 
@@ -38,9 +39,12 @@ pub const database = saved_state.Database<State>.new()
 
 pub fn State.new() -> State { State {} }
 
-// Whether the doors and the transfers are just what the journal's events add up to.
+// Whether the doors, the transfers and the seats are just what the journal's events add up to.
 pub spec fn State.is_consistent(self) -> Bool {
-  @journal.has_no_gaps() and doors_follow(@trip, @journal) and transfers_follow(@trip, @journal)
+  @journal.is_numbered()
+    and doors_follow(@trip, @journal)
+    and transfers_follow(@trip, @journal)
+    and if is_in_order(@trip, @journal) { seats_follow(@trip, @journal) }
 }
 
 pub proof fn new_state_is_consistent() { claim State().is_consistent() }
@@ -53,6 +57,24 @@ pub proof fn same_events_give_same_transfers(one: State, other: State) {
   claim every bus: Bus { one.trip.doors.of(bus) == other.trip.doors.of(bus) }
 }
 
+// They have the same seats too, in any order that puts each answer before its student's return.
+pub proof fn same_events_give_same_seats(one: State, other: State) {
+  require one.is_consistent(), other.is_consistent(), have_same_events(one.journal, other.journal)
+  require is_in_order(one.trip, one.journal), is_in_order(other.trip, other.journal)
+
+  claim every student: Student, bus: Bus {
+    one.trip.is_aboard(student, bus) == other.trip.is_aboard(student, bus)
+  } by {
+    same_events_give_same_transfers(one, other)
+    prove every at in 0..one.journal.history(bus).size {
+      boards(one.trip, one.journal, bus, at, student)
+          == boards(other.trip, other.journal, bus, at, student)
+        and stays(one.trip, one.journal, bus, at, student)
+          == stays(other.trip, other.journal, bus, at, student)
+    }
+  }
+}
+
 // Adds a bus's next event.
 pub fn State.record(edit self, bus: Bus, event: Event) {
   claim @journal.history(bus) == (old @journal).history(bus) + [event]
@@ -60,8 +82,11 @@ pub fn State.record(edit self, bus: Bus, event: Event) {
     other == bus or @journal.history(other) == (old @journal).history(other)
   }
 
-  claim if (old self).is_consistent() { @is_consistent() }
+  claim if (old self).is_consistent() { @is_consistent() and @journal.continues(old @journal) }
 
   @journal.append(bus, event)
   @trip.apply(bus, event)
+  proof if (old self).is_consistent() {
+    seats_keep_following(old @trip, old @journal, @trip, @journal, bus, event)
+  }
 }

@@ -122,20 +122,7 @@ pub fn Trip.apply(edit self, bus: Bus, event: Event) {
 
   // A sign-in or a sign-out changes that one seat. An acceptance moves its student from the
   // offering bus to the receiving one. Nobody else moves, and no other event moves anyone.
-  claim every student: Student, seat: Bus {
-    @is_aboard(student, seat)
-      == if event == :signed_in(student) and seat == bus {
-        true
-      } else if event == :signed_out(student) and seat == bus {
-        false
-      } else if (old self).completed_by(bus, event) is some(offer)
-          and offer.student == student
-          and offer.involves(seat) {
-            seat == offer.to
-          } else {
-            (old self).is_aboard(student, seat)
-          }
-  }
+  claim @has_moved_by(old self, bus, event)
 
   claim every other: Bus {
     @offer_count(other)
@@ -192,6 +179,23 @@ pub fn Trip.apply(edit self, bus: Bus, event: Event) {
     :closed_doors => @doors.turn(bus, is_closed: true)
     :opened_doors => @doors.turn(bus, is_closed: false)
     :saw_doors(other, turn) => @doors.acknowledge(bus, other, turn)
+  }
+}
+
+pub spec fn Trip.has_moved_by(self, was: Trip, bus: Bus, event: Event) -> Bool {
+  every student: Student, seat: Bus {
+    @is_aboard(student, seat)
+      == if event == :signed_in(student) and seat == bus {
+        true
+      } else if event == :signed_out(student) and seat == bus {
+        false
+      } else if was.completed_by(bus, event) is some(offer)
+          and offer.student == student
+          and offer.involves(seat) {
+            seat == offer.to
+          } else {
+            was.is_aboard(student, seat)
+          }
   }
 }
 
