@@ -2,7 +2,7 @@
 // sent some of what it lacks. So a poll is also the acknowledgment, the request to resend and the
 // way to catch up after a restart, and any message can be lost, repeated or late.
 import bytes { Bytes }
-import ./journal { Entry, Mark }
+import ./journal { Entry, Journal, Mark }
 import ./names { Bus }
 import ./setup { Setup }
 import ./state { State }
@@ -37,13 +37,16 @@ pub fn poll(setup: Setup, state: State) -> Message {
 
 // Returns none if the server that polled lacks nothing.
 pub fn news_for(setup: Setup, state: State, peer: Bus, marks: [Mark]) -> News? fails Dispute {
-  // A server passes on only what it has.
+  // A server passes on only what it has, in the order that it learned it.
   claim if succeeds and result is some(news) and state.is_consistent() {
-    every entry in news.entries { state.journal.has(entry) }
+    is_from(state.journal, setup.buses(), news)
   }
 
   var news = News { after: marks, yours: state.journal.count(peer) }
-  for entry in state.journal.entries_after(check_marks(setup, state, marks), max_entries) {
+  lacking = state.journal.entries_after(check_marks(setup, state, marks), max_entries)
+  for done, entry in lacking {
+    invariant news.entries == lacking[..done] and news.after == marks
+
     news.entries.push(entry)
     if bytes.encode(news).size > max_news_size {
       _ = news.entries.pop()
@@ -51,7 +54,24 @@ pub fn news_for(setup: Setup, state: State, peer: Bus, marks: [Mark]) -> News? f
     }
   }
 
+  prove news.entries.is_prefix_of(lacking)
+  prove every index in 0..news.entries.size { news.entries[..index] == lacking[..index] }
   if news.entries.is_empty() { none } else { news }
+}
+
+pub spec fn is_from(source: Journal, buses: [Bus], news: News) -> Bool {
+  every entry in news.entries { source.has(entry) }
+    and if has_no_repeats(buses) {
+      every index, bus in buses {
+        news.after.get(index) is some(mark) and source.skips_none(news.entries, bus, mark.count)
+      }
+    }
+}
+
+pub spec fn has_no_repeats(buses: [Bus]) -> Bool {
+  every index in 0..buses.size {
+    every earlier in 0..index { buses[earlier] != buses[index] }
+  }
 }
 
 // Records the events that are new to this server, and returns whether there were any. If this
@@ -158,6 +178,10 @@ fn acknowledge_doors(setup: Setup, edit state: State) {
 
 // Pairs each bus with its mark.
 fn check_marks(setup: Setup, state: State, marks: [Mark]) -> Map<Bus, Mark> fails Dispute {
+  claim if succeeds and has_no_repeats(setup.buses()) {
+    every index, bus in setup.buses() { index < marks.size and result.get(bus) == marks[index] }
+  }
+
   var by_bus = Map<Bus, Mark>()
   for index, bus in setup.buses() {
     if state.journal.contradicts(bus, marks[index]) { fail Dispute { bus } }

@@ -133,31 +133,100 @@ pub fn Journal.append(edit self, bus: Bus, event: Event) {
 pub fn Journal.entries_after(self, marks: Map<Bus, Mark>, limit: Size) -> List<Entry> {
   claim if @is_numbered() {
     every entry in result { @has(entry) }
+      and every bus, mark in marks { @skips_none(result, bus, mark.count) }
   }
 
-  var found = List<(Size, Entry)>()
-  for bus, mark in marks {
+  // It only stops short of the limit when it has them all.
+  claim if @is_numbered() and result.size < limit {
+    every bus, mark in marks {
+      every at in mark.count..@history(bus).size { includes(result, bus, at) }
+    }
+  }
+
+  var counts = @counts_behind(marks), found = List<Entry>()
+  while found.size < limit {
     invariant if @is_numbered() {
-      every (_, entry) in found { @has(entry) }
+      every entry in found { @has(entry) } and every bus, mark in marks {
+        @skips_none(found, bus, mark.count) and every at in mark.count..@history(bus).size {
+          includes(found, bus, at) or (counts.get(bus) is some(count) and count <= at)
+        }
+      }
     }
 
-    for ((_, number), row) in @rows.all()
-        .under(bus)
-        .after((bus, mark.count))
-        .limit(limit)
-        .to_list() {
-      invariant if @is_numbered() {
-        every (_, entry) in found { @has(entry) }
-      }
+    entry = @earliest_after(counts) else break
+    counts[entry.bus] = entry.number
+    found.push(entry)
+  }
 
-      prove @rows.row((bus, number)) is some(stored) and stored.event == row.event
-      prove if @is_numbered() { @history(bus)[number - 1] == row.event }
-      found.push((row.position, Entry { bus, number, event: row.event }))
+  found
+}
+
+// Leaves out the buses that have nothing to add, which is usually all of them.
+fn Journal.counts_behind(self, marks: Map<Bus, Mark>) -> Map<Bus, Size> {
+  claim every bus, mark in marks {
+    if @is_numbered() and mark.count < @history(bus).size { result.get(bus) == mark.count }
+  }
+
+  var counts = Map<Bus, Size>()
+  for bus, mark in marks {
+    if @rows.has((bus, mark.count + 1)) { counts[bus] = mark.count }
+  }
+
+  counts
+}
+
+// Of the events that follow these counts, the one that was learned first.
+fn Journal.earliest_after(self, counts: Map<Bus, Size>) -> Entry? {
+  claim if @is_numbered() and result is some(entry) {
+    @has(entry) and counts.get(entry.bus) == entry.number - 1
+  }
+
+  claim if @is_numbered() {
+    every bus, count in counts {
+      every at in count..@history(bus).size {
+        result is some(entry) and @position(entry.bus, entry.number - 1) <= @position(bus, at)
+      }
     }
   }
 
-  found.sort_by(((position, _)) => position)
-  found.first_items(limit).map(((_, entry)) => entry)
+  var earliest: (Size, Entry)? = none
+  for bus, count in counts {
+    invariant if @is_numbered() and earliest is some((position, entry)) {
+      @has(entry)
+        and counts.get(entry.bus) == entry.number - 1
+        and position == @position(entry.bus, entry.number - 1)
+    }
+
+    invariant if @is_numbered() {
+      every other, done in counts {
+        _rest.has(other)
+          or done >= @history(other).size
+          or (earliest is some((position, _)) and position <= @position(other, done))
+      }
+    }
+
+    row = @rows.get((bus, count + 1)) else continue
+    if earliest is some((position, _)) and position < row.position { continue }
+    earliest = (row.position, Entry { bus, number: count + 1, event: row.event })
+  }
+
+  earliest?.1
+}
+
+// Whether each entry comes after all that this server had learned from the bus before it, leaving
+// aside the bus's first `count` events. So the entries can be cut off anywhere.
+pub spec fn Journal.skips_none(self, entries: [Entry], bus: Bus, count: Int) -> Bool {
+  every index, entry in entries {
+    every at in count..@history(bus).size {
+      if @position(bus, at) < @position(entry.bus, entry.number - 1) {
+        includes(entries[..index], bus, at)
+      }
+    }
+  }
+}
+
+pub spec fn includes(entries: [Entry], bus: Bus, at: Int) -> Bool {
+  any entry in entries { entry.bus == bus and entry.number == at + 1 }
 }
 
 pub fn Journal.only_adds_to(self, earlier: Journal) -> Bool {

@@ -15,6 +15,31 @@ test "what another server lacks comes in the order that it was learned" {
     == lacking.first_items(limit)
 }
 
+type Maker = red | blue | green
+
+test "what another server lacks is the journal without what it has" (
+  makers: List<Maker>,
+  had: (u8, u8, u8),
+  limit: u8,
+) {
+  var journal = Journal(), learned = List<Entry>(), marks = Map<Bus, Mark>()
+  for maker in makers {
+    bus = Bus.of(maker.name) else panic("that's a bus")
+    journal.append(bus, :closed_doors)
+    learned.push(Entry {
+      bus,
+      number: learned.count(entry => entry.bus == bus) + 1,
+      event: :closed_doors,
+    })
+  }
+
+  marks["red"] = Mark { count: had.0 % 4 }
+  marks["blue"] = Mark { count: had.1 % 4 }
+  marks["green"] = Mark { count: had.2 % 4 }
+  expect journal.entries_after(marks, limit)
+    == learned.filter(entry => entry.number > marks[entry.bus].count).first_items(limit)
+}
+
 test "a mark is contradicted by any earlier event that differs" {
   journal = journal_of([("red", "s1"), ("red", "s2")])
   expect not journal.contradicts("red", Mark {})
