@@ -37,7 +37,10 @@ pub fn run(setup: Setup, edit state: State, command: Command) -> Event fails Ref
       }
   }
 
-  claim if (old state).is_consistent() { state.is_consistent() }
+  claim if (old state).is_consistent() {
+    state.is_consistent() and state.journal.continues(old state.journal)
+  }
+
   claim if has_acknowledged(setup, old state) and not setup.peers.has(setup.bus) {
     has_acknowledged(setup, state)
   }

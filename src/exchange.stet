@@ -79,10 +79,10 @@ pub spec fn has_no_repeats(buses: [Bus]) -> Bool {
 pub fn absorb(setup: Setup, edit state: State, news: News) -> Bool fails Dispute {
   // No news takes an event away, or changes one.
   claim state.journal.extends(old state.journal)
-  claim if (old state).is_consistent() { state.is_consistent() }
 
   // All that's added is the news's own entries, and this bus's acknowledgments.
   claim adds_only(news.entries, setup.bus, old state, state)
+  claim if succeeds and not result { adds_only([], setup.bus, old state, state) }
 
   // News that's repeated or late changes nothing.
   claim if is_stale(setup, old state, news)
@@ -91,11 +91,16 @@ pub fn absorb(setup: Setup, edit state: State, news: News) -> Bool fails Dispute
     identical(state, old state) and (fails or not result)
   }
 
-  claim if succeeds and has_acknowledged(setup, old state) { has_acknowledged(setup, state) }
-
-  // If anything is learned, then all of it is.
+  // If anything is learned, then all of it is, and this server had all that it follows.
   claim if succeeds and result and (old state).is_consistent() {
     every entry in news.entries { state.journal.has(entry) }
+      and reaches(old state.journal, setup.buses(), news.after)
+  }
+
+  claim if succeeds and has_acknowledged(setup, old state) { has_acknowledged(setup, state) }
+  claim if succeeds and (old state).is_consistent() {
+    state.is_consistent()
+      and is_recorded_in_order(news.entries, setup.bus, old state.journal, state.journal)
   }
 
   // News that was meant for this server before it lost its disk would leave a gap.
@@ -106,24 +111,112 @@ pub fn absorb(setup: Setup, edit state: State, news: News) -> Bool fails Dispute
     state.recovering_from = setup.peers
   }
 
+  prove (old state).is_consistent() == state.is_consistent()
+  prove reaches(old state.journal, setup.buses(), news.after)
+  has_learned = record_new_entries(edit state, news.entries)
+  spec recorded = state
+  acknowledge_doors(setup, edit state)
+  proof order_lasts(news.entries, setup.bus, old state.journal, recorded.journal, state.journal)
+  has_learned
+}
+
+// Returns whether there were any.
+fn record_new_entries(edit state: State, entries: [Entry]) -> Bool fails Dispute {
+  claim state.journal.extends(old state.journal)
+    and comes_from(entries, old state.journal, state.journal)
+  claim if succeeds and not result { identical(state, old state) }
+  claim state.recovering_from == old state.recovering_from
+  claim if (old state).is_consistent()
+      and every entry in entries { (old state.journal).has(entry) } {
+    succeeds and not result
+  }
+
+  claim if succeeds and (old state).is_consistent() {
+    state.is_consistent()
+      and every entry in entries { state.journal.has(entry) }
+      and every own: Bus {
+        is_recorded_in_order(entries, own, old state.journal, state.journal)
+      }
+  }
+
   var has_learned = false
-  for done, entry in news.entries {
-    invariant adds_only(news.entries, setup.bus, old state, state)
+  for done, entry in entries {
+    invariant comes_from(entries, old state.journal, state.journal)
     invariant if (old state).is_consistent() {
-      state.is_consistent() and every earlier in news.entries[..done] { state.journal.has(earlier) }
+      state.is_consistent()
+        and every earlier in entries[..done] { state.journal.has(earlier) }
+        and every own: Bus {
+          is_recorded_in_order(entries, own, old state.journal, state.journal)
+        }
     }
 
     if state.journal.event(entry.bus, entry.number) is some(known) {
       if known != entry.event { fail Dispute { bus: entry.bus } }
     } else {
       if entry.number != state.journal.count(entry.bus) + 1 { panic("news has no gaps") }
+      spec before = state.journal
       state.record(entry.bus, entry.event)
+      prove every own: Bus {
+        if (old state).is_consistent() {
+          is_recorded_in_order(entries, own, old state.journal, state.journal)
+        }
+      } by {
+        prove state.journal.has_all_before(
+          entries[..done],
+          state.journal.position(entry.bus, entry.number - 1),
+        )
+        prove is_learned_after_the_rest(entries, state.journal, entry.bus, entry.number - 1)
+        prove is_recorded_in_order(entries, own, before, state.journal)
+        order_lasts(entries, own, old state.journal, before, state.journal)
+      }
+
       has_learned = true
     }
   }
 
-  acknowledge_doors(setup, edit state)
   has_learned
+}
+
+spec fn comes_from(entries: [Entry], was: Journal, now: Journal) -> Bool {
+  every bus: Bus {
+    every at in was.history(bus).size..now.history(bus).size {
+      entries.any(
+        entry => entry.bus == bus and entry.number == at + 1 and entry.event == now.history(bus)[at]
+      )
+    }
+  }
+}
+
+proof fn order_lasts(entries: [Entry], own: Bus, first: Journal, second: Journal, third: Journal) {
+  claim if is_recorded_in_order(entries, own, first, second)
+      and is_recorded_in_order(entries, own, second, third) {
+    is_recorded_in_order(entries, own, first, third)
+  } by {
+    prove third.continues(first)
+    prove every bus: Bus {
+      every at in 0..second.history(bus).size {
+        if is_learned_after_the_rest(entries, second, bus, at) {
+          is_learned_after_the_rest(entries, third, bus, at)
+        }
+      }
+    } by {
+      prove every index in 0..entries.size {
+        if second.has_all_before(entries[..index], second.position(bus, at)) {
+          third.has_all_before(entries[..index], third.position(bus, at))
+        }
+      }
+    }
+  }
+}
+
+pub spec fn reaches(journal: Journal, buses: [Bus], marks: [Mark]) -> Bool {
+  if has_no_repeats(buses) {
+    every index, bus in buses {
+      marks.get(index) is some(mark) and mark.count <= journal.history(bus).size
+    }
+  } else {
+    true
+  }
 }
 
 // Whether each new event is one of the entries, or `own` acknowledging doors that it has heard of.
@@ -136,6 +229,28 @@ pub spec fn adds_only(entries: [Entry], own: Bus, was: State, now: State) -> Boo
           and event is :saw_doors(other, turn)
           and turn <= now.trip.doors.of(other).turn)
     }
+  }
+}
+
+// Whether each new event of another bus was learned after all of the entries before it.
+pub spec fn is_recorded_in_order(entries: [Entry], own: Bus, was: Journal, now: Journal) -> Bool {
+  now.continues(was) and every bus: Bus {
+    every at in was.history(bus).size..now.history(bus).size {
+      bus == own or is_learned_after_the_rest(entries, now, bus, at)
+    }
+  }
+}
+
+pub spec fn is_learned_after_the_rest(
+  entries: [Entry],
+  journal: Journal,
+  bus: Bus,
+  at: Int,
+) -> Bool {
+  any index, entry in entries {
+    entry.bus == bus
+      and entry.number == at + 1
+      and journal.has_all_before(entries[..index], journal.position(bus, at))
   }
 }
 
@@ -152,7 +267,10 @@ pub spec fn has_acknowledged(setup: Setup, state: State) -> Bool {
 // Stops waiting for a peer if its poll shows that it has no more of this bus's events.
 pub fn advance_recovery(setup: Setup, edit state: State, peer: Bus, marks: [Mark]) fails Dispute {
   claim state.journal.extends(old state.journal) and adds_only([], setup.bus, old state, state)
-  claim if (old state).is_consistent() { state.is_consistent() }
+  claim if (old state).is_consistent() {
+    state.is_consistent() and state.journal.continues(old state.journal)
+  }
+
   claim if has_acknowledged(setup, old state) { has_acknowledged(setup, state) }
 
   if check_marks(setup, state, marks)[setup.bus].count > state.journal.count(setup.bus) { return }
@@ -163,10 +281,16 @@ pub fn advance_recovery(setup: Setup, edit state: State, peer: Bus, marks: [Mark
 // An acknowledgment is an event, so whoever has it also has every offer that this bus made before.
 fn acknowledge_doors(setup: Setup, edit state: State) {
   claim has_acknowledged(setup, state)
-  claim if (old state).is_consistent() { state.is_consistent() }
+  claim if (old state).is_consistent() {
+    state.is_consistent() and state.journal.continues(old state.journal)
+  }
+
   claim if has_acknowledged(setup, old state) { identical(state, old state) }
   claim state.journal.extends(old state.journal)
   claim adds_only([], setup.bus, old state, state)
+  claim every bus: Bus {
+    bus == setup.bus or state.journal.history(bus) == (old state.journal).history(bus)
+  }
 
   if not state.recovering_from.is_empty() { return }
   for peer in setup.peers {

@@ -100,6 +100,12 @@ pub spec fn Journal.has(self, entry: Entry) -> Bool {
   @history(entry.bus).get(entry.number - 1) == entry.event
 }
 
+pub spec fn Journal.has_all_before(self, entries: [Entry], position: Int) -> Bool {
+  every entry in entries {
+    @has(entry) and @position(entry.bus, entry.number - 1) < position
+  }
+}
+
 // Whether this journal has all of the other's events, under the same numbers.
 pub spec fn Journal.extends(self, earlier: Journal) -> Bool {
   every bus: Bus { earlier.history(bus).is_prefix_of(@history(bus)) }
