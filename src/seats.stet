@@ -57,13 +57,18 @@ pub spec fn seats_follow(trip: Trip, journal: Journal) -> Bool {
 
 // Whether the answer to each offer was learned before its student next boarded the offering bus.
 pub spec fn is_in_order(trip: Trip, journal: Journal) -> Bool {
+  every bus: Bus {
+    every at in 0..journal.history(bus).size { waits_for_answers(trip, journal, bus, at) }
+  }
+}
+
+pub spec fn waits_for_answers(trip: Trip, journal: Journal, bus: Bus, at: Int) -> Bool {
   every id: TransferId {
-    if trip.transfers.row(id) is some(offer) {
-      every at in 0..journal.history(id.0).size {
-        if boards(trip, journal, id.0, at, offer.student) and is_offered_before(journal, id, at) {
-          is_answered_before(journal, id, offer.to, journal.position(id.0, at))
-        }
-      }
+    if id.0 == bus
+        and trip.transfers.row(id) is some(offer)
+        and boards(trip, journal, bus, at, offer.student)
+        and is_offered_before(journal, id, at) {
+      is_answered_before(journal, id, offer.to, journal.position(bus, at))
     }
   }
 }
@@ -108,7 +113,7 @@ pub proof fn the_past_stands(was: Trip, earlier: Journal, now: Trip, later: Jour
   }
 }
 
-proof fn offers_grow(earlier: [Event], later: [Event]) {
+pub proof fn offers_grow(earlier: [Event], later: [Event]) {
   require earlier.is_prefix_of(later)
 
   claim offers(earlier).is_prefix_of(offers(later))

@@ -1,0 +1,270 @@
+// Why every server learns an offer's answer before its student's return. The offering bus waits for
+// the answer, and news keeps the sender's order. This is only for proofs.
+import ./commands { is_allowed }
+import ./exchange { is_from, is_learned_after_the_rest, has_no_repeats, News, reaches }
+import ./history { offers }
+import ./journal { includes, Journal }
+import ./names { Bus, Student }
+import ./seats {
+  boards, is_answered_before, is_in_order, is_offered_before, is_seated, offers_grow, stays,
+  the_past_stands, waits_for_answers,
+}
+import ./setup { Setup }
+import ./state { State }
+import ./transfer { TransferId }
+import ./trip { Trip }
+
+// A student whose offer awaits an answer is still on the bus, and is on no other such offer.
+pub spec fn keeps_offered_aboard(trip: Trip, bus: Bus) -> Bool {
+  every id: TransferId {
+    if id.0 == bus and trip.transfers.row(id) is some(offer) and offer.answer is :awaited {
+      trip.is_aboard(offer.student, bus) and every other: TransferId {
+        if other.0 == bus
+            and trip.transfers.row(other) is some(second)
+            and second.answer is :awaited
+            and second.student == offer.student {
+          other == id
+        }
+      }
+    }
+  }
+}
+
+// Whether all that the bus itself has done since is one allowed command, or acknowledgments.
+pub spec fn has_acted_fairly(setup: Setup, was: State, now: State) -> Bool {
+  (before, after) = (was.journal.history(setup.bus), now.journal.history(setup.bus))
+  every at in before.size..after.size {
+    after[at] is :saw_doors(_, _)
+      or (after.size == before.size + 1 and is_allowed(setup, was.trip, after[at]))
+  }
+}
+
+pub proof fn own_events_keep_order(setup: Setup, was: State, now: State) {
+  require was.is_consistent(), now.is_consistent(), now.journal.continues(was.journal)
+  require keeps_offered_aboard(was.trip, setup.bus), has_acted_fairly(setup, was, now)
+
+  claim every at in was.journal.history(setup.bus).size..now.journal.history(setup.bus).size {
+    waits_for_answers(now.trip, now.journal, setup.bus, at)
+  } by {
+    bus = setup.bus
+    the_past_stands(was.trip, was.journal, now.trip, now.journal)
+    prove every id: TransferId {
+      if id.0 == bus
+          and now.trip.transfers.row(id) is some(offer)
+          and boards(now.trip, now.journal, bus, at, offer.student)
+          and is_offered_before(now.journal, id, at) {
+        is_answered_before(now.journal, id, offer.to, now.journal.position(bus, at))
+      }
+    } by {
+      if now.trip.transfers.row(id) is some(offer) {
+        prove is_allowed(setup, was.trip, now.journal.history(bus)[at])
+          and at == was.journal.history(bus).size
+        prove now.journal.history(bus)[..at] == was.journal.history(bus)
+        prove was.trip.transfers.row(id) is some(before)
+          and before.student == offer.student
+          and before.to == offer.to
+        prove was.trip.transfers.row(id) is some(before) and before.answer is not :awaited
+        prove any index, event in was.journal.history(offer.to) {
+          event == :accepted(id) or event == :called_off(id)
+        }
+
+        prove every index, event in was.journal.history(offer.to) {
+          now.journal.history(offer.to)[index] == event
+            and now.journal.position(offer.to, index) < now.journal.position(bus, at)
+        }
+      }
+    }
+  }
+}
+
+// Whether two servers have the same event wherever both have one.
+pub spec fn never_differ(one: Journal, other: Journal) -> Bool {
+  every bus: Bus {
+    one.history(bus).is_prefix_of(other.history(bus))
+      or other.history(bus).is_prefix_of(one.history(bus))
+  }
+}
+
+proof fn servers_agree_on_offers(one: State, other: State) {
+  require one.is_consistent(), other.is_consistent(), never_differ(one.journal, other.journal)
+
+  claim every id: TransferId {
+    if one.trip.transfers.row(id) is some(offer) and other.trip.transfers.row(id) is some(same) {
+      same.student == offer.student and same.to == offer.to
+    }
+  } by {
+    (ours, theirs) = (one.journal.history(id.0), other.journal.history(id.0))
+    if ours.is_prefix_of(theirs) { offers_grow(ours, theirs) } else { offers_grow(theirs, ours) }
+  }
+}
+
+// An event that came in news was learned after all that its sender had learned before it.
+proof fn news_keeps_order(
+  source: Journal,
+  was: Journal,
+  now: Journal,
+  buses: [Bus],
+  news: News,
+  bus: Bus,
+  at: Int,
+) {
+  require has_no_repeats(buses), is_from(source, buses, news), reaches(was, buses, news.after)
+  require every other: Bus { buses.has(other) or source.history(other).is_empty() }
+  require now.continues(was), was.history(bus).size <= at < now.history(bus).size
+  require is_learned_after_the_rest(news.entries, now, bus, at)
+
+  claim at < source.history(bus).size
+  claim every other: Bus {
+    every earlier in 0..source.history(other).size {
+      if source.position(other, earlier) < source.position(bus, at) {
+        earlier < now.history(other).size and now.position(other, earlier) < now.position(bus, at)
+      }
+    }
+  }
+}
+
+pub proof fn others_events_keep_order(
+  source: State,
+  was: State,
+  now: State,
+  buses: [Bus],
+  news: News,
+  bus: Bus,
+  at: Int,
+) {
+  require source.is_consistent(), is_in_order(source.trip, source.journal), now.is_consistent()
+  require never_differ(source.journal, now.journal)
+  require has_no_repeats(buses),
+    is_from(source.journal, buses, news),
+    reaches(was.journal, buses, news.after)
+  require every other: Bus { buses.has(other) or source.journal.history(other).is_empty() }
+  require now.journal.continues(was.journal),
+    was.journal.history(bus).size <= at < now.journal.history(bus).size
+  require is_learned_after_the_rest(news.entries, now.journal, bus, at)
+
+  claim waits_for_answers(now.trip, now.journal, bus, at)
+
+  news_keeps_order(source.journal, was.journal, now.journal, buses, news, bus, at)
+  servers_agree_on_offers(source, now)
+  (theirs, ours) = (source.journal.history(bus), now.journal.history(bus))
+  prove theirs[..at] == ours[..at] and theirs[at] == ours[at]
+  offers_grow(theirs[..at], theirs)
+  prove waits_for_answers(source.trip, source.journal, bus, at)
+  prove every student: Student {
+    if boards(now.trip, now.journal, bus, at, student) {
+      boards(source.trip, source.journal, bus, at, student)
+    }
+  }
+
+  prove every id: TransferId {
+    if id.0 == bus
+        and now.trip.transfers.row(id) is some(offer)
+        and boards(now.trip, now.journal, bus, at, offer.student)
+        and is_offered_before(now.journal, id, at) {
+      is_answered_before(now.journal, id, offer.to, now.journal.position(bus, at))
+    }
+  } by {
+    if now.trip.transfers.row(id) is some(offer) {
+      prove is_offered_before(source.journal, id, at)
+      prove source.trip.transfers.row(id) is some(same)
+        and same.student == offer.student
+        and same.to == offer.to
+      prove is_answered_before(source.journal, id, offer.to, source.journal.position(bus, at))
+      prove every index, event in source.journal.history(offer.to) {
+        if source.journal.position(offer.to, index) < source.journal.position(bus, at) {
+          now.journal.history(offer.to).get(index) == event
+            and now.journal.position(offer.to, index) < now.journal.position(bus, at)
+        }
+      }
+    }
+  }
+}
+
+pub proof fn order_is_kept(was: State, now: State) {
+  require was.is_consistent(), now.is_consistent(), now.journal.continues(was.journal)
+  require is_in_order(was.trip, was.journal)
+  require every bus: Bus {
+    every at in was.journal.history(bus).size..now.journal.history(bus).size {
+      waits_for_answers(now.trip, now.journal, bus, at)
+    }
+  }
+
+  claim is_in_order(now.trip, now.journal)
+
+  the_past_stands(was.trip, was.journal, now.trip, now.journal)
+  prove every bus: Bus {
+    every at in 0..was.journal.history(bus).size {
+      waits_for_answers(now.trip, now.journal, bus, at)
+    }
+  } by {
+    prove waits_for_answers(was.trip, was.journal, bus, at)
+    prove every id: TransferId, to: Bus {
+      if is_answered_before(was.journal, id, to, was.journal.position(bus, at)) {
+        is_answered_before(now.journal, id, to, now.journal.position(bus, at))
+      }
+    }
+  }
+}
+
+pub proof fn offered_stay_aboard(setup: Setup, was: State, now: State) {
+  require was.is_consistent(), now.is_consistent(), now.journal.continues(was.journal)
+  require is_in_order(was.trip, was.journal), is_in_order(now.trip, now.journal)
+  require keeps_offered_aboard(was.trip, setup.bus), has_acted_fairly(setup, was, now)
+
+  claim keeps_offered_aboard(now.trip, setup.bus)
+
+  bus = setup.bus
+  (before, after) = (was.journal.history(bus), now.journal.history(bus))
+  the_past_stands(was.trip, was.journal, now.trip, now.journal)
+  prove offers(after) == offers(before) + offers(after[before.size..])
+  prove every id: TransferId {
+    if id.0 == bus
+        and now.trip.transfers.row(id) is some(offer)
+        and was.trip.transfers.row(id) is none {
+      after.size == before.size + 1
+        and id.1 == offers(before).size + 1
+        and after[before.size] == :offered(offer.student, offer.to)
+        and was.trip.is_aboard(offer.student, bus)
+        and not was.trip.is_on_offer(offer.student, bus)
+    }
+  } by {
+    if id.0 == bus
+        and now.trip.transfers.row(id) is not none
+        and was.trip.transfers.row(id) is none {
+      prove not offers(after[before.size..]).is_empty()
+      prove after.size == before.size + 1
+      prove after[before.size..] == [after[before.size]]
+      prove offers(after) == offers(before) + [after[before.size]]
+    }
+  }
+
+  prove every id: TransferId {
+    if id.0 == bus and now.trip.transfers.row(id) is some(offer) and offer.answer is :awaited {
+      now.trip.is_aboard(offer.student, bus)
+    }
+  } by {
+    if now.trip.transfers.row(id) is some(offer) {
+      prove was.trip.transfers.row(id) is none or was.trip.is_on_offer(offer.student, bus)
+      prove is_seated(was.trip, was.journal, bus, offer.student)
+      prove every at in before.size..after.size { after[at] != :signed_out(offer.student) }
+      prove every other: TransferId {
+        if other.0 == bus
+            and now.trip.transfers.row(other) is some(done)
+            and done.student == offer.student
+            and done.answer is :accepted {
+          was.trip.transfers.row(other) is some(same)
+            and same.student == offer.student
+            and same.answer is :accepted
+        }
+      }
+
+      prove every at in 0..before.size {
+        if stays(was.trip, was.journal, bus, at, offer.student) {
+          stays(now.trip, now.journal, bus, at, offer.student)
+        }
+      }
+
+      prove is_seated(now.trip, now.journal, bus, offer.student)
+    }
+  }
+}
