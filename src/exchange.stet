@@ -39,13 +39,15 @@ pub fn poll(setup: Setup, state: State) -> Message {
 pub fn news_for(setup: Setup, state: State, peer: Bus, marks: [Mark]) -> News? fails Dispute {
   // A server passes on only what it has, in the order that it learned it.
   claim if succeeds and result is some(news) and state.is_consistent() {
-    is_from(state.journal, setup.buses(), news)
+    is_from(state.journal, setup.buses(), news) and news.yours == state.journal.history(peer).size
   }
 
   var news = News { after: marks, yours: state.journal.count(peer) }
   lacking = state.journal.entries_after(check_marks(setup, state, marks), max_entries)
   for done, entry in lacking {
-    invariant news.entries == lacking[..done] and news.after == marks
+    invariant news.entries == lacking[..done]
+      and news.after == marks
+      and news.yours == state.journal.history(peer).size
 
     news.entries.push(entry)
     if bytes.encode(news).size > max_news_size {
@@ -68,7 +70,7 @@ pub spec fn is_from(source: Journal, buses: [Bus], news: News) -> Bool {
     }
 }
 
-pub spec fn has_no_repeats(buses: [Bus]) -> Bool {
+pub fn has_no_repeats(buses: [Bus]) -> Bool {
   every index in 0..buses.size {
     every earlier in 0..index { buses[earlier] != buses[index] }
   }

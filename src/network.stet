@@ -5,97 +5,167 @@
 import ./commands
 import ./controls { Command }
 import ./departure { may_leave }
-import ./door_rule { door_rule_lasts, has_heard_truly, keeps_door_rule, no_offer_is_on_its_way }
-import ./exchange { adds_only, has_acknowledged, News }
-import ./history { offers }
-import ./journal { Entry, Mark }
-import ./names { Bus }
+import ./door_rule { door_rule_lasts, keeps_door_rule, no_offer_is_on_its_way }
+import ./exchange {
+  adds_only, has_acknowledged, has_no_repeats, is_from, is_recorded_in_order, reaches, News,
+}
+import ./history { have_same_events, offers }
+import ./journal { Entry, Journal, Mark }
+import ./names { Bus, Student }
+import ./seat_order {
+  has_acted_fairly, keeps_offered_aboard, never_differ, offered_stay_aboard, order_is_kept,
+  others_events_keep_order, own_events_keep_order,
+}
+import ./seats { is_in_order, waits_for_answers }
 import ./setup { Setup }
-import ./state { State }
+import ./state { same_events_give_same_seats, same_events_give_same_transfers, State }
 import ./transfer { TransferId }
 import ./trip { Event }
 
 data Server { setup: Setup, state: State }
 
-// News, and the state of the server that sent it.
-data Letter { news: News, source: State }
+// News, the bus that it was meant for, and the state of the server that sent it.
+data Letter { news: News, to: Bus, source: State }
 
-pub type Network { servers: Map<Bus, Server>, sent: List<Letter> = [] }
-  claim every bus, server in @servers { server.setup.bus == bus and is_sound(server) }
-  claim every letter in @sent { is_honest(letter) }
+pub type Network { buses: List<Bus>, servers: Map<Bus, Server>, sent: List<Letter> = [] }
+  claim has_no_repeats(@buses)
+  claim every bus, server in @servers {
+    server.setup.bus == bus
+      and @buses.has(bus)
+      and server.setup.buses() == @buses
+      and is_sound(server.setup, server.state)
+  }
+  claim every letter in @sent { is_sent_in_order(letter, @buses) }
 
   // No server or message has an event that its bus didn't make.
-  claim every bus, owner in @servers {
-    every _, server in @servers {
-      has_heard_truly(server.state.journal, owner.state.journal, bus)
-    }
-      and every letter in @sent {
-        has_heard_truly(letter.source.journal, owner.state.journal, bus)
-      }
-  }
+  claim every _, server in @servers { is_true(server.state.journal, @servers) }
+  claim every letter in @sent { is_true(letter.source.journal, @servers) }
 
-spec fn is_sound(server: Server) -> Bool {
-  not server.setup.peers.has(server.setup.bus)
-    and server.state.is_consistent()
-    and has_acknowledged(server.setup, server.state)
-    and keeps_door_rule(server.state.journal, server.setup.bus)
+spec fn is_sound(setup: Setup, state: State) -> Bool {
+  not setup.peers.has(setup.bus)
+    and state.is_consistent()
+    and has_acknowledged(setup, state)
+    and keeps_door_rule(state.journal, setup.bus)
+    and is_in_order(state.trip, state.journal)
+    and keeps_offered_aboard(state.trip, setup.bus)
 }
 
-spec fn is_honest(letter: Letter) -> Bool {
-  every entry in letter.news.entries { letter.source.journal.has(entry) }
+spec fn is_sent_in_order(letter: Letter, buses: [Bus]) -> Bool {
+  letter.source.is_consistent()
+    and is_in_order(letter.source.trip, letter.source.journal)
+    and is_from(letter.source.journal, buses, letter.news)
+    and letter.news.yours == letter.source.journal.history(letter.to).size
+}
+
+// Everything that a bus has done. Only its own server is sure to know.
+spec fn deeds(servers: Map<Bus, Server>, bus: Bus) -> [Event] {
+  if servers.get(bus) is some(server) { server.state.journal.history(bus) } else { [] }
+}
+
+spec fn is_true(journal: Journal, servers: Map<Bus, Server>) -> Bool {
+  every bus: Bus { journal.history(bus).is_prefix_of(deeds(servers, bus)) }
 }
 
 fn Server.new(setup: Setup) -> Server {
-  claim identical(result.setup, setup) and (setup.peers.has(setup.bus) or is_sound(result))
+  claim identical(result.setup, setup)
+    and (setup.peers.has(setup.bus) or is_sound(setup, result.state))
   claim every bus: Bus { result.state.journal.history(bus).is_empty() }
 
   Server { setup, state: State() }
 }
 
-pub fn Network.new(setups: [Setup]) -> Network {
-  require every setup in setups { not setup.peers.has(setup.bus) }
+// A server refuses to start with two buses of one name, and ignores one with other buses.
+pub fn Network.new(buses: [Bus], setups: [Setup]) -> Network {
+  require has_no_repeats(buses)
+  require every setup in setups {
+    setup.buses() == buses and buses.has(setup.bus) and not setup.peers.has(setup.bus)
+  }
 
   var servers = Map<Bus, Server>()
   for setup in setups {
     invariant every bus, server in servers {
       server.setup.bus == bus
-        and is_sound(server)
+        and buses.has(bus)
+        and server.setup.buses() == buses
+        and is_sound(server.setup, server.state)
         and every other: Bus { server.state.journal.history(other).is_empty() }
     }
 
     servers[setup.bus] = Server(setup)
   }
 
-  Network { servers }
+  Network { buses, servers }
 }
 
 pub fn Network.type_command(edit self, bus: Bus, command: Command) {
-  var state = copy @servers[bus].state
-  _ = commands.run(@servers[bus].setup, edit state, command) catch _ { return }
-  proof door_rule_lasts(@servers[bus].state.journal, state.journal, bus)
-  @servers[bus].state = state
+  Server { setup, state: was } = copy @servers[bus]
+  var state = copy was
+  _ = commands.run(setup, edit state, command) catch _ { return }
+  proof door_rule_lasts(was.journal, state.journal, bus)
+  proof seats_stay_sound(setup, was, state)
+  @save(bus, state)
 }
 
 // The poll may be of any age, so its marks may be anything.
 pub fn Network.answer_poll(edit self, bus: Bus, peer: Bus, marks: [Mark]) {
   server = @servers[bus]
   news = exchange.news_for(server.setup, server.state, peer, marks) catch _ { return }
-  @sent.push(Letter { news: news else return, source: copy server.state })
+  @sent.push(Letter { news: news else return, to: peer, source: copy server.state })
 }
 
 pub fn Network.deliver(edit self, index: Size, bus: Bus) {
-  news = @sent[index].news
-  var state = copy @servers[bus].state
-  _ = exchange.absorb(@servers[bus].setup, edit state, news) catch _ { return }
+  // A message that has nothing new for the server that it was meant for changes nothing there.
+  claim if index < (old @sent).size
+      and (old @servers).get(bus) is some(was)
+      and (old @sent)[index].to == bus
+      and every entry in (old @sent)[index].news.entries { was.state.journal.has(entry) } {
+    @servers.get(bus) is some(now) and identical(now.state, was.state)
+  }
+
+  Letter { news, source, .. } = copy @sent[index]
+  Server { setup, state: was } = copy @servers[bus]
+  var state = copy was
+  has_learned = exchange.absorb(setup, edit state, news) catch _ { return }
   proof learning_stays_true(self, bus, state, news.entries)
-  @servers[bus].state = state
+  prove every other: Bus {
+    every at in was.journal.history(other).size..state.journal.history(other).size {
+      if other != bus { waits_for_answers(state.trip, state.journal, other, at) }
+    }
+  } by {
+    if other != bus {
+      prove has_learned
+      prove never_differ(source.journal, state.journal)
+      others_events_keep_order(source, was, state, @buses, news, other, at)
+    }
+  }
+
+  proof seats_stay_sound(setup, was, state)
+  @save(bus, state)
 }
 
 pub fn Network.advance_recovery(edit self, bus: Bus, peer: Bus, marks: [Mark]) {
-  var state = copy @servers[bus].state
-  exchange.advance_recovery(@servers[bus].setup, edit state, peer, marks) catch _ { return }
+  Server { setup, state: was } = copy @servers[bus]
+  var state = copy was
+  exchange.advance_recovery(setup, edit state, peer, marks) catch _ { return }
   proof learning_stays_true(self, bus, state, [])
+  proof seats_stay_sound(setup, was, state)
+  @save(bus, state)
+}
+
+fn Network.save(edit self, bus: Bus, take state: State) {
+  proved require @servers.get(bus) is some(was)
+    and is_sound(was.setup, state)
+    and state.journal.extends(was.state.journal)
+  proved require every other: Bus {
+    other == bus or state.journal.history(other).is_prefix_of(deeds(@servers, other))
+  }
+
+  claim @servers.get(bus) is some(now) and identical(now.state, old state)
+
   @servers[bus].state = state
+  prove every other: Bus {
+    deeds(old @servers, other).is_prefix_of(deeds(@servers, other))
+  }
 }
 
 proof fn learning_stays_true(network: Network, bus: Bus, now: State, entries: [Entry]) {
@@ -103,15 +173,18 @@ proof fn learning_stays_true(network: Network, bus: Bus, now: State, entries: [E
   require now.journal.extends(network.servers[bus].state.journal)
   require adds_only(entries, bus, network.servers[bus].state, now)
   require every entry in entries {
-    if network.servers.get(entry.bus) is some(owner) { owner.state.journal.has(entry) }
+    deeds(network.servers, entry.bus).get(entry.number - 1) == entry.event
   }
 
   claim keeps_door_rule(now.journal, bus)
-  claim every other, owner in network.servers {
-    if other != bus { has_heard_truly(now.journal, owner.state.journal, other) }
+  claim has_acted_fairly(network.servers[bus].setup, network.servers[bus].state, now)
+  claim every other: Bus {
+    if other != bus {
+      now.journal.history(other).is_prefix_of(deeds(network.servers, other))
+    }
   } by {
     was = network.servers[bus].state.journal.history(other)
-    (heard, own) = (now.journal.history(other), owner.state.journal.history(other))
+    (heard, own) = (now.journal.history(other), deeds(network.servers, other))
     prove was.is_prefix_of(own) and was.is_prefix_of(heard)
     prove every at in was.size..heard.size { at < own.size and heard[at] == own[at] }
     prove if was.size < heard.size { heard.size - 1 < own.size }
@@ -121,36 +194,70 @@ proof fn learning_stays_true(network: Network, bus: Bus, now: State, entries: [E
   door_rule_lasts(network.servers[bus].state.journal, now.journal, bus)
 }
 
-// Everything that a bus has done. Only its own server is sure to know.
-spec fn Network.history(self, bus: Bus) -> [Event] {
-  if @servers.get(bus) is some(server) { server.state.journal.history(bus) } else { [] }
+proof fn seats_stay_sound(setup: Setup, was: State, now: State) {
+  require is_sound(setup, was), now.is_consistent(), now.journal.continues(was.journal)
+  require has_acted_fairly(setup, was, now)
+  require every other: Bus {
+    every at in was.journal.history(other).size..now.journal.history(other).size {
+      if other != setup.bus { waits_for_answers(now.trip, now.journal, other, at) }
+    }
+  }
+
+  claim is_in_order(now.trip, now.journal) and keeps_offered_aboard(now.trip, setup.bus)
+
+  own_events_keep_order(setup, was, now)
+  order_is_kept(was, now)
+  offered_stay_aboard(setup, was, now)
+}
+
+// Two servers with the same events have the same seats and transfers, however they came by them.
+pub proof fn servers_converge(network: Network, one: Bus, other: Bus) {
+  require network.servers.has(one), network.servers.has(other)
+
+  spec (ours, theirs) = (network.servers[one].state, network.servers[other].state)
+
+  require every bus: Bus {
+    ours.journal.history(bus).size == theirs.journal.history(bus).size
+  }
+
+  claim every student: Student, bus: Bus {
+    ours.trip.is_aboard(student, bus) == theirs.trip.is_aboard(student, bus)
+  }
+
+  claim every id: TransferId { ours.trip.transfers.row(id) == theirs.trip.transfers.row(id) }
+
+  prove have_same_events(ours.journal, theirs.journal)
+  same_events_give_same_seats(ours, theirs)
+  same_events_give_same_transfers(ours, theirs)
 }
 
 // Whether the receiving chaperone accepted the transfer, or both chaperones called it off.
 spec fn Network.is_agreed(self, id: TransferId, to: Bus) -> Bool {
-  @history(to).has(:accepted(id))
-    or (@history(to).has(:called_off(id)) and @history(id.0).has(:called_off(id)))
+  deeds(@servers, to).has(:accepted(id))
+    or (deeds(@servers, to).has(:called_off(id)) and deeds(@servers, id.0).has(:called_off(id)))
 }
 
-// While a bus is cleared, every offer that it has made is agreed. So is every offer that any of its
-// peers has made to it, whether or not a message about it ever arrived.
+// While a bus is cleared, every offer that it has made is agreed. So is every offer that another
+// bus has made to it, whether or not a message about it ever arrived.
 pub proof fn cleared_bus_owes_nothing(network: Network, bus: Bus, id: TransferId, to: Bus) {
   require network.servers.has(bus), network.servers.has(id.0), network.servers.has(to)
   require may_leave(network.servers[bus].setup, network.servers[bus].state)
-  require offers(network.history(id.0)).get(id.1 - 1) is some(:offered(_, named)) and named == to
-  require bus == id.0 or (bus == to and network.servers[bus].setup.peers.has(id.0))
+  require offers(deeds(network.servers, id.0)).get(id.1 - 1) is some(:offered(_, named))
+    and named == to
+  require bus == id.0 or bus == to
 
   claim network.is_agreed(id, to)
 
   cleared = network.servers[bus].state
   if bus != id.0 {
+    prove network.servers[bus].setup.peers.has(id.0)
     no_offer_is_on_its_way(network.servers[id.0].state, cleared, id.0, to)
-    offer_is_in_prefix(cleared.journal.history(id.0), network.history(id.0), id.1 - 1, to)
+    offer_is_in_prefix(cleared.journal.history(id.0), deeds(network.servers, id.0), id.1 - 1, to)
   }
 
   prove cleared.trip.transfers.row(id) is some(offer) and offer.to == to and offer.is_settled()
-  prove cleared.journal.history(to).is_prefix_of(network.history(to))
-  prove cleared.journal.history(id.0).is_prefix_of(network.history(id.0))
+  prove cleared.journal.history(to).is_prefix_of(deeds(network.servers, to))
+  prove cleared.journal.history(id.0).is_prefix_of(deeds(network.servers, id.0))
   prove cleared.journal.history(to).has(:accepted(id))
     or (cleared.journal.history(to).has(:called_off(id))
       and cleared.journal.history(id.0).has(:called_off(id)))

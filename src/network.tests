@@ -13,7 +13,8 @@ fn Network.is_cleared(self, bus: Bus) -> Bool {
 
 // The proofs would also hold of a network whose steps did nothing.
 test "in the network that the proofs are about, a transfer holds a bus and then clears it" {
-  var network = Network(Fleet(["red", "blue"]).servers.map((_, server) => server.setup))
+  buses: List<Bus> = ["blue", "red"]
+  var network = Network(buses, Fleet(buses).servers.map((_, server) => server.setup))
   network.type_command("red", :sign_in("s1"))
   network.type_command("red", :offer("s1", "blue"))
   network.type_command("blue", :close_doors)
