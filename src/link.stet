@@ -6,13 +6,14 @@ import net
 import settings
 import tasks
 import server/rules
+import server/saved_state
 import ./contacts { Contacts, Standing }
 import ./datagram { Envelope }
 import ./exchange { Dispute, Message, News }
 import ./journal { Mark }
 import ./names { Bus }
 import ./setup { Setup }
-import ./state { database }
+import ./state { database, State }
 
 const poll_interval = 250ms
 
@@ -87,6 +88,11 @@ fn Link.handle_datagram(self, received: [u8]) {
 }
 
 fn Link.handle_envelope(self, envelope: Envelope) -> Standing fails Dispute {
+  // Another bus only hears of events that are on disk.
+  claim before exchange.news_for(_, source, _, _) {
+    last saved_state.Database<State>.state(_) returned saved and identical(source, saved.value)
+  }
+
   Envelope { fingerprint, sender, message } = envelope
   if fingerprint != @fingerprint or not datagram.is_well_formed(@setup, message) {
     return :other_trip

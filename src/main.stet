@@ -10,15 +10,20 @@ import server/config
 import server/listener
 import server/rules
 import server/saved_state
+import ./commands
 import ./contacts { Contacts, Logbook }
+import ./exchange
 import ./link { Link }
 import ./names { Bus }
 import ./roster
 import ./setup { max_buses, Setup }
-import ./state { database, Owner }
+import ./state { database, Owner, State }
 import ./talk
 
 const min_key_size = 16
+
+// Events are only recorded by the three steps that network.stet's proofs cover.
+claim never uses State.record except [commands.run, exchange.absorb, exchange.advance_recovery]
 
 // Keeps one bus's headcount, and reconciles it with the other buses on the trip.
 data Options {
