@@ -116,6 +116,16 @@ test "a server that acts before it learns of its lost events is disputed" {
   expect buses.deliver(late, "red") fails Dispute { bus: "red" }
 }
 
+test "an acknowledgment that a server makes before it learns of its lost events is disputed too" {
+  var buses = Fleet(["red", "blue", "green"])
+  buses.tell("red", ["in s1"])
+  buses.pass("red", "green")
+  buses.tell("blue", ["close"])
+  buses.servers["red"].state = State()
+  buses.pass("blue", "red")
+  expect buses.news("green", "red") fails Dispute { bus: "red" }
+}
+
 // If it didn't, the exchange would stall at that event.
 test "the largest event fits in news beside the most marks" {
   bus = Bus.of("b".repeat(names.max_bus_size)) else panic("that's a bus")

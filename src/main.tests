@@ -380,6 +380,24 @@ test "a server that lost its disk gets its records back from the others" {
   })
 }
 
+test "whatever fails while a server fetches its lost records, it gets them all" {
+  set_time_limit(120s)
+  with_buses(["red", "blue"], () => {
+    tell("red", ["in s1", "offer s1 blue"])
+    wait(500ms)
+    partition([host("red")])
+    replace_disk("red")
+    simulate(() => {
+      heal_network()
+      wait(600ms)
+    })
+
+    expect_agreement()
+    expect ask("red", "transfers")[0] == "OK 1 of 1 unsettled"
+    tell("red", ["cancel s1"])
+  })
+}
+
 test "a server that lost its disk and carried on alone is held, until it starts afresh" {
   with_buses(["red", "blue"], () => {
     tell("red", ["in s1", "offer s1 blue"])
