@@ -143,7 +143,6 @@ fn record_new_entries(edit state: State, entries: [Entry]) -> Bool fails Dispute
 
   var has_learned = false
   for done, entry in entries {
-    invariant comes_from(entries, old state.journal, state.journal)
     invariant if (old state).is_consistent() {
       state.is_consistent()
         and every earlier in entries[..done] { state.journal.has(earlier) }
@@ -167,7 +166,6 @@ fn record_new_entries(edit state: State, entries: [Entry]) -> Bool fails Dispute
           entries[..done],
           state.journal.position(entry.bus, entry.number - 1),
         )
-        prove is_learned_after_the_rest(entries, state.journal, entry.bus, entry.number - 1)
         prove is_recorded_in_order(entries, own, before, state.journal)
         order_lasts(entries, own, old state.journal, before, state.journal)
       }

@@ -187,8 +187,6 @@ proof fn learning_stays_true(network: Network, bus: Bus, now: State, entries: [E
     (heard, own) = (now.journal.history(other), deeds(network.servers, other))
     prove was.is_prefix_of(own) and was.is_prefix_of(heard)
     prove every at in was.size..heard.size { at < own.size and heard[at] == own[at] }
-    prove if was.size < heard.size { heard.size - 1 < own.size }
-    prove every at in 0..heard.size { at < own.size and heard[at] == own[at] }
   }
 
   door_rule_lasts(network.servers[bus].state.journal, now.journal, bus)
@@ -228,7 +226,6 @@ pub proof fn servers_converge(network: Network, one: Bus, other: Bus) {
 
   prove have_same_events(ours.journal, theirs.journal)
   same_events_give_same_seats(ours, theirs)
-  same_events_give_same_transfers(ours, theirs)
 }
 
 // Whether the receiving chaperone accepted the transfer, or both chaperones called it off.
@@ -272,6 +269,4 @@ proof fn offer_is_in_prefix(heard: [Event], own: [Event], index: Int, to: Bus) {
   require offers(own).get(index) is some(:offered(_, bus)) and bus == to
 
   claim offers(heard).get(index) == offers(own).get(index)
-
-  prove offers(own) == offers(heard) + offers(own[heard.size..])
 }

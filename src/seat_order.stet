@@ -163,20 +163,6 @@ pub proof fn others_events_keep_order(
         and is_offered_before(now.journal, id, at) {
       is_answered_before(now.journal, id, offer.to, now.journal.position(bus, at))
     }
-  } by {
-    if now.trip.transfers.row(id) is some(offer) {
-      prove is_offered_before(source.journal, id, at)
-      prove source.trip.transfers.row(id) is some(same)
-        and same.student == offer.student
-        and same.to == offer.to
-      prove is_answered_before(source.journal, id, offer.to, source.journal.position(bus, at))
-      prove every index, event in source.journal.history(offer.to) {
-        if source.journal.position(offer.to, index) < source.journal.position(bus, at) {
-          now.journal.history(offer.to).get(index) == event
-            and now.journal.position(offer.to, index) < now.journal.position(bus, at)
-        }
-      }
-    }
   }
 }
 
@@ -233,8 +219,6 @@ pub proof fn offered_stay_aboard(setup: Setup, was: State, now: State) {
         and was.trip.transfers.row(id) is none {
       prove not offers(after[before.size..]).is_empty()
       prove after.size == before.size + 1
-      prove after[before.size..] == [after[before.size]]
-      prove offers(after) == offers(before) + [after[before.size]]
     }
   }
 

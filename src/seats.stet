@@ -91,7 +91,6 @@ pub proof fn the_past_stands(was: Trip, earlier: Journal, now: Trip, later: Jour
         and (offer.answer is :awaited or same.answer == offer.answer)
     }
   } by {
-    offers_grow(earlier.history(id.0), later.history(id.0))
     if was.transfers.row(id) is some(offer) {
       answer_stands(earlier.history(offer.to), later.history(offer.to), id)
     }
@@ -117,8 +116,6 @@ pub proof fn offers_grow(earlier: [Event], later: [Event]) {
   require earlier.is_prefix_of(later)
 
   claim offers(earlier).is_prefix_of(offers(later))
-
-  prove offers(later) == offers(earlier) + offers(later[earlier.size..])
 }
 
 proof fn answer_stands(earlier: [Event], later: [Event], id: TransferId) {
@@ -168,7 +165,6 @@ pub proof fn seats_keep_following(
       prove boards(now, later, seat, count, student) == comes
       if comes {
         prove stays(now, later, seat, count, student)
-        prove is_seated(now, later, seat, student)
       } else if goes {
         prove every at in 0..count {
           if boards(was, earlier, seat, at, student) { not stays(now, later, seat, at, student) }
@@ -176,13 +172,8 @@ pub proof fn seats_keep_following(
           if event is :accepted(id) {
             prove now.transfers.row(id)?.answer == Answer.accepted
             prove not is_answered_before(earlier, id, bus, earlier.position(seat, at))
-            prove not is_offered_before(later, id, at)
-          } else {
-            prove later.history(seat)[count] == :signed_out(student)
           }
         }
-
-        prove not is_seated(now, later, seat, student)
       } else {
         prove every at in 0..count {
           if stays(now, later, seat, at, student) { stays(was, earlier, seat, at, student) }
@@ -191,8 +182,6 @@ pub proof fn seats_keep_following(
         prove every at in 0..count {
           if stays(was, earlier, seat, at, student) { stays(now, later, seat, at, student) }
         }
-
-        prove is_seated(now, later, seat, student) == is_seated(was, earlier, seat, student)
       }
     }
   }
