@@ -61,21 +61,6 @@ pub fn news_for(setup: Setup, state: State, peer: Bus, marks: [Mark]) -> News? f
   if news.entries.is_empty() { none } else { news }
 }
 
-pub spec fn is_from(source: Journal, buses: [Bus], news: News) -> Bool {
-  every entry in news.entries { source.has(entry) }
-    and if has_no_repeats(buses) {
-      every index, bus in buses {
-        news.after.get(index) is some(mark) and source.skips_none(news.entries, bus, mark.count)
-      }
-    }
-}
-
-pub fn has_no_repeats(buses: [Bus]) -> Bool {
-  every index in 0..buses.size {
-    every earlier in 0..index { buses[earlier] != buses[index] }
-  }
-}
-
 // Records the events that are new to this server, and returns whether there were any. If this
 // fails, discard the state.
 pub fn absorb(setup: Setup, edit state: State, news: News) -> Bool fails Dispute {
@@ -177,93 +162,6 @@ fn record_new_entries(edit state: State, entries: [Entry]) -> Bool fails Dispute
   has_learned
 }
 
-spec fn comes_from(entries: [Entry], was: Journal, now: Journal) -> Bool {
-  every bus: Bus {
-    every at in was.history(bus).size..now.history(bus).size {
-      entries.any(
-        entry => entry.bus == bus and entry.number == at + 1 and entry.event == now.history(bus)[at]
-      )
-    }
-  }
-}
-
-proof fn order_lasts(entries: [Entry], own: Bus, first: Journal, second: Journal, third: Journal) {
-  claim if is_recorded_in_order(entries, own, first, second)
-      and is_recorded_in_order(entries, own, second, third) {
-    is_recorded_in_order(entries, own, first, third)
-  } by {
-    prove third.continues(first)
-    prove every bus: Bus {
-      every at in 0..second.history(bus).size {
-        if is_learned_after_the_rest(entries, second, bus, at) {
-          is_learned_after_the_rest(entries, third, bus, at)
-        }
-      }
-    } by {
-      prove every index in 0..entries.size {
-        if second.has_all_before(entries[..index], second.position(bus, at)) {
-          third.has_all_before(entries[..index], third.position(bus, at))
-        }
-      }
-    }
-  }
-}
-
-pub spec fn reaches(journal: Journal, buses: [Bus], marks: [Mark]) -> Bool {
-  if has_no_repeats(buses) {
-    every index, bus in buses {
-      marks.get(index) is some(mark) and mark.count <= journal.history(bus).size
-    }
-  } else {
-    true
-  }
-}
-
-// Whether each new event is one of the entries, or `own` acknowledging doors that it has heard of.
-pub spec fn adds_only(entries: [Entry], own: Bus, was: State, now: State) -> Bool {
-  every bus: Bus {
-    every at in was.journal.history(bus).size..now.journal.history(bus).size {
-      event = now.journal.history(bus)[at]
-      entries.any(entry => entry.bus == bus and entry.number == at + 1 and entry.event == event)
-        or (bus == own
-          and event is :saw_doors(other, turn)
-          and turn <= now.trip.doors.of(other).turn)
-    }
-  }
-}
-
-// Whether each new event of another bus was learned after all of the entries before it.
-pub spec fn is_recorded_in_order(entries: [Entry], own: Bus, was: Journal, now: Journal) -> Bool {
-  now.continues(was) and every bus: Bus {
-    every at in was.history(bus).size..now.history(bus).size {
-      bus == own or is_learned_after_the_rest(entries, now, bus, at)
-    }
-  }
-}
-
-pub spec fn is_learned_after_the_rest(
-  entries: [Entry],
-  journal: Journal,
-  bus: Bus,
-  at: Int,
-) -> Bool {
-  any index, entry in entries {
-    entry.bus == bus
-      and entry.number == at + 1
-      and journal.has_all_before(entries[..index], journal.position(bus, at))
-  }
-}
-
-spec fn is_stale(setup: Setup, state: State, news: News) -> Bool {
-  news.yours <= state.journal.history(setup.bus).size
-    and every entry in news.entries { state.journal.has(entry) }
-}
-
-pub spec fn has_acknowledged(setup: Setup, state: State) -> Bool {
-  not state.recovering_from.is_empty()
-    or every peer in setup.peers { state.trip.doors.has_seen(setup.bus, peer) }
-}
-
 // Stops waiting for a peer if its poll shows that it has no more of this bus's events.
 pub fn advance_recovery(setup: Setup, edit state: State, peer: Bus, marks: [Mark]) fails Dispute {
   claim state.journal.extends(old state.journal) and adds_only([], setup.bus, old state, state)
@@ -313,4 +211,113 @@ fn check_marks(setup: Setup, state: State, marks: [Mark]) -> Map<Bus, Mark> fail
   }
 
   by_bus
+}
+
+// The rest of this file defines the terms that the claims use.
+
+// Whether the news has only the source's events, and skips none that follow its marks.
+pub spec fn is_from(source: Journal, buses: [Bus], news: News) -> Bool {
+  every entry in news.entries { source.has(entry) }
+    and if has_no_repeats(buses) {
+      every index, bus in buses {
+        news.after.get(index) is some(mark) and source.skips_none(news.entries, bus, mark.count)
+      }
+    }
+}
+
+pub fn has_no_repeats(buses: [Bus]) -> Bool {
+  every index in 0..buses.size {
+    every earlier in 0..index { buses[earlier] != buses[index] }
+  }
+}
+
+// Whether the journal has as many of each bus's events as the marks stand for.
+pub spec fn reaches(journal: Journal, buses: [Bus], marks: [Mark]) -> Bool {
+  if has_no_repeats(buses) {
+    every index, bus in buses {
+      marks.get(index) is some(mark) and mark.count <= journal.history(bus).size
+    }
+  } else {
+    true
+  }
+}
+
+// Whether this server already has all that the news carries or mentions.
+spec fn is_stale(setup: Setup, state: State, news: News) -> Bool {
+  news.yours <= state.journal.history(setup.bus).size
+    and every entry in news.entries { state.journal.has(entry) }
+}
+
+// Whether this bus owes no acknowledgment. A server that's recovering makes none.
+pub spec fn has_acknowledged(setup: Setup, state: State) -> Bool {
+  not state.recovering_from.is_empty()
+    or every peer in setup.peers { state.trip.doors.has_seen(setup.bus, peer) }
+}
+
+// Whether each new event is one of the entries.
+spec fn comes_from(entries: [Entry], was: Journal, now: Journal) -> Bool {
+  every bus: Bus {
+    every at in was.history(bus).size..now.history(bus).size {
+      entries.any(
+        entry => entry.bus == bus and entry.number == at + 1 and entry.event == now.history(bus)[at]
+      )
+    }
+  }
+}
+
+// Whether each new event is one of the entries, or `own` acknowledging doors that it has heard of.
+pub spec fn adds_only(entries: [Entry], own: Bus, was: State, now: State) -> Bool {
+  every bus: Bus {
+    every at in was.journal.history(bus).size..now.journal.history(bus).size {
+      event = now.journal.history(bus)[at]
+      entries.any(entry => entry.bus == bus and entry.number == at + 1 and entry.event == event)
+        or (bus == own
+          and event is :saw_doors(other, turn)
+          and turn <= now.trip.doors.of(other).turn)
+    }
+  }
+}
+
+// Whether each new event of another bus was learned after all of the entries before it.
+pub spec fn is_recorded_in_order(entries: [Entry], own: Bus, was: Journal, now: Journal) -> Bool {
+  now.continues(was) and every bus: Bus {
+    every at in was.history(bus).size..now.history(bus).size {
+      bus == own or is_learned_after_the_rest(entries, now, bus, at)
+    }
+  }
+}
+
+pub spec fn is_learned_after_the_rest(
+  entries: [Entry],
+  journal: Journal,
+  bus: Bus,
+  at: Int,
+) -> Bool {
+  any index, entry in entries {
+    entry.bus == bus
+      and entry.number == at + 1
+      and journal.has_all_before(entries[..index], journal.position(bus, at))
+  }
+}
+
+proof fn order_lasts(entries: [Entry], own: Bus, first: Journal, second: Journal, third: Journal) {
+  claim if is_recorded_in_order(entries, own, first, second)
+      and is_recorded_in_order(entries, own, second, third) {
+    is_recorded_in_order(entries, own, first, third)
+  } by {
+    prove third.continues(first)
+    prove every bus: Bus {
+      every at in 0..second.history(bus).size {
+        if is_learned_after_the_rest(entries, second, bus, at) {
+          is_learned_after_the_rest(entries, third, bus, at)
+        }
+      }
+    } by {
+      prove every index in 0..entries.size {
+        if second.has_all_before(entries[..index], second.position(bus, at)) {
+          third.has_all_before(entries[..index], third.position(bus, at))
+        }
+      }
+    }
+  }
 }

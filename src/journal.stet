@@ -21,60 +21,6 @@ pub Journal is store.Tables
 
 pub fn Journal.new() -> Journal { Journal {} }
 
-// One bus's events, in the order that it made them.
-pub spec fn Journal.history(self, bus: Bus) -> [Event] {
-  opaque
-
-  claim result.size == @rows.count_in(:under(bus))
-  claim every index, event in result { event == @event_or_filler(bus, index + 1) }
-
-  range_list(0, @rows.count_in(:under(bus))).map(index => @event_or_filler(bus, index + 1))
-}
-
-// Only a journal with gaps would need the filler.
-spec fn Journal.event_or_filler(self, bus: Bus, number: Int) -> Event {
-  if 1 <= number <= Int.max_value() and @rows.row((bus, number)) is some(row) {
-    row.event
-  } else {
-    :closed_doors
-  }
-}
-
-// When this server learned the event at this index of a bus's history.
-pub spec fn Journal.position(self, bus: Bus, at: Int) -> Int {
-  if 0 <= at < Int.max_value() and @rows.row((bus, at + 1)) is some(row) {
-    row.position
-  } else {
-    -1
-  }
-}
-
-// Each bus's events are numbered without gaps, and were learned in that order.
-pub spec fn Journal.is_numbered(self) -> Bool {
-  every bus: Bus, number: Int {
-    (@rows.row((bus, number)) is not none) == (1 <= number <= @rows.count_in(:under(bus)))
-  }
-    and every bus: Bus {
-      every at in 0..@history(bus).size {
-        @position(bus, at) < @rows.count_in(:all)
-          and every earlier in 0..at { @position(bus, earlier) < @position(bus, at) }
-      }
-    }
-}
-
-// Whether this journal is the earlier one with more events, all learned later.
-pub spec fn Journal.continues(self, earlier: Journal) -> Bool {
-  @extends(earlier) and every bus: Bus {
-    every at in 0..earlier.history(bus).size {
-      @position(bus, at) == earlier.position(bus, at) and every other: Bus {
-        every later in earlier.history(other).size..@history(other).size {
-          @position(bus, at) < @position(other, later)
-        }
-      }
-    }
-  }
-}
-
 pub fn Journal.count(self, bus: Bus) -> Size {
   claim result == @history(bus).size
 
@@ -94,21 +40,6 @@ pub fn Journal.event(self, bus: Bus, number: Int) -> Event? {
   claim if @is_numbered() { result == @history(bus).get(number - 1) }
 
   @rows.get((bus, number))?.event
-}
-
-pub spec fn Journal.has(self, entry: Entry) -> Bool {
-  @history(entry.bus).get(entry.number - 1) == entry.event
-}
-
-pub spec fn Journal.has_all_before(self, entries: [Entry], position: Int) -> Bool {
-  every entry in entries {
-    @has(entry) and @position(entry.bus, entry.number - 1) < position
-  }
-}
-
-// Whether this journal has all of the other's events, under the same numbers.
-pub spec fn Journal.extends(self, earlier: Journal) -> Bool {
-  every bus: Bus { earlier.history(bus).is_prefix_of(@history(bus)) }
 }
 
 // Whether this journal has other events under the numbers that the mark stands for.
@@ -219,6 +150,81 @@ fn Journal.earliest_after(self, counts: Map<Bus, Size>) -> Entry? {
   earliest?.1
 }
 
+pub fn Journal.only_adds_to(self, earlier: Journal) -> Bool {
+  @rows.all_old_rows(earlier.rows, _ => false)
+}
+
+// The rest of this file defines the terms that the claims use.
+
+// One bus's events, in the order that it made them.
+pub spec fn Journal.history(self, bus: Bus) -> [Event] {
+  opaque
+
+  claim result.size == @rows.count_in(:under(bus))
+  claim every index, event in result { event == @event_or_filler(bus, index + 1) }
+
+  range_list(0, @rows.count_in(:under(bus))).map(index => @event_or_filler(bus, index + 1))
+}
+
+// Only a journal with gaps would need the filler.
+spec fn Journal.event_or_filler(self, bus: Bus, number: Int) -> Event {
+  if 1 <= number <= Int.max_value() and @rows.row((bus, number)) is some(row) {
+    row.event
+  } else {
+    :closed_doors
+  }
+}
+
+// When this server learned the event at this index of a bus's history.
+pub spec fn Journal.position(self, bus: Bus, at: Int) -> Int {
+  if 0 <= at < Int.max_value() and @rows.row((bus, at + 1)) is some(row) {
+    row.position
+  } else {
+    -1
+  }
+}
+
+// Each bus's events are numbered without gaps, and were learned in that order.
+pub spec fn Journal.is_numbered(self) -> Bool {
+  every bus: Bus, number: Int {
+    (@rows.row((bus, number)) is not none) == (1 <= number <= @rows.count_in(:under(bus)))
+  }
+    and every bus: Bus {
+      every at in 0..@history(bus).size {
+        @position(bus, at) < @rows.count_in(:all)
+          and every earlier in 0..at { @position(bus, earlier) < @position(bus, at) }
+      }
+    }
+}
+
+pub spec fn Journal.has(self, entry: Entry) -> Bool {
+  @history(entry.bus).get(entry.number - 1) == entry.event
+}
+
+pub spec fn Journal.has_all_before(self, entries: [Entry], position: Int) -> Bool {
+  every entry in entries {
+    @has(entry) and @position(entry.bus, entry.number - 1) < position
+  }
+}
+
+// Whether this journal has all of the other's events, under the same numbers.
+pub spec fn Journal.extends(self, earlier: Journal) -> Bool {
+  every bus: Bus { earlier.history(bus).is_prefix_of(@history(bus)) }
+}
+
+// Whether this journal is the earlier one with more events, all learned later.
+pub spec fn Journal.continues(self, earlier: Journal) -> Bool {
+  @extends(earlier) and every bus: Bus {
+    every at in 0..earlier.history(bus).size {
+      @position(bus, at) == earlier.position(bus, at) and every other: Bus {
+        every later in earlier.history(other).size..@history(other).size {
+          @position(bus, at) < @position(other, later)
+        }
+      }
+    }
+  }
+}
+
 // Whether each entry comes after all that this server had learned from the bus before it, leaving
 // aside the bus's first `count` events. So the entries can be cut off anywhere.
 pub spec fn Journal.skips_none(self, entries: [Entry], bus: Bus, count: Int) -> Bool {
@@ -233,8 +239,4 @@ pub spec fn Journal.skips_none(self, entries: [Entry], bus: Bus, count: Int) -> 
 
 pub spec fn includes(entries: [Entry], bus: Bus, at: Int) -> Bool {
   any entry in entries { entry.bus == bus and entry.number == at + 1 }
-}
-
-pub fn Journal.only_adds_to(self, earlier: Journal) -> Bool {
-  @rows.all_old_rows(earlier.rows, _ => false)
 }

@@ -1,9 +1,9 @@
 // Why every server learns an offer's answer before its student's return. The offering bus waits for
 // the answer, and news keeps the sender's order. This is only for proofs.
 import ./commands { is_allowed }
-import ./exchange { is_from, is_learned_after_the_rest, has_no_repeats, News, reaches }
+import ./exchange { has_no_repeats, is_from, is_learned_after_the_rest, News, reaches }
 import ./history { offers }
-import ./journal { includes, Journal }
+import ./journal { Journal }
 import ./names { Bus, Student }
 import ./seats {
   boards, is_answered_before, is_in_order, is_offered_before, is_seated, offers_grow, stays,
@@ -39,6 +39,7 @@ pub spec fn has_acted_fairly(setup: Setup, was: State, now: State) -> Bool {
   }
 }
 
+// A student boards their own server's bus only when each of its offers of them has been answered.
 pub proof fn own_events_keep_order(setup: Setup, was: State, now: State) {
   require was.is_consistent(), now.is_consistent(), now.journal.continues(was.journal)
   require keeps_offered_aboard(was.trip, setup.bus), has_acted_fairly(setup, was, now)
@@ -123,6 +124,7 @@ proof fn news_keeps_order(
   }
 }
 
+// A boarding that came after the answers at the sender comes after them here too.
 pub proof fn others_events_keep_order(
   source: State,
   was: State,
@@ -166,6 +168,7 @@ pub proof fn others_events_keep_order(
   }
 }
 
+// Only the new events need checking.
 pub proof fn order_is_kept(was: State, now: State) {
   require was.is_consistent(), now.is_consistent(), now.journal.continues(was.journal)
   require is_in_order(was.trip, was.journal)

@@ -124,6 +124,7 @@ proof fn answer_stands(earlier: [Event], later: [Event], id: TransferId) {
   claim answer_in(earlier, id) is :awaited or answer_in(later, id) == answer_in(earlier, id)
 }
 
+// One more event seats its student, unseats them, or leaves a seat alone.
 pub proof fn seats_keep_following(
   was: Trip,
   earlier: Journal,
