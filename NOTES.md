@@ -25,4 +25,5 @@
 - Signing in a student who is on another bus isn't refused. It raises the conflict.
 - Identifiers and bus names match exactly, including case, and are one word of at most 64 and 32 bytes. A trip has at most 32 buses, so that a message fits in one datagram. A roster that's empty or repeats an identifier is refused.
 - The trip's name, students and buses are fixed for a count. A server with different ones is ignored, and a data folder with different ones is refused. For the way home, use a new trip name and new folders.
+- A datagram that reaches the wrong bus, by a replay or a wrong `--peer` address, is ignored.
 - Anyone on a chaperone's machine can use its controls, and anyone with the trip's key can speak for any bus. A line that isn't a command closes the connection.

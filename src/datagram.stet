@@ -9,19 +9,21 @@ import ./trip { Event }
 
 pub const max_size = 1_400
 
-const context = "bus headcount 1"
+// Only the bus that a datagram is for can open it. Any other would take the count in `News.yours`
+// for its own, and think that it had lost its records.
+fn context(recipient: Bus) -> Text { "bus headcount 2 to {recipient}" }
 
 pub data Envelope is Bytes { fingerprint: u64, sender: Bus, message: Message }
 
 // Returns none if the task was canceled, or the host didn't answer.
-pub fn seal(key: keys.Key, envelope: Envelope) -> Text? {
-  :ok(sealed) = Keys.seal(key, context, bytes.encode(envelope)) else return none
+pub fn seal(key: keys.Key, recipient: Bus, envelope: Envelope) -> Text? {
+  :ok(sealed) = Keys.seal(key, context(recipient), bytes.encode(envelope)) else return none
   sealed
 }
 
-// Returns none unless the datagram is known to have been sealed with this key.
-pub fn open(key: keys.Key, datagram: [u8]) -> Envelope? {
-  plain = keys.unseal(key, context, try datagram.utf8()) catch _ { return none }
+// Returns none unless the datagram is known to have been sealed with this key, for this bus.
+pub fn open(key: keys.Key, recipient: Bus, datagram: [u8]) -> Envelope? {
+  plain = keys.unseal(key, context(recipient), try datagram.utf8()) catch _ { return none }
   bytes.try_decode<Envelope>(try plain)
 }
 

@@ -53,7 +53,7 @@ fn Link.poll(self, peer: Bus) {
 // Even an answer goes to the configured address, so a replayed poll can't direct it elsewhere.
 fn Link.send(self, peer: Bus, message: Message) {
   envelope = Envelope { fingerprint: @fingerprint, sender: @setup.bus, message }
-  sealed = datagram.seal(@key, envelope) else return
+  sealed = datagram.seal(@key, peer, envelope) else return
   address = @addresses[peer]
   _ = Udp.send(@socket, address.host, address.port, sealed)
 }
@@ -77,7 +77,7 @@ fn Link.next_datagram(self) -> tasks.Next<List<u8>> {
 }
 
 fn Link.handle_datagram(self, received: [u8]) {
-  envelope = datagram.open(@key, received) else return
+  envelope = datagram.open(@key, @setup.bus, received) else return
   if not @setup.peers.has(envelope.sender) { return }
   standing = @handle_envelope(envelope) catch dispute {
     @send(envelope.sender, :dispute(dispute))

@@ -190,6 +190,20 @@ test "a server with another key or another trip isn't believed" {
   })
 }
 
+test "news that reaches the wrong bus doesn't make it think that it lost its records" {
+  with_buses(["red", "blue", "green"], () => {
+    tell("blue", ["in s1"])
+    wait(1s)
+    host("blue").block_traffic_to(host("green"))
+    host("red").send_sigterm()
+    _ = host("red").start_command("{arguments("red", ["green"])} --peer blue=green:7000")
+    wait(1s)
+    tell("red", ["in s2"])
+    wait(1s)
+    expect ask("green", "in s3") == ["OK s3 (Cy) is aboard"]
+  })
+}
+
 test "neither silence nor a restart clears a bus whose offer was lost" {
   with_buses(["red", "blue"], () => {
     partition([host("red")])
