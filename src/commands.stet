@@ -37,6 +37,15 @@ pub fn run(setup: Setup, edit state: State, command: Command) -> Event fails Ref
       }
   }
 
+  claim every event: Event {
+    if (old state.recovering_from).is_empty()
+        and means(setup, old state.trip, command, event)
+        and is_allowed(setup, old state.trip, event)
+        and is_unambiguous(setup, old state.trip, event) {
+      succeeds
+    }
+  }
+
   claim if (old state).is_consistent() {
     state.is_consistent() and state.journal.continues(old state.journal)
   }

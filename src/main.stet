@@ -25,6 +25,9 @@ const min_key_size = 16
 // Events are only recorded by the three steps that network.stet's proofs cover.
 claim never uses State.record except [commands.run, exchange.absorb, exchange.advance_recovery]
 
+// News is only made where it's proved to come from the saved state.
+claim never uses exchange.news_for except [Link.handle_envelope]
+
 // Keeps one bus's headcount, and reconciles it with the other buses on the trip.
 data Options {
   trip: Text,                         // a name for this count, the same on every bus

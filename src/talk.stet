@@ -57,6 +57,8 @@ pub fn send_goodbye(socket: net.Conn, reason: listener.EndReason) {
 }
 
 fn run(setup: Setup, command: Command) -> Reply {
+  claim not replies.is_clearance(result.headline)
+
   database.change(rules.no_caller(), (state, _) => {
     event = commands.run(setup, edit state, command)
     replies.done(setup, state.trip, event)
