@@ -5,7 +5,7 @@
 - **Does a conflict hold a bus?** The spec only says that it's raised. It holds the buses that it names, since one of them has counted a child who isn't there.
 - **Who confirms that a transfer is off?** Both chaperones, and not just their servers, since the student may be walking between the buses.
 - **What if another bus's server is gone for good?** There's no override, since silence isn't agreement. The others stay held, unless they heard that its doors were closed.
-- **Must the rules survive a lost data folder?** They assume that a restarted server has its folder. Without it, a server gets back only the events that reached another bus, and can't tell that it lost any until it hears from a bus that has some. If its chaperone acts before that, the two ignore each other, and `count` says so. Empty the folder again and wait, or, if a third bus has taken up the new events, start a new count.
+- **Must the rules survive a lost data folder?** They assume that a restarted server has its folder. Without it, a server gets back only the events that reached another bus, and can't tell that it lost any until it hears from a bus that has some. If its chaperone acts before that, or it acknowledges the doors of a bus that has none of them, then it and any bus that has them ignore each other, and `count` says so. Empty the folder again and wait, or, if a third bus has taken up the new events, start a new count.
 
 ## Rules that must always hold
 1. A student counts once in the trip total, however many messages or chaperones report them, and anyone who isn't counted is listed as missing.

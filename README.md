@@ -44,23 +44,43 @@ A chaperone connects to their own control port on 127.0.0.1, with a TCP client s
 
 ## How it works
 
-- **Messages** (src/exchange.stet). Whatever a bus does is a numbered event, which is saved before anyone hears of it. Four times a second, each server polls the others with how many events it has from each bus, and is sent what it lacks, including a third bus's events. So a lost message is asked for again, and a repeated or late one adds nothing. Datagrams are sealed with the trip's key.
+- **Messages** (src/exchange.stet). Whatever a bus does is a numbered event, which is saved before anyone hears of it. Four times a second, each server polls the others with how many events it has from each bus, and is sent what it lacks, including a third bus's events. So a lost message is asked for again, and a repeated or late one adds nothing. Each datagram is sealed with the trip's key, for one bus.
 - **Doors** (src/doors.stet). A bus can't tell a lost offer from no offer. So it's cleared only when every other bus has acknowledged its closed doors, or has closed its own. Either comes after all of that bus's offers, and stops it from making more.
-- **Restarts.** A server reads its data folder, and catches up by polling. If the folder is lost, start it with an empty one. It fetches its own events back, and takes no commands until it has checked with every other bus.
+- **Restarts.** A server reads its data folder, and catches up by polling. If the folder is lost, start it with an empty one. It fetches its own events back. From when it hears that it lost some, it takes no commands until it has checked with every other bus.
 
 ## What's proved
 
-These are about what one server does with the events that it has. They assume that the store's tables work.
+The proofs assume that the store's tables work. They say nothing of a call that panics, whose changes aren't saved.
 
-- The total and the number missing add up to the roster, and a student is missing exactly when no bus has them. A student on two buses is among the conflicts.
+**Across the trip.** src/network.stet models any number of servers that run the real commands and the real exchange. Any news that was ever sent may arrive at any time, any number of times, or never. After any sequence of steps:
+
+- While a bus is cleared, each offer from it or to it was accepted by the receiving chaperone, or called off by both. That includes an offer that it never heard of.
+- Two servers with the same events agree on who is aboard each bus and on every transfer, in whatever order they learned them.
+- No server has an event that its bus didn't make, and a message with nothing new for its server changes nothing there.
+- A student whose offer awaits an answer is still aboard the offering bus, by that bus's own count.
+
+The model assumes that no server loses what it has saved, that all have the same list of buses, and that news arrives unaltered if it arrives. It doesn't show that news ever gets through. The server is proved to record events only by the model's steps, and to build its news from saved state.
+
+**On one server.**
+
+- The total and the number missing add up to the roster. A student is missing exactly when no bus has them, and is a conflict exactly when two or more do.
+- A command that succeeds records the one event that was asked for, and one that's refused changes nothing. Unless the server is recovering, a command that the rules allow isn't refused. For `accept`, `decline` and `cancel`, that assumes that the student is on the roster, and on just one open offer from that bus.
+- An offer makes one transfer, from the bus that made it to the one that it names. An acceptance moves that student between those buses, and nobody else. An offer or a calling-off moves nobody.
 - Only the receiving bus's event answers a transfer, and only the offering bus's cancels it. An answer never changes, and nothing that's said about the transfer afterward moves anyone.
-- A bus is cleared only if each of its transfers that it knows of was accepted, or called off by both sides.
-- No bus may make an offer to one that believes it has all of that bus's offers, provided that each server has heard only what the other once said. That the exchange provides this, and delivers the earlier offers first, is only tested.
+- `leave` says `CLEARED` exactly when the doors are closed, every other bus has acknowledged that or closed its own, no unsettled transfer or conflict involves the bus, and it isn't recovering. No other command or query is answered `CLEARED`.
+- No change to the saved state removes an event or alters one.
+
+The reasoning is in src/history.stet, src/door_rule.stet, src/seats.stet and src/seat_order.stet. The server runs none of those, nor the model.
 
 ## What's only tested
 
-- Three buses, on a network that loses, repeats and reorders, are compared with an observer who sees everything. No bus is cleared with a transfer pending, a transfer never makes a student missing or in conflict, and all agree in the end.
-- The real server runs through simulated crashes, power cuts, partitions and lost disks. The built program runs on a lossy network, and with 32 buses.
-- Moving an accepted student, reading commands, wording replies and sealing datagrams.
+- That all agree once messages get through, and that a transfer never makes a student look missing or in conflict on any server. Three buses are compared with an observer who sees everything, on a network that loses, repeats, reorders and cuts off news.
+- That what was saved survives. The real server runs through simulated crashes, power cuts, disk faults and partitions, around a sign-in, a closing, a reopening, an acknowledgment, an offer that races a closing, and an acceptance that races a cancellation.
+- Recovering a lost data folder, and noticing two different records of one bus.
+- Reading commands, reading the state afresh for each query, the numbers and words in replies, and sealing and checking datagrams.
+- The built program on a lossy network, and with 32 buses.
 
-That a saved event is never changed or removed is checked on every save.
+## What's checked as it runs
+
+- Every save is also checked not to change or remove an event.
+- News is refused if it skips a number, or answers an offer that the server doesn't have. The proofs rely on both checks.

@@ -42,7 +42,7 @@ pub fn holds(setup: Setup, state: State) -> List<Hold> {
   found
 }
 
-// The doors are closed, no offer can be on its way, and no transfer or conflict involves this bus.
+// The doors are closed, no offer can be on its way, and nothing about this bus is left to settle.
 pub spec fn may_leave(setup: Setup, state: State) -> Bool {
   trip = state.trip
   state.recovering_from.is_empty()
