@@ -126,6 +126,21 @@ test "an acknowledgment that a server makes before it learns of its lost events 
   expect buses.news("green", "red") fails Dispute { bus: "red" }
 }
 
+test "an acceptance of a lost offer isn't taken for a new offer with the same number" {
+  var buses = Fleet(["red", "blue"])
+  buses.tell("red", ["in s1", "offer s1 blue"])
+  buses.settle()
+  buses.tell("blue", ["accept s1 red"])
+  buses.servers["red"].state = State()
+
+  // Red now has more events than blue has heard of, so blue can't see that they differ.
+  buses.tell("red", ["in s2", "in s3", "offer s2 blue"])
+  buses.pass("blue", "red") catch _ {}
+  expect buses.ask("red", "transfers")[1]
+    == "s2 (Bo) from red to blue: waiting for blue to accept or decline"
+  expect buses.pass("blue", "red") fails Dispute { bus: "red" }
+}
+
 // If it didn't, the exchange would stall at that event.
 test "the largest event fits in news beside the most marks" {
   bus = Bus.of("b".repeat(names.max_bus_size)) else panic("that's a bus")
