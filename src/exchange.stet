@@ -42,6 +42,11 @@ pub fn news_for(setup: Setup, state: State, peer: Bus, marks: [Mark]) -> News? f
     is_from(state.journal, setup.buses(), news) and news.yours == state.journal.history(peer).size
   }
 
+  // The news follows from events that this server has, which `absorb` requires of its reader too.
+  claim if succeeds and result is some(news) and state.is_consistent() {
+    vouches_for(state.journal, setup.buses(), news.after)
+  }
+
   var news = News { after: marks, yours: state.journal.count(peer) }
   lacking = state.journal.entries_after(check_marks(setup, state, marks), max_entries)
   for done, entry in lacking {
@@ -83,6 +88,9 @@ pub fn absorb(setup: Setup, edit state: State, news: News) -> Bool fails Dispute
     every entry in news.entries { state.journal.has(entry) }
       and reaches(old state.journal, setup.buses(), news.after)
   }
+
+  // So an answer or an acknowledgment is about the same offer or closing here as at its sender.
+  claim if succeeds and result { vouches_for(old state.journal, setup.buses(), news.after) }
 
   claim if succeeds and has_acknowledged(setup, old state) { has_acknowledged(setup, state) }
   claim if succeeds and (old state).is_consistent() {
@@ -204,6 +212,12 @@ fn check_marks(setup: Setup, state: State, marks: [Mark]) -> Map<Bus, Mark> fail
     every index, bus in setup.buses() { index < marks.size and result.get(bus) == marks[index] }
   }
 
+  claim if succeeds {
+    every index, bus in setup.buses() {
+      marks.get(index) is some(mark) and not state.journal.contradicts(bus, mark)
+    }
+  }
+
   var by_bus = Map<Bus, Mark>()
   for index, bus in setup.buses() {
     if state.journal.contradicts(bus, marks[index]) { fail Dispute { bus } }
@@ -239,6 +253,13 @@ pub spec fn reaches(journal: Journal, buses: [Bus], marks: [Mark]) -> Bool {
     }
   } else {
     true
+  }
+}
+
+// Whether the journal has the very events that the marks stand for, going by their digests.
+spec fn vouches_for(journal: Journal, buses: [Bus], marks: [Mark]) -> Bool {
+  reaches(journal, buses, marks) and every index, bus in buses {
+    marks.get(index) is some(mark) and not journal.contradicts(bus, mark)
   }
 }
 
