@@ -19,9 +19,9 @@ pub type Message =
   | news(News)
   | dispute(Dispute)
 
-// Some of the events that follow the marks of a poll.
+// Some of the events that a polling server lacks.
 pub data News is Bytes {
-  after: List<Mark>,
+  after: List<Mark>,  // the events that both servers have
   entries: List<Entry> = [],
   yours: Size = 0,  // how many of the polling bus's own events the sender has
 }
@@ -47,11 +47,12 @@ pub fn news_for(setup: Setup, state: State, peer: Bus, marks: [Mark]) -> News? f
     vouches_for(state.journal, setup.buses(), news.after)
   }
 
-  var news = News { after: marks, yours: state.journal.count(peer) }
-  lacking = state.journal.entries_after(check_marks(setup, state, marks), max_entries)
+  after = common_marks(setup, state, marks)
+  var news = News { after, yours: state.journal.count(peer) }
+  lacking = state.journal.entries_after(check_marks(setup, state, after), max_entries)
   for done, entry in lacking {
     invariant news.entries == lacking[..done]
-      and news.after == marks
+      and news.after == after
       and news.yours == state.journal.history(peer).size
 
     news.entries.push(entry)
@@ -64,6 +65,24 @@ pub fn news_for(setup: Setup, state: State, peer: Bus, marks: [Mark]) -> News? f
   prove news.entries.is_prefix_of(lacking)
   prove every index in 0..news.entries.size { news.entries[..index] == lacking[..index] }
   if news.entries.is_empty() { none } else { news }
+}
+
+// The shorter of the two servers' marks for each bus. A mark can only be checked by a server that
+// has that many events, so where this one has fewer, it leaves the check to the other.
+fn common_marks(setup: Setup, state: State, marks: [Mark]) -> List<Mark> {
+  claim every index, bus in setup.buses() {
+    result.get(index) is some(mark)
+      and marks.get(index) is some(theirs)
+      and mark.count == min(theirs.count, state.journal.history(bus).size)
+  }
+
+  var common = List<Mark>()
+  for index, bus in setup.buses() {
+    own = state.journal.mark(bus)
+    common.push(if own.count < marks[index].count { own } else { marks[index] })
+  }
+
+  common
 }
 
 // Records the events that are new to this server, and returns whether there were any. If this
