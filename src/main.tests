@@ -429,3 +429,80 @@ test "a server that lost its disk and carried on alone is held, until it starts 
     tell("red", ["cancel s1"])
   })
 }
+
+// Green's datagrams for red go to a fourth machine, and only get through during `overhear`.
+fn with_tapped_buses(scene: fn()) {
+  buses: [Str] = ["red", "blue", "green"]
+  with_buses([], () => {
+    _ = host("tap")
+    for bus in buses { host(bus).write_file("roster.csv", roster_file) }
+    for bus in ["red", "blue"] { host(bus).start_service(arguments(bus, buses)) }
+    host("green").start_service("{arguments("green", ["blue"])} --peer red=tap:7000")
+    scene()
+  })
+}
+
+// Returns what green sent to red during the scene.
+fn overhear(scene: fn()) -> List<List<u8>> {
+  var heard = List<List<u8>>()
+  tasks.cancel_when_with(
+    edit heard,
+    () => scene(),
+    lent => host("tap").run_function(() => pass_on(edit lent)),
+  )
+  heard
+}
+
+fn pass_on(edit heard: List<List<u8>>) {
+  socket = net.listen_udp("0.0.0.0", 7000) catch _ { panic("that port is free") }
+  loop {
+    var received = List<u8>()
+    :ok(_, _) = Udp.receive(socket, edit received, 2_000) else return
+    _ = Udp.send(socket, "red", 7000, received)
+    heard.push(received)
+  }
+}
+
+fn repeat_to_red(sealed: [u8]) {
+  host("tap").run_function(() => {
+    :ok(socket) = Udp.connect("red", 7000) else panic("that needs no answer")
+    expect Udp.write(socket, sealed) is :sent
+  })
+
+  wait(20ms)
+}
+
+// Red's reopening and its offer reach only green.
+fn offer_without_blue() {
+  partition([host("blue")])
+  tell("red", ["open"])
+  wait(1s)
+  tell("red", ["offer s1 green"])
+  wait(1s)
+}
+
+// By blue's copy alone, red would be cleared.
+fn recover_without_green() {
+  partition([host("red")])
+  replace_disk("red")
+  heal_network()
+  partition([host("green")])
+  wait(1s)
+}
+
+fn is_waiting_for_green() -> Bool {
+  ask("red", "leave").any(line => line.contains("lost its records, and green may have more"))
+}
+
+test "a late poll doesn't end a recovery" {
+  with_tapped_buses(() => {
+    tell("red", ["in s1", "close"])
+    wait(1s)
+    polls = overhear(() => wait(300ms))
+    _ = overhear(offer_without_blue)
+    recover_without_green()
+    expect is_waiting_for_green()
+    repeat_to_red(polls[0])
+    expect not is_cleared("red")
+  })
+}
