@@ -506,3 +506,26 @@ test "a late poll doesn't end a recovery" {
     expect not is_cleared("red")
   })
 }
+
+test "nothing that was sent before a disk was lost ends the recovery, even from an earlier one" {
+  with_tapped_buses(() => {
+    sent = overhear(() => {
+      tell("green", ["in s2"])
+      tell("red", ["in s1", "close"])
+      wait(1s)
+      replace_disk("red")
+      wait(1s)
+      offer_without_blue()
+    })
+
+    recover_without_green()
+    for sealed in if each(false, true) { sent.reversed() } else { sent } {
+      repeat_to_red(sealed)
+      expect is_waiting_for_green()
+    }
+
+    heal_network()
+    _ = overhear(() => wait(1s))
+    tell("red", ["cancel s1"])
+  })
+}
