@@ -31,7 +31,8 @@ pub fn open(key: keys.Key, recipient: Bus, datagram: [u8]) -> Envelope? {
 pub fn is_well_formed(setup: Setup, message: Message) -> Bool {
   buses = setup.buses()
   match message {
-    :poll(marks) => marks.size == buses.size
+    :poll(marks) | :report(_, marks) => marks.size == buses.size
+    :inquiry(_) => true
     :news(news) =>
       is_in_sequence(buses, news) and news.entries.all(entry => belongs(setup, entry.event))
     :dispute(dispute) => buses.has(dispute.bus)

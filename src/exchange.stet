@@ -18,6 +18,9 @@ pub type Message =
   | poll(marks: List<Mark>)  // the events that the sender has
   | news(News)
   | dispute(Dispute)
+  // A recovering server asks for marks, since a poll may be older than the events that it lost.
+  | inquiry(token: Int)
+  | report(token: Int, marks: List<Mark>)
 
 // Some of the events that a polling server lacks.
 pub data News is Bytes {
@@ -31,8 +34,8 @@ pub data Dispute { bus: Bus }
 
 pub Message is Bytes
 
-pub fn poll(setup: Setup, state: State) -> Message {
-  :poll(setup.buses().map(bus => state.journal.mark(bus)))
+pub fn marks_of(setup: Setup, state: State) -> List<Mark> {
+  setup.buses().map(bus => state.journal.mark(bus))
 }
 
 // Returns none if the server that polled lacks nothing.
@@ -189,7 +192,7 @@ fn record_new_entries(edit state: State, entries: [Entry]) -> Bool fails Dispute
   has_learned
 }
 
-// Stops waiting for a peer if its poll shows that it has no more of this bus's events.
+// Stops waiting for a peer if its report shows that it has no more of this bus's events.
 pub fn advance_recovery(setup: Setup, edit state: State, peer: Bus, marks: [Mark]) fails Dispute {
   claim state.journal.extends(old state.journal) and adds_only([], setup.bus, old state, state)
   claim if (old state).is_consistent() {

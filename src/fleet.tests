@@ -61,8 +61,7 @@ pub fn Fleet.news(self, from: Bus, to: Bus) -> News? {
 }
 
 fn Fleet.marks(self, bus: Bus) -> List<Mark> {
-  :poll(marks) = exchange.poll(@servers[bus].setup, @servers[bus].state) else panic("that's a poll")
-  marks
+  exchange.marks_of(@servers[bus].setup, @servers[bus].state)
 }
 
 pub fn Fleet.deliver(edit self, news: News?, to: Bus) -> Bool {
@@ -75,7 +74,7 @@ pub fn cut_off(news: News, count: Size) -> News {
   News { ..news, entries: news.entries.first_items(count) }
 }
 
-// Has `from` poll `to`, which may be recovering.
+// Has `from` report to `to`, which may be recovering.
 pub fn Fleet.report(edit self, from: Bus, to: Bus) {
   marks = @marks(from)
   edit server = @servers[to]

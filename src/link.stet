@@ -26,6 +26,7 @@ pub data Link {
   addresses: Map<Bus, settings.Peer>,
   socket: net.Socket,
   key: keys.Key,
+  token: Int,  // new at each start, so a report that repeats it was made since then
 }
 
 // Returns when the task is canceled, or the socket fails.
@@ -46,9 +47,11 @@ fn Link.keep_polling(self, peer: Bus) {
 }
 
 fn Link.poll(self, peer: Bus) {
-  poll = exchange.poll(@setup, database.state())
-  @send(peer, poll)
+  @send(peer, :poll(@marks()))
+  if database.state().recovering_from.has(peer) { @send(peer, :inquiry(@token)) }
 }
+
+fn Link.marks(self) -> List<Mark> { exchange.marks_of(@setup, database.state()) }
 
 // Even an answer goes to the configured address, so a replayed poll can't direct it elsewhere.
 fn Link.send(self, peer: Bus, message: Message) {
@@ -100,7 +103,6 @@ fn Link.handle_envelope(self, envelope: Envelope) -> Standing fails Dispute {
 
   match message {
     :poll(marks) => {
-      if database.state().recovering_from.has(sender) { @advance_recovery(sender, marks) }
       news = exchange.news_for(@setup, database.state(), sender, marks)
       if news is some(found) { @send(sender, :news(found)) }
     }
@@ -108,6 +110,8 @@ fn Link.handle_envelope(self, envelope: Envelope) -> Standing fails Dispute {
     :news(news) => if @save(news) { @poll(sender) }
     // This gets no answer, or two servers would answer each other forever.
     :dispute(dispute) => return :disputed(dispute.bus)
+    :inquiry(token) => @send(sender, :report(token, @marks()))
+    :report(token, marks) => if token == @token { @advance_recovery(sender, marks) }
   }
 
   :in_step
