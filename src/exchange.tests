@@ -105,6 +105,17 @@ test "news that was sent before a disk was lost is ignored" {
   expect not buses.deliver(late, "red")
 }
 
+test "news that's too late to be recorded still tells a server that it lost its events" {
+  var buses = Fleet(["red", "blue"])
+  buses.tell("red", ["in s1"])
+  buses.settle()
+  buses.tell("blue", ["in s2"])
+  late = buses.news("blue", "red")
+  buses.servers["red"].state = State()
+  expect not buses.deliver(late, "red")
+  expect buses.ask("red", "in s3") == ["ERR recovering"]
+}
+
 test "a server that acts before it learns of its lost events is disputed" {
   var buses = Fleet(["red", "blue"])
   buses.tell("red", ["in s1", "in s2"])

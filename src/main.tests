@@ -529,3 +529,15 @@ test "nothing that was sent before a disk was lost ends the recovery, even from 
     tell("red", ["cancel s1"])
   })
 }
+
+test "a server that lost its disk takes no commands once it's polled, even if it can't be heard" {
+  with_buses(["red", "blue"], () => {
+    tell("red", ["in s1"])
+    wait(1s)
+    host("red").block_traffic_to(host("blue"))
+    replace_disk("red")
+    wait(1s)
+    expect ask("red", "count")[1] == "  blue: 0 aboard (heard 0s ago)"
+    expect ask("red", "in s2")[0].starts_with("ERR recovering")
+  })
+}
