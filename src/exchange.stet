@@ -114,6 +114,17 @@ pub fn absorb(setup: Setup, edit state: State, news: News) -> Bool fails Dispute
   // So an answer or an acknowledgment is about the same offer or closing here as at its sender.
   claim if succeeds and result { vouches_for(old state.journal, setup.buses(), news.after) }
 
+  // News starts a recovery exactly when it shows a loss, and never ends one.
+  claim if succeeds {
+    state.recovering_from
+      == if (old state.recovering_from).is_empty()
+          and news.yours > (old state.journal).history(setup.bus).size {
+            setup.peers
+          } else {
+            old state.recovering_from
+          }
+  }
+
   claim if succeeds and has_acknowledged(setup, old state) { has_acknowledged(setup, state) }
   claim if succeeds and (old state).is_consistent() {
     state.is_consistent()

@@ -541,3 +541,22 @@ test "a server that lost its disk takes no commands once it's polled, even if it
     expect ask("red", "in s2")[0].starts_with("ERR recovering")
   })
 }
+
+test "any one poll or news from a bus that has a server's lost events starts its recovery" {
+  with_tapped_buses(() => {
+    tell("red", ["in s1"])
+    wait(1s)
+    partition([host("blue")])
+    sent = overhear(() => {
+      tell("green", ["in s2", "close"])
+      wait(1s)
+    })
+
+    expect not sent.is_empty()
+    for sealed in sent {
+      replace_disk("red")
+      repeat_to_red(sealed)
+      expect is_waiting_for_green()
+    }
+  })
+}
