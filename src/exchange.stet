@@ -131,13 +131,13 @@ pub fn absorb(setup: Setup, edit state: State, news: News) -> Bool fails Dispute
       and is_recorded_in_order(news.entries, setup.bus, old state.journal, state.journal)
   }
 
-  // News that was meant for this server before it lost its disk would leave a gap.
   after = check_marks(setup, state, news.after)
-  if after.any((bus, mark) => mark.count > state.journal.count(bus)) { return false }
-
   if state.recovering_from.is_empty() and news.yours > state.journal.count(setup.bus) {
     state.recovering_from = setup.peers
   }
+
+  // News that was meant for this server before it lost its disk would leave a gap.
+  if after.any((bus, mark) => mark.count > state.journal.count(bus)) { return false }
 
   prove (old state).is_consistent() == state.is_consistent()
   prove reaches(old state.journal, setup.buses(), news.after)
@@ -203,6 +203,17 @@ fn record_new_entries(edit state: State, entries: [Entry]) -> Bool fails Dispute
   has_learned
 }
 
+// Whether the server with these marks has events of this bus's that this one lacks.
+pub fn shows_loss(setup: Setup, state: State, marks: [Mark]) -> Bool fails Dispute {
+  check_marks(setup, state, marks)[setup.bus].count > state.journal.count(setup.bus)
+}
+
+// Waits for a peer that has some of this bus's lost events. A new recovery waits for all of them.
+pub fn recover_from(setup: Setup, edit state: State, peer: Bus) {
+  if state.recovering_from.is_empty() { state.recovering_from = setup.peers }
+  _ = state.recovering_from.push_unique(peer)
+}
+
 // Stops waiting for a peer if its report shows that it has no more of this bus's events.
 pub fn advance_recovery(setup: Setup, edit state: State, peer: Bus, marks: [Mark]) fails Dispute {
   claim state.journal.extends(old state.journal) and adds_only([], setup.bus, old state, state)
@@ -212,7 +223,7 @@ pub fn advance_recovery(setup: Setup, edit state: State, peer: Bus, marks: [Mark
 
   claim if has_acknowledged(setup, old state) { has_acknowledged(setup, state) }
 
-  if check_marks(setup, state, marks)[setup.bus].count > state.journal.count(setup.bus) { return }
+  if shows_loss(setup, state, marks) { return }
   state.recovering_from.retain(bus => bus != peer)
   acknowledge_doors(setup, edit state)
 }

@@ -103,6 +103,7 @@ fn Link.handle_envelope(self, envelope: Envelope) -> Standing fails Dispute {
 
   match message {
     :poll(marks) => {
+      @notice_loss(sender, marks)
       news = exchange.news_for(@setup, database.state(), sender, marks)
       if news is some(found) { @send(sender, :news(found)) }
     }
@@ -126,6 +127,18 @@ fn Link.save(self, news: News) -> Bool fails Dispute {
   ) catch error.Error(failure) {
     Log.line("can't save another bus's news: {failure}")
     false
+  }
+}
+
+fn Link.notice_loss(self, peer: Bus, marks: [Mark]) fails Dispute {
+  setup = @setup
+  if not exchange.shows_loss(setup, database.state(), marks) { return }
+  if database.state().recovering_from.has(peer) { return }
+  database.change(
+    rules.no_caller(),
+    (state, _) => exchange.recover_from(setup, edit state, peer),
+  ) catch failure {
+    Log.line("can't save the start of a recovery: {failure}")
   }
 }
 

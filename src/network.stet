@@ -142,6 +142,13 @@ pub fn Network.deliver(edit self, index: Size, bus: Bus) {
   @save(bus, state)
 }
 
+pub fn Network.recover_from(edit self, bus: Bus, peer: Bus) {
+  Server { setup, state: was } = copy @servers[bus]
+  var state = copy was
+  exchange.recover_from(setup, edit state, peer)
+  @save(bus, state)
+}
+
 pub fn Network.advance_recovery(edit self, bus: Bus, peer: Bus, marks: [Mark]) {
   Server { setup, state: was } = copy @servers[bus]
   var state = copy was
