@@ -375,9 +375,14 @@ test "a server doesn't start on the records of another bus or trip" {
   })
 }
 
-fn replace_disk(bus: Str) {
+fn lose_disk(bus: Str) {
   host(bus).send_sigterm()
   host(bus).edit_disk(disk => disk.files.retain((path, _) => not path.starts_with("data/")))
+}
+
+// The server isn't told.
+fn replace_disk(bus: Str) {
+  lose_disk(bus)
   host(bus).start()
 }
 
@@ -558,5 +563,28 @@ test "any one poll or news from a bus that has a server's lost events starts its
       repeat_to_red(sealed)
       expect is_waiting_for_green()
     }
+  })
+}
+
+// Does what README.md says to, for a folder that's known to be lost.
+fn start_afresh(bus: Str, buses: [Str]) {
+  _ = host(bus).start_command(arguments(bus, buses))
+  wait(1s)
+}
+
+test "a server that's started afresh doesn't set the others at odds by acknowledging too soon" {
+  buses: [Str] = ["red", "blue", "green"]
+  with_buses(buses, () => {
+    partition([host("blue")])
+    tell("red", ["in s1"])
+    tell("blue", ["close"])
+    wait(1s)
+    lose_disk("red")
+    heal_network()
+    partition([host("green")])
+    start_afresh("red", buses)
+    heal_network()
+    wait(1s)
+    expect is_cleared("blue")
   })
 }
