@@ -588,3 +588,40 @@ test "a server that's started afresh doesn't set the others at odds by acknowled
     expect is_cleared("blue")
   })
 }
+
+fn cut_links(links: [(Str, Str)]) {
+  heal_network()
+  for (one, other) in links {
+    host(one).block_traffic_to(host(other))
+    host(other).block_traffic_to(host(one))
+  }
+}
+
+test "whoever is in touch before and after a server is started afresh, all end up agreeing" {
+  set_time_limit(120s)
+  buses: [Str] = ["red", "blue", "green"]
+  links: [(Str, Str)] = [("red", "blue"), ("red", "green"), ("blue", "green")]
+  cut_before = links.filter(_ => each(false, true))
+  cut_after = links.filter(_ => each(false, true))
+  with_buses(buses, () => {
+    cut_links(cut_before)
+    tell("red", ["in s1"])
+    tell("blue", ["close"])
+    wait(1s)
+    was_heard = ["blue", "green"].any(bus => not ask(bus, "missing").has("  s1 (Ann)"))
+    lose_disk("red")
+    cut_links(cut_after)
+    start_afresh("red", buses)
+    has_signed_in = is_ok(ask("red", "in s2"))
+
+    heal_network()
+    wait(2s)
+    for bus in buses {
+      missing = ask(bus, "missing")
+      expect missing.has("  s1 (Ann)") != was_heard and missing.has("  s2 (Bo)") != has_signed_in
+    }
+
+    expect is_cleared("blue")
+    tell("red", ["in s3"])
+  })
+}
