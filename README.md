@@ -46,7 +46,7 @@ A chaperone connects to their own control port on 127.0.0.1, with a TCP client s
 
 - **Messages** (src/exchange.stet). Whatever a bus does is a numbered event, which is saved before anyone hears of it. Four times a second, each server polls the others with how many events it has from each bus, and is sent what it lacks, including a third bus's events. So a lost message is asked for again, and a repeated or late one adds nothing. Each datagram is sealed with the trip's key, for one bus.
 - **Doors** (src/doors.stet). A bus can't tell a lost offer from no offer. So it's cleared only when every other bus has acknowledged its closed doors, or has closed its own. Either comes after all of that bus's offers, and stops it from making more.
-- **Restarts.** A server reads its data folder, and catches up by polling. If the folder is lost, start it with an empty one. It fetches its own events back. From when it hears that it lost some, it takes no commands until it has checked with every other bus.
+- **Restarts.** A server reads its data folder, and catches up by polling. If the folder is lost, start it with an empty one and `--recover`, and never with an older copy. It fetches its own events back, and takes no commands, confirms nothing and isn't cleared until it has checked with every other bus. Without the flag, it only starts that once it hears from a bus that has some. On a restart, `DATA_THERE=1` in the environment makes a server refuse an empty folder.
 
 ## What's proved
 

@@ -37,6 +37,7 @@ data Options {
   control: net.Port,                  // where the chaperone connects, on this machine
   listen: net.Address,                // where the other buses send their datagrams
   peers: List<(Bus, settings.Peer)>,  // another bus and its address, once for each
+  recover: Bool = false,              // the data folder was lost, so check with every bus first
 }
 
 Options is cli.Cli { peers as "--peer BUS=ADDRESS" }
@@ -78,6 +79,17 @@ fn claim_records(owner: Owner) {
   }
 }
 
+// An empty folder looks like the start of a count, so only the chaperone can say that it was lost.
+// Once it has this bus's events again, a restart mustn't wait for buses that may have left.
+fn begin_recovery(setup: Setup) {
+  if database.state().journal.count(setup.bus) > 0 {
+    Log.line("ignoring --recover, since the data folder isn't empty")
+    return
+  }
+
+  database.change(rules.no_caller(), (state, _) => state.recovering_from = setup.peers)
+}
+
 fn exchange_with_peers(link: Link) {
   link.run()
   if not tasks.is_canceled() {
@@ -117,6 +129,7 @@ fn main() {
 
   with saved_state.Store = database.open_in(options.data.path()), Contacts = Logbook() {
     claim_records(Owner { bus: setup.bus, fingerprint: link.fingerprint })
+    if options.recover { begin_recovery(setup) }
     database.upkeep().run(() => serve(options, link))
   }
 }

@@ -568,7 +568,7 @@ test "any one poll or news from a bus that has a server's lost events starts its
 
 // Does what README.md says to, for a folder that's known to be lost.
 fn start_afresh(bus: Str, buses: [Str]) {
-  _ = host(bus).start_command(arguments(bus, buses))
+  _ = host(bus).start_command("{arguments(bus, buses)} --recover")
   wait(1s)
 }
 
@@ -623,5 +623,19 @@ test "whoever is in touch before and after a server is started afresh, all end u
 
     expect is_cleared("blue")
     tell("red", ["in s3"])
+  })
+}
+
+test "a server that has recovered doesn't wait again if it's restarted by the same command" {
+  buses: [Str] = ["red", "blue"]
+  with_buses(buses, () => {
+    tell("blue", ["close"])
+    wait(1s)
+    lose_disk("red")
+    start_afresh("red", buses)
+    for bus in buses { host(bus).power_loss() }
+    start_afresh("red", buses)
+    tell("red", ["close"])
+    expect is_cleared("red")
   })
 }
