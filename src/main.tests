@@ -639,3 +639,20 @@ test "a server that has recovered doesn't wait again if it's restarted by the sa
     expect is_cleared("red")
   })
 }
+
+test "a bus isn't cleared on a closing that the other bus no longer has" {
+  with_buses(["red", "blue"], () => {
+    tell("red", ["in s1", "close"])
+    wait(1s)
+    partition([host("red")])
+    replace_disk("red")
+    tell("red", ["in s1", "offer s1 blue"])
+    heal_network()
+    wait(1s)
+    tell("blue", ["close"])
+    expect ask("blue", "leave") == [
+      "HOLD blue may not leave",
+      "  red has a different record of what red did, which may hide a transfer",
+    ]
+  })
+}
