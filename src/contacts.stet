@@ -32,3 +32,7 @@ pub fn Logbook.as_of(self, now: MonotonicTime) -> Map<Bus, Contact> {
   for bus, (standing, heard) in @latest { contacts[bus] = Contact { standing, age: now - heard } }
   contacts
 }
+
+pub spec fn has_dispute(heard: Map<Bus, Contact>) -> Bool {
+  any _, contact in heard { contact.standing is :disputed(_) }
+}

@@ -656,3 +656,34 @@ test "a bus isn't cleared on a closing that the other bus no longer has" {
     ]
   })
 }
+
+test "neither silence nor a late datagram ends a dispute, but starting afresh does" {
+  with_tapped_buses(() => {
+    sent = overhear(() => {
+      tell("green", ["in s1", "close"])
+      tell("red", ["close"])
+      wait(1s)
+      expect is_cleared("red")
+
+      // Green ends up with fewer events than it lost, or as many, or more.
+      partition([host("green")])
+      replace_disk("green")
+      tell("green", ["in s2", "offer s2 red", "in s3", "in s1"].first_items(each(2..=4)))
+      heal_network()
+      wait(1s)
+    })
+
+    for sealed in sent {
+      wait(3s)
+      repeat_to_red(sealed)
+      expect not is_cleared("red")
+    }
+
+    _ = overhear(() => {
+      replace_disk("green")
+      wait(1s)
+    })
+
+    expect is_cleared("red")
+  })
+}

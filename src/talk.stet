@@ -6,7 +6,7 @@ import server/listener
 import server/rules
 import server/saved_state
 import ./commands { Refusal }
-import ./contacts { Contacts }
+import ./contacts { Contacts, has_dispute }
 import ./controls { Command }
 import ./departure
 import ./replies { Reply }
@@ -25,6 +25,13 @@ pub fn handle_connection(edit connection: listener.Connection, setup: Setup) {
   claim before listener.Connection.send(_, text) {
     if replies.is_clearance(text) {
       last saved_state.Database<State>.state(_) returned saved and departure.may_leave(setup, saved)
+    }
+  }
+
+  // Nor while another bus is known to have a different record of the trip.
+  claim before listener.Connection.send(_, text) {
+    if replies.is_clearance(text) {
+      last Contacts.as_of(_) returned latest and not has_dispute(latest)
     }
   }
 
