@@ -1,29 +1,31 @@
-// When this server last heard from each of the others. It only tells a chaperone how fresh a count
-// is, and why a bus is silent. No decision depends on it.
+// What this server has heard from each of the others since it started. It tells a chaperone how
+// fresh a count is, and why a bus is silent. Of all that, only a dispute holds a bus.
 import ./names { Bus }
 
-// Only the server with more events can see a dispute. To the other, its polls look fine, and would
-// hide its complaints.
-const dispute_lasts = 2s
+// What a message shows about its sender.
+pub type Standing =
+  | heard    // nothing wrong, but it may be late, or stand for events that can't be checked here
+  | in_step  // since the latest dispute, it has had only events that this server has too
+  | other_trip
+  | disputed(Bus)
 
-pub type Standing = in_step | other_trip | disputed(Bus)
-
-// The latest message from a bus.
+// The latest message from a bus, or its dispute if that hasn't ended.
 pub data Contact { standing: Standing, age: Duration }
 
-pub type Logbook { latest: Map<Bus, (Standing, MonotonicTime)> = Map() }
+pub type Logbook { current_token: Int, latest: Map<Bus, (Standing, MonotonicTime)> = Map() }
 
-pub shared port Contacts = Logbook { note, as_of }
+pub shared port Contacts = Logbook { token, is_disputing, note, as_of }
 
-pub fn Logbook.new() -> Logbook { Logbook {} }
+pub fn Logbook.new() -> Logbook { Logbook { current_token: Random.below(Int.max_value()) } }
+
+// A report that repeats this was made since the server started, and since the latest dispute.
+pub fn Logbook.token(self) -> Int { @current_token }
+
+pub fn Logbook.is_disputing(self, bus: Bus) -> Bool { @latest.get(bus) is some((:disputed(_), _)) }
 
 pub fn Logbook.note(edit self, bus: Bus, standing: Standing, now: MonotonicTime) {
-  if standing is :in_step
-      and @latest.get(bus) is some((:disputed(_), heard))
-      and now - heard < dispute_lasts {
-    return
-  }
-
+  if standing is :heard | :other_trip and @is_disputing(bus) { return }
+  if standing is :disputed(_) { @current_token = @current_token +% 1 }
   @latest[bus] = (standing, now)
 }
 

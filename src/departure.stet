@@ -1,4 +1,5 @@
 // Decides whether a bus may leave.
+import ./contacts { Contact, has_dispute }
 import ./headcount
 import ./names { Bus, Student }
 import ./setup { Setup }
@@ -13,9 +14,11 @@ pub type Hold =
   | unconfirmed(Bus)
   | transfer(Transfer)
   | conflict(Student)
+  | dispute(peer: Bus, about: Bus)
 
-// The bus is cleared if there are none. This has no clock, so waiting can't clear a bus.
-pub fn holds(setup: Setup, state: State) -> List<Hold> {
+// The bus is cleared if there are none. No contact's age matters here, so waiting can't clear a
+// bus.
+pub fn holds(setup: Setup, state: State, heard: Map<Bus, Contact>) -> List<Hold> {
   // Each of a cleared bus's transfers was accepted, or called off by both sides.
   claim if result.is_empty() {
     every id: TransferId {
@@ -26,7 +29,7 @@ pub fn holds(setup: Setup, state: State) -> List<Hold> {
     }
   }
 
-  claim result.is_empty() == may_leave(setup, state)
+  claim result.is_empty() == (may_leave(setup, state) and not has_dispute(heard))
 
   trip = state.trip
   var found = state.recovering_from.map(peer => Hold.recovering_from(peer))
@@ -39,6 +42,7 @@ pub fn holds(setup: Setup, state: State) -> List<Hold> {
 
   found.append(trip.unsettled_transfers(setup.bus).map(offer => Hold.transfer(offer)))
   found.append(conflicts_aboard(setup, trip).map(student => Hold.conflict(student)))
+  found.append(disputes(heard))
   found
 }
 
@@ -58,4 +62,16 @@ pub spec fn may_leave(setup: Setup, state: State) -> Bool {
 
 fn conflicts_aboard(setup: Setup, trip: Trip) -> List<Student> {
   headcount.conflicts(setup.roster, trip).filter(student => trip.is_aboard(student, setup.bus))
+}
+
+// The record that this server is ignoring may have an offer in it.
+fn disputes(heard: Map<Bus, Contact>) -> List<Hold> {
+  claim result.is_empty() == not has_dispute(heard)
+
+  var found = List<Hold>()
+  for peer, contact in heard {
+    if contact.standing is :disputed(about) { found.push(:dispute(peer, about)) }
+  }
+
+  found
 }

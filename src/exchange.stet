@@ -18,7 +18,7 @@ pub type Message =
   | poll(marks: List<Mark>)  // the events that the sender has
   | news(News)
   | dispute(Dispute)
-  // A recovering server asks for marks, since a poll may be older than the events that it lost.
+  // A poll may be of any age, so a recovery or a dispute only ends on marks that were asked for.
   | inquiry(token: Int)
   | report(token: Int, marks: List<Mark>)
 
@@ -131,13 +131,13 @@ pub fn absorb(setup: Setup, edit state: State, news: News) -> Bool fails Dispute
       and is_recorded_in_order(news.entries, setup.bus, old state.journal, state.journal)
   }
 
-  after = check_marks(setup, state, news.after)
+  can_follow = has_all(setup, state, news.after)
   if state.recovering_from.is_empty() and news.yours > state.journal.count(setup.bus) {
     state.recovering_from = setup.peers
   }
 
   // News that was meant for this server before it lost its disk would leave a gap.
-  if after.any((bus, mark) => mark.count > state.journal.count(bus)) { return false }
+  if not can_follow { return false }
 
   prove (old state).is_consistent() == state.is_consistent()
   prove reaches(old state.journal, setup.buses(), news.after)
@@ -201,6 +201,11 @@ fn record_new_entries(edit state: State, entries: [Entry]) -> Bool fails Dispute
   }
 
   has_learned
+}
+
+// Whether this server has every event that the marks stand for.
+pub fn has_all(setup: Setup, state: State, marks: [Mark]) -> Bool fails Dispute {
+  check_marks(setup, state, marks).all((bus, mark) => mark.count <= state.journal.count(bus))
 }
 
 // Whether the server with these marks has events of this bus's that this one lacks.

@@ -26,7 +26,6 @@ pub data Link {
   addresses: Map<Bus, settings.Peer>,
   socket: net.Socket,
   key: keys.Key,
-  token: Int,  // new at each start, so a report that repeats it was made since then
 }
 
 // Returns when the task is canceled, or the socket fails.
@@ -48,7 +47,9 @@ fn Link.keep_polling(self, peer: Bus) {
 
 fn Link.poll(self, peer: Bus) {
   @send(peer, :poll(@marks()))
-  if database.state().recovering_from.has(peer) { @send(peer, :inquiry(@token)) }
+  if database.state().recovering_from.has(peer) or Contacts.is_disputing(peer) {
+    @send(peer, :inquiry(Contacts.token()))
+  }
 }
 
 fn Link.marks(self) -> List<Mark> { exchange.marks_of(@setup, database.state()) }
@@ -112,10 +113,17 @@ fn Link.handle_envelope(self, envelope: Envelope) -> Standing fails Dispute {
     // This gets no answer, or two servers would answer each other forever.
     :dispute(dispute) => return :disputed(dispute.bus)
     :inquiry(token) => @send(sender, :report(token, @marks()))
-    :report(token, marks) => if token == @token { @advance_recovery(sender, marks) }
+    :report(token, marks) => if token == Contacts.token() {
+      @advance_recovery(sender, marks)
+
+      // A dispute may have come in while that was saved.
+      if token == Contacts.token() and exchange.has_all(@setup, database.state(), marks) {
+        return :in_step
+      }
+    }
   }
 
-  :in_step
+  :heard
 }
 
 // Returns whether anything new was saved.

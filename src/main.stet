@@ -123,7 +123,6 @@ fn main() {
     fingerprint: setup.fingerprint(),
     addresses: Map.of_pairs(options.peers),
     key: read_key(),
-    token: Random.below(Int.max_value()),
     socket: net.listen_udp(options.listen.host, options.listen.port),
   }
 

@@ -1,6 +1,6 @@
 // Words what a chaperone is told.
 import ./commands { Refusal }
-import ./contacts { Contact }
+import ./contacts { Contact, has_dispute }
 import ./controls { Query }
 import ./departure
 import ./headcount
@@ -47,7 +47,8 @@ pub fn done(setup: Setup, trip: Trip, event: Event) -> Reply {
 }
 
 pub fn answer(setup: Setup, state: State, heard: Map<Bus, Contact>, query: Query) -> Reply {
-  claim is_clearance(result.headline) == (query is :leave and departure.may_leave(setup, state))
+  claim is_clearance(result.headline)
+    == (query is :leave and departure.may_leave(setup, state) and not has_dispute(heard))
 
   trip = state.trip
   match query {
@@ -88,10 +89,11 @@ fn count(setup: Setup, trip: Trip, heard: Map<Bus, Contact>) -> Reply {
 }
 
 fn leave(setup: Setup, state: State, heard: Map<Bus, Contact>) -> Reply {
-  claim is_clearance(result.headline) == departure.may_leave(setup, state)
+  claim is_clearance(result.headline)
+    == (departure.may_leave(setup, state) and not has_dispute(heard))
 
   trip = state.trip
-  holds = departure.holds(setup, state)
+  holds = departure.holds(setup, state, heard)
   if holds.is_empty() {
     aboard = headcount.aboard(setup.roster, trip, setup.bus)
     return Reply {
@@ -118,6 +120,8 @@ fn describe_hold(setup: Setup, trip: Trip, heard: Map<Bus, Contact>, hold: depar
     }
     :transfer(offer) => describe_transfer(setup, offer)
     :conflict(student) => describe_conflict(setup, trip, student)
+    :dispute(peer, about) =>
+      "{peer} has a different record of what {about} did, which may hide a transfer"
   }
 }
 
@@ -138,7 +142,7 @@ fn describe_bus(setup: Setup, trip: Trip, heard: Map<Bus, Contact>, bus: Bus) ->
 fn describe_contact(contact: Contact?) -> Text {
   latest = contact else return "not heard from"
   match latest.standing {
-    :in_step => "heard {latest.age.seconds()}s ago"
+    :heard | :in_step => "heard {latest.age.seconds()}s ago"
     :other_trip => "ignored: its trip name, roster or list of buses differs from ours"
     :disputed(bus) => "ignored: its record of what {bus} did differs from ours"
   }
