@@ -111,7 +111,15 @@ pub fn absorb(setup: Setup, edit state: State, news: News) -> Bool fails Dispute
       and reaches(old state.journal, setup.buses(), news.after)
   }
 
-  // So an answer or an acknowledgment is about the same offer or closing here as at its sender.
+  // News that follows from what this server has is all recorded, unless it's disputed.
+  claim if succeeds
+      and (old state).is_consistent()
+      and has_no_repeats(setup.buses())
+      and reaches(old state.journal, setup.buses(), news.after) {
+    every entry in news.entries { state.journal.has(entry) }
+  }
+
+  // An answer or an acknowledgment is about the same offer or closing here as at its sender.
   claim if succeeds and result { vouches_for(old state.journal, setup.buses(), news.after) }
 
   // News starts a recovery exactly when it shows a loss, and never ends one.
@@ -265,6 +273,10 @@ fn check_marks(setup: Setup, state: State, marks: [Mark]) -> Map<Bus, Mark> fail
     every index, bus in setup.buses() {
       marks.get(index) is some(mark) and not state.journal.contradicts(bus, mark)
     }
+  }
+
+  claim if succeeds {
+    every bus, _ in result { setup.buses().has(bus) }
   }
 
   var by_bus = Map<Bus, Mark>()

@@ -25,6 +25,9 @@ const min_key_size = 16
 // Events are only recorded by the three steps that network.stet's proofs cover.
 claim never uses State.record except [commands.run, exchange.absorb, exchange.advance_recovery]
 
+// Only a chaperone's line runs a command, so no timer or message can answer an offer for them.
+claim never uses commands.run except [talk.handle_connection]
+
 // News is only made where it's proved to come from the saved state.
 claim never uses exchange.news_for except [Link.handle_envelope]
 
