@@ -663,6 +663,8 @@ test "neither silence nor a late datagram ends a dispute, but starting afresh do
       tell("green", ["in s1", "close"])
       tell("red", ["close"])
       wait(1s)
+      replace_disk("red")  // So green's reports are among the late datagrams.
+      wait(1s)
       expect is_cleared("red")
 
       // Green ends up with fewer events than it lost, or as many, or more.
