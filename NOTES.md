@@ -2,10 +2,11 @@
 
 ## Open questions
 - **Does a missing student hold a bus?** The spec only holds buses for transfers, and the roster doesn't say who belongs on which bus. So no, but every clearance says how many are missing.
-- **Does a conflict hold a bus?** The spec only says that it's raised. It holds the buses that it names, since one of them has counted a child who isn't there.
+- **Does a conflict hold a bus?** The spec only says that it's raised. It holds the buses that it names, since one of them has counted a child who isn't there. If the bus that's wrong has already gone out of range, the other can only leave by signing out a child whom it has.
 - **Who confirms that a transfer is off?** Both chaperones, and not just their servers, since the student may be walking between the buses.
-- **What if another bus's server is gone for good?** There's no override, since silence isn't agreement. The others stay held, unless they heard that its doors were closed.
-- **Must the rules survive a lost data folder?** They assume that a restarted server has its folder. Without it, a server gets back only the events that reached another bus, and can't tell that it lost any until it hears from a bus that has some. If its chaperone acts before that, or it acknowledges the doors of a bus that has none of them, then it and any bus that has them ignore each other, and `count` says so. Empty the folder again and wait, or, if a third bus has taken up the new events, start a new count.
+- **What if another bus's server is gone for good?** There's no override, since silence isn't agreement. The others stay held, unless they heard that its doors were closed. That can follow a proper departure, since a bus doesn't wait to be heard by one that has closed. A server that's recovering stays held in either case.
+- **Must the rules survive a data folder that's lost unnoticed?** They assume that a restarted server has its folder, or is given `--recover`. Otherwise it can't tell that it lost anything until it hears from a bus that has some of its events. If its chaperone acts before that, or it acknowledges another bus's doors, there are two records of that bus. Servers that hear of this dispute ignore each other and are held, but one that hasn't heard since it started may be cleared with a transfer pending. Empty the folder again and use `--recover`, or, if a third bus has taken up the new events, start a new count. The alternative is for every new folder to wait for all buses, so that nobody could be signed in until the last bus was in range.
+- **Should rosters have to agree on names?** Only their identifiers are compared, so a spelling can be corrected during a count. But two rosters that give one identifier to different children aren't noticed.
 
 ## Rules that must always hold
 1. A student counts once in the trip total, however many messages or chaperones report them, and anyone who isn't counted is listed as missing.
@@ -24,6 +25,8 @@
 - While a bus has a student on offer, it can't sign them out, offer them again or accept them from another bus.
 - Signing in a student who is on another bus isn't refused. It raises the conflict.
 - Identifiers and bus names match exactly, including case, and are one word of at most 64 and 32 bytes. A trip has at most 32 buses, so that a message fits in one datagram. A roster that's empty or repeats an identifier is refused.
-- The trip's name, students and buses are fixed for a count. A server with different ones is ignored, and a data folder with different ones is refused. For the way home, use a new trip name and new folders.
+- The trip's name, identifiers and buses are fixed for a count. A server with different ones is ignored, and a data folder with different ones is refused. For the way home, use a new trip name and new folders.
+- A recovery gets back only the events that had reached another bus, so the chaperone has to repeat the rest. One that arrives there after the recovery can still cause a dispute. `--recover` is ignored if the folder has any of this bus's events.
+- A recovery or a dispute only ends on an answer that the server asked for, and never on a late message or on silence. A restart forgets a dispute, until the other bus is heard again.
 - A datagram that reaches the wrong bus, by a replay or a wrong `--peer` address, is ignored.
 - Anyone on a chaperone's machine can use its controls, and anyone with the trip's key can speak for any bus. A line that isn't a command closes the connection.

@@ -56,10 +56,10 @@ The proofs assume that the store's tables work. They say nothing of a call that 
 
 - While a bus is cleared, each offer from it or to it was accepted by the receiving chaperone, or called off by both. That includes an offer that it never heard of.
 - Two servers with the same events agree on who is aboard each bus and on every transfer, in whatever order they learned them.
-- No server has an event that its bus didn't make, and a message with nothing new for its server changes nothing there.
+- No server has an event that its bus didn't make, and news with nothing new for its server changes nothing there.
 - A student whose offer awaits an answer is still aboard the offering bus, by that bus's own count.
 
-The model assumes that no server loses what it has saved, that all have the same list of buses, and that news arrives unaltered if it arrives. It doesn't show that news ever gets through. The server is proved to record events only by the model's steps, and to build its news from saved state.
+The model assumes that no server loses what it has saved, that all have the same list of buses, and that news arrives unaltered if it arrives. It doesn't show that news ever gets through. The server is proved to record events only by the model's steps, to run commands only from a chaperone's connection, and to build its news from saved state.
 
 **On one server.**
 
@@ -67,7 +67,9 @@ The model assumes that no server loses what it has saved, that all have the same
 - A command that succeeds records the one event that was asked for, and one that's refused changes nothing. Unless the server is recovering, a command that the rules allow isn't refused. For `accept`, `decline` and `cancel`, that assumes that the student is on the roster, and on just one open offer from that bus.
 - An offer makes one transfer, from the bus that made it to the one that it names. An acceptance moves that student between those buses, and nobody else. An offer or a calling-off moves nobody.
 - Only the receiving bus's event answers a transfer, and only the offering bus's cancels it. An answer never changes, and nothing that's said about the transfer afterward moves anyone.
-- `leave` says `CLEARED` exactly when the doors are closed, every other bus has acknowledged that or closed its own, no unsettled transfer or conflict involves the bus, and it isn't recovering. No other command or query is answered `CLEARED`.
+- `leave` says `CLEARED` exactly when the doors are closed, every other bus has acknowledged that or closed its own, no unsettled transfer or conflict involves the bus, it isn't recovering, and it has no dispute noted. No other command or query is answered `CLEARED`.
+- News names the events that it follows, by count and digest. It's only sent by a server that has those, and only recorded by one that has them too. Such a server records all of it, unless it reports a dispute.
+- News that shows that the server has lost events starts a recovery, unless it's disputed. No news ends one.
 - No change to the saved state removes an event or alters one.
 
 The reasoning is in src/history.stet, src/door_rule.stet, src/seats.stet and src/seat_order.stet. The server runs none of those, nor the model.
@@ -76,7 +78,7 @@ The reasoning is in src/history.stet, src/door_rule.stet, src/seats.stet and src
 
 - That all agree once messages get through, and that a transfer never makes a student look missing or in conflict on any server. Three buses are compared with an observer who sees everything, on a network that loses, repeats, reorders and cuts off news.
 - That what was saved survives. The real server runs through simulated crashes, power cuts, disk faults and partitions, around a sign-in, a closing, a reopening, an acknowledgment, an offer that races a closing, and an acceptance that races a cancellation.
-- Recovering a lost data folder, and noticing two different records of one bus.
+- The rest of recovering a lost data folder, and when a dispute over two different records of one bus begins and ends. The real server is tried with cut links, and with earlier datagrams repeated.
 - Reading commands, reading the state afresh for each query, the numbers and words in replies, and sealing and checking datagrams.
 - The built program on a lossy network, and with 32 buses.
 
