@@ -447,30 +447,30 @@ fn with_tapped_buses(scene: fn()) {
   })
 }
 
-// Returns what green sent to red during the scene.
-fn overhear(scene: fn()) -> List<List<u8>> {
+// Passes on to a bus what the tap is sent during the scene, and returns it.
+fn overhear(bus: Host, scene: fn()) -> List<List<u8>> {
   var heard = List<List<u8>>()
   tasks.cancel_when_with(
     edit heard,
     () => scene(),
-    lent => host("tap").run_function(() => pass_on(edit lent)),
+    lent => host("tap").run_function(() => pass_on(bus, edit lent)),
   )
   heard
 }
 
-fn pass_on(edit heard: List<List<u8>>) {
+fn pass_on(bus: Host, edit heard: List<List<u8>>) {
   socket = net.listen_udp("0.0.0.0", 7000) catch _ { panic("that port is free") }
   loop {
     var received = List<u8>()
     :ok(_, _) = Udp.receive(socket, edit received, 2_000) else return
-    _ = Udp.send(socket, "red", 7000, received)
+    _ = Udp.send(socket, bus, 7000, received)
     heard.push(received)
   }
 }
 
-fn repeat_to_red(sealed: [u8]) {
+fn repeat_to(bus: Host, sealed: [u8]) {
   host("tap").run_function(() => {
-    :ok(socket) = Udp.connect("red", 7000) else panic("that needs no answer")
+    :ok(socket) = Udp.connect(bus, 7000) else panic("that needs no answer")
     expect Udp.write(socket, sealed) is :sent
   })
 
@@ -503,18 +503,18 @@ test "a late poll doesn't end a recovery" {
   with_tapped_buses(() => {
     tell("red", ["in s1", "close"])
     wait(1s)
-    polls = overhear(() => wait(300ms))
-    _ = overhear(offer_without_blue)
+    polls = overhear("red", () => wait(300ms))
+    _ = overhear("red", offer_without_blue)
     recover_without_green()
     expect is_waiting_for_green()
-    repeat_to_red(polls[0])
+    repeat_to("red", polls[0])
     expect not is_cleared("red")
   })
 }
 
 test "nothing that was sent before a disk was lost ends the recovery, even from an earlier one" {
   with_tapped_buses(() => {
-    sent = overhear(() => {
+    sent = overhear("red", () => {
       tell("green", ["in s2"])
       tell("red", ["in s1", "close"])
       wait(1s)
@@ -525,12 +525,12 @@ test "nothing that was sent before a disk was lost ends the recovery, even from 
 
     recover_without_green()
     for sealed in if each(false, true) { sent.reversed() } else { sent } {
-      repeat_to_red(sealed)
+      repeat_to("red", sealed)
       expect is_waiting_for_green()
     }
 
     heal_network()
-    _ = overhear(() => wait(1s))
+    _ = overhear("red", () => wait(1s))
     tell("red", ["cancel s1"])
   })
 }
@@ -552,7 +552,7 @@ test "any one poll or news from a bus that has a server's lost events starts its
     tell("red", ["in s1"])
     wait(1s)
     partition([host("blue")])
-    sent = overhear(() => {
+    sent = overhear("red", () => {
       tell("green", ["in s2", "close"])
       wait(1s)
     })
@@ -560,7 +560,7 @@ test "any one poll or news from a bus that has a server's lost events starts its
     expect not sent.is_empty()
     for sealed in sent {
       replace_disk("red")
-      repeat_to_red(sealed)
+      repeat_to("red", sealed)
       expect is_waiting_for_green()
     }
   })
@@ -659,7 +659,7 @@ test "a bus isn't cleared on a closing that the other bus no longer has" {
 
 test "neither silence nor a late datagram ends a dispute, but starting afresh does" {
   with_tapped_buses(() => {
-    sent = overhear(() => {
+    sent = overhear("red", () => {
       tell("green", ["in s1", "close"])
       tell("red", ["close"])
       wait(1s)
@@ -677,15 +677,80 @@ test "neither silence nor a late datagram ends a dispute, but starting afresh do
 
     for sealed in sent {
       wait(3s)
-      repeat_to_red(sealed)
+      repeat_to("red", sealed)
       expect not is_cleared("red")
     }
 
-    _ = overhear(() => {
+    _ = overhear("red", () => {
       replace_disk("green")
       wait(1s)
     })
 
     expect is_cleared("red")
+  })
+}
+
+const ann_and_bo = "id,name\ns1,Ann\ns2,Bo\n"
+
+const held_for_dispute: List<Text> = [
+  "HOLD blue may not leave",
+  "  red has a different record of what red did, which may hide a transfer",
+]
+
+// Blue has red's closing. Out of range, red has lost that, and has offered blue a student.
+fn offer_after_losing_a_closing() {
+  tell("red", ["close"])
+  wait(1s)
+  partition([host("red")])
+  replace_disk("red")
+  tell("red", ["in s1", "offer s1 blue"])
+}
+
+fn shows_dispute() -> Bool {
+  ask("blue", "count").any(
+    line => line.starts_with("  red:")
+      and line.ends_with("(ignored: its record of what red did differs from ours)")
+  )
+}
+
+fn kill_and_start(bus: Str) {
+  host(bus).kill()
+  host(bus).start()
+}
+
+test "a dispute outlasts restarts and late datagrams, and so does its end" {
+  buses: [Str] = ["red", "blue"]
+  with_buses([], () => {
+    _ = host("tap")
+    for bus in buses { host(bus).write_file("roster.csv", ann_and_bo) }
+    host("blue").start_service(arguments("blue", buses))
+    host("red").start_service("{arguments("red")} --peer blue=tap:7000")
+    sent = overhear("blue", () => {
+      offer_after_losing_a_closing()
+      heal_network()
+      wait(1s)
+      tell("blue", ["close"])
+      expect ask("blue", "leave") == held_for_dispute
+      wait(1s)
+    })
+
+    partition([host("red")])
+    kill_and_start("blue")
+    expect ask("blue", "leave") == held_for_dispute and shows_dispute()
+
+    kill_and_start("blue")
+    for sealed in if each(false, true) { sent.reversed() } else { sent } {
+      repeat_to("blue", sealed)
+      expect ask("blue", "leave") == held_for_dispute and shows_dispute()
+    }
+
+    lose_disk("red")
+    heal_network()
+    start_afresh("red", buses)
+    expect ask("blue", "leave")[0] == "CLEARED blue may leave with 0 aboard"
+    partition([host("red")])
+    kill_and_start("blue")
+    expect ask("blue", "leave")[0] == "CLEARED blue may leave with 0 aboard"
+    expect not shows_dispute()
   })
 }
