@@ -754,3 +754,62 @@ test "a dispute outlasts restarts and late datagrams, and so does its end" {
     expect not shows_dispute()
   })
 }
+
+// Whether either query shows it. The server may be down.
+fn is_told_of_dispute() -> Bool {
+  (leave, is_counted) = tasks.all(() => ask("blue", "leave"), shows_dispute)
+  leave == held_for_dispute or is_counted
+}
+
+test "whatever fails as a dispute begins, one that was shown is still shown after a restart" {
+  set_time_limit(120s)
+  with_buses(["red", "blue"], () => {
+    offer_after_losing_a_closing()
+    tell("blue", ["close"])
+    was_shown = simulate(() => {
+      heal_network()
+      wait(300ms)
+      is_told_of_dispute()
+    })
+
+    restart_alone("blue")
+    if was_shown {
+      expect ask("blue", "leave") == held_for_dispute and shows_dispute()
+    }
+
+    heal_network()
+    catch_up()
+    expect ask("blue", "leave") == held_for_dispute
+  })
+}
+
+fn with_dispute(scene: fn()) {
+  with_buses(["red", "blue"], () => {
+    offer_after_losing_a_closing()
+    tell("blue", ["close"])
+    heal_network()
+    wait(500ms)
+    expect ask("blue", "leave") == held_for_dispute
+    scene()
+  })
+}
+
+test "whatever fails as a dispute ends, one that was shown to be over doesn't come back" {
+  set_time_limit(120s)
+  with_dispute(() => {
+    partition([host("red")])
+    replace_disk("red")
+    has_left = simulate(() => {
+      heal_network()
+      wait(300ms)
+      leaves("blue")
+    })
+
+    restart_alone("blue")
+    if has_left { expect is_cleared("blue") and not shows_dispute() }
+
+    heal_network()
+    catch_up()
+    expect is_cleared("blue")
+  })
+}

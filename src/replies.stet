@@ -79,6 +79,12 @@ pub fn answer(setup: Setup, state: State, heard: Map<Bus, Contact>, query: Query
   }
 }
 
+// A restart leaves a server with its saved state, and with nothing that it had heard.
+pub proof fn restart_keeps_the_verdict(setup: Setup, saved: State, heard: Map<Bus, Contact>) {
+  claim is_clearance(answer(setup, saved, heard, :leave).headline)
+    == is_clearance(answer(setup, saved, Map(), :leave).headline)
+}
+
 fn count(setup: Setup, trip: Trip, heard: Map<Bus, Contact>) -> Reply {
   buses = setup.buses().map(bus => describe_bus(setup, trip, heard, bus))
   conflicts = headcount.conflicts(setup.roster, trip)
