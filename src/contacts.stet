@@ -1,6 +1,8 @@
-// What this server has heard from each of the others since it started. It tells a chaperone how
-// fresh a count is, and why a bus is silent. Of all that, only a dispute holds a bus.
+// What this server has heard from each of the others. It tells a chaperone how fresh a count is,
+// and why a bus is silent. Of all that, only a dispute holds a bus, so only disputes are saved.
+import server/rules
 import ./names { Bus }
+import ./state { database, Disputes }
 
 // What a message shows about its sender.
 pub type Standing =
@@ -9,32 +11,76 @@ pub type Standing =
   | other_trip
   | disputed(Bus)
 
-// The latest message from a bus, or its dispute if that hasn't ended.
-pub data Contact { standing: Standing, age: Duration }
+// The latest message from a bus since this server started, apart from any during a dispute.
+pub data Contact { is_other_trip: Bool, age: Duration }
 
-pub type Logbook { current_token: Int, latest: Map<Bus, (Standing, MonotonicTime)> = Map() }
+pub type Logbook {
+  current_token: Int,
+  known: Disputes,  // The saved ones lag behind these until `save_disputes` succeeds.
+  latest: Map<Bus, (Standing, MonotonicTime)> = Map(),
+}
 
-pub shared port Contacts = Logbook { token, is_disputing, note, as_of }
+pub shared port Contacts = Logbook { token, disputes, is_disputing, note, as_of }
 
-pub fn Logbook.new() -> Logbook { Logbook { current_token: Random.below(Int.max_value()) } }
+pub fn Logbook.new(saved: Disputes) -> Logbook {
+  Logbook { current_token: Random.below(Int.max_value()), known: saved }
+}
 
 // A report that repeats this was made since the server started, and since the latest dispute.
 pub fn Logbook.token(self) -> Int { @current_token }
 
-pub fn Logbook.is_disputing(self, bus: Bus) -> Bool { @latest.get(bus) is some((:disputed(_), _)) }
+pub fn Logbook.disputes(self) -> Disputes { @known }
+
+pub fn Logbook.is_disputing(self, bus: Bus) -> Bool { @known.about.has(bus) }
 
 pub fn Logbook.note(edit self, bus: Bus, standing: Standing, now: MonotonicTime) {
-  if standing is :heard | :other_trip and @is_disputing(bus) { return }
-  if standing is :disputed(_) { @current_token = @current_token +% 1 }
+  // A dispute lasts until that same bus is in step.
+  claim every other: Bus {
+    @known.about.has(other)
+      == if other != bus or standing is :heard | :other_trip {
+        (old @known).about.has(other)
+      } else {
+        standing is :disputed(_)
+      }
+  }
+
+  // No change to the disputes can be taken for one that's already saved.
+  claim identical(@known, old @known) or @known.revision > (old @known).revision
+
+  if standing is :disputed(about) {
+    @current_token = @current_token +% 1
+    if @known.about.get(bus) == about { return }
+    @known.revision += 1
+    @known.about[bus] = about
+    return
+  }
+
+  if @is_disputing(bus) {
+    if standing is not :in_step { return }
+    @known.revision += 1
+    _ = @known.about.swap_remove(bus)
+  }
+
   @latest[bus] = (standing, now)
 }
 
 pub fn Logbook.as_of(self, now: MonotonicTime) -> Map<Bus, Contact> {
   var contacts = Map<Bus, Contact>()
-  for bus, (standing, heard) in @latest { contacts[bus] = Contact { standing, age: now - heard } }
+  for bus, (standing, heard) in @latest {
+    contacts[bus] = Contact { is_other_trip: standing is :other_trip, age: now - heard }
+  }
+
   contacts
 }
 
-pub spec fn has_dispute(heard: Map<Bus, Contact>) -> Bool {
-  any _, contact in heard { contact.standing is :disputed(_) }
+// Brings the saved disputes up to date. If that fails, the next call tries again.
+pub fn save_disputes() {
+  known = Contacts.disputes()
+  if known.revision == database.state().disputes.revision { return }
+  database.change(rules.no_caller(), (state, tx) => {
+    tx.allow_when_full()
+    state.update_disputes(known)
+  }) catch failure {
+    Log.line("can't save the start or the end of a dispute: {failure}")
+  }
 }

@@ -1,5 +1,4 @@
 // Decides whether a bus may leave.
-import ./contacts { Contact, has_dispute }
 import ./headcount
 import ./names { Bus, Student }
 import ./setup { Setup }
@@ -16,9 +15,9 @@ pub type Hold =
   | conflict(Student)
   | dispute(peer: Bus, about: Bus)
 
-// The bus is cleared if there are none. No contact's age matters here, so waiting can't clear a
-// bus.
-pub fn holds(setup: Setup, state: State, heard: Map<Bus, Contact>) -> List<Hold> {
+// The bus is cleared if there are none. Only what's saved matters here, so neither waiting nor a
+// restart can clear a bus.
+pub fn holds(setup: Setup, state: State) -> List<Hold> {
   // Each of a cleared bus's transfers was accepted, or called off by both sides.
   claim if result.is_empty() {
     every id: TransferId {
@@ -29,7 +28,7 @@ pub fn holds(setup: Setup, state: State, heard: Map<Bus, Contact>) -> List<Hold>
     }
   }
 
-  claim result.is_empty() == (may_leave(setup, state) and not has_dispute(heard))
+  claim result.is_empty() == may_leave(setup, state)
 
   trip = state.trip
   var found = state.recovering_from.map(peer => Hold.recovering_from(peer))
@@ -42,7 +41,9 @@ pub fn holds(setup: Setup, state: State, heard: Map<Bus, Contact>) -> List<Hold>
 
   found.append(trip.unsettled_transfers(setup.bus).map(offer => Hold.transfer(offer)))
   found.append(conflicts_aboard(setup, trip).map(student => Hold.conflict(student)))
-  found.append(disputes(heard))
+
+  // The record that this server is ignoring may have an offer in it.
+  found.append(state.disputes.about.map((peer, about) => Hold.dispute(peer, about)))
   found
 }
 
@@ -50,6 +51,7 @@ pub fn holds(setup: Setup, state: State, heard: Map<Bus, Contact>) -> List<Hold>
 pub spec fn may_leave(setup: Setup, state: State) -> Bool {
   trip = state.trip
   state.recovering_from.is_empty()
+    and state.disputes.about.is_empty()
     and trip.doors.of(setup.bus).is_closed
     and every peer in setup.peers { trip.doors.has_all_offers(peer, setup.bus) }
     and trip.has_settled_all(setup.bus)
@@ -62,16 +64,4 @@ pub spec fn may_leave(setup: Setup, state: State) -> Bool {
 
 fn conflicts_aboard(setup: Setup, trip: Trip) -> List<Student> {
   headcount.conflicts(setup.roster, trip).filter(student => trip.is_aboard(student, setup.bus))
-}
-
-// The record that this server is ignoring may have an offer in it.
-fn disputes(heard: Map<Bus, Contact>) -> List<Hold> {
-  claim result.is_empty() == not has_dispute(heard)
-
-  var found = List<Hold>()
-  for peer, contact in heard {
-    if contact.standing is :disputed(about) { found.push(:dispute(peer, about)) }
-  }
-
-  found
 }

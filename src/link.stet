@@ -89,6 +89,7 @@ fn Link.handle_datagram(self, received: [u8]) {
   }
 
   Contacts.note(envelope.sender, standing, Clock.monotonic())
+  contacts.save_disputes()
 }
 
 fn Link.handle_envelope(self, envelope: Envelope) -> Standing fails Dispute {

@@ -28,6 +28,9 @@ claim never uses State.record except [commands.run, exchange.absorb, exchange.ad
 // Only a chaperone's line runs a command, so no timer or message can answer an offer for them.
 claim never uses commands.run except [talk.handle_connection]
 
+// The saved disputes only ever follow what the other buses were heard to say.
+claim never uses State.update_disputes except [contacts.save_disputes]
+
 // News is only made where it's proved to come from the saved state.
 claim never uses exchange.news_for except [Link.handle_envelope]
 
@@ -129,9 +132,11 @@ fn main() {
     socket: net.listen_udp(options.listen.host, options.listen.port),
   }
 
-  with saved_state.Store = database.open_in(options.data.path()), Contacts = Logbook() {
+  with saved_state.Store = database.open_in(options.data.path()) {
     claim_records(Owner { bus: setup.bus, fingerprint: link.fingerprint })
     if options.recover { begin_recovery(setup) }
-    database.upkeep().run(() => serve(options, link))
+    with Contacts = Logbook(database.state().disputes) {
+      database.upkeep().run(() => serve(options, link))
+    }
   }
 }

@@ -813,3 +813,61 @@ test "whatever fails as a dispute ends, one that was shown to be over doesn't co
     expect is_cleared("blue")
   })
 }
+
+test "a dispute that nobody asked about is saved too" {
+  with_buses(["red", "blue"], () => {
+    offer_after_losing_a_closing()
+    tell("blue", ["close"])
+    heal_network()
+    wait(1s)
+    restart_alone("blue")
+    expect ask("blue", "leave") == held_for_dispute
+  })
+}
+
+test "while a dispute is slow to save, all who ask wait for it" {
+  with_buses(["red", "blue"], () => {
+    offer_after_losing_a_closing()
+    tell("blue", ["close"])
+    host("blue").set_disk_fault(:slow(2s))
+    heal_network()
+    wait(500ms)
+    replies = simulate(only: [], () => tasks.map_index(3, _ => ask("blue", "leave")))
+    expect replies.all(reply => reply == held_for_dispute)
+    restart_alone("blue")
+    expect ask("blue", "leave") == held_for_dispute
+  })
+}
+
+test "a dispute that can't be saved isn't shown, and the bus isn't cleared" {
+  with_buses(["red", "blue"], () => {
+    offer_after_losing_a_closing()
+    tell("blue", ["close"])
+    host("blue").set_disk_fault(each(:full, :error))
+    heal_network()
+    wait(1s)
+    expect ask("blue", "leave")
+      == ["ERR not_saved: don't leave or restart this server, and try again"]
+    expect is_ok(ask("blue", "count")) and not shows_dispute()
+
+    partition([host("red")])
+    host("blue").set_disk_fault(:ok)
+    wait(1s)
+    expect ask("blue", "leave") == held_for_dispute
+    restart_alone("blue")
+    expect ask("blue", "leave") == held_for_dispute
+  })
+}
+
+test "a dispute is shown until its end can be saved" {
+  with_dispute(() => {
+    host("blue").set_disk_fault(each(:full, :error))
+    replace_disk("red")
+    wait(1s)
+    expect ask("blue", "leave") == held_for_dispute and shows_dispute()
+
+    host("blue").set_disk_fault(:ok)
+    wait(1s)
+    expect is_cleared("blue")
+  })
+}

@@ -8,7 +8,7 @@ fn Network.pass(edit self, from: Bus, to: Bus) {
 }
 
 fn Network.is_cleared(self, bus: Bus) -> Bool {
-  departure.holds(@servers[bus].setup, @servers[bus].state, Map()).is_empty()
+  departure.holds(@servers[bus].setup, @servers[bus].state).is_empty()
 }
 
 // The proofs would also hold of a network whose steps did nothing.

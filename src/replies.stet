@@ -1,6 +1,6 @@
 // Words what a chaperone is told.
 import ./commands { Refusal }
-import ./contacts { Contact, has_dispute }
+import ./contacts { Contact }
 import ./controls { Query }
 import ./departure
 import ./headcount
@@ -47,8 +47,8 @@ pub fn done(setup: Setup, trip: Trip, event: Event) -> Reply {
 }
 
 pub fn answer(setup: Setup, state: State, heard: Map<Bus, Contact>, query: Query) -> Reply {
-  claim is_clearance(result.headline)
-    == (query is :leave and departure.may_leave(setup, state) and not has_dispute(heard))
+  // The verdict doesn't depend on `heard`, which a restart forgets.
+  claim is_clearance(result.headline) == (query is :leave and departure.may_leave(setup, state))
 
   trip = state.trip
   match query {
@@ -59,7 +59,7 @@ pub fn answer(setup: Setup, state: State, heard: Map<Bus, Contact>, query: Query
         details: aboard.map(student => label(setup, student)),
       }
     }
-    :count => count(setup, trip, heard)
+    :count => count(setup, state, heard)
     :missing => {
       missing = headcount.missing(setup.roster, trip)
       Reply {
@@ -79,14 +79,9 @@ pub fn answer(setup: Setup, state: State, heard: Map<Bus, Contact>, query: Query
   }
 }
 
-// A restart leaves a server with its saved state, and with nothing that it had heard.
-pub proof fn restart_keeps_the_verdict(setup: Setup, saved: State, heard: Map<Bus, Contact>) {
-  claim is_clearance(answer(setup, saved, heard, :leave).headline)
-    == is_clearance(answer(setup, saved, Map(), :leave).headline)
-}
-
-fn count(setup: Setup, trip: Trip, heard: Map<Bus, Contact>) -> Reply {
-  buses = setup.buses().map(bus => describe_bus(setup, trip, heard, bus))
+fn count(setup: Setup, state: State, heard: Map<Bus, Contact>) -> Reply {
+  trip = state.trip
+  buses = setup.buses().map(bus => describe_bus(setup, state, heard, bus))
   conflicts = headcount.conflicts(setup.roster, trip)
   Reply {
     headline: "OK {totals(setup, trip)}",
@@ -95,11 +90,10 @@ fn count(setup: Setup, trip: Trip, heard: Map<Bus, Contact>) -> Reply {
 }
 
 fn leave(setup: Setup, state: State, heard: Map<Bus, Contact>) -> Reply {
-  claim is_clearance(result.headline)
-    == (departure.may_leave(setup, state) and not has_dispute(heard))
+  claim is_clearance(result.headline) == departure.may_leave(setup, state)
 
   trip = state.trip
-  holds = departure.holds(setup, state, heard)
+  holds = departure.holds(setup, state)
   if holds.is_empty() {
     aboard = headcount.aboard(setup.roster, trip, setup.bus)
     return Reply {
@@ -110,22 +104,28 @@ fn leave(setup: Setup, state: State, heard: Map<Bus, Contact>) -> Reply {
 
   Reply {
     headline: "HOLD {setup.bus} may not leave",
-    details: holds.map(hold => describe_hold(setup, trip, heard, hold)),
+    details: holds.map(hold => describe_hold(setup, state, heard, hold)),
   }
 }
 
-fn describe_hold(setup: Setup, trip: Trip, heard: Map<Bus, Contact>, hold: departure.Hold) -> Text {
+fn describe_hold(
+  setup: Setup,
+  state: State,
+  heard: Map<Bus, Contact>,
+  hold: departure.Hold,
+) -> Text {
   match hold {
     :recovering_from(bus) => {
-      "this server lost its records, and {bus} may have more ({describe_contact(heard.get(bus))})"
+      contact = describe_contact(state, heard, bus)
+      "this server lost its records, and {bus} may have more ({contact})"
     }
     :doors_open => "the doors are open"
     :unconfirmed(bus) => {
-      contact = describe_contact(heard.get(bus))
+      contact = describe_contact(state, heard, bus)
       "{bus} has yet to confirm that it has no offer for this bus ({contact})"
     }
     :transfer(offer) => describe_transfer(setup, offer)
-    :conflict(student) => describe_conflict(setup, trip, student)
+    :conflict(student) => describe_conflict(setup, state.trip, student)
     :dispute(peer, about) =>
       "{peer} has a different record of what {about} did, which may hide a transfer"
   }
@@ -138,20 +138,25 @@ fn totals(setup: Setup, trip: Trip) -> Text {
   "{total} of {setup.roster.size} aboard, {missing.size} missing, {conflicts.size} in conflict"
 }
 
-fn describe_bus(setup: Setup, trip: Trip, heard: Map<Bus, Contact>, bus: Bus) -> Text {
+fn describe_bus(setup: Setup, state: State, heard: Map<Bus, Contact>, bus: Bus) -> Text {
+  trip = state.trip
   aboard = headcount.aboard(setup.roster, trip, bus)
-  source: Text = if bus == setup.bus { "this bus" } else { describe_contact(heard.get(bus)) }
+  source: Text = if bus == setup.bus { "this bus" } else { describe_contact(state, heard, bus) }
   doors = if trip.doors.of(bus).is_closed { ", doors closed" } else { "" }
   "{bus}: {aboard.size} aboard{doors} ({source})"
 }
 
-fn describe_contact(contact: Contact?) -> Text {
-  latest = contact else return "not heard from"
-  match latest.standing {
-    :heard | :in_step => "heard {latest.age.seconds()}s ago"
-    :other_trip => "ignored: its trip name, roster or list of buses differs from ours"
-    :disputed(bus) => "ignored: its record of what {bus} did differs from ours"
+fn describe_contact(state: State, heard: Map<Bus, Contact>, bus: Bus) -> Text {
+  if state.disputes.about.get(bus) is some(about) {
+    return "ignored: its record of what {about} did differs from ours"
   }
+
+  latest = heard.get(bus) else return "not heard from"
+  if latest.is_other_trip {
+    return "ignored: its trip name, roster or list of buses differs from ours"
+  }
+
+  "heard {latest.age.seconds()}s ago"
 }
 
 fn describe_conflict(setup: Setup, trip: Trip, student: Student) -> Text {

@@ -11,6 +11,12 @@ import ./trip { Event, Trip }
 // The bus and the trip whose records these are.
 pub data Owner { bus: Bus, fingerprint: u64 }
 
+// The buses whose records differ from this server's.
+pub data Disputes {
+  about: Map<Bus, Bus> = Map(),  // for each of them, the bus whose events it has another record of
+  revision: Int = 0,             // how many times that has changed
+}
+
 pub type State {
   pub owner: Owner? = none,
   pub readonly journal: Journal = Journal(),
@@ -18,6 +24,7 @@ pub type State {
   // After this server loses its disk, the buses that may still hold events that it made. It makes
   // no more until there are none, or it could use a number twice.
   pub recovering_from: List<Bus> = [],
+  pub readonly disputes: Disputes = Disputes {},
 }
 
 pub State is store.Tables
@@ -73,6 +80,11 @@ pub proof fn same_events_give_same_seats(one: State, other: State) {
           == stays(other.trip, other.journal, bus, at, student)
     }
   }
+}
+
+// Saves that overlap may run in either order, so an earlier revision mustn't replace a later one.
+pub fn State.update_disputes(edit self, known: Disputes) {
+  if known.revision > @disputes.revision { @disputes = known }
 }
 
 // Adds a bus's next event.

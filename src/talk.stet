@@ -6,8 +6,8 @@ import server/listener
 import server/rules
 import server/saved_state
 import ./commands { Refusal }
-import ./contacts { Contacts, has_dispute }
-import ./controls { Command }
+import ./contacts { Contacts }
+import ./controls { Command, Query }
 import ./departure
 import ./replies { Reply }
 import ./setup { Setup }
@@ -28,10 +28,10 @@ pub fn handle_connection(edit connection: listener.Connection, setup: Setup) {
     }
   }
 
-  // Nor while another bus is known to have a different record of the trip.
+  // Nor while another bus is known to have a different record of the trip, saved or not.
   claim before listener.Connection.send(_, text) {
     if replies.is_clearance(text) {
-      last Contacts.as_of(_) returned latest and not has_dispute(latest)
+      last Contacts.disputes() returned known and known.about.is_empty()
     }
   }
 
@@ -45,10 +45,7 @@ pub fn handle_connection(edit connection: listener.Connection, setup: Setup) {
       else return connection.send("ERR unknown_command: connect again, and try help\n\n")
     reply = match request {
       :command(command) => run(setup, command)
-      :query(query) => {
-        heard = Contacts.as_of(Clock.monotonic())
-        replies.answer(setup, database.state(), heard, query)
-      }
+      :query(query) => answer(setup, query)
     }
 
     connection.send(reply.lines())
@@ -61,6 +58,19 @@ pub fn send_goodbye(socket: net.Conn, reason: listener.EndReason) {
     :too_long => _ = Net.write(socket, "ERR too_long: that line isn't a command\n\n")
     :draining | :idle | :stopped(_) | :closed | :aborted => {}
   }
+}
+
+fn answer(setup: Setup, query: Query) -> Reply {
+  if query is :leave | :count { contacts.save_disputes() }
+  state = database.state()
+
+  // A dispute that isn't saved rules out CLEARED, but a HOLD for it wouldn't outlast a restart.
+  known = Contacts.disputes()
+  if query is :leave and not known.about.is_empty() and departure.holds(setup, state).is_empty() {
+    return Reply { headline: "ERR not_saved: don't leave or restart this server, and try again" }
+  }
+
+  replies.answer(setup, state, Contacts.as_of(Clock.monotonic()), query)
 }
 
 fn run(setup: Setup, command: Command) -> Reply {
