@@ -871,3 +871,68 @@ test "a dispute is shown until its end can be saved" {
     expect is_cleared("blue")
   })
 }
+
+const ignored_for_roster = "(ignored: its trip name, roster or list of buses differs from ours)"
+
+fn with_rosters(red: Str, blue: Str, scene: fn()) {
+  buses: [Str] = ["red", "blue"]
+  with_buses([], () => {
+    host("red").write_file("roster.csv", red)
+    host("blue").write_file("roster.csv", blue)
+    for bus in buses { host(bus).start_service(arguments(bus, buses)) }
+    scene()
+  })
+}
+
+fn restart_with_roster(bus: Str, roster: Str) {
+  host(bus).send_sigterm()
+  host(bus).write_file("roster.csv", roster)
+  host(bus).start()
+  wait(1s)
+}
+
+test "buses whose rosters swap two names ignore each other, until one is corrected" {
+  with_rosters(red: ann_and_bo, blue: "id,name\ns1,Bo\ns2,Ann\n", () => {
+    tell("red", ["in s1"])
+    wait(1s)
+    expect ask("blue", "missing") == ["OK 2 missing", "  s1 (Bo)", "  s2 (Ann)"]
+    expect ask("blue", "count")[2] == "  red: 0 aboard {ignored_for_roster}"
+    expect ask("red", "count")[1] == "  blue: 0 aboard {ignored_for_roster}"
+    tell("blue", ["close"])
+    wait(1s)
+    expect ask("blue", "leave") == [
+      "HOLD blue may not leave",
+      "  red has yet to confirm that it has no offer for this bus {ignored_for_roster}",
+    ]
+
+    restart_with_roster("blue", ann_and_bo)
+    expect ask("blue", "missing") == ["OK 1 missing", "  s2 (Bo)"]
+    expect is_cleared("blue")
+  })
+}
+
+test "a roster's layout doesn't matter, and a spelling is corrected by restarting every bus" {
+  with_rosters(red: ann_and_bo, blue: "name,class,id\r\n\"Bo\",4b,s2\r\nAnn,4a,s1\r\n", () => {
+    tell("red", ["in s1"])
+    wait(1s)
+    expect ask("blue", "missing") == ["OK 1 missing", "  s2 (Bo)"]
+
+    corrected = "id,name\ns1,Anne\ns2,Bo\n"
+    restart_with_roster("red", corrected)
+    expect ask("red", "aboard") == ["OK 1 aboard red", "  s1 (Anne)"]
+    tell("red", ["in s2"])
+    wait(1s)
+    expect ask("blue", "count") == [
+      "OK 1 of 2 aboard, 1 missing, 0 in conflict",
+      "  blue: 0 aboard (this bus)",
+      "  red: 1 aboard {ignored_for_roster}",
+    ]
+
+    restart_with_roster("blue", corrected)
+    expect ask("blue", "count") == [
+      "OK 2 of 2 aboard, 0 missing, 0 in conflict",
+      "  blue: 0 aboard (this bus)",
+      "  red: 2 aboard (heard 0s ago)",
+    ]
+  })
+}
