@@ -98,6 +98,9 @@ fn Link.handle_envelope(self, envelope: Envelope) -> Standing fails Dispute {
     last saved_state.Database<State>.state(_) returned saved and identical(source, saved.value)
   }
 
+  // News is only taken in from a server that has the same trip, buses and roster.
+  claim before Link.save(_, _) { envelope.fingerprint == @fingerprint }
+
   Envelope { fingerprint, sender, message } = envelope
   if fingerprint != @fingerprint or not datagram.is_well_formed(@setup, message) {
     return :other_trip

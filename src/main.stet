@@ -34,6 +34,9 @@ claim never uses State.update_disputes except [contacts.save_disputes]
 // News is only made where it's proved to come from the saved state.
 claim never uses exchange.news_for except [Link.handle_envelope]
 
+// It's only taken in where its sender's fingerprint is proved to match.
+claim never uses exchange.absorb except [Link.handle_envelope]
+
 // Keeps one bus's headcount, and reconciles it with the other buses on the trip.
 data Options {
   trip: Text,                         // a name for this count, the same on every bus
