@@ -66,6 +66,7 @@ test "a fingerprint covers the trip's name, its buses and its students, in any o
     Setup { ..red, roster: roster.parse("id,name\ns1,Ann\n") },
   )
   expect other.fingerprint() != red.fingerprint()
+  expect other.folder_fingerprint() != red.folder_fingerprint()
 }
 
 test "a server that lost its disk does nothing until every bus has returned its events" {

@@ -136,7 +136,7 @@ fn main() {
   }
 
   with saved_state.Store = database.open_in(options.data.path()) {
-    claim_records(Owner { bus: setup.bus, fingerprint: link.fingerprint })
+    claim_records(Owner { bus: setup.bus, fingerprint: setup.folder_fingerprint() })
     if options.recover { begin_recovery(setup) }
     with Contacts = Logbook(database.state().disputes) {
       database.upkeep().run(() => serve(options, link))

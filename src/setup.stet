@@ -18,8 +18,19 @@ pub data Setup {
 pub fn Setup.buses(self) -> List<Bus> { (@peers + [@bus]).sorted() }
 
 // Servers exchange events only if their fingerprints match. One that didn't know of some bus could
-// be cleared without hearing from it.
+// be cleared without hearing from it, and one with other names would list the wrong child as
+// missing.
 pub fn Setup.fingerprint(self) -> u64 {
-  hash = sha256.sha256(bytes.encode((@trip_name, @buses(), @roster.keys().sorted())))
-  hash.be64(0) else panic("a hash has 32 bytes")
+  students = @roster.map((student, name) => (student, name)).sorted()
+  digest(bytes.encode((@trip_name, @buses(), students)))
+}
+
+// A data folder only opens if this matches. It leaves out the students' names, so that a spelling
+// can be corrected during a count.
+pub fn Setup.folder_fingerprint(self) -> u64 {
+  digest(bytes.encode((@trip_name, @buses(), @roster.keys().sorted())))
+}
+
+fn digest(encoded: [u8]) -> u64 {
+  sha256.sha256(encoded).be64(0) else panic("a hash has 32 bytes")
 }

@@ -47,5 +47,5 @@ test "two servers talk exactly when their rosters give the same identifiers the 
 test "a data folder's fingerprint stays as it was saved" {
   students = roster.parse("id,name\ns1,Ann\ns2,Bo\n")
   red = Setup { trip_name: "zoo", roster: students, bus: "red", peers: ["blue"] }
-  expect red.fingerprint() == 1_816_966_262_421_077_832
+  expect red.folder_fingerprint() == 1_816_966_262_421_077_832
 }
