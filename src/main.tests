@@ -936,3 +936,58 @@ test "a roster's layout doesn't matter, and a spelling is corrected by restartin
     ]
   })
 }
+
+// Red's datagrams for blue take `lag` to arrive.
+fn with_slow_link(lag: Duration, scene: fn()) {
+  buses: [Str] = ["red", "blue", "green"]
+  with_buses([], () => {
+    for bus in buses { host(bus).write_file("roster.csv", roster_file) }
+    for bus in ["blue", "green"] { host(bus).start_service(arguments(bus, buses)) }
+    host("red").start_service("{arguments("red", ["green"])} --peer blue=tap:7000")
+    tasks.cancel_when(() => scene(), () => host("tap").run_function(() => pass_on_late(lag)))
+  })
+}
+
+fn pass_on_late(lag: Duration) {
+  socket = net.listen_udp("0.0.0.0", 7000) catch _ { panic("that port is free") }
+  tasks.workers<List<u8>>(
+    () => {
+      var received = List<u8>()
+      if Udp.receive(socket, edit received, 2_000) is :ok(_, _) { :ok(received) } else { :done }
+    },
+    received => {
+      _ = tasks.sleep(lag)
+      _ = Udp.send(socket, "blue", 7000, received)
+    },
+  )
+}
+
+// The buses that blue is ignoring for a dispute.
+fn disputed_buses() -> List<Text> {
+  ask("blue", "count")
+    .filter(line => line.contains("(ignored: its record"))
+    .map(line => "{line.trim().cut(':').0}")
+}
+
+test "a dispute with one bus ends while a dispute with another goes on" {
+  with_slow_link(300ms, () => {
+    // Blue gets red's closing, and green gets what red did after it lost that.
+    partition([host("green")])
+    tell("red", ["close"])
+    wait(2s)
+    lose_disk("red")
+    heal_network()
+    partition([host("blue")])
+    host("red").start()
+    tell("red", ["in s1"])
+    wait(2s)
+    heal_network()
+    wait(2s)
+    expect disputed_buses() == ["green", "red"]
+
+    cut_links([("red", "green")])
+    replace_disk("red")
+    wait(5s)
+    expect disputed_buses() == ["green"]
+  })
+}
