@@ -27,7 +27,7 @@ pub fn Logbook.new(saved: Disputes) -> Logbook {
 }
 
 // A report that repeats this was made since the server started, and since the latest dispute.
-pub fn Logbook.token(self) -> Int { @current_token }
+pub fn Logbook.token(self, _bus: Bus) -> Int { @current_token }
 
 pub fn Logbook.disputes(self) -> Disputes { @known }
 
@@ -42,6 +42,11 @@ pub fn Logbook.note(edit self, bus: Bus, standing: Standing, now: MonotonicTime)
       } else {
         standing is :disputed(_)
       }
+  }
+
+  // A bus's reports go out of date exactly when it's disputed, whatever the others say.
+  claim every other: Bus {
+    (@token(other) != (old self).token(other)) == (other == bus and standing is :disputed(_))
   }
 
   // No change to the disputes can be taken for one that's already saved.

@@ -48,7 +48,7 @@ fn Link.keep_polling(self, peer: Bus) {
 fn Link.poll(self, peer: Bus) {
   @send(peer, :poll(@marks()))
   if database.state().recovering_from.has(peer) or Contacts.is_disputing(peer) {
-    @send(peer, :inquiry(Contacts.token()))
+    @send(peer, :inquiry(Contacts.token(peer)))
   }
 }
 
@@ -117,11 +117,11 @@ fn Link.handle_envelope(self, envelope: Envelope) -> Standing fails Dispute {
     // This gets no answer, or two servers would answer each other forever.
     :dispute(dispute) => return :disputed(dispute.bus)
     :inquiry(token) => @send(sender, :report(token, @marks()))
-    :report(token, marks) => if token == Contacts.token() {
+    :report(token, marks) => if token == Contacts.token(sender) {
       @advance_recovery(sender, marks)
 
       // A dispute may have come in while that was saved.
-      if token == Contacts.token() and exchange.has_all(@setup, database.state(), marks) {
+      if token == Contacts.token(sender) and exchange.has_all(@setup, database.state(), marks) {
         return :in_step
       }
     }
