@@ -15,7 +15,8 @@ pub type Standing =
 pub data Contact { is_other_trip: Bool, age: Duration }
 
 pub type Logbook {
-  current_token: Int,
+  first_token: Int,
+  later_tokens: Map<Bus, Int> = Map(),
   known: Disputes,  // The saved ones lag behind these until `save_disputes` succeeds.
   latest: Map<Bus, (Standing, MonotonicTime)> = Map(),
 }
@@ -23,11 +24,12 @@ pub type Logbook {
 pub shared port Contacts = Logbook { token, disputes, is_disputing, note, as_of }
 
 pub fn Logbook.new(saved: Disputes) -> Logbook {
-  Logbook { current_token: Random.below(Int.max_value()), known: saved }
+  Logbook { first_token: Random.below(Int.max_value()), known: saved }
 }
 
-// A report that repeats this was made since the server started, and since the latest dispute.
-pub fn Logbook.token(self, _bus: Bus) -> Int { @current_token }
+// A report that repeats this was made since the server started, and since its latest dispute with
+// that bus.
+pub fn Logbook.token(self, bus: Bus) -> Int { @later_tokens.get(bus) else @first_token }
 
 pub fn Logbook.disputes(self) -> Disputes { @known }
 
@@ -53,7 +55,7 @@ pub fn Logbook.note(edit self, bus: Bus, standing: Standing, now: MonotonicTime)
   claim identical(@known, old @known) or @known.revision > (old @known).revision
 
   if standing is :disputed(about) {
-    @current_token = @current_token +% 1
+    @later_tokens[bus] = @token(bus) +% 1
     if @known.about.get(bus) == about { return }
     @known.revision += 1
     @known.about[bus] = about

@@ -101,6 +101,13 @@ fn Link.handle_envelope(self, envelope: Envelope) -> Standing fails Dispute {
   // News is only taken in from a server that has the same trip, buses and roster.
   claim before Link.save(_, _) { envelope.fingerprint == @fingerprint }
 
+  // A dispute only ends on a report that repeats its sender's current token.
+  claim if succeeds and result is :in_step {
+    envelope.message is :report(token, _)
+      and last Contacts.token(envelope.sender) returned current
+      and token == current
+  }
+
   Envelope { fingerprint, sender, message } = envelope
   if fingerprint != @fingerprint or not datagram.is_well_formed(@setup, message) {
     return :other_trip
