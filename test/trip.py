@@ -12,6 +12,7 @@ import time
 
 HOST = "127.0.0.1"
 MAX_DATAGRAM_SIZE = 1400
+MAX_WAIT_SECONDS = 60
 
 
 def udp_socket():
@@ -25,7 +26,7 @@ def port_of(opened):
 
 
 def wait_until(what, condition):
-    deadline = time.monotonic() + 60
+    deadline = time.monotonic() + MAX_WAIT_SECONDS
     while not condition():
         assert time.monotonic() < deadline, f"gave up waiting until {what}"
         time.sleep(0.05)
@@ -130,7 +131,7 @@ def bad_network():
             bus.ask_until("leave", f"CLEARED {bus.name} may leave with {aboard} aboard")
 
 
-def most_buses_with_longest_names():
+def most_buses_with_longest_names(close_together):
     students = [f"{number:064}" for number in range(32 * 20)]
     with trip([f"{number:032}" for number in range(32)], students, loss=0) as buses:
         for index, student in enumerate(students):
@@ -139,10 +140,13 @@ def most_buses_with_longest_names():
         buses[1].ask_until(f"accept {students[0]} {buses[0].name}", "OK")
         for bus in buses:
             bus.ask_until("close", "OK")
+            if not close_together:
+                bus.ask_until("leave", "CLEARED")
         for bus in buses:
             bus.ask_until("leave", "CLEARED")
             assert bus.ask("missing") == ["OK 0 missing"]
 
 
-bad_network()
-most_buses_with_longest_names()
+if __name__ == "__main__":
+    bad_network()
+    most_buses_with_longest_names(close_together=False)
