@@ -5,6 +5,7 @@ import heapq
 import os
 import random
 import select
+import shutil
 import socket
 import subprocess
 import threading
@@ -36,6 +37,7 @@ class Bus:
     def __init__(self, name):
         self.name = name
         self.process = None
+        self.is_deaf = False  # If so, what the other buses send it is lost.
         self.relay = udp_socket()  # The other buses send here.
         self.reserved = udp_socket()  # This keeps the server's port free until it starts.
         self.port = port_of(self.reserved)
@@ -53,6 +55,10 @@ class Bus:
         control_port = int(self.process.stdout.readline().split()[-1])
         self.control = socket.create_connection((HOST, control_port), timeout=60).makefile("rw")
 
+    def kill(self):
+        self.process.kill()
+        self.process.wait()
+
     def ask(self, line):
         print(line, file=self.control, flush=True)
         return list(iter(lambda: self.control.readline().strip(), ""))
@@ -68,18 +74,19 @@ class Bus:
 def relay(buses, loss, sizes, stop):
     """Loses that share of datagrams, and repeats, delays and garbles as many of the rest."""
     rng = random.Random(1)
-    ports = {bus.relay: bus.port for bus in buses}
+    owners = {bus.relay: bus for bus in buses}
     queue = []
     while not stop.is_set():
-        for ready in select.select(list(ports), [], [], 0.01)[0]:
+        for ready in select.select(list(owners), [], [], 0.01)[0]:
             datagram = ready.recv(65536)
             sizes.add(len(datagram))
-            if rng.random() < loss:
+            bus = owners[ready]
+            if bus.is_deaf or rng.random() < loss:
                 continue
-            heapq.heappush(queue, (0, ports[ready], datagram))
+            heapq.heappush(queue, (0, bus.port, datagram))
             if rng.random() < loss:
                 for extra in (datagram, rng.randbytes(rng.randrange(2000))):
-                    heapq.heappush(queue, (time.monotonic() + rng.random(), ports[ready], extra))
+                    heapq.heappush(queue, (time.monotonic() + rng.random(), bus.port, extra))
         while queue and queue[0][0] <= time.monotonic():
             _, port, datagram = heapq.heappop(queue)
             buses[0].relay.sendto(datagram, (HOST, port))
@@ -119,8 +126,7 @@ def bad_network():
         green.tell("out s1")
 
         red.tell("offer s0 blue")
-        red.process.kill()
-        red.process.wait()
+        red.kill()
         red.start(buses)
         assert red.ask("close")[0].startswith("ERR unsettled")
         blue.ask_until("accept s0 red", "OK")
@@ -145,6 +151,26 @@ def most_buses_with_longest_names(close_together):
         for bus in buses:
             bus.ask_until("leave", "CLEARED")
             assert bus.ask("missing") == ["OK 0 missing"]
+        dispute_with_all(buses[0], buses)
+
+
+def dispute_with_all(bus, buses):
+    """The bus loses its folder and carries on, and is then killed while it's held."""
+    def disputes():
+        return sorted(line for line in bus.ask("leave") if "has a different record" in line)
+
+    bus.is_deaf = True
+    bus.kill()
+    shutil.rmtree(bus.name)
+    bus.start(buses)
+    bus.tell("close")
+    bus.is_deaf = False
+    wait_until("every other bus is disputed", lambda: len(disputes()) == len(buses) - 1)
+    shown = disputes()
+    bus.is_deaf = True
+    bus.kill()
+    bus.start(buses)
+    assert disputes() == shown
 
 
 if __name__ == "__main__":
