@@ -42,11 +42,19 @@ A chaperone connects to their own control port on 127.0.0.1, with a TCP client s
     CLEARED blue may leave with 1 aboard
       the trip has 1 of 2 aboard, 1 missing, 0 in conflict
 
+## When something goes wrong
+
+- **A name is wrong.** Servers whose rosters give an identifier different names ignore each other, and `count` says so. Restart every bus with the corrected file, on the folder that it has. Sign-ins stay with their identifiers, so then check `aboard` against the children on each bus. Every bus also needs the same build.
+- **A data folder is lost.** Start the server with an empty one and `--recover`, and never with an older copy. It fetches its own events back, and takes no commands, confirms nothing and isn't cleared until it has checked with every other bus.
+- **A folder is lost, and nobody notices.** The rules assume that a restarted server has its folder or is given `--recover`. Otherwise it doesn't wait for the others, and only starts to recover once it hears from a bus that has some of its events. If it acts first, even just to acknowledge another bus's doors, there are two records of that bus. This is a *dispute*. It holds the buses that hear of it, but one that hasn't heard may be cleared with a transfer pending. On a restart, `DATA_THERE=1` in the environment makes a server refuse an empty folder.
+- **`leave` says that a bus has a different record of what red did.** Restarting doesn't end a dispute. Stop red's server, empty its folder, and start it with `--recover`, in range of the others. Red's chaperone then repeats what they did since the loss. If a third bus has taken up red's new events, start a new count, with a new trip name and new folders.
+- **A bus is gone for good.** There's no override. It holds a bus that heard neither its closing nor its acknowledgment of that bus's own, which can happen even after a proper departure. It also holds one that has an unsettled transfer or a dispute with it, or is recovering and hasn't checked with it. A conflict with it holds the other bus until that one signs the student out.
+
 ## How it works
 
 - **Messages** (src/exchange.stet). Whatever a bus does is a numbered event, which is saved before anyone hears of it. Four times a second, each server polls the others with how many events it has from each bus, and is sent what it lacks, including a third bus's events. So a lost message is asked for again, and a repeated or late one adds nothing. Each datagram is sealed with the trip's key, for one bus.
 - **Doors** (src/doors.stet). A bus can't tell a lost offer from no offer. So it's cleared only when every other bus has acknowledged its closed doors, or has closed its own. Either comes after all of that bus's offers, and stops it from making more.
-- **Restarts.** A server reads its data folder, and catches up by polling. If the folder is lost, start it with an empty one and `--recover`, and never with an older copy. It fetches its own events back, and takes no commands, confirms nothing and isn't cleared until it has checked with every other bus. Without the flag, it only starts that once it hears from a bus that has some. On a restart, `DATA_THERE=1` in the environment makes a server refuse an empty folder.
+- **Restarts.** A server reads its events and its disputes from its data folder, and catches up by polling.
 
 ## What's proved
 
@@ -67,7 +75,9 @@ The model assumes that no server loses what it has saved, that all have the same
 - A command that succeeds records the one event that was asked for, and one that's refused changes nothing. Unless the server is recovering, a command that the rules allow isn't refused. For `accept`, `decline` and `cancel`, that assumes that the student is on the roster, and on just one open offer from that bus.
 - An offer makes one transfer, from the bus that made it to the one that it names. An acceptance moves that student between those buses, and nobody else. An offer or a calling-off moves nobody.
 - Only the receiving bus's event answers a transfer, and only the offering bus's cancels it. An answer never changes, and nothing that's said about the transfer afterward moves anyone.
-- `leave` says `CLEARED` exactly when the doors are closed, every other bus has acknowledged that or closed its own, no unsettled transfer or conflict involves the bus, it isn't recovering, and it has no dispute noted. No other command or query is answered `CLEARED`.
+- `leave` says `CLEARED` exactly when the doors are closed, every other bus has acknowledged that or closed its own, no unsettled transfer or conflict involves the bus, it isn't recovering, and it has no dispute. Those are all read from the saved state. A dispute that's noted but not yet saved rules out `CLEARED` too. No other command or query is answered `CLEARED`.
+- While a server runs, a dispute that it has noted only ends on a report from that bus which repeats a token. The token changes each time that bus is disputed, and never because of another.
+- News is only taken in if its sender's fingerprint of the trip, buses and roster matches this server's.
 - News names the events that it follows, by count and digest. It's only sent by a server that has those, and only recorded by one that has them too. Such a server records all of it, unless it reports a dispute.
 - News that shows that the server has lost events starts a recovery, unless it's disputed. No news ends one.
 - No change to the saved state removes an event or alters one.
@@ -77,10 +87,11 @@ The reasoning is in src/history.stet, src/door_rule.stet, src/seats.stet and src
 ## What's only tested
 
 - That all agree once messages get through, and that a transfer never makes a student look missing or in conflict on any server. Three buses are compared with an observer who sees everything, on a network that loses, repeats, reorders and cuts off news.
-- That what was saved survives. The real server runs through simulated crashes, power cuts, disk faults and partitions, around a sign-in, a closing, a reopening, an acknowledgment, an offer that races a closing, and an acceptance that races a cancellation.
-- The rest of recovering a lost data folder, and when a dispute over two different records of one bus begins and ends. The real server is tried with cut links, and with earlier datagrams repeated.
+- That what was saved survives. The real server runs through simulated crashes, power cuts, disk faults and partitions, around a sign-in, a closing, a reopening, an acknowledgment, an offer that races a closing, an acceptance that races a cancellation, and the start and the end of a dispute.
+- The rest of recovering a lost data folder. That a dispute is noticed, is saved before it's shown, is read back after a restart, and ends once the records agree. The real server is tried with cut and slow links, with a failing disk, and with earlier datagrams repeated.
+- That fingerprints match exactly when the rosters agree on identifiers and names, and that a data folder opens when only names have changed.
 - Reading commands, reading the state afresh for each query, the numbers and words in replies, and sealing and checking datagrams.
-- The built program on a lossy network, and with 32 buses.
+- The built program on a lossy network, and with 32 buses. slow/close_together.py, which `stet test` doesn't run, closes all 32 at once.
 
 ## What's checked as it runs
 
