@@ -61,6 +61,12 @@ pub fn send_goodbye(socket: net.Conn, reason: listener.EndReason) {
 }
 
 fn answer(setup: Setup, query: Query) -> Reply {
+  // Only a known dispute withholds a clearance that the saved state allows.
+  claim last saved_state.Database<State>.state(_) returned saved
+    and last Contacts.disputes() returned known
+    and replies.is_clearance(result.headline)
+      == (query is :leave and departure.may_leave(setup, saved) and known.about.is_empty())
+
   if query is :leave | :count { contacts.save_disputes() }
   state = database.state()
 
