@@ -63,7 +63,7 @@ test "a fingerprint covers the trip's name, its buses and its students, in any o
   other = each(
     Setup { ..red, trip_name: "farm" },
     Setup { ..red, peers: ["blue"] },
-    Setup { ..red, roster: roster.parse("id,name\ns1,Ann\n") },
+    Setup { ..red, roster: roster.parse("id,name\ns1,Ann\n", []) },
   )
   expect other.fingerprint() != red.fingerprint()
   expect other.folder_fingerprint() != red.folder_fingerprint()

@@ -13,8 +13,8 @@ import ./state { State }
 pub data Server { setup: Setup, state: State }
 pub data Fleet { servers: Map<Bus, Server> }
 
-pub fn Fleet.new(buses: [Bus]) -> Fleet {
-  students = roster.parse("id,name\ns1,Ann\ns2,Bo\ns3,Cy\n") catch _ { panic("that's a roster") }
+pub fn Fleet.new(buses: [Bus], roster_file: Str = "id,name\ns1,Ann\ns2,Bo\ns3,Cy\n") -> Fleet {
+  students = roster.parse(roster_file, buses) catch _ { panic("that's a roster") }
   var servers = Map<Bus, Server>()
   for bus in buses {
     peers = buses.filter(other => other != bus)

@@ -1,5 +1,5 @@
 test "a student on two buses counts once, and is a conflict until one signs them out" {
-  students = roster.parse("id,name\ns1,Ann\ns2,Bo\ns3,Cy\n")
+  students = roster.parse("id,name\ns1,Ann\ns2,Bo\ns3,Cy\n", [])
   var known = Trip()
   known.apply("red", :signed_in("s1"))
   known.apply("red", :signed_in("s2"))

@@ -41,7 +41,7 @@ claim never uses exchange.absorb except [Link.handle_envelope]
 data Options {
   trip: Text,                         // a name for this count, the same on every bus
   bus: Bus,                           // this bus's name
-  roster: cli.File,                   // a CSV file with the columns id and name
+  roster: cli.File,                   // a CSV file with the columns id, name and perhaps bus
   data: cli.File,                     // the folder where this bus keeps its records
   control: net.Port,                  // where the chaperone connects, on this machine
   listen: net.Address,                // where the other buses send their datagrams
@@ -52,11 +52,11 @@ data Options {
 Options is cli.Cli { peers as "--peer BUS=ADDRESS" }
 
 fn read_setup(options: Options) -> Setup {
-  students = roster.parse(io.read_text(options.roster.path())) catch e {
+  peers = options.peers.map(((bus, _)) => bus)
+  students = roster.parse(io.read_text(options.roster.path()), peers + [options.bus]) catch e {
     fail config.exit_error(2, "can't use the roster: {e}")
   }
 
-  peers = options.peers.map(((bus, _)) => bus)
   if peers.has(options.bus) or Set.of(peers).size < peers.size {
     fail config.exit_error(2, "each bus needs a name of its own")
   }

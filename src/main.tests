@@ -991,3 +991,35 @@ test "a dispute with one bus ends while a dispute with another goes on" {
     expect disputed_buses() == ["green"]
   })
 }
+
+const grouped = "id,name,bus\ns1,Ann,red\ns2,Bo,red\ns3,Cy,blue\ns4,Di,\n"
+
+test "a server doesn't start if the roster names a bus that isn't on the trip" {
+  with_buses([], () => {
+    host("red").write_file("roster.csv", grouped.replace("Ann,red", "Ann,pink"))
+    run = host("red").run_command(arguments("red", ["blue"]))
+    expect run.exit_code == 2 and run.stderr.contains("s1")
+  })
+}
+
+test "a server with other groups is ignored, and a folder with other groups is refused" {
+  regrouped = grouped.replace("Ann,red", "Ann,blue")
+  with_rosters(red: grouped, blue: regrouped, () => {
+    wait(1s)
+    expect ask("blue", "count")[2].ends_with(ignored_for_roster)
+    host("red").send_sigterm()
+    host("red").write_file("roster.csv", regrouped)
+    run = host("red").run_command(arguments("red", ["blue"]))
+    expect run.exit_code == 2 and run.stderr.contains("the data folder is for another")
+  })
+}
+
+test "a column of blanks is the same as no column" {
+  blanks = "id,name,bus\ns1,Ann,\ns2,Bo,\n"
+  with_rosters(red: ann_and_bo, blue: ann_and_bo, () => {
+    restart_with_roster("red", blanks)
+    tell("red", ["in s1"])
+    wait(1s)
+    expect ask("blue", "missing") == ["OK 1 missing", "  s2 (Bo)"]
+  })
+}

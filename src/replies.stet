@@ -177,6 +177,6 @@ fn describe_transfer(setup: Setup, offer: Transfer) -> Text {
 }
 
 fn label(setup: Setup, student: Student) -> Text {
-  name = setup.roster.get(student) else panic("events only name students on the roster")
-  "{student} ({name})"
+  listing = setup.roster.get(student) else panic("events only name students on the roster")
+  "{student} ({listing.name})"
 }

@@ -21,14 +21,20 @@ pub fn Setup.buses(self) -> List<Bus> { (@peers + [@bus]).sorted() }
 // be cleared without hearing from it, and one with other names would list the wrong child as
 // missing.
 pub fn Setup.fingerprint(self) -> u64 {
-  students = @roster.map((student, name) => (student, name)).sorted()
-  digest(bytes.encode((@trip_name, @buses(), students)))
+  students = @roster.map((student, listing) => (student, listing.name)).sorted()
+  @with_groups(digest(bytes.encode((@trip_name, @buses(), students))))
 }
 
 // A data folder only opens if this matches. It leaves out the students' names, so that a spelling
 // can be corrected during a count.
 pub fn Setup.folder_fingerprint(self) -> u64 {
-  digest(bytes.encode((@trip_name, @buses(), @roster.keys().sorted())))
+  @with_groups(digest(bytes.encode((@trip_name, @buses(), @roster.keys().sorted()))))
+}
+
+// A roster with no groups adds nothing, so the folders from before there were groups still open.
+fn Setup.with_groups(self, fingerprint: u64) -> u64 {
+  homes = @roster.filter_map((student, listing) => listing.home.map(bus => (student, bus)))
+  if homes.is_empty() { fingerprint } else { digest(bytes.encode((fingerprint, homes.sorted()))) }
 }
 
 fn digest(encoded: [u8]) -> u64 {

@@ -23,7 +23,16 @@ fn read_back(children: Map<Id, Child>, layout: Layout) -> Setup {
   }
 
   text.add(layout.line("s9", "Zed"))  // A roster can't be empty.
-  Setup { trip_name: "zoo", roster: roster.parse(text), bus: "red", peers: ["blue"] }
+  red_with(text)
+}
+
+fn red_with(text: Str) -> Setup {
+  Setup {
+    trip_name: "zoo",
+    roster: roster.parse(text, ["blue", "red"]),
+    bus: "red",
+    peers: ["blue"],
+  }
 }
 
 fn Layout.line(self, id: Str, name: Str) -> Text {
@@ -43,9 +52,34 @@ test "two servers talk exactly when their rosters give the same identifiers the 
   expect (red.fingerprint() == blue.fingerprint()) == (ours == theirs)
 }
 
+type Home = red | blue
+
+fn with_homes(homes: Map<Id, Home>, order: [Id]) -> Setup {
+  rows = order.map(id => "{id.name},Ann,{homes.get(id)?.name else ""}\n")
+  red_with("id,name,bus\n{rows.join("")}")
+}
+
+test "servers talk, and a folder opens, exactly when the rosters have the same groups" (
+  ours: Map<Id, Home>,
+  edits: List<(Id, Home)>,
+) {
+  var theirs = copy ours
+  for (id, home) in edits { theirs[id] = home }
+  (one, other) = (with_homes(ours, Id.all), with_homes(theirs, Id.all.reversed()))
+  expect (one.fingerprint() == other.fingerprint()) == (ours == theirs)
+  expect (one.folder_fingerprint() == other.folder_fingerprint()) == (ours == theirs)
+}
+
+test "a bus that isn't on the trip is refused, with the student's identifier" {
+  bus = each("pink", "Red", " red", "big red", "r".repeat(40))
+  expect red_with("id,name,bus\ns1,Ann,red\ns2,Bo,{bus}\n") fails roster.InvalidRoster.unknown_bus(
+    "s2",
+    _,
+  )
+}
+
 // If this changed, no data folder that's already written would open.
 test "a data folder's fingerprint stays as it was saved" {
-  students = roster.parse("id,name\ns1,Ann\ns2,Bo\n")
-  red = Setup { trip_name: "zoo", roster: students, bus: "red", peers: ["blue"] }
+  red = red_with(each("id,name\ns1,Ann\ns2,Bo\n", "id,name,bus\ns1,Ann,\ns2,Bo,\n"))
   expect red.folder_fingerprint() == 1_816_966_262_421_077_832
 }
