@@ -10,7 +10,7 @@ pub type Command =
   | close_doors
   | open_doors
 
-pub type Query = aboard | count | missing | transfers | leave | help
+pub type Query = aboard | due | count | missing | transfers | leave | help
 pub type Request = command(Command) | query(Query)
 
 pub const help: [Str] = [
@@ -25,6 +25,7 @@ pub const help: [Str] = [
   "leave                whether this bus may leave, or why not",
   "transfers            the transfers to and from this bus",
   "aboard               who is on this bus",
+  "due                  who this bus is waiting for",
   "count                the trip's total, each bus's count, and any conflicts",
   "missing              who isn't on any bus",
 ]
@@ -41,6 +42,7 @@ pub fn parse(line: [u8]) -> Request? {
     ["open"] => :command(:open_doors)
     ["transfers"] => :query(:transfers)
     ["aboard"] => :query(:aboard)
+    ["due"] => :query(:due)
     ["count"] => :query(:count)
     ["missing"] => :query(:missing)
     ["leave"] => :query(:leave)

@@ -1,6 +1,7 @@
 // Decides whether a bus may leave.
 import ./headcount
 import ./names { Bus, Student }
+import ./roster { home_of }
 import ./setup { Setup }
 import ./state { State }
 import ./transfer { Transfer, TransferId }
@@ -14,6 +15,7 @@ pub type Hold =
   | transfer(Transfer)
   | conflict(Student)
   | dispute(peer: Bus, about: Bus)
+  | due(Student)
 
 // The bus is cleared if there are none. Only what's saved matters here, so neither waiting nor a
 // restart can clear a bus.
@@ -44,10 +46,12 @@ pub fn holds(setup: Setup, state: State) -> List<Hold> {
 
   // The record that this server is ignoring may have an offer in it.
   found.append(state.disputes.about.map((peer, about) => Hold.dispute(peer, about)))
+  found.append(headcount.due(setup.roster, trip, setup.bus).map(student => Hold.due(student)))
   found
 }
 
-// The doors are closed, no offer can be on its way, and nothing about this bus is left to settle.
+// The doors are closed, no offer can be on its way, nothing about this bus is left to settle, and
+// nobody is due on it.
 pub spec fn may_leave(setup: Setup, state: State) -> Bool {
   trip = state.trip
   state.recovering_from.is_empty()
@@ -58,6 +62,11 @@ pub spec fn may_leave(setup: Setup, state: State) -> Bool {
     and every student: Student {
       if setup.roster.has(student) and trip.is_aboard(student, setup.bus) {
         trip.buses_of(student).size == 1
+      }
+    }
+    and every student: Student {
+      if setup.roster.has(student) {
+        not trip.is_due(student, home_of(setup.roster, student), setup.bus)
       }
     }
 }

@@ -1,4 +1,4 @@
-import ./fleet { cut_off, Fleet }
+import ./fleet { cut_off, Fleet, grouped }
 
 test "a bus is cleared once every other has confirmed that its doors are closed" {
   var buses = Fleet(["red", "blue", "green"])
@@ -151,4 +151,47 @@ test "a conflict holds the buses that it names" {
   buses.tell("blue", ["open", "out s1"])
   buses.settle()
   expect buses.is_cleared("red")
+}
+
+test "a bus waits for its own group, and for nobody else" {
+  var buses = Fleet(["red", "blue"], grouped)
+  buses.tell("red", ["in s1", "close"])
+  buses.settle()
+  expect buses.ask("red", "leave") == ["HOLD red may not leave", "s2 (Bo) is due on this bus"]
+  buses.tell("red", ["open", "in s2", "close"])
+  buses.settle()
+  expect buses.is_cleared("red")
+}
+
+test "those who are due come after a bus's other reasons to stay, in the roster's order" {
+  var buses = Fleet(["red", "blue"], "id,name,bus\ns3,Cy,red\ns1,Ann,red\ns2,Bo,\n")
+  for bus in buses.servers.keys() { buses.tell(bus, ["in s2"]) }
+  buses.settle()
+  expect buses.ask("red", "leave") == [
+    "HOLD red may not leave",
+    "the doors are open",
+    "conflict: s2 (Bo) is signed in on blue and red",
+    "s3 (Cy) is due on this bus",
+    "s1 (Ann) is due on this bus",
+  ]
+  expect buses.ask("red", "due") == ["OK 2 due on red", "s3 (Cy)", "s1 (Ann)"]
+}
+
+test "a student who is signed in on other buses is still due on their own" {
+  var buses = Fleet(["red", "green", "blue"], grouped)
+  expect buses.ask("red", "in s1") == ["OK s1 (Ann) is aboard"]
+  expect buses.ask("green", "in s2") == ["OK s2 (Bo) is aboard", "due on red"]
+  buses.tell("blue", ["in s2"])
+  buses.tell("red", ["close"])
+  buses.settle()
+  expect buses.ask("red", "due") == ["OK 1 due on red", "s2 (Bo): signed in on blue and green"]
+  expect buses.ask("red", "leave") == ["HOLD red may not leave", "s2 (Bo) is due on this bus"]
+  expect buses.ask("red", "missing") == ["OK 2 missing", "s3 (Cy): due on blue", "s4 (Di)"]
+  expect buses.ask("red", "count") == [
+    "OK 2 of 4 aboard, 2 missing, 1 in conflict",
+    "blue: 1 aboard, 1 due (not heard from)",
+    "green: 1 aboard (not heard from)",
+    "red: 1 aboard, 1 due, doors closed (this bus)",
+    "conflict: s2 (Bo) is signed in on blue and green",
+  ]
 }

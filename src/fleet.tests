@@ -13,6 +13,8 @@ import ./state { State }
 pub data Server { setup: Setup, state: State }
 pub data Fleet { servers: Map<Bus, Server> }
 
+pub const grouped = "id,name,bus\ns1,Ann,red\ns2,Bo,red\ns3,Cy,blue\ns4,Di,\n"
+
 pub fn Fleet.new(buses: [Bus], roster_file: Str = "id,name\ns1,Ann\ns2,Bo\ns3,Cy\n") -> Fleet {
   students = roster.parse(roster_file, buses) catch _ { panic("that's a roster") }
   var servers = Map<Bus, Server>()

@@ -1,7 +1,7 @@
 // Counts the trip. It goes through the roster and not through what buses have reported, so no
 // number of reports can count a student twice.
 import ./names { Bus, Student }
-import ./roster { Roster }
+import ./roster { home_of, Roster }
 import ./trip { Trip }
 
 pub fn total(roster: Roster, trip: Trip) -> Int {
@@ -46,4 +46,16 @@ pub fn aboard(roster: Roster, trip: Trip, bus: Bus) -> List<Student> {
   }
 
   roster.keys().filter(student => trip.is_aboard(student, bus))
+}
+
+pub fn due(roster: Roster, trip: Trip, bus: Bus) -> List<Student> {
+  // Each student who is due on the bus is listed, and nobody else.
+  claim every student: Student {
+    result.has(student)
+      == (roster.has(student) and trip.is_due(student, home_of(roster, student), bus))
+  }
+
+  roster.filter_map((student, listing) => {
+    if trip.is_due(student, listing.home, bus) { student } else { none }
+  })
 }

@@ -1,6 +1,7 @@
 // These tests run the real main on simulated machines, each with its own disk and clock.
 import streams
 import server/scenarios { heal_network, host, partition, wait }
+import ./fleet { grouped }
 
 with scenarios
 
@@ -991,8 +992,6 @@ test "a dispute with one bus ends while a dispute with another goes on" {
     expect disputed_buses() == ["green"]
   })
 }
-
-const grouped = "id,name,bus\ns1,Ann,red\ns2,Bo,red\ns3,Cy,blue\ns4,Di,\n"
 
 test "a server doesn't start if the roster names a bus that isn't on the trip" {
   with_buses([], () => {

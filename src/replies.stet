@@ -5,6 +5,7 @@ import ./controls { Query }
 import ./departure
 import ./headcount
 import ./names { Bus, Student }
+import ./roster { home_of }
 import ./setup { Setup }
 import ./state { State }
 import ./transfer { Transfer }
@@ -32,7 +33,13 @@ pub fn done(setup: Setup, trip: Trip, event: Event) -> Reply {
   claim not is_clearance(result.headline)
 
   match event {
-    :signed_in(student) => Reply { headline: "OK {label(setup, student)} is aboard" }
+    :signed_in(student) => {
+      due_on = trip.due_on(student, home_of(setup.roster, student))
+      Reply {
+        headline: "OK {label(setup, student)} is aboard",
+        details: if due_on.is_empty() { [] } else { ["due on {list_buses(due_on)}"] },
+      }
+    }
     :signed_out(student) => Reply { headline: "OK {label(setup, student)} is signed out" }
     :offered(student, to) => {
       Reply { headline: "OK {describe_transfer(setup, Transfer(student, setup.bus, to))}" }
@@ -59,12 +66,19 @@ pub fn answer(setup: Setup, state: State, heard: Map<Bus, Contact>, query: Query
         details: aboard.map(student => label(setup, student)),
       }
     }
+    :due => {
+      due = headcount.due(setup.roster, trip, setup.bus)
+      Reply {
+        headline: "OK {due.size} due on {setup.bus}",
+        details: due.map(student => describe_due(setup, trip, student)),
+      }
+    }
     :count => count(setup, state, heard)
     :missing => {
       missing = headcount.missing(setup.roster, trip)
       Reply {
         headline: "OK {missing.size} missing",
-        details: missing.map(student => label(setup, student)),
+        details: missing.map(student => describe_missing(setup, trip, student)),
       }
     }
     :transfers => {
@@ -128,6 +142,7 @@ fn describe_hold(
     :conflict(student) => describe_conflict(setup, state.trip, student)
     :dispute(peer, about) =>
       "{peer} has a different record of what {about} did, which may hide a transfer"
+    :due(student) => "{label(setup, student)} is due on this bus"
   }
 }
 
@@ -141,9 +156,11 @@ fn totals(setup: Setup, trip: Trip) -> Text {
 fn describe_bus(setup: Setup, state: State, heard: Map<Bus, Contact>, bus: Bus) -> Text {
   trip = state.trip
   aboard = headcount.aboard(setup.roster, trip, bus)
+  due = headcount.due(setup.roster, trip, bus)
+  awaited: Text = if due.is_empty() { "" } else { ", {due.size} due" }
   source: Text = if bus == setup.bus { "this bus" } else { describe_contact(state, heard, bus) }
   doors = if trip.doors.of(bus).is_closed { ", doors closed" } else { "" }
-  "{bus}: {aboard.size} aboard{doors} ({source})"
+  "{bus}: {aboard.size} aboard{awaited}{doors} ({source})"
 }
 
 fn describe_contact(state: State, heard: Map<Bus, Contact>, bus: Bus) -> Text {
@@ -160,9 +177,22 @@ fn describe_contact(state: State, heard: Map<Bus, Contact>, bus: Bus) -> Text {
 }
 
 fn describe_conflict(setup: Setup, trip: Trip, student: Student) -> Text {
-  buses = trip.buses_of(student).keys().sorted().join(" and ")
-  "conflict: {label(setup, student)} is signed in on {buses}"
+  "conflict: {label(setup, student)} is signed in on {list_buses(trip.buses_of(student).keys())}"
 }
+
+fn describe_due(setup: Setup, trip: Trip, student: Student) -> Text {
+  buses = trip.buses_of(student).keys()
+  if buses.is_empty() { return label(setup, student) }
+  "{label(setup, student)}: signed in on {list_buses(buses)}"
+}
+
+fn describe_missing(setup: Setup, trip: Trip, student: Student) -> Text {
+  due_on = trip.due_on(student, home_of(setup.roster, student))
+  if due_on.is_empty() { return label(setup, student) }
+  "{label(setup, student)}: due on {list_buses(due_on)}"
+}
+
+fn list_buses(buses: [Bus]) -> Text { buses.sorted().join(" and ") }
 
 fn describe_transfer(setup: Setup, offer: Transfer) -> Text {
   progress: Text = match offer.stage() {

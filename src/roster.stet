@@ -37,6 +37,8 @@ pub fn parse(text: Str, buses: [Bus]) -> Roster {
   roster
 }
 
+pub fn home_of(roster: Roster, student: Student) -> Bus? { (try roster.get(student)).home }
+
 fn find_home(row: Row, buses: [Bus]) -> Bus? {
   if row.bus.is_blank() { return none }
   buses.first_where(bus => bus == row.bus) else fail InvalidRoster.unknown_bus(row.id, row.bus)

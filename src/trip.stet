@@ -33,6 +33,15 @@ pub fn Trip.buses_of(self, student: Student) -> Set<Bus> { @seats.get(student) e
 
 pub fn Trip.is_aboard(self, student: Student, bus: Bus) -> Bool { @buses_of(student).has(bus) }
 
+// `home` is the student's bus in the roster.
+pub fn Trip.is_due(self, student: Student, home: Bus?, bus: Bus) -> Bool {
+  home == bus and not @is_aboard(student, bus)
+}
+
+pub fn Trip.due_on(self, student: Student, home: Bus?) -> List<Bus> {
+  if home is some(bus) and @is_due(student, home, bus) { [bus] } else { [] }
+}
+
 pub fn Trip.transfer(self, id: TransferId) -> Transfer {
   @transfers.get(id) else panic("an offer is learned before anything that's said about it")
 }
