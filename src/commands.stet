@@ -2,6 +2,7 @@
 import ./controls { Command }
 import ./exchange { has_acknowledged }
 import ./names { Bus, Student }
+import ./roster { home_of }
 import ./setup { Setup }
 import ./state { State }
 import ./transfer { Transfer, TransferId }
@@ -11,6 +12,7 @@ pub table Refusal | advice: Str {
   unknown_student | "that identifier isn't on the roster"
   already_aboard  | "that student is already signed in on this bus"
   not_aboard      | "that student isn't signed in on this bus"
+  not_due         | "this bus isn't waiting for that student, so see due"
   unknown_bus     | "that isn't one of the other buses"
   in_transfer     | "this bus's offer of that student has to be settled first"
   no_offer        | "no such offer is open, so see transfers"
@@ -86,6 +88,11 @@ fn decide(setup: Setup, trip: Trip, command: Command) -> Event fails Refusal {
       check_can_release(setup, trip, student)
       :signed_out(student)
     }
+    :excuse(id) => {
+      student = find_student(setup, id)
+      if not is_due(setup, trip, student) { fail :not_due }
+      :excused(student)
+    }
     :offer(id, name) => {
       student = find_student(setup, id)
       to = find_peer(setup, name)
@@ -130,6 +137,7 @@ spec fn means(setup: Setup, trip: Trip, command: Command, event: Event) -> Bool 
   match (command, event) {
     (:sign_in(typed), :signed_in(student)) | (:sign_out(typed), :signed_out(student)) =>
       student == typed
+    (:excuse(typed), :excused(student)) => student == typed
     (:offer(typed, name), :offered(student, to)) => student == typed and to == name
     (:accept(typed, name), :accepted(id)) | (:decline(typed, name), :called_off(id)) => id.0 == name
       and setup.peers.has(id.0)
@@ -153,6 +161,7 @@ pub spec fn is_allowed(setup: Setup, trip: Trip, event: Event) -> Bool {
   match event {
     :signed_in(student) => setup.roster.has(student) and not trip.is_aboard(student, bus)
     :signed_out(student) => can_release(setup, trip, student)
+    :excused(student) => setup.roster.has(student) and is_due(setup, trip, student)
     :offered(student, to) =>
       can_release(setup, trip, student) and setup.peers.has(to) and trip.doors.can_offer(bus, to)
     :accepted(_) => trip.completed_by(bus, event) is some(offer)
@@ -179,6 +188,10 @@ spec fn can_release(setup: Setup, trip: Trip, student: Student) -> Bool {
   setup.roster.has(student)
     and trip.is_aboard(student, setup.bus)
     and not trip.is_on_offer(student, setup.bus)
+}
+
+fn is_due(setup: Setup, trip: Trip, student: Student) -> Bool {
+  trip.is_due(student, home_of(setup.roster, student), setup.bus)
 }
 
 fn check_can_release(setup: Setup, trip: Trip, student: Student) fails Refusal {

@@ -3,6 +3,7 @@
 pub type Command =
   | sign_in(student: Text)
   | sign_out(student: Text)
+  | excuse(student: Text)
   | offer(student: Text, to: Text)
   | accept(student: Text, from: Text)
   | decline(student: Text, from: Text)
@@ -16,6 +17,7 @@ pub type Request = command(Command) | query(Query)
 pub const help: [Str] = [
   "in STUDENT           sign a student in on this bus",
   "out STUDENT          sign a student out",
+  "excuse STUDENT       stop waiting for a student who is due, until they next board",
   "offer STUDENT BUS    offer one of this bus's students to another bus",
   "accept STUDENT BUS   take the student that a bus has offered",
   "decline STUDENT BUS  turn down a bus's offer, or confirm its cancellation",
@@ -34,6 +36,7 @@ pub fn parse(line: [u8]) -> Request? {
   match (try line.utf8()).words().list() {
     ["in", student] => :command(:sign_in(student))
     ["out", student] => :command(:sign_out(student))
+    ["excuse", student] => :command(:excuse(student))
     ["offer", student, bus] => :command(:offer(student, bus))
     ["accept", student, bus] => :command(:accept(student, bus))
     ["decline", student, bus] => :command(:decline(student, bus))

@@ -53,7 +53,7 @@ fn is_in_sequence(buses: [Bus], news: News) -> Bool {
 
 fn belongs(setup: Setup, event: Event) -> Bool {
   match event {
-    :signed_in(student) | :signed_out(student) => setup.roster.has(student)
+    :signed_in(student) | :signed_out(student) | :excused(student) => setup.roster.has(student)
     :offered(student, to) => setup.roster.has(student) and setup.buses().has(to)
     :accepted((from, _)) | :called_off((from, _)) => setup.buses().has(from)
     :saw_doors(bus, _) => setup.buses().has(bus)

@@ -13,6 +13,7 @@ test "news is refused if it skips a number, or names a stranger" {
     Entry { ..good, number: 2 },
     Entry { ..good, bus: "pink" },
     Entry { ..good, event: :signed_in("s9") },
+    Entry { ..good, event: :excused("s9") },
   )
   expect not is_well_formed(red, :news(News { after, entries: [bad] }))
 }

@@ -41,6 +41,7 @@ pub fn done(setup: Setup, trip: Trip, event: Event) -> Reply {
       }
     }
     :signed_out(student) => Reply { headline: "OK {label(setup, student)} is signed out" }
+    :excused(student) => Reply { headline: "OK {label(setup, student)} is excused" }
     :offered(student, to) => {
       Reply { headline: "OK {describe_transfer(setup, Transfer(student, setup.bus, to))}" }
     }
@@ -188,8 +189,13 @@ fn describe_due(setup: Setup, trip: Trip, student: Student) -> Text {
 
 fn describe_missing(setup: Setup, trip: Trip, student: Student) -> Text {
   due_on = trip.due_on(student, home_of(setup.roster, student))
-  if due_on.is_empty() { return label(setup, student) }
-  "{label(setup, student)}: due on {list_buses(due_on)}"
+  if not due_on.is_empty() {
+    return "{label(setup, student)}: due on {list_buses(due_on)}"
+  }
+
+  excused_by = trip.groups.excused_by(student).keys()
+  if excused_by.is_empty() { return label(setup, student) }
+  "{label(setup, student)}: excused by {list_buses(excused_by)}"
 }
 
 fn list_buses(buses: [Bus]) -> Text { buses.sorted().join(" and ") }

@@ -2,6 +2,7 @@
 import bytes { Bytes }
 import server/store
 import ./doors { Doors }
+import ./groups { Groups }
 import ./names { Bus, Student }
 import ./transfer { Answer, Transfer, TransferId }
 
@@ -15,6 +16,7 @@ pub type Event =
   | closed_doors
   | opened_doors
   | saw_doors(bus: Bus, turn: Size)
+  | excused(Student)
 
 pub Event is Bytes
 
@@ -23,6 +25,7 @@ pub type Trip {
   seats: store.Table<Student, Set<Bus>> = store.Table(),
   pub readonly transfers: store.Table<TransferId, Transfer> = store.Table(),
   pub readonly doors: Doors = Doors(),
+  pub readonly groups: Groups = Groups(),
 }
 
 pub Trip is store.Tables
@@ -35,7 +38,7 @@ pub fn Trip.is_aboard(self, student: Student, bus: Bus) -> Bool { @buses_of(stud
 
 // `home` is the student's bus in the roster.
 pub fn Trip.is_due(self, student: Student, home: Bus?, bus: Bus) -> Bool {
-  home == bus and not @is_aboard(student, bus)
+  home == bus and not @is_aboard(student, bus) and not @groups.is_excused(student, bus)
 }
 
 pub fn Trip.due_on(self, student: Student, home: Bus?) -> List<Bus> {
@@ -188,6 +191,7 @@ pub fn Trip.apply(edit self, bus: Bus, event: Event) {
     :closed_doors => @doors.turn(bus, is_closed: true)
     :opened_doors => @doors.turn(bus, is_closed: false)
     :saw_doors(other, turn) => @doors.acknowledge(bus, other, turn)
+    :excused(student) => @groups.excuse(student, bus)
   }
 }
 
@@ -225,6 +229,7 @@ fn Trip.seat(edit self, student: Student, bus: Bus) {
   var buses = @buses_of(student)
   buses.add(bus)
   @seats.put(student, buses)
+  @groups.end_excusal(student, bus)
 }
 
 fn Trip.unseat(edit self, student: Student, bus: Bus) {
