@@ -120,6 +120,10 @@ fn decide(setup: Setup, trip: Trip, command: Command) -> Event fails Refusal {
       if offer.is_canceled { fail :already_off }
       :called_off(transfer_id)
     }
+    :unload => {
+      if not trip.unsettled_transfers(setup.bus).is_empty() { fail :unsettled }
+      :unloaded
+    }
     :close_doors => {
       // Other buses don't wait for a closed one, so it mustn't still need an answer from them.
       if not trip.unsettled_transfers(setup.bus).is_empty() { fail :unsettled }
@@ -149,7 +153,7 @@ spec fn means(setup: Setup, trip: Trip, command: Command, event: Event) -> Bool 
       and trip.transfers.row(id) is some(offer)
       and offer.student == typed
       and not offer.is_canceled
-    (:close_doors, :closed_doors) | (:open_doors, :opened_doors) => true
+    (:unload, :unloaded) | (:close_doors, :closed_doors) | (:open_doors, :opened_doors) => true
     else => false
   }
 }
@@ -168,7 +172,7 @@ pub spec fn is_allowed(setup: Setup, trip: Trip, event: Event) -> Bool {
       and not offer.is_canceled
       and not trip.is_on_offer(offer.student, bus)
     :called_off(id) => trip.transfers.row(id) is some(offer) and not offer.is_settled()
-    :closed_doors => trip.has_settled_all(bus)
+    :unloaded | :closed_doors => trip.has_settled_all(bus)
     :opened_doors | :saw_doors(_, _) => false
   }
 }

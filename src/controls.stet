@@ -8,6 +8,7 @@ pub type Command =
   | accept(student: Text, from: Text)
   | decline(student: Text, from: Text)
   | cancel(student: Text)
+  | unload
   | close_doors
   | open_doors
 
@@ -22,6 +23,7 @@ pub const help: [Str] = [
   "accept STUDENT BUS   take the student that a bus has offered",
   "decline STUDENT BUS  turn down a bus's offer, or confirm its cancellation",
   "cancel STUDENT       withdraw an offer, or confirm that a declined one is off",
+  "unload               at a stop, sign everyone out, and wait for them to come back",
   "close                close the doors, to get ready to leave",
   "open                 open them again",
   "leave                whether this bus may leave, or why not",
@@ -41,6 +43,7 @@ pub fn parse(line: [u8]) -> Request? {
     ["accept", student, bus] => :command(:accept(student, bus))
     ["decline", student, bus] => :command(:decline(student, bus))
     ["cancel", student] => :command(:cancel(student))
+    ["unload"] => :command(:unload)
     ["close"] => :command(:close_doors)
     ["open"] => :command(:open_doors)
     ["transfers"] => :query(:transfers)

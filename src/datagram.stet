@@ -57,6 +57,6 @@ fn belongs(setup: Setup, event: Event) -> Bool {
     :offered(student, to) => setup.roster.has(student) and setup.buses().has(to)
     :accepted((from, _)) | :called_off((from, _)) => setup.buses().has(from)
     :saw_doors(bus, _) => setup.buses().has(bus)
-    :closed_doors | :opened_doors => true
+    :closed_doors | :opened_doors | :unloaded => true
   }
 }

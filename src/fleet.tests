@@ -35,11 +35,12 @@ pub fn Fleet.ask(edit self, bus: Bus, line: Str) -> List<Text> {
   reply = match controls.parse(line) else panic("tests type real commands") {
     :query(query) => replies.answer(server.setup, server.state, Map(), query)
     :command(command) => {
+      before = copy server.state.trip
       event = commands.run(server.setup, edit server.state, command) catch refusal {
         return ["ERR {refusal.name}"]
       }
 
-      replies.done(server.setup, server.state.trip, event)
+      replies.done(server.setup, before, server.state.trip, event)
     }
   }
 

@@ -22,3 +22,72 @@ test "an excusal lasts until the student boards that same bus" {
   buses.settle()
   expect buses.ask("blue", "missing")[1] == "s2 (Bo): due on red"
 }
+
+test "whoever gets off at a stop is due back, and an excusal outlasts the stop" {
+  var buses = Fleet(["red", "blue"], grouped)
+  buses.tell("red", ["in s1", "excuse s2", "in s4"])
+  buses.tell("blue", ["in s3"])
+  buses.settle()
+  expect buses.ask("red", "unload") == ["OK 2 got off, 2 due on red"]
+  expect buses.ask("red", "unload") == ["OK 0 got off, 2 due on red"]
+  buses.settle()
+  expect buses.ask(each("red", "blue"), "missing")
+    == ["OK 3 missing", "s1 (Ann): due on red", "s2 (Bo): excused by red", "s4 (Di): due on red"]
+}
+
+test "signing in and out changes no group" {
+  var buses = Fleet(["red", "blue"], grouped)
+  buses.tell("blue", ["in s1", "in s4", "out s1", "out s4"])
+  expect buses.ask("blue", "unload") == ["OK 0 got off, 1 due on blue"]
+  expect buses.ask("blue", "missing")[1] == "s1 (Ann): due on red"
+}
+
+test "a student who gets off another bus is in both groups, and each bus excuses for itself" {
+  var buses = Fleet(["red", "blue", "green"], grouped)
+  buses.tell("blue", ["in s1", "unload"])
+  buses.settle()
+  expect buses.ask("green", "in s1") == ["OK s1 (Ann) is aboard", "due on blue and red"]
+  buses.tell("green", ["out s1"])
+  expect buses.ask("green", "missing")[1] == "s1 (Ann): due on blue and red"
+  buses.tell("red", ["excuse s1"])
+  buses.settle()
+  expect buses.ask("green", "missing")[1] == "s1 (Ann): due on blue"
+  buses.tell("blue", ["excuse s1"])
+  buses.settle()
+  expect buses.ask("green", "missing")[1] == "s1 (Ann): excused by blue and red"
+}
+
+test "a bus that unloads leaves a student in conflict aboard the other" {
+  var buses = Fleet(["red", "blue"])
+  for bus in buses.servers.keys() { buses.tell(bus, ["in s1"]) }
+  buses.settle()
+  buses.tell("red", ["unload"])
+  expect buses.ask("red", "due") == ["OK 1 due on red", "s1 (Ann): signed in on blue"]
+  expect buses.ask("red", "count")[0] == "OK 1 of 3 aboard, 2 missing, 0 in conflict"
+}
+
+test "neither bus can unload until both have called a transfer off" {
+  var buses = Fleet(["red", "blue"])
+  buses.tell("red", ["in s1", "offer s1 blue"])
+  buses.settle()
+  bus: Bus = each("red", "blue")
+  expect buses.ask(bus, "unload") == ["ERR unsettled"]
+  buses.tell("blue", ["decline s1 red"])
+  buses.settle()
+  expect buses.ask(bus, "unload") == ["ERR unsettled"]
+  buses.tell("red", ["cancel s1"])
+  buses.settle()
+  buses.tell(bus, ["unload"])
+}
+
+test "a late sign-in doesn't undo a stop, nor a late stop a sign-in" {
+  var buses = Fleet(["red", "blue"])
+  buses.tell("red", ["in s1", "in s2"])
+  sign_ins = buses.news("red", "blue")
+  buses.tell("red", ["unload"])
+  stop = buses.news("red", "blue")
+  buses.tell("red", ["in s2"])
+  buses.settle()
+  expect not buses.deliver(sign_ins, "blue") and not buses.deliver(stop, "blue")
+  expect buses.ask("blue", "missing") == ["OK 2 missing", "s1 (Ann): due on red", "s3 (Cy)"]
+}

@@ -1022,3 +1022,37 @@ test "a column of blanks is the same as no column" {
     expect ask("blue", "missing") == ["OK 1 missing", "  s2 (Bo)"]
   })
 }
+
+test "whatever fails at a stop, everyone gets off or nobody does, and both buses agree" {
+  set_time_limit(120s)
+  with_rosters(red: grouped, blue: grouped, () => {
+    tell("red", ["in s1", "in s4"])
+    wait(500ms)
+    (excusal, stop) = simulate(() => {
+      replies = (ask("red", "excuse s2"), ask("red", "unload"))
+      wait(300ms)
+      replies
+    })
+
+    restart_alone("red")
+    missing = ask("red", "missing")
+    has_unloaded = missing.has("  s1 (Ann): due on red")
+    expect has_unloaded or not is_ok(stop)
+    expect missing.has("  s4 (Di): due on red") == has_unloaded
+    expect ask("red", "aboard")[0] == "OK {if has_unloaded { 0 } else { 2 }} aboard red"
+    expect missing.has("  s2 (Bo): excused by red") or not is_ok(excusal)
+    expect_agreement()
+    expect ask("blue", "missing") == missing
+  })
+}
+
+test "when a sign-in races two stops, each student gets off once, or is still aboard" {
+  with_buses(["red"], () => {
+    tell("red", ["in s1"])
+    lines: [Str] = ["unload", "in s2", "unload"]
+    replies = simulate(only: [], () => tasks.map(lines, line => ask("red", line)[0]))
+    got_off = [replies[0], replies[2]].sum(reply => reply.words().get(1)?.to_int() else -9)
+    expect ask("red", "due")[0] == "OK {got_off} due on red"
+    expect ask("red", "aboard")[0] == "OK {2 - got_off} aboard red"
+  })
+}

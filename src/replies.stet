@@ -28,8 +28,8 @@ pub fn refused(refusal: Refusal) -> Reply {
   Reply { headline: "ERR {refusal.name}: {refusal.advice}" }
 }
 
-// The reply to the command that made this event, which `trip` includes.
-pub fn done(setup: Setup, trip: Trip, event: Event) -> Reply {
+// The reply to the command that made this event, which `trip` includes and `before` doesn't.
+pub fn done(setup: Setup, before: Trip, trip: Trip, event: Event) -> Reply {
   claim not is_clearance(result.headline)
 
   match event {
@@ -47,6 +47,11 @@ pub fn done(setup: Setup, trip: Trip, event: Event) -> Reply {
     }
     :accepted(id) | :called_off(id) => {
       Reply { headline: "OK {describe_transfer(setup, trip.transfer(id))}" }
+    }
+    :unloaded => {
+      got_off = headcount.aboard(setup.roster, before, setup.bus)
+      due = headcount.due(setup.roster, trip, setup.bus)
+      Reply { headline: "OK {got_off.size} got off, {due.size} due on {setup.bus}" }
     }
     :closed_doors => Reply { headline: "OK the doors are closed, but ask leave before you go" }
     :opened_doors => Reply { headline: "OK the doors are open" }

@@ -83,8 +83,9 @@ fn run(setup: Setup, command: Command) -> Reply {
   claim not replies.is_clearance(result.headline)
 
   database.change(rules.no_caller(), (state, _) => {
+    before = copy state.trip
     event = commands.run(setup, edit state, command)
-    replies.done(setup, state.trip, event)
+    replies.done(setup, before, state.trip, event)
   }) catch e {
     match e {
       Refusal(refusal) => replies.refused(refusal)

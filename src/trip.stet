@@ -17,6 +17,7 @@ pub type Event =
   | opened_doors
   | saw_doors(bus: Bus, turn: Size)
   | excused(Student)
+  | unloaded
 
 pub Event is Bytes
 
@@ -38,11 +39,13 @@ pub fn Trip.is_aboard(self, student: Student, bus: Bus) -> Bool { @buses_of(stud
 
 // `home` is the student's bus in the roster.
 pub fn Trip.is_due(self, student: Student, home: Bus?, bus: Bus) -> Bool {
-  home == bus and not @is_aboard(student, bus) and not @groups.is_excused(student, bus)
+  @groups.is_member(student, home, bus)
+    and not @is_aboard(student, bus)
+    and not @groups.is_excused(student, bus)
 }
 
 pub fn Trip.due_on(self, student: Student, home: Bus?) -> List<Bus> {
-  if home is some(bus) and @is_due(student, home, bus) { [bus] } else { [] }
+  @groups.of(student, home).filter(bus => @is_due(student, home, bus))
 }
 
 pub fn Trip.transfer(self, id: TransferId) -> Transfer {
@@ -192,6 +195,7 @@ pub fn Trip.apply(edit self, bus: Bus, event: Event) {
     :opened_doors => @doors.turn(bus, is_closed: false)
     :saw_doors(other, turn) => @doors.acknowledge(bus, other, turn)
     :excused(student) => @groups.excuse(student, bus)
+    :unloaded => @unload(bus)
   }
 }
 
@@ -236,4 +240,11 @@ fn Trip.unseat(edit self, student: Student, bus: Bus) {
   var buses = @buses_of(student)
   buses.swap_remove(bus)
   @seats.put(student, buses)
+}
+
+fn Trip.unload(edit self, bus: Bus) {
+  for student in @seats.all().keys().filter(student => @is_aboard(student, bus)) {
+    @unseat(student, bus)
+    @groups.set_member(student, bus, true)
+  }
 }
