@@ -81,27 +81,38 @@ fn decide(setup: Setup, trip: Trip, command: Command) -> Event fails Refusal {
     :sign_in(id) => {
       student = find_student(setup, id)
       if trip.is_aboard(student, setup.bus) { fail :already_aboard }
+      check_not_offered(setup, trip, student)
       :signed_in(student)
     }
     :sign_out(id) => {
       student = find_student(setup, id)
-      check_can_release(setup, trip, student)
+      if not trip.is_aboard(student, setup.bus) { fail :not_aboard }
+      check_not_offered(setup, trip, student)
       :signed_out(student)
     }
     :excuse(id) => {
       student = find_student(setup, id)
       if not is_due(setup, trip, student) { fail :not_due }
+      check_not_offered(setup, trip, student)
       :excused(student)
     }
     :offer(id, name) => {
       student = find_student(setup, id)
       to = find_peer(setup, name)
-      check_can_release(setup, trip, student)
+      if not (trip.is_aboard(student, setup.bus) or is_due(setup, trip, student)) {
+        fail :not_aboard
+      }
+
+      check_not_offered(setup, trip, student)
       if not trip.doors.can_offer(setup.bus, to) {
         fail if trip.doors.of(to).is_closed { :bus_closed } else { :out_of_touch }
       }
 
-      :offered(student, to)
+      if is_member(setup, trip, student) {
+        :offered_member(student, to)
+      } else {
+        :offered(student, to)
+      }
     }
     :accept(id, name) => {
       student = find_student(setup, id)
@@ -142,7 +153,8 @@ spec fn means(setup: Setup, trip: Trip, command: Command, event: Event) -> Bool 
     (:sign_in(typed), :signed_in(student)) | (:sign_out(typed), :signed_out(student)) =>
       student == typed
     (:excuse(typed), :excused(student)) => student == typed
-    (:offer(typed, name), :offered(student, to)) => student == typed and to == name
+    (:offer(typed, name), :offered(student, to) | :offered_member(student, to)) =>
+      student == typed and to == name
     (:accept(typed, name), :accepted(id)) | (:decline(typed, name), :called_off(id)) => id.0 == name
       and setup.peers.has(id.0)
       and trip.transfers.row(id) is some(offer)
@@ -163,11 +175,14 @@ pub spec fn is_allowed(setup: Setup, trip: Trip, event: Event) -> Bool {
   bus = setup.bus
   if trip.doors.of(bus).is_closed { return event is :opened_doors }
   match event {
-    :signed_in(student) => setup.roster.has(student) and not trip.is_aboard(student, bus)
-    :signed_out(student) => can_release(setup, trip, student)
-    :excused(student) => setup.roster.has(student) and is_due(setup, trip, student)
-    :offered(student, to) =>
-      can_release(setup, trip, student) and setup.peers.has(to) and trip.doors.can_offer(bus, to)
+    :signed_in(student) => can_change(setup, trip, student) and not trip.is_aboard(student, bus)
+    :signed_out(student) => can_change(setup, trip, student) and trip.is_aboard(student, bus)
+    :excused(student) => can_change(setup, trip, student) and is_due(setup, trip, student)
+    :offered(student, to) | :offered_member(student, to) => can_change(setup, trip, student)
+      and (trip.is_aboard(student, bus) or is_due(setup, trip, student))
+      and (event is :offered_member(_, _)) == is_member(setup, trip, student)
+      and setup.peers.has(to)
+      and trip.doors.can_offer(bus, to)
     :accepted(_) => trip.completed_by(bus, event) is some(offer)
       and not offer.is_canceled
       and not trip.is_on_offer(offer.student, bus)
@@ -188,23 +203,21 @@ spec fn is_unambiguous(setup: Setup, trip: Trip, event: Event) -> Bool {
   }
 }
 
-spec fn can_release(setup: Setup, trip: Trip, student: Student) -> Bool {
-  setup.roster.has(student)
-    and trip.is_aboard(student, setup.bus)
-    and not trip.is_on_offer(student, setup.bus)
+spec fn can_change(setup: Setup, trip: Trip, student: Student) -> Bool {
+  setup.roster.has(student) and not trip.is_on_offer(student, setup.bus)
+}
+
+fn is_member(setup: Setup, trip: Trip, student: Student) -> Bool {
+  trip.groups.is_member(student, home_of(setup.roster, student), setup.bus)
 }
 
 fn is_due(setup: Setup, trip: Trip, student: Student) -> Bool {
   trip.is_due(student, home_of(setup.roster, student), setup.bus)
 }
 
-fn check_can_release(setup: Setup, trip: Trip, student: Student) fails Refusal {
-  if not trip.is_aboard(student, setup.bus) { fail :not_aboard }
-  check_not_offered(setup, trip, student)
-}
-
-// While a student is on offer, only the other bus's acceptance may change their seat here. If this
-// bus could too, servers that heard of the two changes in different orders would disagree.
+// While a student is on offer, only the other bus's acceptance may change their seat or their group
+// here. If this bus could too, servers that heard of the two changes in different orders would
+// disagree.
 fn check_not_offered(setup: Setup, trip: Trip, student: Student) fails Refusal {
   if trip.open_offer(student, setup.bus) is not none { fail :in_transfer }
 }

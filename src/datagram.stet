@@ -54,7 +54,8 @@ fn is_in_sequence(buses: [Bus], news: News) -> Bool {
 fn belongs(setup: Setup, event: Event) -> Bool {
   match event {
     :signed_in(student) | :signed_out(student) | :excused(student) => setup.roster.has(student)
-    :offered(student, to) => setup.roster.has(student) and setup.buses().has(to)
+    :offered(student, to) | :offered_member(student, to) =>
+      setup.roster.has(student) and setup.buses().has(to)
     :accepted((from, _)) | :called_off((from, _)) => setup.buses().has(from)
     :saw_doors(bus, _) => setup.buses().has(bus)
     :closed_doors | :opened_doors | :unloaded => true

@@ -1,5 +1,6 @@
 import ./fleet { cut_off, Fleet }
 import ./roster
+import ./trip
 
 test "a student counts once, however often and by whomever they're reported" {
   var buses = Fleet(["red", "blue", "green"])
@@ -157,10 +158,11 @@ test "an acceptance of a lost offer isn't taken for a new offer with the same nu
 test "the largest event fits in news beside the most marks" {
   bus = Bus.of("b".repeat(names.max_bus_size)) else panic("that's a bus")
   student = names.Student.of("s".repeat(names.max_student_size)) else panic("that's a student")
+  event = each<trip.Event>(:offered(student, bus), :offered_member(student, bus))
   count = 1 << 40
   news = News {
     after: List.filled(setup.max_buses, Mark { count, digest: u64.max_value() }),
-    entries: [Entry { bus, number: count + 1, event: :offered(student, bus) }],
+    entries: [Entry { bus, number: count + 1, event }],
     yours: count,
   }
 

@@ -42,8 +42,9 @@ pub fn done(setup: Setup, before: Trip, trip: Trip, event: Event) -> Reply {
     }
     :signed_out(student) => Reply { headline: "OK {label(setup, student)} is signed out" }
     :excused(student) => Reply { headline: "OK {label(setup, student)} is excused" }
-    :offered(student, to) => {
-      Reply { headline: "OK {describe_transfer(setup, Transfer(student, setup.bus, to))}" }
+    :offered(student, to) | :offered_member(student, to) => {
+      offer = Transfer(student, setup.bus, to, is_member: event is :offered_member(_, _))
+      Reply { headline: "OK {describe_transfer(setup, offer)}" }
     }
     :accepted(id) | :called_off(id) => {
       Reply { headline: "OK {describe_transfer(setup, trip.transfer(id))}" }

@@ -12,6 +12,7 @@ pub type Transfer {
   pub readonly student: Student,
   pub readonly from: Bus,
   pub readonly to: Bus,
+  pub readonly is_member: Bool = false,    // of `from`'s group, and so of `to`'s once accepted
   pub readonly is_canceled: Bool = false,  // by `from`
   pub readonly answer: Answer = :awaited,  // by `to`
 }
@@ -35,8 +36,8 @@ table stage_of(answer: Answer, is_canceled: Bool) -> Stage {
   :accepted | _     => :completed
 }
 
-pub fn Transfer.new(student: Student, from: Bus, to: Bus) -> Transfer {
-  Transfer { student, from, to }
+pub fn Transfer.new(student: Student, from: Bus, to: Bus, is_member: Bool) -> Transfer {
+  Transfer { student, from, to, is_member }
 }
 
 pub fn Transfer.stage(self) -> Stage { stage_of(@answer, @is_canceled) }

@@ -18,6 +18,9 @@ pub type Event =
   | saw_doors(bus: Bus, turn: Size)
   | excused(Student)
   | unloaded
+  // An offer of a member of the bus's own group. A new field in `offered` would change the digests
+  // of the events that are already saved.
+  | offered_member(student: Student, to: Bus)
 
 pub Event is Bytes
 
@@ -174,16 +177,13 @@ pub fn Trip.apply(edit self, bus: Bus, event: Event) {
   match event {
     :signed_in(student) => @seat(student, bus)
     :signed_out(student) => @unseat(student, bus)
-    :offered(student, to) => {
-      @transfers.insert((bus, @transfers.count_under(bus) + 1), Transfer(student, bus, to))
+    :offered(student, to) | :offered_member(student, to) => {
+      offer = Transfer(student, bus, to, is_member: event is :offered_member(_, _))
+      @transfers.insert((bus, @transfers.count_under(bus) + 1), offer)
     }
     :accepted(id) => {
       var offer = @transfer(id)
-      if offer.accept(bus) {
-        @unseat(offer.student, offer.from)
-        @seat(offer.student, offer.to)
-      }
-
+      if offer.accept(bus) { @hand_over(offer) }
       @transfers.put(id, offer)
     }
     :called_off(id) => {
@@ -240,6 +240,15 @@ fn Trip.unseat(edit self, student: Student, bus: Bus) {
   var buses = @buses_of(student)
   buses.swap_remove(bus)
   @seats.put(student, buses)
+}
+
+fn Trip.hand_over(edit self, offer: Transfer) {
+  @unseat(offer.student, offer.from)
+  @seat(offer.student, offer.to)
+  if offer.is_member {
+    @groups.set_member(offer.student, offer.from, false)
+    @groups.set_member(offer.student, offer.to, true)
+  }
 }
 
 fn Trip.unload(edit self, bus: Bus) {
