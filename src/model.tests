@@ -5,11 +5,12 @@ import ./doors { trails }
 import ./exchange { News }
 import ./fleet { cut_off, Fleet }
 import ./names { Bus }
+import ./state { State }
 
 const all_buses: List<Bus> = ["red", "blue", "green"]
 const students: List<Text> = ["s1", "s2"]
 
-type Verb = sign_in | sign_out | offer | accept | decline | cancel | close | open
+type Verb = sign_in | sign_out | offer | accept | decline | cancel | close | open | excuse | unload
 data Action { bus: Bus, verb: Verb, student: Text, other: Bus }
 
 fn Action.line(self) -> Text {
@@ -17,8 +18,8 @@ fn Action.line(self) -> Text {
     :sign_in => "in {@student}"
     :sign_out => "out {@student}"
     :offer | :accept | :decline => "{@verb.name} {@student} {@other}"
-    :cancel => "cancel {@student}"
-    :close | :open => @verb.name
+    :cancel | :excuse => "{@verb.name} {@student}"
+    :close | :open | :unload => @verb.name
   }
 }
 
@@ -27,25 +28,47 @@ type Move = (Text, Bus, Bus)
 
 data Observer {
   seats: Set<(Text, Bus)> = Set(),
+  groups: Set<(Text, Bus)> = Set(),
+  excusals: Set<(Text, Bus)> = Set(),
   pending: Map<Move, Set<Bus>> = Map(),  // with the sides that have called it off
 }
 
 fn Observer.see(edit self, action: Action) {
   Action { bus, verb, student, other } = action
   match verb {
-    :sign_in => _ = @seats.add((student, bus))
+    :sign_in => @board(student, bus)
     :sign_out => _ = @seats.swap_remove((student, bus))
     :offer => @pending[(student, bus, other)] = Set()
     :accept => {
       expect @pending.swap_remove((student, other, bus)) is not none
-      expect @seats.swap_remove((student, other))
-      @seats.add((student, bus))
+      expect @is_due(student, other) or @seats.swap_remove((student, other))
+      @board(student, bus)
+      if @groups.swap_remove((student, other)) { @groups.add((student, bus)) }
     }
     :decline => @call_off((student, other, bus), bus)
     :cancel => for to in all_buses { @call_off((student, bus, to), bus) }
     :close | :open => {}
+    :excuse => {
+      expect @is_due(student, bus)
+      @excusals.add((student, bus))
+    }
+    :unload => for rider in students {
+      if @seats.swap_remove((rider, bus)) { @groups.add((rider, bus)) }
+    }
   }
 }
+
+fn Observer.board(edit self, student: Text, bus: Bus) {
+  @seats.add((student, bus))
+  _ = @excusals.swap_remove((student, bus))
+}
+
+fn Observer.is_due(self, student: Text, bus: Bus) -> Bool {
+  place = (student, bus)
+  @groups.has(place) and not @seats.has(place) and not @excusals.has(place)
+}
+
+fn Observer.is_waiting(self, bus: Bus) -> Bool { students.any(student => @is_due(student, bus)) }
 
 fn Observer.call_off(edit self, move: Move, side: Bus) {
   edit sides = @pending.get(move) else return
@@ -66,6 +89,7 @@ fn Observer.buses_of(self, student: Text) -> List<Bus> {
 data World {
   buses: Fleet,
   is_cutting: Bool,
+  has_groups: Bool = false,
   observer: Observer = Observer {},
   sent: List<(News, Bus)> = [],
 }
@@ -91,10 +115,12 @@ fn World.take_random_step(edit self, edit rng: random.Rng) {
     }
     2 => if rng.choice(@sent) is some((news, to)) { @deliver(news, to, edit rng) }
     else => {
-      verb = Verb.all[rng.below(Verb.all.size)]
+      verbs = Verb.all.filter(verb => @has_groups or verb is not :excuse | :unload)
+      verb = verbs[rng.below(verbs.size)]
 
-      // After her first sign-in, s1 only moves by transfer.
-      student = if verb is :sign_in | :sign_out { students[1] } else { students[rng.below(2)] }
+      // Without groups, s1 only moves by transfer after her first sign-in.
+      is_second = verb is :sign_in | :sign_out and not @has_groups
+      student = if is_second { students[1] } else { students[rng.below(2)] }
       @act(Action { bus, verb, student, other })
     }
   }
@@ -102,8 +128,16 @@ fn World.take_random_step(edit self, edit rng: random.Rng) {
 
 fn World.check_at_any_moment(edit self) {
   for bus in all_buses {
-    expect not (@buses.is_cleared(bus) and @observer.has_pending(bus))
-    expect @buses.servers[bus].state.trip.buses_of("s1").size == 1
+    if @buses.is_cleared(bus) {
+      expect not @observer.has_pending(bus) and not @observer.is_waiting(bus)
+    }
+
+    if @has_groups {
+      expect not @buses.servers[bus].state.trip.groups.of("s1", "red").is_empty()
+    } else {
+      expect @buses.servers[bus].state.trip.buses_of("s1").size == 1
+    }
+
     for other in all_buses {
       expect trails(
         @buses.servers[other].state.trip.doors,
@@ -127,7 +161,22 @@ fn World.check_once_settled(edit self) {
     }
 
     has_conflict = conflicts.any(student => observer.seats.has((student, bus)))
-    expect @buses.is_cleared(bus) == not (observer.has_pending(bus) or has_conflict)
+    expect @buses.is_cleared(bus)
+      == not (observer.has_pending(bus) or has_conflict or observer.is_waiting(bus))
+  }
+}
+
+fn World.check_groups(self) {
+  for _, server in @buses.servers {
+    trip = server.state.trip
+    for student, listing in server.setup.roster {
+      for bus in all_buses {
+        expect trip.groups.is_member(student, listing.home, bus)
+          == @observer.groups.has((student, bus))
+        expect trip.groups.is_excused(student, bus) == @observer.excusals.has((student, bus))
+        expect trip.due_on(student, listing.home).has(bus) == @observer.is_due(student, bus)
+      }
+    }
   }
 }
 
@@ -143,6 +192,37 @@ test "the servers keep the rules however messages are lost, repeated, reordered 
   }
 
   world.buses.settle()
+  for bus in all_buses { _ = world.buses.ask(bus, "close") }
+  world.buses.settle()
+  world.check_once_settled()
+}
+
+test "the servers agree on who is due where, in whatever order the news came" {
+  set_time_limit(120s)
+  var rng = random.new(each(0..200))
+  var world = World {
+    buses: Fleet(all_buses, "id,name,bus\ns1,Ann,red\ns2,Bo,\ns3,Cy,\n"),
+    is_cutting: each(false, true),
+    has_groups: true,
+  }
+
+  world.observer.groups.add(("s1", "red"))
+  for _ in 0..6 {
+    for _ in 0..100 {
+      world.take_random_step(edit rng)
+      world.check_at_any_moment()
+    }
+
+    world.buses.settle()
+    world.check_groups()
+  }
+
+  // Red hears it all again, in blue's order.
+  world.buses.servers["red"].state = State()
+  world.buses.pass("blue", "red")
+  for bus in ["blue", "green"] { world.buses.report(bus, "red") }
+  world.check_groups()
+
   for bus in all_buses { _ = world.buses.ask(bus, "close") }
   world.buses.settle()
   world.check_once_settled()
