@@ -55,3 +55,20 @@ test "rewriting an event breaks the store's rule, and adding one doesn't" {
   expect after.rows.update(("red", 1), row => { row.event = :signed_in("s3") })
   expect not after.only_adds_to(before)
 }
+
+// If this changed, a server that fetched its lost records would dispute the copies already saved.
+test "the events from before there were groups keep their digests" {
+  var journal = Journal()
+  events: List<Event> = [
+    :signed_in("s1"),
+    :signed_out("s1"),
+    :offered("s1", "blue"),
+    :accepted(("blue", 1)),
+    :called_off(("blue", 1)),
+    :closed_doors,
+    :opened_doors,
+    :saw_doors("blue", 1),
+  ]
+  for event in events { journal.append("red", event) }
+  expect journal.mark("red").digest == 5_369_480_558_383_625_317
+}

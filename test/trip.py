@@ -1,5 +1,5 @@
 #!/usr/bin/env python3
-"""Runs whole trips on the built program: one on a bad network, and one at the largest sizes."""
+"""Runs whole trips on the built program: two on a bad network, and one at the largest sizes."""
 import contextlib
 import heapq
 import os
@@ -137,6 +137,28 @@ def bad_network():
             bus.ask_until("leave", f"CLEARED {bus.name} may leave with {aboard} aboard")
 
 
+def stop_out_of_range(size):
+    students = [f"s{number}" for number in range(size)]
+    with trip(["red", "blue"], students, loss=0.3) as buses:
+        red, blue = buses
+        for student in students:
+            red.tell(f"in {student}")
+        red.is_deaf = blue.is_deaf = True
+        assert red.ask("unload") == [f"OK {size} got off, {size} due on red"]
+        assert red.ask("unload") == [f"OK 0 got off, {size} due on red"]
+        red.is_deaf = blue.is_deaf = False
+        wait_until(
+            "blue hears of the stop",
+            lambda: blue.ask("count")[2].startswith(f"red: 0 aboard, {size} due"),
+        )
+
+        for student in students[:-1]:
+            red.tell(f"in {student}")
+        red.tell("close")
+        held = ["HOLD red may not leave", f"{students[-1]} (Someone) is due on this bus"]
+        wait_until("red waits for just one student", lambda: red.ask("leave") == held)
+
+
 def most_buses_with_longest_names(close_together):
     students = [f"{number:064}" for number in range(32 * 20)]
     with trip([f"{number:032}" for number in range(32)], students, loss=0) as buses:
@@ -175,4 +197,5 @@ def dispute_with_all(bus, buses):
 
 if __name__ == "__main__":
     bad_network()
+    stop_out_of_range(2000)
     most_buses_with_longest_names(close_together=False)
