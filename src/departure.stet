@@ -30,6 +30,15 @@ pub fn holds(setup: Setup, state: State) -> List<Hold> {
     }
   }
 
+  // It leaves no member of its group behind, unless it has excused them.
+  claim if result.is_empty() {
+    every student, listing in setup.roster {
+      if state.trip.groups.is_member(student, listing.home, setup.bus) {
+        state.trip.is_aboard(student, setup.bus) or state.trip.groups.is_excused(student, setup.bus)
+      }
+    }
+  }
+
   claim result.is_empty() == may_leave(setup, state)
 
   trip = state.trip

@@ -15,8 +15,11 @@ pub fn Groups.new() -> Groups { Groups {} }
 
 fn Groups.changes_of(self, student: Student) -> Map<Bus, Bool> { @changes.get(student) else Map() }
 
+// Whether the student is in the bus's group, or none if that's still as the roster has it.
+pub fn Groups.change(self, student: Student, bus: Bus) -> Bool? { @changes_of(student).get(bus) }
+
 pub fn Groups.is_member(self, student: Student, home: Bus?, bus: Bus) -> Bool {
-  @changes_of(student).get(bus) else (home == bus)
+  @change(student, bus) else (home == bus)
 }
 
 // The buses whose groups the student is in.

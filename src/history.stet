@@ -2,7 +2,7 @@
 // learned the events of different buses.
 import ./journal { Journal }
 import ./names { Bus }
-import ./transfer { Answer, TransferId }
+import ./transfer { Answer, Transfer, TransferId }
 import ./trip { Event, Trip }
 
 pub spec fn door_turns(events: [Event]) -> Int {
@@ -25,7 +25,18 @@ pub spec fn turn_seen(events: [Event], other: Bus) -> Int {
   turn_seen(events[..events.size - 1], other)
 }
 
-pub spec fn offers(events: [Event]) -> [Event] { events.filter(event => event is :offered(_, _)) }
+pub spec fn offers(events: [Event]) -> [Event] {
+  events.filter(event => event is :offered(_, _) | :offered_member(_, _))
+}
+
+// The event that makes this offer.
+pub spec fn event_of(offer: Transfer) -> Event {
+  if offer.is_member {
+    :offered_member(offer.student, offer.to)
+  } else {
+    :offered(offer.student, offer.to)
+  }
+}
 
 // The first thing that the receiving bus said about a transfer.
 pub spec fn answer_in(events: [Event], id: TransferId) -> Answer {
@@ -62,7 +73,7 @@ pub spec fn transfers_follow(trip: Trip, journal: Journal) -> Bool {
       made = offers(journal.history(id.0))
       if trip.transfers.row(id) is some(offer) {
         1 <= id.1 <= made.size
-          and made[id.1 - 1] == :offered(offer.student, offer.to)
+          and made[id.1 - 1] == event_of(offer)
           and offer.from == id.0
           and offer.answer == answer_in(journal.history(offer.to), id)
           and offer.is_canceled == journal.history(offer.from).has(:called_off(id))

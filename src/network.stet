@@ -12,10 +12,10 @@ import ./history { have_same_events, offers }
 import ./journal { Entry, Journal, Mark }
 import ./names { Bus, Student }
 import ./seat_order {
-  has_acted_fairly, keeps_offered_aboard, never_differ, offered_stay_aboard, order_is_kept,
+  has_acted_fairly, keeps_offers_current, never_differ, offers_stay_current, order_is_kept,
   others_events_keep_order, own_events_keep_order,
 }
-import ./seats { is_in_order, waits_for_answers }
+import ./seats { is_in_order, place_in, waits_for_answers }
 import ./setup { Setup }
 import ./state { same_events_give_same_seats, State }
 import ./transfer { TransferId }
@@ -46,7 +46,7 @@ spec fn is_sound(setup: Setup, state: State) -> Bool {
     and has_acknowledged(setup, state)
     and keeps_door_rule(state.journal, setup.bus)
     and is_in_order(state.trip, state.journal)
-    and keeps_offered_aboard(state.trip, setup.bus)
+    and keeps_offers_current(setup, state.trip)
 }
 
 spec fn is_sent_in_order(letter: Letter, buses: [Bus]) -> Bool {
@@ -207,14 +207,15 @@ proof fn seats_stay_sound(setup: Setup, was: State, now: State) {
     }
   }
 
-  claim is_in_order(now.trip, now.journal) and keeps_offered_aboard(now.trip, setup.bus)
+  claim is_in_order(now.trip, now.journal) and keeps_offers_current(setup, now.trip)
 
   own_events_keep_order(setup, was, now)
   order_is_kept(was, now)
-  offered_stay_aboard(setup, was, now)
+  offers_stay_current(setup, was, now)
 }
 
-// Two servers with the same events have the same seats and transfers, however they came by them.
+// Two servers with the same events have the same seats, groups and transfers, however they came by
+// them.
 pub proof fn servers_converge(network: Network, one: Bus, other: Bus) {
   require network.servers.has(one), network.servers.has(other)
 
@@ -226,6 +227,13 @@ pub proof fn servers_converge(network: Network, one: Bus, other: Bus) {
 
   claim every student: Student, bus: Bus {
     ours.trip.is_aboard(student, bus) == theirs.trip.is_aboard(student, bus)
+  }
+
+  claim every student: Student, home: Bus?, bus: Bus {
+    ours.trip.groups.is_member(student, home, bus)
+        == theirs.trip.groups.is_member(student, home, bus)
+      and ours.trip.groups.is_excused(student, bus) == theirs.trip.groups.is_excused(student, bus)
+      and ours.trip.is_due(student, home, bus) == theirs.trip.is_due(student, home, bus)
   }
 
   claim every id: TransferId { ours.trip.transfers.row(id) == theirs.trip.transfers.row(id) }
@@ -256,7 +264,8 @@ spec fn Network.is_agreed(self, id: TransferId, to: Bus) -> Bool {
 pub proof fn cleared_bus_owes_nothing(network: Network, bus: Bus, id: TransferId, to: Bus) {
   require network.servers.has(bus), network.servers.has(id.0), network.servers.has(to)
   require may_leave(network.servers[bus].setup, network.servers[bus].state)
-  require offers(deeds(network.servers, id.0)).get(id.1 - 1) is some(:offered(_, named))
+  require offers(deeds(network.servers, id.0)).get(id.1 - 1)
+      is some(:offered(_, named) | :offered_member(_, named))
     and named == to
   require bus == id.0 or bus == to
 
@@ -277,13 +286,28 @@ pub proof fn cleared_bus_owes_nothing(network: Network, bus: Bus, id: TransferId
       and cleared.journal.history(id.0).has(:called_off(id)))
 }
 
+// While a bus is cleared, each member of its group is aboard it, or its own chaperone excused them.
+pub proof fn cleared_bus_has_its_group(network: Network, bus: Bus, student: Student) {
+  require network.servers.has(bus)
+
+  spec (setup, state) = (network.servers[bus].setup, network.servers[bus].state)
+
+  require may_leave(setup, state)
+  require setup.roster.get(student) is some(listing)
+    and state.trip.groups.is_member(student, listing.home, bus)
+
+  claim state.trip.is_aboard(student, bus)
+    or (place_in(state.trip, student, bus).is_excused
+      and deeds(network.servers, bus).has(:excused(student)))
+}
+
 proof fn offer_is_in_prefix(heard: [Event], own: [Event], index: Int, to: Bus) {
   require heard.is_prefix_of(own)
   require every at, event in own {
-    if event is :offered(_, bus) and bus == to { at < heard.size }
+    if event is :offered(_, bus) | :offered_member(_, bus) and bus == to { at < heard.size }
   }
 
-  require offers(own).get(index) is some(:offered(_, bus)) and bus == to
+  require offers(own).get(index) is some(:offered(_, bus) | :offered_member(_, bus)) and bus == to
 
   claim offers(heard).get(index) == offers(own).get(index)
 }

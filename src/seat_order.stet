@@ -1,24 +1,33 @@
-// Why every server learns an offer's answer before its student's return. The offering bus waits for
-// the answer, and news keeps the sender's order. This is only for proofs.
+// Why every server learns an offer's answer before its student's return, or the next stop. The
+// offering bus waits for the answer, and news keeps the sender's order. This is only for proofs.
 import ./commands { is_allowed }
 import ./exchange { has_no_repeats, is_from, is_learned_after_the_rest, News, reaches }
-import ./history { offers }
+import ./history { event_of, offers }
 import ./journal { Journal }
 import ./names { Bus, Student }
+import ./roster { home_of }
 import ./seats {
-  boards, is_answered_before, is_in_order, is_offered_before, is_seated, offers_grow, stays,
-  the_past_stands, waits_for_answers,
+  effect_at, effect_stands, is_answered_before, is_in_order, is_offered_before, needs_answers,
+  offers_grow, place_in, same_effects_give_same_place, the_past_stands, waits_for_answers,
 }
 import ./setup { Setup }
 import ./state { State }
-import ./transfer { TransferId }
+import ./transfer { Transfer, TransferId }
 import ./trip { Trip }
 
-// A student whose offer awaits an answer is still on the bus, and is on no other such offer.
-pub spec fn keeps_offered_aboard(trip: Trip, bus: Bus) -> Bool {
+// The student is aboard the offering bus or due on it, and the offer is right about their group.
+spec fn is_current(setup: Setup, trip: Trip, offer: Transfer) -> Bool {
+  home = home_of(setup.roster, offer.student)
+  (trip.is_aboard(offer.student, setup.bus) or trip.is_due(offer.student, home, setup.bus))
+    and offer.is_member == trip.groups.is_member(offer.student, home, setup.bus)
+}
+
+// Each offer that awaits an answer is current, and its student is on no other such offer.
+pub spec fn keeps_offers_current(setup: Setup, trip: Trip) -> Bool {
+  bus = setup.bus
   every id: TransferId {
     if id.0 == bus and trip.transfers.row(id) is some(offer) and offer.answer is :awaited {
-      trip.is_aboard(offer.student, bus) and every other: TransferId {
+      is_current(setup, trip, offer) and every other: TransferId {
         if other.0 == bus
             and trip.transfers.row(other) is some(second)
             and second.answer is :awaited
@@ -39,10 +48,10 @@ pub spec fn has_acted_fairly(setup: Setup, was: State, now: State) -> Bool {
   }
 }
 
-// A student boards their own server's bus only when each of its offers of them has been answered.
+// A bus only takes a student back, or unloads, when each of its offers of them has been answered.
 pub proof fn own_events_keep_order(setup: Setup, was: State, now: State) {
   require was.is_consistent(), now.is_consistent(), now.journal.continues(was.journal)
-  require keeps_offered_aboard(was.trip, setup.bus), has_acted_fairly(setup, was, now)
+  require has_acted_fairly(setup, was, now)
 
   claim every at in was.journal.history(setup.bus).size..now.journal.history(setup.bus).size {
     waits_for_answers(now.trip, now.journal, setup.bus, at)
@@ -52,7 +61,7 @@ pub proof fn own_events_keep_order(setup: Setup, was: State, now: State) {
     prove every id: TransferId {
       if id.0 == bus
           and now.trip.transfers.row(id) is some(offer)
-          and boards(now.trip, now.journal, bus, at, offer.student)
+          and needs_answers(now.trip, now.journal, bus, at, offer.student)
           and is_offered_before(now.journal, id, at) {
         is_answered_before(now.journal, id, offer.to, now.journal.position(bus, at))
       }
@@ -124,7 +133,7 @@ proof fn news_keeps_order(
   }
 }
 
-// A boarding that came after the answers at the sender comes after them here too.
+// A boarding or a stop that came after the answers at the sender comes after them here too.
 pub proof fn others_events_keep_order(
   source: State,
   was: State,
@@ -153,15 +162,15 @@ pub proof fn others_events_keep_order(
   offers_grow(theirs[..at], theirs)
   prove waits_for_answers(source.trip, source.journal, bus, at)
   prove every student: Student {
-    if boards(now.trip, now.journal, bus, at, student) {
-      boards(source.trip, source.journal, bus, at, student)
+    if needs_answers(now.trip, now.journal, bus, at, student) {
+      needs_answers(source.trip, source.journal, bus, at, student)
     }
   }
 
   prove every id: TransferId {
     if id.0 == bus
         and now.trip.transfers.row(id) is some(offer)
-        and boards(now.trip, now.journal, bus, at, offer.student)
+        and needs_answers(now.trip, now.journal, bus, at, offer.student)
         and is_offered_before(now.journal, id, at) {
       is_answered_before(now.journal, id, offer.to, now.journal.position(bus, at))
     }
@@ -195,12 +204,21 @@ pub proof fn order_is_kept(was: State, now: State) {
   }
 }
 
-pub proof fn offered_stay_aboard(setup: Setup, was: State, now: State) {
+pub proof fn offers_stay_current(setup: Setup, was: State, now: State) {
   require was.is_consistent(), now.is_consistent(), now.journal.continues(was.journal)
   require is_in_order(was.trip, was.journal), is_in_order(now.trip, now.journal)
-  require keeps_offered_aboard(was.trip, setup.bus), has_acted_fairly(setup, was, now)
+  require keeps_offers_current(setup, was.trip), has_acted_fairly(setup, was, now)
 
-  claim keeps_offered_aboard(now.trip, setup.bus)
+  claim keeps_offers_current(setup, now.trip)
+
+  // Until its answer, nothing about an offer's student changes on the offering bus.
+  claim every id: TransferId {
+    if id.0 == setup.bus
+        and now.trip.transfers.row(id) is some(offer)
+        and offer.answer is :awaited {
+      place_in(now.trip, offer.student, setup.bus) == place_in(was.trip, offer.student, setup.bus)
+    }
+  }
 
   bus = setup.bus
   (before, after) = (was.journal.history(bus), now.journal.history(bus))
@@ -212,8 +230,8 @@ pub proof fn offered_stay_aboard(setup: Setup, was: State, now: State) {
         and was.trip.transfers.row(id) is none {
       after.size == before.size + 1
         and id.1 == offers(before).size + 1
-        and after[before.size] == :offered(offer.student, offer.to)
-        and was.trip.is_aboard(offer.student, bus)
+        and after[before.size] == event_of(offer)
+        and is_current(setup, was.trip, offer)
         and not was.trip.is_on_offer(offer.student, bus)
     }
   } by {
@@ -227,13 +245,11 @@ pub proof fn offered_stay_aboard(setup: Setup, was: State, now: State) {
 
   prove every id: TransferId {
     if id.0 == bus and now.trip.transfers.row(id) is some(offer) and offer.answer is :awaited {
-      now.trip.is_aboard(offer.student, bus)
+      place_in(now.trip, offer.student, bus) == place_in(was.trip, offer.student, bus)
     }
   } by {
     if now.trip.transfers.row(id) is some(offer) {
       prove was.trip.transfers.row(id) is none or was.trip.is_on_offer(offer.student, bus)
-      prove is_seated(was.trip, was.journal, bus, offer.student)
-      prove every at in before.size..after.size { after[at] != :signed_out(offer.student) }
       prove every other: TransferId {
         if other.0 == bus
             and now.trip.transfers.row(other) is some(done)
@@ -246,12 +262,19 @@ pub proof fn offered_stay_aboard(setup: Setup, was: State, now: State) {
       }
 
       prove every at in 0..before.size {
-        if stays(was.trip, was.journal, bus, at, offer.student) {
-          stays(now.trip, now.journal, bus, at, offer.student)
-        }
+        effect_at(now.trip, now.journal, bus, at, offer.student)
+          == effect_at(was.trip, was.journal, bus, at, offer.student)
+      } by {
+        effect_stands(was.trip, was.journal, now.trip, now.journal, bus, at, offer.student)
       }
 
-      prove is_seated(now.trip, now.journal, bus, offer.student)
+      prove every at in before.size..after.size {
+        effect_at(now.trip, now.journal, bus, at, offer.student) is :nothing
+      }
+
+      same_effects_give_same_place(
+        was.trip, was.journal, now.trip, now.journal, bus, after.size, offer.student,
+      )
     }
   }
 }

@@ -1,11 +1,40 @@
-// Who is aboard, worked out from each bus's events, for proofs. Order matters in just one case: if
-// a bus offers a student and later takes them back, a server that heard of the return before the
-// acceptance would unseat them. `is_in_order` rules that out.
+// Who is aboard, in a group or excused, worked out from each bus's events, for proofs. The order of
+// two buses' events matters in just one case: if a bus offers a student, a server has to hear the
+// answer before it hears that the bus has taken them back or unloaded. `is_in_order` says so.
 import ./history { answer_in, offers, transfers_follow }
 import ./journal { Journal }
 import ./names { Bus, Student }
-import ./transfer { Answer, TransferId }
+import ./transfer { Answer, Transfer, TransferId }
 import ./trip { Event, Trip }
+
+// How one student stands with one bus. `is_member` is none while it's as the roster has it.
+pub data Place { is_aboard: Bool = false, is_member: Bool? = none, is_excused: Bool = false }
+
+// What one of a bus's events does to a student's place there.
+pub type Effect = nothing | boards(joins: Bool) | gets_off | stop | excusal | moves(leaves: Bool)
+
+pub spec fn place_in(trip: Trip, student: Student, bus: Bus) -> Place {
+  Place {
+    is_aboard: trip.is_aboard(student, bus),
+    is_member: trip.groups.change(student, bus),
+    is_excused: trip.groups.is_excused(student, bus),
+  }
+}
+
+spec fn Place.after(self, effect: Effect) -> Place {
+  match effect {
+    :nothing => self
+    :boards(joins) => Place { is_aboard: true, is_member: if joins { true } else { @is_member } }
+    :gets_off => Place { ..self, is_aboard: false }
+    :stop => if @is_aboard { Place { ..self, is_aboard: false, is_member: true } } else { self }
+    :excusal => Place { ..self, is_excused: true }
+    :moves(leaves) => Place {
+      ..self,
+      is_aboard: false,
+      is_member: if leaves { false } else { @is_member },
+    }
+  }
+}
 
 // Whether the event at this index of a bus's history put the student on that bus.
 pub spec fn boards(trip: Trip, journal: Journal, bus: Bus, at: Int, student: Student) -> Bool {
@@ -27,35 +56,74 @@ pub spec fn is_offered_before(journal: Journal, id: TransferId, at: Int) -> Bool
   0 <= at <= events.size and id.1 <= offers(events[..at]).size
 }
 
-// Whether the student has since been neither signed out nor handed over.
-pub spec fn stays(trip: Trip, journal: Journal, bus: Bus, at: Int, student: Student) -> Bool {
+// The transfer that an offer at this index of a bus's history makes.
+pub spec fn offer_at(trip: Trip, journal: Journal, bus: Bus, at: Int) -> Transfer? {
   events = journal.history(bus)
-  every later in 0..events.size {
-    if later > at { events[later] != :signed_out(student) }
-  }
-    and every id: TransferId {
-      if id.0 == bus
-          and trip.transfers.row(id) is some(offer)
-          and offer.student == student
-          and offer.answer is :accepted {
-        is_offered_before(journal, id, at)
-      }
-    }
+  if not (0 <= at < events.size) { return none }
+  number = offers(events[..at]).size + 1
+  if number <= Int.max_value() { trip.transfers.row((bus, number)) } else { none }
 }
 
-pub spec fn is_seated(trip: Trip, journal: Journal, bus: Bus, student: Student) -> Bool {
-  any at in 0..journal.history(bus).size {
-    boards(trip, journal, bus, at, student) and stays(trip, journal, bus, at, student)
+// An offer that's ever accepted counts from where it was made, so that no other bus's event has to
+// be fitted in among this one's.
+pub spec fn effect_at(trip: Trip, journal: Journal, bus: Bus, at: Int, student: Student) -> Effect {
+  events = journal.history(bus)
+  if not (0 <= at < events.size) { return :nothing }
+  if boards(trip, journal, bus, at, student) {
+    return :boards(events[at] is :accepted(id) and trip.transfers.row(id)?.is_member == true)
   }
+
+  match events[at] {
+    :signed_out(named) if named == student => :gets_off
+    :excused(named) if named == student => :excusal
+    :unloaded => :stop
+    :offered(_, _) | :offered_member(_, _) => {
+      offer = offer_at(trip, journal, bus, at) else return :nothing
+      if offer.student == student and offer.answer is :accepted {
+        :moves(offer.is_member)
+      } else {
+        :nothing
+      }
+    }
+    else => :nothing
+  }
+}
+
+// The student's place after the bus's first `count` events.
+pub spec fn place_after(
+  trip: Trip,
+  journal: Journal,
+  bus: Bus,
+  count: Int,
+  student: Student,
+) -> Place {
+  claim if result.is_excused { journal.history(bus).has(:excused(student)) }
+
+  if count <= 0 { return Place {} }
+  place_after(trip, journal, bus, count - 1, student)
+    .after(effect_at(trip, journal, bus, count - 1, student))
 }
 
 pub spec fn seats_follow(trip: Trip, journal: Journal) -> Bool {
   every student: Student, bus: Bus {
-    trip.is_aboard(student, bus) == is_seated(trip, journal, bus, student)
+    place_in(trip, student, bus)
+      == place_after(trip, journal, bus, journal.history(bus).size, student)
   }
 }
 
-// Whether the answer to each offer was learned before its student next boarded the offering bus.
+// Whether the event at this index would mean something else if it overtook an acceptance.
+pub spec fn needs_answers(
+  trip: Trip,
+  journal: Journal,
+  bus: Bus,
+  at: Int,
+  student: Student,
+) -> Bool {
+  boards(trip, journal, bus, at, student) or journal.history(bus).get(at) is some(:unloaded)
+}
+
+// Whether the answer to each offer was learned before the offering bus next unloaded, or its
+// student next boarded it.
 pub spec fn is_in_order(trip: Trip, journal: Journal) -> Bool {
   every bus: Bus {
     every at in 0..journal.history(bus).size { waits_for_answers(trip, journal, bus, at) }
@@ -66,7 +134,7 @@ pub spec fn waits_for_answers(trip: Trip, journal: Journal, bus: Bus, at: Int) -
   every id: TransferId {
     if id.0 == bus
         and trip.transfers.row(id) is some(offer)
-        and boards(trip, journal, bus, at, offer.student)
+        and needs_answers(trip, journal, bus, at, offer.student)
         and is_offered_before(journal, id, at) {
       is_answered_before(journal, id, offer.to, journal.position(bus, at))
     }
@@ -88,6 +156,7 @@ pub proof fn the_past_stands(was: Trip, earlier: Journal, now: Trip, later: Jour
       now.transfers.row(id) is some(same)
         and same.student == offer.student
         and same.to == offer.to
+        and same.is_member == offer.is_member
         and (offer.answer is :awaited or same.answer == offer.answer)
     }
   } by {
@@ -124,7 +193,100 @@ proof fn answer_stands(earlier: [Event], later: [Event], id: TransferId) {
   claim answer_in(earlier, id) is :awaited or answer_in(later, id) == answer_in(earlier, id)
 }
 
-// One more event seats its student, unseats them, or leaves a seat alone.
+// Two servers agree on a place if they agree on each effect, even if the second has more events.
+pub proof fn same_effects_give_same_place(
+  was: Trip,
+  earlier: Journal,
+  now: Trip,
+  later: Journal,
+  bus: Bus,
+  count: Int,
+  student: Student,
+) {
+  require every at in 0..count {
+    effect_at(now, later, bus, at, student) == effect_at(was, earlier, bus, at, student)
+  }
+
+  claim place_after(now, later, bus, count, student)
+    == place_after(was, earlier, bus, min(count, earlier.history(bus).size), student)
+
+  if count > 0 {
+    same_effects_give_same_place(was, earlier, now, later, bus, count - 1, student)
+  }
+}
+
+// An earlier event only comes to have another effect if it's an offer that has since been accepted.
+pub proof fn effect_stands(
+  was: Trip,
+  earlier: Journal,
+  now: Trip,
+  later: Journal,
+  bus: Bus,
+  at: Int,
+  student: Student,
+) {
+  require transfers_follow(was, earlier), transfers_follow(now, later), later.extends(earlier)
+  require 0 <= at < earlier.history(bus).size
+
+  claim if earlier.history(bus)[at] is :offered(_, _) | :offered_member(_, _)
+      and offer_at(was, earlier, bus, at) is some(offer)
+      and offer.student == student
+      and offer.answer is :awaited
+      and offer_at(now, later, bus, at)?.answer == Answer.accepted {
+    effect_at(was, earlier, bus, at, student) is :nothing
+      and effect_at(now, later, bus, at, student) == :moves(offer.is_member)
+  } else {
+    effect_at(now, later, bus, at, student) == effect_at(was, earlier, bus, at, student)
+  }
+
+  claim offer_at(now, later, bus, at) == offer_at(now, earlier, bus, at)
+
+  the_past_stands(was, earlier, now, later)
+  events = earlier.history(bus)
+  prove later.history(bus)[..at] == events[..at] and later.history(bus)[at] == events[at]
+  prove events[..at + 1] == events[..at] + [events[at]]
+  offers_grow(events[..at + 1], events)
+}
+
+// An acceptance does the same now as it would have done straight after its offer.
+proof fn acceptance_can_wait(
+  was: Trip,
+  earlier: Journal,
+  now: Trip,
+  later: Journal,
+  id: TransferId,
+  offer: Transfer,
+  count: Int,
+) {
+  require transfers_follow(was, earlier), transfers_follow(now, later), later.extends(earlier)
+  require was.transfers.row(id) == offer, offer.answer is :awaited
+  require now.transfers.row(id)?.answer == Answer.accepted
+  require every other: TransferId {
+    if other != id and now.transfers.row(other)?.answer == Answer.accepted {
+      was.transfers.row(other)?.answer == Answer.accepted
+    }
+  }
+
+  require every at in 0..earlier.history(id.0).size {
+    not (is_offered_before(earlier, id, at)
+      and needs_answers(was, earlier, id.0, at, offer.student))
+  }
+
+  require 0 <= count <= earlier.history(id.0).size
+
+  claim place_after(now, later, id.0, count, offer.student)
+    == place_after(was, earlier, id.0, count, offer.student)
+      .after(if is_offered_before(earlier, id, count) { :moves(offer.is_member) } else { :nothing })
+
+  if count > 0 {
+    acceptance_can_wait(was, earlier, now, later, id, offer, count - 1)
+    effect_stands(was, earlier, now, later, id.0, count - 1, offer.student)
+    events = earlier.history(id.0)
+    prove events[..count] == events[..count - 1] + [events[count - 1]]
+  }
+}
+
+// One more event has its own effect, and an acceptance also gives its offer one.
 pub proof fn seats_keep_following(
   was: Trip,
   earlier: Journal,
@@ -140,6 +302,7 @@ pub proof fn seats_keep_following(
   }
 
   require now.has_moved_by(was, bus, event)
+  require now.has_regrouped_by(was, bus, event), now.has_excused_by(was, bus, event)
   require if is_in_order(was, earlier) { seats_follow(was, earlier) }
 
   claim if is_in_order(now, later) { seats_follow(now, later) }
@@ -156,34 +319,42 @@ pub proof fn seats_keep_following(
     }
 
     prove every student: Student, seat: Bus {
-      now.is_aboard(student, seat) == is_seated(now, later, seat, student)
+      place_in(now, student, seat)
+        == place_after(now, later, seat, later.history(seat).size, student)
     } by {
       count = earlier.history(seat).size
-      moved = was.completed_by(bus, event)
-      comes = seat == bus and (event == :signed_in(student) or moved?.student == student)
-      goes = (seat == bus and event == :signed_out(student))
-        or (moved?.student == student and moved?.from == seat)
-      prove boards(now, later, seat, count, student) == comes
-      if comes {
-        prove stays(now, later, seat, count, student)
-      } else if goes {
+      before = place_in(was, student, seat)
+      prove before == place_after(was, earlier, seat, count, student)
+      if event is :accepted(id)
+          and was.completed_by(bus, event) is some(offer)
+          and offer.student == student
+          and offer.from == seat {
+        prove now.transfers.row(id)?.answer == Answer.accepted
         prove every at in 0..count {
-          if boards(was, earlier, seat, at, student) { not stays(now, later, seat, at, student) }
+          not (is_offered_before(earlier, id, at)
+            and needs_answers(was, earlier, seat, at, student))
         } by {
-          if event is :accepted(id) {
-            prove now.transfers.row(id)?.answer == Answer.accepted
-            prove not is_answered_before(earlier, id, bus, earlier.position(seat, at))
-          }
-        }
-      } else {
-        prove every at in 0..count {
-          if stays(now, later, seat, at, student) { stays(was, earlier, seat, at, student) }
+          prove not is_answered_before(earlier, id, bus, earlier.position(seat, at))
         }
 
+        acceptance_can_wait(was, earlier, now, later, id, offer, count)
+        prove place_after(now, later, seat, count, student) == before.after(:moves(offer.is_member))
+      } else {
         prove every at in 0..count {
-          if stays(was, earlier, seat, at, student) { stays(now, later, seat, at, student) }
+          effect_at(now, later, seat, at, student) == effect_at(was, earlier, seat, at, student)
+        } by {
+          effect_stands(was, earlier, now, later, seat, at, student)
         }
+
+        same_effects_give_same_place(was, earlier, now, later, seat, count, student)
       }
+
+      moved = was.completed_by(bus, event)
+      prove boards(now, later, seat, count, student)
+        == (seat == bus and (event == :signed_in(student) or moved?.student == student))
+      prove effect_at(now, later, seat, count, student) is not :moves(_)
+      prove place_in(now, student, seat) == place_after(now, later, seat, count, student)
+        .after(effect_at(now, later, seat, count, student))
     }
   }
 }

@@ -4,7 +4,10 @@ import server/store
 import ./history { doors_follow, have_same_events, transfers_follow }
 import ./journal { Journal }
 import ./names { Bus, Student }
-import ./seats { boards, is_in_order, seats_follow, seats_keep_following, stays }
+import ./seats {
+  effect_at, is_in_order, place_in, same_effects_give_same_place, seats_follow,
+  seats_keep_following,
+}
 import ./transfer { TransferId }
 import ./trip { Event, Trip }
 
@@ -46,7 +49,8 @@ pub const database = saved_state.Database<State>.new()
 
 pub fn State.new() -> State { State {} }
 
-// Whether the doors, the transfers and the seats are just what the journal's events add up to.
+// Whether the doors, the transfers, the seats and the groups are just what the journal's events add
+// up to.
 pub spec fn State.is_consistent(self) -> Bool {
   @journal.is_numbered()
     and doors_follow(@trip, @journal)
@@ -64,21 +68,24 @@ pub proof fn same_events_give_same_transfers(one: State, other: State) {
   claim every bus: Bus { one.trip.doors.of(bus) == other.trip.doors.of(bus) }
 }
 
-// They have the same seats too, in any order that puts each answer before its student's return.
+// They have the same seats, groups and excusals too, if each learned its answers in time.
 pub proof fn same_events_give_same_seats(one: State, other: State) {
   require one.is_consistent(), other.is_consistent(), have_same_events(one.journal, other.journal)
   require is_in_order(one.trip, one.journal), is_in_order(other.trip, other.journal)
 
   claim every student: Student, bus: Bus {
-    one.trip.is_aboard(student, bus) == other.trip.is_aboard(student, bus)
+    place_in(one.trip, student, bus) == place_in(other.trip, student, bus)
   } by {
     same_events_give_same_transfers(one, other)
-    prove every at in 0..one.journal.history(bus).size {
-      boards(one.trip, one.journal, bus, at, student)
-          == boards(other.trip, other.journal, bus, at, student)
-        and stays(one.trip, one.journal, bus, at, student)
-          == stays(other.trip, other.journal, bus, at, student)
+    count = one.journal.history(bus).size
+    prove every at in 0..count {
+      effect_at(one.trip, one.journal, bus, at, student)
+        == effect_at(other.trip, other.journal, bus, at, student)
     }
+
+    same_effects_give_same_place(
+      one.trip, one.journal, other.trip, other.journal, bus, count, student,
+    )
   }
 }
 

@@ -48,6 +48,8 @@ pub fn Trip.is_due(self, student: Student, home: Bus?, bus: Bus) -> Bool {
 }
 
 pub fn Trip.due_on(self, student: Student, home: Bus?) -> List<Bus> {
+  claim every bus: Bus { result.has(bus) == @is_due(student, home, bus) }
+
   @groups.of(student, home).filter(bus => @is_due(student, home, bus))
 }
 
@@ -100,6 +102,7 @@ pub fn Trip.apply(edit self, bus: Bus, event: Event) {
         and now.student == was.student
         and now.from == was.from
         and now.to == was.to
+        and now.is_member == was.is_member
         and (now.answer == was.answer
           or (was.answer is :awaited and bus == was.to and says(event, id, now.answer)))
         and (now.is_canceled == was.is_canceled
@@ -117,12 +120,14 @@ pub fn Trip.apply(edit self, bus: Bus, event: Event) {
   // An offer makes one transfer, from the bus that made it to the bus that it names, and nothing
   // else makes any.
   claim every id: TransferId {
-    if event is :offered(student, to) and id == (bus, (old self).offer_count(bus) + 1) {
+    if event is :offered(student, to) | :offered_member(student, to)
+        and id == (bus, (old self).offer_count(bus) + 1) {
       (old self).transfers.row(id) is none
         and @transfers.row(id) is some(now)
         and now.student == student
         and now.from == bus
         and now.to == to
+        and now.is_member == (event is :offered_member(_, _))
     } else {
       (@transfers.row(id) is none) == ((old self).transfers.row(id) is none)
     }
@@ -138,14 +143,28 @@ pub fn Trip.apply(edit self, bus: Bus, event: Event) {
       and (if bus == was.from and event is :called_off(_) { now.is_canceled })
   }
 
-  // A sign-in or a sign-out changes that one seat. An acceptance moves its student from the
-  // offering bus to the receiving one. Nobody else moves, and no other event moves anyone.
+  // A sign-in or a sign-out changes that one seat, and a stop empties that one bus. An acceptance
+  // moves its student from the offering bus to the receiving one. Nobody else moves, and no other
+  // event moves anyone.
   claim @has_moved_by(old self, bus, event)
+
+  claim @has_regrouped_by(old self, bus, event) and @has_excused_by(old self, bus, event)
+
+  // Nobody leaves a group except for that of a bus which has just accepted them.
+  claim every student: Student, home: Bus?, group: Bus {
+    if (old @groups).is_member(student, home, group)
+        and not @groups.is_member(student, home, group) {
+      (old self).completed_by(bus, event) is some(offer)
+        and offer.student == student
+        and offer.from == group
+        and @groups.is_member(student, home, bus)
+    }
+  }
 
   claim every other: Bus {
     @offer_count(other)
       == (old self).offer_count(other)
-        + if other == bus and event is :offered(_, _) { 1 } else { 0 }
+        + if other == bus and event is :offered(_, _) | :offered_member(_, _) { 1 } else { 0 }
   }
 
   // Only a bus's own events move its doors, or acknowledge another's.
@@ -171,7 +190,7 @@ pub fn Trip.apply(edit self, bus: Bus, event: Event) {
   // Nothing that's said about a transfer after its answer moves anyone.
   claim if event is :accepted(id) | :called_off(id)
       and (old self).transfers.row(id)?.answer != Answer.awaited {
-    identical(@seats, old @seats)
+    identical(@seats, old @seats) and identical(@groups, old @groups)
   }
 
   match event {
@@ -204,7 +223,7 @@ pub spec fn Trip.has_moved_by(self, was: Trip, bus: Bus, event: Event) -> Bool {
     @is_aboard(student, seat)
       == if event == :signed_in(student) and seat == bus {
         true
-      } else if event == :signed_out(student) and seat == bus {
+      } else if (event == :signed_out(student) or event is :unloaded) and seat == bus {
         false
       } else if was.completed_by(bus, event) is some(offer)
           and offer.student == student
@@ -213,6 +232,35 @@ pub spec fn Trip.has_moved_by(self, was: Trip, bus: Bus, event: Event) -> Bool {
           } else {
             was.is_aboard(student, seat)
           }
+  }
+}
+
+// A stop adds those aboard to that bus's group, and an acceptance moves a member between groups.
+pub spec fn Trip.has_regrouped_by(self, was: Trip, bus: Bus, event: Event) -> Bool {
+  every student: Student, group: Bus {
+    if event is :unloaded and group == bus and was.is_aboard(student, bus) {
+      @groups.change(student, group) == true
+    } else if was.completed_by(bus, event) is some(offer)
+        and offer.student == student
+        and offer.is_member
+        and offer.involves(group) {
+      @groups.change(student, group) == (group == offer.to)
+    } else {
+      @groups.change(student, group) == was.groups.change(student, group)
+    }
+  }
+}
+
+// Only a bus's own events excuse a student from it, and that lasts until they board it.
+pub spec fn Trip.has_excused_by(self, was: Trip, bus: Bus, event: Event) -> Bool {
+  every student: Student, group: Bus {
+    has_boarded = event == :signed_in(student) or was.completed_by(bus, event)?.student == student
+    @groups.is_excused(student, group)
+      == if group == bus and (has_boarded or event == :excused(student)) {
+        not has_boarded
+      } else {
+        was.groups.is_excused(student, group)
+      }
   }
 }
 
@@ -252,8 +300,24 @@ fn Trip.hand_over(edit self, offer: Transfer) {
 }
 
 fn Trip.unload(edit self, bus: Bus) {
-  for student in @seats.all().keys().filter(student => @is_aboard(student, bus)) {
-    @unseat(student, bus)
-    @groups.set_member(student, bus, true)
+  claim identical(@transfers, old @transfers) and identical(@doors, old @doors)
+  claim @has_moved_by(old self, bus, :unloaded)
+    and @has_regrouped_by(old self, bus, :unloaded)
+    and @has_excused_by(old self, bus, :unloaded)
+
+  aboard = @seats.all().keys().filter(student => @is_aboard(student, bus))
+  for done, rider in aboard {
+    invariant every student: Student, seat: Bus {
+      @groups.is_excused(student, seat) == (old @groups).is_excused(student, seat)
+        and if seat == bus and aboard[..done].has(student) {
+          not @is_aboard(student, seat) and @groups.change(student, seat) == true
+        } else {
+          @is_aboard(student, seat) == (old self).is_aboard(student, seat)
+            and @groups.change(student, seat) == (old @groups).change(student, seat)
+        }
+    }
+
+    @unseat(rider, bus)
+    @groups.set_member(rider, bus, true)
   }
 }
