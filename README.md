@@ -1,30 +1,34 @@
 # Bus headcount
 
-On a school trip, each bus's chaperone runs a copy of this server. The copies talk over UDP, agree on who is aboard which bus, and hold a bus back until its transfers are settled. NOTES.md has the rules and the open questions.
+On a school trip, each bus's chaperone runs a copy of this server. The copies talk over UDP, agree on who is aboard which bus, and hold a bus back until its transfers are settled and its own children are aboard. NOTES.md has the rules.
 
 ## Running it
 
 Build it with `stet build`. Every bus needs the same roster, trip name and secret key, and a `--peer` for each other bus. This runs two on one machine. On a real network, listen on `0.0.0.0:PORT`.
 
-    printf 'id,name\ns1,Ann\ns2,Bo\n' > tmp/roster.csv
+    printf 'id,name,bus\ns1,Ann,red\ns2,Bo,red\n' > tmp/roster.csv
     export TRIP_KEY=$(openssl rand -hex 16)
     tmp/main --trip zoo --roster tmp/roster.csv --bus red --data tmp/red \
       --control 7101 --listen 127.0.0.1:7001 --peer blue=127.0.0.1:7002 &
     tmp/main --trip zoo --roster tmp/roster.csv --bus blue --data tmp/blue \
       --control 7102 --listen 127.0.0.1:7002 --peer red=127.0.0.1:7001 &
 
+The column `bus` is optional. It puts each student in that bus's *group*, or in none if it's blank. A member is *due* on their bus unless they're aboard it or it has excused them, and a bus isn't cleared while anyone is due on it.
+
 A chaperone connects to their own control port on 127.0.0.1, with a TCP client such as nc or telnet, and types commands. A reply begins with `OK`, `ERR`, `CLEARED` or `HOLD`, and ends with an empty line.
 
 | Command | What it does |
 |-|-|
 | `in STUDENT`, `out STUDENT` | Signs a student in or out. `out` on the wrong bus ends a conflict |
-| `offer STUDENT BUS` | Offers a student, who counts on this bus until the other accepts |
-| `accept STUDENT BUS` | Takes the student that a bus has offered |
+| `unload` | At a stop, signs out everyone aboard this bus, and adds them to its group |
+| `excuse STUDENT` | Stops waiting for a student who is due, until they next board this bus |
+| `offer STUDENT BUS` | Offers a student who is aboard or due, and who stays so until the other bus accepts |
+| `accept STUDENT BUS` | Signs in the student that a bus has offered. A member of that bus's group moves to this one's |
 | `decline STUDENT BUS`, `cancel STUDENT` | Calls a transfer off. It takes both: the receiving bus declines and the offering bus cancels, in either order |
 | `close`, `open` | Closes the doors, which a bus must do to be cleared, or opens them again |
 | `leave` | Says whether this bus may leave, or why not |
 | `count` | Gives the trip's total, any conflicts, and each bus's count and when it was last heard from |
-| `aboard`, `missing`, `transfers`, `help` | Lists those |
+| `aboard`, `due`, `missing`, `transfers`, `help` | Lists those |
 
     red>  in s1
     OK s1 (Ann) is aboard
@@ -42,18 +46,50 @@ A chaperone connects to their own control port on 127.0.0.1, with a TCP client s
     CLEARED blue may leave with 1 aboard
       the trip has 1 of 2 aboard, 1 missing, 0 in conflict
 
+## At a stop
+
+Open the doors, `unload`, and sign each child in as they come back. Nothing has to be restarted. Here red has arrived with Ann and Bo, blue has opened its doors too, and Bo comes back to the wrong bus.
+
+    red>  open
+    OK the doors are open
+    red>  unload
+    OK 2 got off, 2 due on red
+    red>  in s1
+    OK s1 (Ann) is aboard
+    blue> in s2
+    OK s2 (Bo) is aboard
+      due on red
+    red>  due
+    OK 1 due on red
+      s2 (Bo): signed in on blue
+    red>  leave
+    HOLD red may not leave
+      the doors are open
+      s2 (Bo) is due on this bus
+
+Red can stop waiting for Bo in three ways, and then `close` and ask `leave` again.
+
+- **He comes back.** Blue types `out s2`, and red types `in s2`.
+- **He changes buses.** Red types `offer s2 blue`, and blue types `accept s2 red`. From then on he's in blue's group, and not in red's.
+- **He's excused,** as a child who is ill would be. Red types `excuse s2`, and doesn't wait for him at later stops either, until he boards red again.
+
+A child who gets off at an `unload` joins that bus's group without leaving any other, so two buses may wait for them. One `unload` has to fit in 64 MiB, which is enough for 250,000 students with the longest identifiers. Beyond that it says `ERR not_saved`, and nobody gets off.
+
 ## When something goes wrong
 
+- **The column `bus` is wrong.** It's fixed for a count, so a server with a different one is ignored, and its folder doesn't open with another. Move the student by a transfer, or start a new count, with a new trip name and new folders. A column with any other heading, even `Bus`, makes no groups, so check `due` before the first departure.
 - **A name is wrong.** Servers whose rosters give an identifier different names ignore each other, and `count` says so. Restart every bus with the corrected file, on the folder that it has. Sign-ins stay with their identifiers, so then check `aboard` against the children on each bus. Every bus also needs the same build.
 - **A data folder is lost.** Start the server with an empty one and `--recover`, and never with an older copy. It fetches its own events back, and takes no commands, confirms nothing and isn't cleared until it has checked with every other bus.
 - **A folder is lost, and nobody notices.** The rules assume that a restarted server has its folder or is given `--recover`. Otherwise it doesn't wait for the others, and only starts to recover once it hears from a bus that has some of its events. If it acts first, even just to acknowledge another bus's doors, there are two records of that bus. This is a *dispute*. It holds the buses that hear of it, but one that hasn't heard may be cleared with a transfer pending. On a restart, `DATA_THERE=1` in the environment makes a server refuse an empty folder.
 - **`leave` says that a bus has a different record of what red did.** Restarting doesn't end a dispute. Stop red's server, empty its folder, and start it with `--recover`, in range of the others. Red's chaperone then repeats what they did since the loss. If a third bus has taken up red's new events, start a new count, with a new trip name and new folders.
+- **A dispute comes back.** A late datagram may start an ended dispute again, since it looks just like a second lost folder. The next fresh answer from that bus ends it. But if that bus has left for good by then, the hold stays, even through a restart.
 - **A bus is gone for good.** There's no override. It holds a bus that heard neither its closing nor its acknowledgment of that bus's own, which can happen even after a proper departure. It also holds one that has an unsettled transfer or a dispute with it, or is recovering and hasn't checked with it. A conflict with it holds the other bus until that one signs the student out.
 
 ## How it works
 
 - **Messages** (src/exchange.stet). Whatever a bus does is a numbered event, which is saved before anyone hears of it. Four times a second, each server polls the others with how many events it has from each bus, and is sent what it lacks, including a third bus's events. So a lost message is asked for again, and a repeated or late one adds nothing. Each datagram is sealed with the trip's key, for one bus.
 - **Doors** (src/doors.stet). A bus can't tell a lost offer from no offer. So it's cleared only when every other bus has acknowledged its closed doors, or has closed its own. Either comes after all of that bus's offers, and stops it from making more.
+- **Groups** (src/groups.stet). A server keeps what has changed since the roster. A stop is one event, however many get off, and an offer says whether its student is in the offering bus's group.
 - **Restarts.** A server reads its events and its disputes from its data folder, and catches up by polling.
 
 ## What's proved
@@ -63,9 +99,10 @@ The proofs assume that the store's tables work. They say nothing of a call that 
 **Across the trip.** src/network.stet models any number of servers that run the real commands and the real exchange. Any news that was ever sent may arrive at any time, any number of times, or never. After any sequence of steps:
 
 - While a bus is cleared, each offer from it or to it was accepted by the receiving chaperone, or called off by both. That includes an offer that it never heard of.
-- Two servers with the same events agree on who is aboard each bus and on every transfer, in whatever order they learned them.
+- While a bus is cleared, each student whom its server has in its group is aboard it, or was excused by its own chaperone and hasn't boarded since.
+- Two servers with the same events and the same roster agree on who is aboard, in the group of, excused by and due on each bus, and on every transfer, in whatever order they learned them.
 - No server has an event that its bus didn't make, and news with nothing new for its server changes nothing there.
-- A student whose offer awaits an answer is still aboard the offering bus, by that bus's own count.
+- A student whose offer awaits an answer is still aboard the offering bus or due on it, as they were when offered, by that bus's own count. The offer is right about whether they're in its group.
 
 The model assumes that no server loses what it has saved, that all have the same list of buses, and that news arrives unaltered if it arrives. It doesn't show that news ever gets through. The server is proved to record events only by the model's steps, to run commands only from a chaperone's connection, and to build its news from saved state.
 
@@ -74,8 +111,10 @@ The model assumes that no server loses what it has saved, that all have the same
 - The total and the number missing add up to the roster. A student is missing exactly when no bus has them, and is a conflict exactly when two or more do.
 - A command that succeeds records the one event that was asked for, and one that's refused changes nothing. Unless the server is recovering, a command that the rules allow isn't refused. For `accept`, `decline` and `cancel`, that assumes that the student is on the roster, and on just one open offer from that bus.
 - An offer makes one transfer, from the bus that made it to the one that it names. An acceptance moves that student between those buses, and nobody else. An offer or a calling-off moves nobody.
+- A stop signs out everyone on that bus and adds just them to its group. An acceptance of a member moves them to the receiving bus's group. No other event changes a group, so nobody leaves one without being in another.
+- Only a bus's own event excuses a student from it, and only their boarding it ends that. A student is listed as due exactly when they're a member who is neither aboard nor excused.
 - Only the receiving bus's event answers a transfer, and only the offering bus's cancels it. An answer never changes, and nothing that's said about the transfer afterward moves anyone.
-- `leave` says `CLEARED` exactly when the doors are closed, every other bus has acknowledged that or closed its own, no unsettled transfer or conflict involves the bus, it isn't recovering, and it has no dispute. Those are all read from the saved state. A dispute that's noted but not yet saved rules out `CLEARED` too. No other command or query is answered `CLEARED`.
+- `leave` says `CLEARED` exactly when the doors are closed, every other bus has acknowledged that or closed its own, no unsettled transfer or conflict involves the bus, nobody is due on it, it isn't recovering, and it has no dispute. Those are all read from the saved state. A dispute that's noted but not yet saved rules out `CLEARED` too. No other command or query is answered `CLEARED`.
 - While a server runs, a dispute that it has noted only ends on a report from that bus which repeats a token. The token changes each time that bus is disputed, and never because of another.
 - News is only taken in if its sender's fingerprint of the trip, buses and roster matches this server's.
 - News names the events that it follows, by count and digest. It's only sent by a server that has those, and only recorded by one that has them too. Such a server records all of it, unless it reports a dispute.
@@ -86,12 +125,12 @@ The reasoning is in src/history.stet, src/door_rule.stet, src/seats.stet and src
 
 ## What's only tested
 
-- That all agree once messages get through, and that a transfer never makes a student look missing or in conflict on any server. Three buses are compared with an observer who sees everything, on a network that loses, repeats, reorders and cuts off news.
-- That what was saved survives. The real server runs through simulated crashes, power cuts, disk faults and partitions, around a sign-in, a closing, a reopening, an acknowledgment, an offer that races a closing, an acceptance that races a cancellation, and the start and the end of a dispute.
+- That all agree once messages get through, and that a transfer of a student who is aboard just the offering bus never makes them look missing or in conflict on any server. Three buses are compared with an observer who sees everything, on a network that loses, repeats, reorders and cuts off news.
+- That what was saved survives. The real server runs through simulated crashes, power cuts, disk faults and partitions, around a sign-in, a closing, a reopening, an acknowledgment, an excusal, a stop, an offer that races a closing, an acceptance that races a cancellation, and the start and the end of a dispute.
 - The rest of recovering a lost data folder. That a dispute is noticed, is saved before it's shown, is read back after a restart, and ends once the records agree. The real server is tried with cut and slow links, with a failing disk, and with earlier datagrams repeated.
-- That fingerprints match exactly when the rosters agree on identifiers and names, and that a data folder opens when only names have changed.
-- Reading commands, reading the state afresh for each query, the numbers and words in replies, and sealing and checking datagrams.
-- The built program on a lossy network, and with 32 buses. slow/close_together.py, which `stet test` doesn't run, closes all 32 at once.
+- That fingerprints match exactly when the rosters agree on identifiers, names and groups, and that a data folder opens when only names have changed.
+- Reading the roster and commands, reading the state afresh for each query, the numbers and words in replies, and sealing and checking datagrams.
+- The built program on a lossy network, through a stop with 2,000 students, and with 32 buses. slow/close_together.py, which `stet test` doesn't run, closes all 32 at once.
 
 ## What's checked as it runs
 
