@@ -107,6 +107,8 @@ def trip(names, students, loss):
         for bus in buses:
             bus.process.terminate()
         assert all(bus.process.wait(10) == 0 for bus in buses)
+        for bus in buses:
+            shutil.rmtree(bus.name)  # The next trip may have a bus of the same name.
     finally:
         stop.set()
         network.join()
