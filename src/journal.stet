@@ -61,8 +61,6 @@ pub fn Journal.append(edit self, bus: Bus, event: Event) {
       @position(other, at) == (old self).position(other, at)
     }
   }
-
-  prove @position(bus, previous.count) == (old @rows).count_in(:all)
 }
 
 // Returns the first `limit` entries that a server with these marks lacks, in the order that this

@@ -204,6 +204,7 @@ pub proof fn order_is_kept(was: State, now: State) {
   }
 }
 
+// An offer is current when it's made, and the bus can do nothing to its student until the answer.
 pub proof fn offers_stay_current(setup: Setup, was: State, now: State) {
   require was.is_consistent(), now.is_consistent(), now.journal.continues(was.journal)
   require is_in_order(was.trip, was.journal), is_in_order(now.trip, now.journal)

@@ -243,8 +243,6 @@ pub proof fn effect_stands(
 
   the_past_stands(was, earlier, now, later)
   events = earlier.history(bus)
-  prove later.history(bus)[..at] == events[..at] and later.history(bus)[at] == events[at]
-  prove events[..at + 1] == events[..at] + [events[at]]
   offers_grow(events[..at + 1], events)
 }
 
@@ -281,8 +279,6 @@ proof fn acceptance_can_wait(
   if count > 0 {
     acceptance_can_wait(was, earlier, now, later, id, offer, count - 1)
     effect_stands(was, earlier, now, later, id.0, count - 1, offer.student)
-    events = earlier.history(id.0)
-    prove events[..count] == events[..count - 1] + [events[count - 1]]
   }
 }
 
@@ -323,8 +319,6 @@ pub proof fn seats_keep_following(
         == place_after(now, later, seat, later.history(seat).size, student)
     } by {
       count = earlier.history(seat).size
-      before = place_in(was, student, seat)
-      prove before == place_after(was, earlier, seat, count, student)
       if event is :accepted(id)
           and was.completed_by(bus, event) is some(offer)
           and offer.student == student
@@ -338,8 +332,8 @@ pub proof fn seats_keep_following(
         }
 
         acceptance_can_wait(was, earlier, now, later, id, offer, count)
-        prove place_after(now, later, seat, count, student) == before.after(:moves(offer.is_member))
       } else {
+        // No offer of this student by this bus was just accepted, so the past has the same effects.
         prove every at in 0..count {
           effect_at(now, later, seat, at, student) == effect_at(was, earlier, seat, at, student)
         } by {
@@ -353,8 +347,6 @@ pub proof fn seats_keep_following(
       prove boards(now, later, seat, count, student)
         == (seat == bus and (event == :signed_in(student) or moved?.student == student))
       prove effect_at(now, later, seat, count, student) is not :moves(_)
-      prove place_in(now, student, seat) == place_after(now, later, seat, count, student)
-        .after(effect_at(now, later, seat, count, student))
     }
   }
 }

@@ -83,6 +83,7 @@ pub proof fn same_events_give_same_seats(one: State, other: State) {
         == effect_at(other.trip, other.journal, bus, at, student)
     }
 
+    // A place is just what those effects add up to.
     same_effects_give_same_place(
       one.trip, one.journal, other.trip, other.journal, bus, count, student,
     )
