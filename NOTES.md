@@ -1,7 +1,7 @@
 # Notes
 
 ## Open questions
-None.
+- Should undoing an `unload` also take a student out of the group that it put them in? The ticket puts students back "as they were", but rule 12, which it doesn't name, lets them leave a group only by a transfer. For now the rule wins: they come back aboard, and stay in the group. So if they're later signed out, the bus waits for them until it excuses or transfers them.
 
 ## Rules that must always hold
 These assume that a restarted server has its folder, or is given `--recover`.
@@ -19,6 +19,8 @@ These assume that a restarted server has its folder, or is given `--recover`.
 11. A bus is never cleared while a member of its group is neither aboard it nor excused by its own chaperone.
 12. A student leaves a group only by an accepted transfer, so one who has a group is never left with none.
 13. Once messages get through, every bus agrees on who is due where, in whatever order the news came.
+14. An undo is all or nothing, even through a crash.
+15. Once messages get through, every bus agrees on what an undo did, whether or not it had heard of the slip.
 
 ## Other rules
 - A bus is cleared only with its doors closed. It can't close them on a transfer that it knows is unsettled, and while they're closed it can only open them. If an offer crosses the closing, the bus is held until it opens and answers.
@@ -27,8 +29,11 @@ These assume that a restarted server has its folder, or is given `--recover`.
 - A missing student in no group holds no bus. Every clearance says how many are missing.
 - A member of a bus's group is due there unless they're aboard it or it has excused them, even if they're signed in on another bus.
 - A student joins a group by the roster's column `bus`, by being aboard at an `unload`, or by a completed transfer from a bus whose group they were in. So they can be in several.
-- An excusal lasts through later stops, until the student boards that bus by `in` or `accept`. It leaves them in the group, and they can't be offered meanwhile.
+- An excusal lasts through later stops, until the student boards that bus by `in` or `accept`, or it's undone. Undoing that `in` brings it back. It leaves them in the group, and they can't be offered meanwhile.
 - `unload` is all or nothing, and is refused whenever `close` would be.
+- Undoing an `unload` brings back just those who got off at it, and changes no group.
+- Another bus's offer to this one doesn't stop an `undo`, even of an `unload`.
+- After a recovery, `undo` goes by the latest command that was recovered, which may not be the last that was typed.
 - A due student can be offered, and stays due until accepted. Acceptance signs them in on the receiving bus, which raises a conflict if a third bus has them signed in.
 - A conflict holds the buses that it names, even if one has left.
 - Calling off a transfer takes both chaperones, and not just their servers.
