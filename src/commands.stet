@@ -7,6 +7,8 @@ import ./setup { Setup }
 import ./state { State }
 import ./transfer { Transfer, TransferId }
 import ./trip { Event, Trip }
+import ./undo { latest_slip }
+import ./journal { Journal }
 
 pub table Refusal | advice: Str {
   unknown_student | "that identifier isn't on the roster"
@@ -23,6 +25,7 @@ pub table Refusal | advice: Str {
   doors_open      | "this bus's doors are already open"
   bus_closed      | "that bus has closed its doors"
   out_of_touch    | "that bus hasn't yet heard that this one reopened, so try again"
+  cannot_undo     | "only the latest command can be undone, if it was in, out or excuse"
   recovering      | "this server is fetching its lost records from the other buses, so see leave"
 }
 
@@ -57,12 +60,12 @@ pub fn run(setup: Setup, edit state: State, command: Command) -> Event fails Ref
   }
 
   if not state.recovering_from.is_empty() { fail :recovering }
-  event = decide(setup, state.trip, command)
+  event = decide(setup, state.trip, state.journal, command)
   state.record(setup.bus, event)
   event
 }
 
-fn decide(setup: Setup, trip: Trip, command: Command) -> Event fails Refusal {
+fn decide(setup: Setup, trip: Trip, journal: Journal, command: Command) -> Event fails Refusal {
   claim if succeeds {
     means(setup, trip, command, result) and is_allowed(setup, trip, result)
   }
@@ -135,6 +138,7 @@ fn decide(setup: Setup, trip: Trip, command: Command) -> Event fails Refusal {
       if not trip.unsettled_transfers(setup.bus).is_empty() { fail :unsettled }
       :unloaded
     }
+    :undo => :undid(latest_slip(trip, journal, setup.bus) else fail :cannot_undo)
     :close_doors => {
       // Other buses don't wait for a closed one, so it mustn't still need an answer from them.
       if not trip.unsettled_transfers(setup.bus).is_empty() { fail :unsettled }
@@ -165,6 +169,7 @@ spec fn means(setup: Setup, trip: Trip, command: Command, event: Event) -> Bool 
       and trip.transfers.row(id) is some(offer)
       and offer.student == typed
       and not offer.is_canceled
+    (:undo, :undid(_)) => true
     (:unload, :unloaded) | (:close_doors, :closed_doors) | (:open_doors, :opened_doors) => true
     else => false
   }
@@ -188,6 +193,7 @@ pub spec fn is_allowed(setup: Setup, trip: Trip, event: Event) -> Bool {
       and not trip.is_on_offer(offer.student, bus)
     :called_off(id) => trip.transfers.row(id) is some(offer) and not offer.is_settled()
     :unloaded | :closed_doors => trip.has_settled_all(bus)
+    :undid(_) => true
     :opened_doors | :saw_doors(_, _) => false
   }
 }

@@ -9,6 +9,7 @@ pub type Command =
   | decline(student: Text, from: Text)
   | cancel(student: Text)
   | unload
+  | undo
   | close_doors
   | open_doors
 
@@ -24,6 +25,7 @@ pub const help: [Str] = [
   "decline STUDENT BUS  turn down a bus's offer, or confirm its cancellation",
   "cancel STUDENT       withdraw an offer, or confirm that a declined one is off",
   "unload               at a stop, sign everyone out, and wait for them to come back",
+  "undo                 take back the latest command, if it was in, out or excuse",
   "close                close the doors, to get ready to leave",
   "open                 open them again",
   "leave                whether this bus may leave, or why not",
@@ -44,6 +46,7 @@ pub fn parse(line: [u8]) -> Request? {
     ["decline", student, bus] => :command(:decline(student, bus))
     ["cancel", student] => :command(:cancel(student))
     ["unload"] => :command(:unload)
+    ["undo"] => :command(:undo)
     ["close"] => :command(:close_doors)
     ["open"] => :command(:open_doors)
     ["transfers"] => :query(:transfers)

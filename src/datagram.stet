@@ -58,6 +58,8 @@ fn belongs(setup: Setup, event: Event) -> Bool {
       setup.roster.has(student) and setup.buses().has(to)
     :accepted((from, _)) | :called_off((from, _)) => setup.buses().has(from)
     :saw_doors(bus, _) => setup.buses().has(bus)
+    :undid(:sign_in(student, _) | :sign_out(student) | :excusal(student)) =>
+      setup.roster.has(student)
     :closed_doors | :opened_doors | :unloaded => true
   }
 }

@@ -14,6 +14,9 @@ test "news is refused if it skips a number, or names a stranger" {
     Entry { ..good, bus: "pink" },
     Entry { ..good, event: :signed_in("s9") },
     Entry { ..good, event: :excused("s9") },
+    Entry { ..good, event: :undid(:sign_in("s9", false)) },
+    Entry { ..good, event: :undid(:sign_out("s9")) },
+    Entry { ..good, event: :undid(:excusal("s9")) },
     Entry { ..good, event: :offered_member("s9", "red") },
     Entry { ..good, event: :offered_member("s1", "pink") },
   )

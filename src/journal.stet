@@ -42,6 +42,11 @@ pub fn Journal.event(self, bus: Bus, number: Int) -> Event? {
   @rows.get((bus, number))?.event
 }
 
+// The event at this index of a bus's history.
+pub fn Journal.event_at(self, bus: Bus, at: Size) -> Event {
+  @event(bus, at + 1) else panic("a bus's events have no gaps")
+}
+
 // Whether this journal has other events under the numbers that the mark stands for.
 pub fn Journal.contradicts(self, bus: Bus, mark: Mark) -> Bool {
   @rows.get((bus, mark.count)) is some(row) and row.digest != mark.digest

@@ -9,7 +9,7 @@ import ./roster { home_of }
 import ./setup { Setup }
 import ./state { State }
 import ./transfer { Transfer }
-import ./trip { Event, Trip }
+import ./trip { Event, Slip, Trip }
 
 pub data Reply { headline: Text, details: List<Text> = [] }
 
@@ -54,6 +54,7 @@ pub fn done(setup: Setup, before: Trip, trip: Trip, event: Event) -> Reply {
       due = headcount.due(setup.roster, trip, setup.bus)
       Reply { headline: "OK {got_off.size} got off, {due.size} due on {setup.bus}" }
     }
+    :undid(slip) => Reply { headline: "OK undone: {describe_slip(setup, slip)}" }
     :closed_doors => Reply { headline: "OK the doors are closed, but ask leave before you go" }
     :opened_doors => Reply { headline: "OK the doors are open" }
     :saw_doors(_, _) => panic("no command acknowledges another bus's doors")
@@ -202,6 +203,14 @@ fn describe_missing(setup: Setup, trip: Trip, student: Student) -> Text {
   excused_by = trip.groups.excused_by(student).keys()
   if excused_by.is_empty() { return label(setup, student) }
   "{label(setup, student)}: excused by {list_buses(excused_by)}"
+}
+
+fn describe_slip(setup: Setup, slip: Slip) -> Text {
+  match slip {
+    :sign_in(student, _) => "in {label(setup, student)}"
+    :sign_out(student) => "out {label(setup, student)}"
+    :excusal(student) => "excuse {label(setup, student)}"
+  }
 }
 
 fn list_buses(buses: [Bus]) -> Text { buses.sorted().join(" and ") }

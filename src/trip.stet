@@ -21,6 +21,10 @@ pub type Event =
   // An offer of a member of the bus's own group. A new field in `offered` would change the digests
   // of the events that are already saved.
   | offered_member(student: Student, to: Bus)
+  | undid(Slip)
+
+// A command that can be taken back.
+pub type Slip = sign_in(student: Student, was_excused: Bool) | sign_out(Student) | excusal(Student)
 
 pub Event is Bytes
 
@@ -194,7 +198,7 @@ pub fn Trip.apply(edit self, bus: Bus, event: Event) {
   }
 
   match event {
-    :signed_in(student) => @seat(student, bus)
+    :signed_in(student) | :undid(:sign_out(student)) => @seat(student, bus)
     :signed_out(student) => @unseat(student, bus)
     :offered(student, to) | :offered_member(student, to) => {
       offer = Transfer(student, bus, to, is_member: event is :offered_member(_, _))
@@ -215,6 +219,11 @@ pub fn Trip.apply(edit self, bus: Bus, event: Event) {
     :saw_doors(other, turn) => @doors.acknowledge(bus, other, turn)
     :excused(student) => @groups.excuse(student, bus)
     :unloaded => @unload(bus)
+    :undid(:sign_in(student, was_excused)) => {
+      @unseat(student, bus)
+      if was_excused { @groups.excuse(student, bus) }
+    }
+    :undid(:excusal(student)) => @groups.end_excusal(student, bus)
   }
 }
 
