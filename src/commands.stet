@@ -25,7 +25,7 @@ pub table Refusal | advice: Str {
   doors_open      | "this bus's doors are already open"
   bus_closed      | "that bus has closed its doors"
   out_of_touch    | "that bus hasn't yet heard that this one reopened, so try again"
-  cannot_undo     | "only the latest command can be undone, if it was in, out or excuse"
+  cannot_undo     | "only the latest command can be undone, if it was in, out, excuse or unload"
   recovering      | "this server is fetching its lost records from the other buses, so see leave"
 }
 

@@ -25,7 +25,7 @@ pub const help: [Str] = [
   "decline STUDENT BUS  turn down a bus's offer, or confirm its cancellation",
   "cancel STUDENT       withdraw an offer, or confirm that a declined one is off",
   "unload               at a stop, sign everyone out, and wait for them to come back",
-  "undo                 take back the latest command, if it was in, out or excuse",
+  "undo                 take back the latest command, if it was in, out, excuse or unload",
   "close                close the doors, to get ready to leave",
   "open                 open them again",
   "leave                whether this bus may leave, or why not",

@@ -60,6 +60,6 @@ fn belongs(setup: Setup, event: Event) -> Bool {
     :saw_doors(bus, _) => setup.buses().has(bus)
     :undid(:sign_in(student, _) | :sign_out(student) | :excusal(student)) =>
       setup.roster.has(student)
-    :closed_doors | :opened_doors | :unloaded => true
+    :closed_doors | :opened_doors | :unloaded | :undid(:stop) => true
   }
 }

@@ -54,7 +54,7 @@ pub fn done(setup: Setup, before: Trip, trip: Trip, event: Event) -> Reply {
       due = headcount.due(setup.roster, trip, setup.bus)
       Reply { headline: "OK {got_off.size} got off, {due.size} due on {setup.bus}" }
     }
-    :undid(slip) => Reply { headline: "OK undone: {describe_slip(setup, slip)}" }
+    :undid(slip) => Reply { headline: "OK undone: {describe_slip(setup, trip, slip)}" }
     :closed_doors => Reply { headline: "OK the doors are closed, but ask leave before you go" }
     :opened_doors => Reply { headline: "OK the doors are open" }
     :saw_doors(_, _) => panic("no command acknowledges another bus's doors")
@@ -205,11 +205,13 @@ fn describe_missing(setup: Setup, trip: Trip, student: Student) -> Text {
   "{label(setup, student)}: excused by {list_buses(excused_by)}"
 }
 
-fn describe_slip(setup: Setup, slip: Slip) -> Text {
+// `trip` includes the undo.
+fn describe_slip(setup: Setup, trip: Trip, slip: Slip) -> Text {
   match slip {
     :sign_in(student, _) => "in {label(setup, student)}"
     :sign_out(student) => "out {label(setup, student)}"
     :excusal(student) => "excuse {label(setup, student)}"
+    :stop => "unload, {headcount.aboard(setup.roster, trip, setup.bus).size} back aboard"
   }
 }
 

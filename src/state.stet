@@ -10,6 +10,7 @@ import ./seats {
 }
 import ./transfer { TransferId }
 import ./trip { Event, Trip }
+import ./undo
 
 // The bus and the trip whose records these are.
 pub data Owner { bus: Bus, fingerprint: u64 }
@@ -104,8 +105,14 @@ pub fn State.record(edit self, bus: Bus, event: Event) {
 
   claim if (old self).is_consistent() { @is_consistent() and @journal.continues(old @journal) }
 
+  got_off: List<Student> = if event is :undid(:stop) {
+    undo.got_off(@trip, @journal, bus)
+  } else {
+    []
+  }
+
   @journal.append(bus, event)
-  @trip.apply(bus, event)
+  @trip.apply(bus, event, got_off)
   proof if (old self).is_consistent() {
     seats_keep_following(old @trip, old @journal, @trip, @journal, bus, event)
   }

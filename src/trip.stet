@@ -24,7 +24,11 @@ pub type Event =
   | undid(Slip)
 
 // A command that can be taken back.
-pub type Slip = sign_in(student: Student, was_excused: Bool) | sign_out(Student) | excusal(Student)
+pub type Slip =
+  | sign_in(student: Student, was_excused: Bool)
+  | sign_out(Student)
+  | excusal(Student)
+  | stop  // Those who got off might not fit in a datagram, so each server works them out.
 
 pub Event is Bytes
 
@@ -98,7 +102,8 @@ pub spec fn Trip.is_open(self, id: TransferId, student: Student) -> Bool {
   @transfers.row(id) is some(offer) and offer.student == student and not offer.is_settled()
 }
 
-pub fn Trip.apply(edit self, bus: Bus, event: Event) {
+// If the event undoes a stop, `got_off` is who got off at it.
+pub fn Trip.apply(edit self, bus: Bus, event: Event, got_off: [Student] = []) {
   // A transfer's answer is final. Only the receiving bus gives it, and only the other cancels.
   claim every id: TransferId {
     if (old self).transfers.row(id) is some(was) {
@@ -198,7 +203,7 @@ pub fn Trip.apply(edit self, bus: Bus, event: Event) {
   }
 
   match event {
-    :signed_in(student) | :undid(:sign_out(student)) => @seat(student, bus)
+    :signed_in(student) | :undid(:sign_out(student)) => @board(student, bus)
     :signed_out(student) => @unseat(student, bus)
     :offered(student, to) | :offered_member(student, to) => {
       offer = Transfer(student, bus, to, is_member: event is :offered_member(_, _))
@@ -224,6 +229,8 @@ pub fn Trip.apply(edit self, bus: Bus, event: Event) {
       if was_excused { @groups.excuse(student, bus) }
     }
     :undid(:excusal(student)) => @groups.end_excusal(student, bus)
+    // Whoever joined the group at the stop stays in it, since only a transfer takes anyone out.
+    :undid(:stop) => for rider in got_off { @seat(rider, bus) }
   }
 }
 
@@ -286,11 +293,15 @@ spec fn says(event: Event, id: TransferId, answer: Answer) -> Bool {
   if answer is :accepted { event == :accepted(id) } else { event == :called_off(id) }
 }
 
+fn Trip.board(edit self, student: Student, bus: Bus) {
+  @seat(student, bus)
+  @groups.end_excusal(student, bus)
+}
+
 fn Trip.seat(edit self, student: Student, bus: Bus) {
   var buses = @buses_of(student)
   buses.add(bus)
   @seats.put(student, buses)
-  @groups.end_excusal(student, bus)
 }
 
 fn Trip.unseat(edit self, student: Student, bus: Bus) {
@@ -301,7 +312,7 @@ fn Trip.unseat(edit self, student: Student, bus: Bus) {
 
 fn Trip.hand_over(edit self, offer: Transfer) {
   @unseat(offer.student, offer.from)
-  @seat(offer.student, offer.to)
+  @board(offer.student, offer.to)
   if offer.is_member {
     @groups.set_member(offer.student, offer.from, false)
     @groups.set_member(offer.student, offer.to, true)

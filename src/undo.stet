@@ -15,6 +15,7 @@ pub fn latest_slip(trip: Trip, journal: Journal, bus: Bus) -> Slip? {
       }
       :signed_out(student) => return :sign_out(student)
       :excused(student) => return :excusal(student)
+      :unloaded => return :stop
       else => return none
     }
   }
@@ -22,9 +23,17 @@ pub fn latest_slip(trip: Trip, journal: Journal, bus: Bus) -> Slip? {
   none
 }
 
+// Who got off at the bus's latest stop, unless that has been undone.
+pub fn got_off(trip: Trip, journal: Journal, bus: Bus) -> List<Student> {
+  replay(trip, journal, bus, journal.count(bus)).got_off.keys()
+}
+
 // How one bus stood after some of its events.
 type Past {
+  aboard: Set<Student> = Set(),
   excused: Set<Student> = Set(),
+  got_off: Set<Student> = Set(),
+  offer_count: Size = 0,
   answered: Set<TransferId> = Set(),  // Only the first answer to an offer counts.
 }
 
@@ -37,16 +46,35 @@ fn replay(trip: Trip, journal: Journal, bus: Bus, count: Size) -> Past {
 fn Past.apply(edit self, trip: Trip, bus: Bus, event: Event) {
   match event {
     :signed_in(student) | :undid(:sign_out(student)) => @board(student)
+    :signed_out(student) => @aboard.swap_remove(student)
+    // The bus does nothing to a student on offer, so an acceptance can count from the offer.
+    :offered(_, _) | :offered_member(_, _) => {
+      @offer_count += 1
+      offer = trip.transfer((bus, @offer_count))
+      if offer.answer is :accepted { @aboard.swap_remove(offer.student) }
+    }
     :accepted(id) => {
       offer = trip.transfer(id)
       if @answered.add(id) and offer.to == bus { @board(offer.student) }
     }
     :called_off(id) => @answered.add(id)
     :excused(student) => @excused.add(student)
-    :undid(:sign_in(student, was_excused)) => if was_excused { @excused.add(student) }
+    :unloaded => @got_off = replace(edit @aboard, Set())
+    :undid(:sign_in(student, was_excused)) => {
+      @aboard.swap_remove(student)
+      if was_excused { @excused.add(student) }
+    }
     :undid(:excusal(student)) => @excused.swap_remove(student)
-    else => {}
+    :undid(:stop) => {
+      // Moving the set keeps a replay quick, however many stops were undone.
+      @got_off.add_all(@aboard)
+      @aboard = replace(edit @got_off, Set())
+    }
+    :closed_doors | :opened_doors | :saw_doors(_, _) => {}
   }
 }
 
-fn Past.board(edit self, student: Student) { @excused.swap_remove(student) }
+fn Past.board(edit self, student: Student) {
+  @aboard.add(student)
+  @excused.swap_remove(student)
+}

@@ -20,6 +20,7 @@ test "an undo puts everyone back, whether or not the other bus had heard of the 
     ("in s3", "in s3 (Cy)"),
     ("out s1", "out s1 (Ann)"),
     ("excuse s2", "excuse s2 (Bo)"),
+    ("unload", "unload, 1 back aboard"),
   )
   buses.tell("red", [slip])
   if each(false, true) { expect buses.views() != before }
@@ -72,4 +73,42 @@ test "an undo leaves alone a transfer that was completed since the slip" {
   buses.settle()
   expect buses.ask("red", "undo") == ["OK undone: out s2 (Bo)"]
   expect buses.ask("red", "aboard") == ["OK 1 aboard red", "s2 (Bo)"]
+}
+
+test "undoing a stop brings back just those who got off at it" {
+  var buses = Fleet(["red", "blue"], grouped)
+  (lines, back) = each<(Str, List<Text>)>(
+    ("in s1,unload", []),
+    ("in s1,unload,in s2", ["s2 (Bo)"]),
+    ("in s1,unload,undo,in s2", ["s1 (Ann)", "s2 (Bo)"]),
+    ("in s1,unload,unload,undo", []),
+    ("in s1,in s2,out s1", ["s2 (Bo)"]),
+    ("in s1,out s1,undo,in s2,undo,excuse s2", ["s1 (Ann)"]),
+  )
+  buses.tell("red", lines.split(',').list())
+  before = buses.views()
+  buses.tell("red", ["unload"])
+  expect buses.ask("red", "undo") == ["OK undone: unload, {back.size} back aboard"]
+  expect buses.ask("red", "aboard")[1..] == back
+  expect buses.views() == before
+}
+
+test "undoing a stop goes by how earlier transfers ended, and a new offer doesn't prevent it" {
+  var buses = Fleet(["red", "blue"], grouped)
+  buses.tell("red", ["in s1", "in s2", "offer s1 blue", "offer s2 blue", "cancel s1"])
+  buses.settle()
+  buses.tell("blue", ["decline s1 red", "accept s2 red", "offer s3 red"])
+  buses.settle()
+  buses.tell("red", ["accept s3 blue", "unload"])
+  buses.tell("blue", ["offer s2 red"])
+  buses.settle()
+  expect buses.ask("red", "undo") == ["OK undone: unload, 2 back aboard"]
+  expect buses.ask("red", "aboard") == ["OK 2 aboard red", "s1 (Ann)", "s3 (Cy)"]
+}
+
+test "a student who joined the group at a stop stays in it when the stop is undone" {
+  var buses = Fleet(["red", "blue"], grouped)
+  buses.tell("red", ["in s4", "unload", "undo", "out s4"])
+  buses.settle()
+  expect buses.ask(each("red", "blue"), "missing").has("s4 (Di): due on red")
 }
