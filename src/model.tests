@@ -10,7 +10,19 @@ import ./state { State }
 const all_buses: List<Bus> = ["red", "blue", "green"]
 const students: List<Text> = ["s1", "s2"]
 
-type Verb = sign_in | sign_out | offer | accept | decline | cancel | close | open | excuse | unload
+type Verb =
+  | sign_in
+  | sign_out
+  | offer
+  | accept
+  | decline
+  | cancel
+  | close
+  | open
+  | excuse
+  | unload
+  | undo
+
 data Action { bus: Bus, verb: Verb, student: Text, other: Bus }
 
 fn Action.line(self) -> Text {
@@ -19,22 +31,32 @@ fn Action.line(self) -> Text {
     :sign_out => "out {@student}"
     :offer | :accept | :decline => "{@verb.name} {@student} {@other}"
     :cancel | :excuse => "{@verb.name} {@student}"
-    :close | :open | :unload => @verb.name
+    :close | :open | :unload | :undo => @verb.name
   }
 }
 
 // A student, the bus that offered them, and the bus that they were offered to.
 type Move = (Text, Bus, Bus)
 
+// How a student stood with a bus.
+data Memory { student: Text, was_aboard: Bool, was_excused: Bool }
+
 data Observer {
   seats: Set<(Text, Bus)> = Set(),
   groups: Set<(Text, Bus)> = Set(),
   excusals: Set<(Text, Bus)> = Set(),
-  pending: Map<Move, Set<Bus>> = Map(),  // with the sides that have called it off
+  pending: Map<Move, Set<Bus>> = Map(),   // with the sides that have called it off
+  slips: Map<Bus, List<Memory>> = Map(),  // from just before each command that can be undone
 }
 
 fn Observer.see(edit self, action: Action) {
   Action { bus, verb, student, other } = action
+  slip = @slips.swap_remove(bus)
+  if verb is :sign_in | :sign_out | :excuse { @slips[bus] = [@remember(student, bus)] }
+  if verb is :unload {
+    @slips[bus] = students.map(rider => @remember(rider, bus)).filter(memory => memory.was_aboard)
+  }
+
   match verb {
     :sign_in => @board(student, bus)
     :sign_out => _ = @seats.swap_remove((student, bus))
@@ -55,7 +77,22 @@ fn Observer.see(edit self, action: Action) {
     :unload => for rider in students {
       if @seats.swap_remove((rider, bus)) { @groups.add((rider, bus)) }
     }
+    :undo => {
+      memories = slip else panic("there was nothing to undo")
+      for memory in memories { @put_back(memory, bus) }
+    }
   }
+}
+
+fn Observer.remember(self, student: Text, bus: Bus) -> Memory {
+  place = (student, bus)
+  Memory { student, was_aboard: @seats.has(place), was_excused: @excusals.has(place) }
+}
+
+fn Observer.put_back(edit self, memory: Memory, bus: Bus) {
+  place = (memory.student, bus)
+  if memory.was_aboard { @seats.add(place) } else { _ = @seats.swap_remove(place) }
+  if memory.was_excused { @excusals.add(place) } else { _ = @excusals.swap_remove(place) }
 }
 
 fn Observer.board(edit self, student: Text, bus: Bus) {
@@ -90,12 +127,15 @@ data World {
   buses: Fleet,
   is_cutting: Bool,
   has_groups: Bool = false,
+  has_undo: Bool = false,
   observer: Observer = Observer {},
   sent: List<(News, Bus)> = [],
 }
 
 fn World.act(edit self, action: Action) {
-  if @buses.ask(action.bus, action.line())[0].starts_with("OK") { @observer.see(action) }
+  reply = @buses.ask(action.bus, action.line())[0]
+  if reply == "ERR cannot_undo" { expect not @observer.slips.has(action.bus) }
+  if reply.starts_with("OK") { @observer.see(action) }
 }
 
 fn World.deliver(edit self, news: News, to: Bus, edit rng: random.Rng) {
@@ -115,7 +155,9 @@ fn World.take_random_step(edit self, edit rng: random.Rng) {
     }
     2 => if rng.choice(@sent) is some((news, to)) { @deliver(news, to, edit rng) }
     else => {
-      verbs = Verb.all.filter(verb => @has_groups or verb is not :excuse | :unload)
+      verbs = Verb.all
+        .filter(verb => @has_groups or verb is not :excuse | :unload)
+        .filter(verb => @has_undo or verb is not :undo)
       verb = verbs[rng.below(verbs.size)]
 
       // Without groups, s1 only moves by transfer after her first sign-in.
@@ -197,13 +239,13 @@ test "the servers keep the rules however messages are lost, repeated, reordered 
   world.check_once_settled()
 }
 
-test "the servers agree on who is due where, in whatever order the news came" {
-  set_time_limit(120s)
+fn run_trip_with_groups(has_undo: Bool) {
   var rng = random.new(each(0..200))
   var world = World {
     buses: Fleet(all_buses, "id,name,bus\ns1,Ann,red\ns2,Bo,\ns3,Cy,\n"),
     is_cutting: each(false, true),
     has_groups: true,
+    has_undo,
   }
 
   world.observer.groups.add(("s1", "red"))
@@ -226,4 +268,14 @@ test "the servers agree on who is due where, in whatever order the news came" {
   for bus in all_buses { _ = world.buses.ask(bus, "close") }
   world.buses.settle()
   world.check_once_settled()
+}
+
+test "the servers agree on who is due where, in whatever order the news came" {
+  set_time_limit(120s)
+  run_trip_with_groups(has_undo: false)
+}
+
+test "the servers agree on what each undo did, in whatever order the news came" {
+  set_time_limit(120s)
+  run_trip_with_groups(has_undo: true)
 }
