@@ -1,5 +1,5 @@
 #!/usr/bin/env python3
-"""Runs whole trips on the built program: two on a bad network, and one at the largest sizes."""
+"""Runs whole trips on the built program: three on a bad network, and one at the largest sizes."""
 import contextlib
 import heapq
 import os
@@ -93,9 +93,11 @@ def relay(buses, loss, sizes, stop):
 
 
 @contextlib.contextmanager
-def trip(names, students, loss):
+def trip(names, students, loss, home=None):
+    heading, cell = (",bus", f",{home}") if home else ("", "")
     with open("roster.csv", "w") as roster:
-        roster.write("id,name\n" + "".join(f"{student},Someone\n" for student in students))
+        roster.write(f"id,name{heading}\n")
+        roster.writelines(f"{student},Someone{cell}\n" for student in students)
     buses, sizes, stop = [Bus(name) for name in names], set(), threading.Event()
     network = threading.Thread(target=relay, args=(buses, loss, sizes, stop))
     network.start()
@@ -161,6 +163,20 @@ def stop_out_of_range(size):
         wait_until("red waits for just one student", lambda: red.ask("leave") == held)
 
 
+def undo_out_of_range(size):
+    students = [f"s{number}" for number in range(size)]
+    with trip(["red", "blue"], students, loss=0.3, home="red") as buses:
+        red, blue = buses
+        for student in students[:-1]:
+            red.tell(f"in {student}")
+        red.is_deaf = blue.is_deaf = True
+        red.tell("unload")
+        assert red.ask("undo") == [f"OK undone: unload, {size - 1} back aboard"]
+        red.tell(f"in {students[-1]}")
+        red.is_deaf = blue.is_deaf = False
+        blue.ask_until("count", f"OK {size} of {size} aboard, 0 missing, 0 in conflict")
+
+
 def most_buses_with_longest_names(close_together):
     students = [f"{number:064}" for number in range(32 * 20)]
     with trip([f"{number:032}" for number in range(32)], students, loss=0) as buses:
@@ -200,4 +216,5 @@ def dispute_with_all(bus, buses):
 if __name__ == "__main__":
     bad_network()
     stop_out_of_range(2000)
+    undo_out_of_range(2000)
     most_buses_with_longest_names(close_together=False)
