@@ -7,7 +7,7 @@ import ./setup { Setup }
 import ./state { State }
 import ./transfer { Transfer, TransferId }
 import ./trip { Event, Trip }
-import ./undo { latest_slip }
+import ./undo { latest_slip, slip_to_undo }
 import ./journal { Journal }
 
 pub table Refusal | advice: Str {
@@ -35,7 +35,7 @@ pub fn run(setup: Setup, edit state: State, command: Command) -> Event fails Ref
     identical(state, old state)
   } else {
     means(setup, old state.trip, command, result)
-      and is_allowed(setup, old state.trip, result)
+      and is_allowed(setup, old state.trip, old state.journal, result)
       and state.journal.history(setup.bus) == (old state.journal).history(setup.bus) + [result]
       and every other: Bus {
         other == setup.bus or state.journal.history(other) == (old state.journal).history(other)
@@ -45,7 +45,7 @@ pub fn run(setup: Setup, edit state: State, command: Command) -> Event fails Ref
   claim every event: Event {
     if (old state.recovering_from).is_empty()
         and means(setup, old state.trip, command, event)
-        and is_allowed(setup, old state.trip, event)
+        and is_allowed(setup, old state.trip, old state.journal, event)
         and is_unambiguous(setup, old state.trip, event) {
       succeeds
     }
@@ -67,13 +67,13 @@ pub fn run(setup: Setup, edit state: State, command: Command) -> Event fails Ref
 
 fn decide(setup: Setup, trip: Trip, journal: Journal, command: Command) -> Event fails Refusal {
   claim if succeeds {
-    means(setup, trip, command, result) and is_allowed(setup, trip, result)
+    means(setup, trip, command, result) and is_allowed(setup, trip, journal, result)
   }
 
   // Whatever is allowed isn't refused.
   claim every event: Event {
     if means(setup, trip, command, event)
-        and is_allowed(setup, trip, event)
+        and is_allowed(setup, trip, journal, event)
         and is_unambiguous(setup, trip, event) {
       succeeds
     }
@@ -176,7 +176,7 @@ spec fn means(setup: Setup, trip: Trip, command: Command, event: Event) -> Bool 
 }
 
 // Whether a chaperone may do this, going by what their server knows.
-pub spec fn is_allowed(setup: Setup, trip: Trip, event: Event) -> Bool {
+pub spec fn is_allowed(setup: Setup, trip: Trip, journal: Journal, event: Event) -> Bool {
   bus = setup.bus
   if trip.doors.of(bus).is_closed { return event is :opened_doors }
   match event {
@@ -193,7 +193,7 @@ pub spec fn is_allowed(setup: Setup, trip: Trip, event: Event) -> Bool {
       and not trip.is_on_offer(offer.student, bus)
     :called_off(id) => trip.transfers.row(id) is some(offer) and not offer.is_settled()
     :unloaded | :closed_doors => trip.has_settled_all(bus)
-    :undid(_) => true
+    :undid(slip) => slip_to_undo(trip, journal, bus) == slip
     :opened_doors | :saw_doors(_, _) => false
   }
 }

@@ -25,6 +25,15 @@ pub spec fn turn_seen(events: [Event], other: Bus) -> Int {
   turn_seen(events[..events.size - 1], other)
 }
 
+// The index of the last event that a chaperone made, or -1 if there is none.
+pub spec fn latest_command_at(events: [Event]) -> Int {
+  claim result == -1 or (0 <= result < events.size and events[result] is not :saw_doors(_, _))
+  claim every at in result + 1..events.size { events[at] is :saw_doors(_, _) }
+
+  if events.last() is not some(:saw_doors(_, _)) { return events.size - 1 }
+  latest_command_at(events[..events.size - 1])
+}
+
 pub spec fn offers(events: [Event]) -> [Event] {
   events.filter(event => event is :offered(_, _) | :offered_member(_, _))
 }

@@ -44,6 +44,8 @@ pub fn Journal.event(self, bus: Bus, number: Int) -> Event? {
 
 // The event at this index of a bus's history.
 pub fn Journal.event_at(self, bus: Bus, at: Size) -> Event {
+  claim if at < @history(bus).size { result == @history(bus)[at] }
+
   @event(bus, at + 1) else panic("a bus's events have no gaps")
 }
 

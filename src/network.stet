@@ -13,13 +13,14 @@ import ./journal { Entry, Journal, Mark }
 import ./names { Bus, Student }
 import ./seat_order {
   has_acted_fairly, keeps_offers_current, never_differ, offers_stay_current, order_is_kept,
-  others_events_keep_order, own_events_keep_order,
+  others_events_keep_order, own_events_keep_order, undo_spares_offers,
 }
 import ./seats { is_in_order, place_in, waits_for_answers }
 import ./setup { Setup }
 import ./state { same_events_give_same_seats, State }
 import ./transfer { TransferId }
 import ./trip { Event }
+import ./undo_rule { excusals_stay_real, invents_no_excusal, offers_stay_spared }
 
 data Server { setup: Setup, state: State }
 
@@ -47,6 +48,8 @@ spec fn is_sound(setup: Setup, state: State) -> Bool {
     and keeps_door_rule(state.journal, setup.bus)
     and is_in_order(state.trip, state.journal)
     and keeps_offers_current(setup, state.trip)
+    and undo_spares_offers(state, setup.bus)
+    and invents_no_excusal(state.journal.history(setup.bus))
 }
 
 spec fn is_sent_in_order(letter: Letter, buses: [Bus]) -> Bool {
@@ -208,10 +211,13 @@ proof fn seats_stay_sound(setup: Setup, was: State, now: State) {
   }
 
   claim is_in_order(now.trip, now.journal) and keeps_offers_current(setup, now.trip)
+  claim undo_spares_offers(now, setup.bus) and invents_no_excusal(now.journal.history(setup.bus))
 
   own_events_keep_order(setup, was, now)
   order_is_kept(was, now)
   offers_stay_current(setup, was, now)
+  offers_stay_spared(setup, was, now)
+  excusals_stay_real(setup, was, now)
 }
 
 // Two servers with the same events have the same seats, groups and transfers, however they came by

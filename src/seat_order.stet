@@ -7,13 +7,15 @@ import ./journal { Journal }
 import ./names { Bus, Student }
 import ./roster { home_of }
 import ./seats {
-  effect_at, effect_stands, is_answered_before, is_in_order, is_offered_before, needs_answers,
-  offers_grow, place_in, same_effects_give_same_place, the_past_stands, waits_for_answers,
+  concerns, effect_at, effect_stands, is_answered_before, is_in_order, is_offered_before,
+  needs_answers, offers_grow, place_in, same_effects_give_same_place, the_past_stands,
+  waits_for_answers,
 }
 import ./setup { Setup }
 import ./state { State }
 import ./transfer { Transfer, TransferId }
 import ./trip { Trip }
+import ./undo { slip_to_undo }
 
 // The student is aboard the offering bus or due on it, and the offer is right about their group.
 spec fn is_current(setup: Setup, trip: Trip, offer: Transfer) -> Bool {
@@ -39,19 +41,29 @@ pub spec fn keeps_offers_current(setup: Setup, trip: Trip) -> Bool {
   }
 }
 
+// Whether an undo would leave alone each student whose offer by this bus awaits an answer.
+pub spec fn undo_spares_offers(state: State, bus: Bus) -> Bool {
+  slip = slip_to_undo(state.trip, state.journal, bus) else return true
+  every id: TransferId {
+    if id.0 == bus and state.trip.transfers.row(id) is some(offer) and offer.answer is :awaited {
+      not concerns(slip, offer.student)
+    }
+  }
+}
+
 // Whether all that the bus itself has done since is one allowed command, or acknowledgments.
 pub spec fn has_acted_fairly(setup: Setup, was: State, now: State) -> Bool {
   (before, after) = (was.journal.history(setup.bus), now.journal.history(setup.bus))
   every at in before.size..after.size {
     after[at] is :saw_doors(_, _)
-      or (after.size == before.size + 1 and is_allowed(setup, was.trip, after[at]))
+      or (after.size == before.size + 1 and is_allowed(setup, was.trip, was.journal, after[at]))
   }
 }
 
 // A bus only takes a student back, or unloads, when each of its offers of them has been answered.
 pub proof fn own_events_keep_order(setup: Setup, was: State, now: State) {
   require was.is_consistent(), now.is_consistent(), now.journal.continues(was.journal)
-  require has_acted_fairly(setup, was, now)
+  require has_acted_fairly(setup, was, now), undo_spares_offers(was, setup.bus)
 
   claim every at in was.journal.history(setup.bus).size..now.journal.history(setup.bus).size {
     waits_for_answers(now.trip, now.journal, setup.bus, at)
@@ -67,7 +79,7 @@ pub proof fn own_events_keep_order(setup: Setup, was: State, now: State) {
       }
     } by {
       if now.trip.transfers.row(id) is some(offer) {
-        prove is_allowed(setup, was.trip, now.journal.history(bus)[at])
+        prove is_allowed(setup, was.trip, was.journal, now.journal.history(bus)[at])
           and at == was.journal.history(bus).size
         prove now.journal.history(bus)[..at] == was.journal.history(bus)
         prove was.trip.transfers.row(id) is some(before)
@@ -209,6 +221,7 @@ pub proof fn offers_stay_current(setup: Setup, was: State, now: State) {
   require was.is_consistent(), now.is_consistent(), now.journal.continues(was.journal)
   require is_in_order(was.trip, was.journal), is_in_order(now.trip, now.journal)
   require keeps_offers_current(setup, was.trip), has_acted_fairly(setup, was, now)
+  require undo_spares_offers(was, setup.bus)
 
   claim keeps_offers_current(setup, now.trip)
 

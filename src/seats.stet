@@ -5,13 +5,25 @@ import ./history { answer_in, offers, transfers_follow }
 import ./journal { Journal }
 import ./names { Bus, Student }
 import ./transfer { Answer, Transfer, TransferId }
-import ./trip { Event, Trip }
+import ./trip { Event, Slip, Trip }
 
 // How one student stands with one bus. `is_member` is none while it's as the roster has it.
-pub data Place { is_aboard: Bool = false, is_member: Bool? = none, is_excused: Bool = false }
+pub data Place {
+  is_aboard: Bool = false,
+  is_member: Bool? = none,
+  is_excused: Bool = false,
+  got_off: Bool = false,  // at the latest stop, which only the events show, and not a Trip
+}
 
 // What one of a bus's events does to a student's place there.
-pub type Effect = nothing | boards(joins: Bool) | gets_off | stop | excusal | moves(leaves: Bool)
+pub type Effect =
+  | nothing
+  | boards(joins: Bool)
+  | gets_off
+  | stop
+  | excusal
+  | moves(leaves: Bool)
+  | undoes(Slip)
 
 pub spec fn place_in(trip: Trip, student: Student, bus: Bus) -> Place {
   Place {
@@ -21,18 +33,36 @@ pub spec fn place_in(trip: Trip, student: Student, bus: Bus) -> Place {
   }
 }
 
-spec fn Place.after(self, effect: Effect) -> Place {
+pub spec fn Place.after(self, effect: Effect) -> Place {
   match effect {
     :nothing => self
-    :boards(joins) => Place { is_aboard: true, is_member: if joins { true } else { @is_member } }
+    :boards(joins) => Place {
+      ..self,
+      is_aboard: true,
+      is_member: if joins { true } else { @is_member },
+      is_excused: false,
+    }
     :gets_off => Place { ..self, is_aboard: false }
-    :stop => if @is_aboard { Place { ..self, is_aboard: false, is_member: true } } else { self }
+    :stop => Place {
+      ..self,
+      is_aboard: false,
+      is_member: if @is_aboard { true } else { @is_member },
+      got_off: @is_aboard,
+    }
     :excusal => Place { ..self, is_excused: true }
     :moves(leaves) => Place {
       ..self,
       is_aboard: false,
       is_member: if leaves { false } else { @is_member },
     }
+    :undoes(:sign_in(_, was_excused)) => Place {
+      ..self,
+      is_aboard: false,
+      is_excused: @is_excused or was_excused,
+    }
+    :undoes(:sign_out(_)) => Place { ..self, is_aboard: true }
+    :undoes(:excusal(_)) => Place { ..self, is_excused: false }
+    :undoes(:stop) => Place { ..self, is_aboard: @is_aboard or @got_off, got_off: false }
   }
 }
 
@@ -47,6 +77,13 @@ pub spec fn boards(trip: Trip, journal: Journal, bus: Bus, at: Int, student: Stu
       and offer.to == bus
       and answer_in(events[..at], id) is :awaited
     else => false
+  }
+}
+
+pub spec fn concerns(slip: Slip, student: Student) -> Bool {
+  match slip {
+    :sign_in(named, _) | :sign_out(named) | :excusal(named) => named == student
+    :stop => true
   }
 }
 
@@ -77,6 +114,7 @@ pub spec fn effect_at(trip: Trip, journal: Journal, bus: Bus, at: Int, student: 
     :signed_out(named) if named == student => :gets_off
     :excused(named) if named == student => :excusal
     :unloaded => :stop
+    :undid(slip) if concerns(slip, student) => :undoes(slip)
     :offered(_, _) | :offered_member(_, _) => {
       offer = offer_at(trip, journal, bus, at) else return :nothing
       if offer.student == student and offer.answer is :accepted {
@@ -97,17 +135,32 @@ pub spec fn place_after(
   count: Int,
   student: Student,
 ) -> Place {
-  claim if result.is_excused { journal.history(bus).has(:excused(student)) }
+  claim if result.is_excused {
+    journal.history(bus).has(:excused(student))
+      or journal.history(bus).has(:undid(:sign_in(student, true)))
+  }
 
   if count <= 0 { return Place {} }
   place_after(trip, journal, bus, count - 1, student)
     .after(effect_at(trip, journal, bus, count - 1, student))
 }
 
+pub spec fn are_those_who_got_off(
+  students: [Student],
+  trip: Trip,
+  journal: Journal,
+  bus: Bus,
+) -> Bool {
+  every student: Student {
+    students.has(student)
+      == place_after(trip, journal, bus, journal.history(bus).size, student).got_off
+  }
+}
+
 pub spec fn seats_follow(trip: Trip, journal: Journal) -> Bool {
   every student: Student, bus: Bus {
-    place_in(trip, student, bus)
-      == place_after(trip, journal, bus, journal.history(bus).size, student)
+    place = place_after(trip, journal, bus, journal.history(bus).size, student)
+    place_in(trip, student, bus) == Place { ..place, got_off: false }
   }
 }
 
@@ -119,7 +172,9 @@ pub spec fn needs_answers(
   at: Int,
   student: Student,
 ) -> Bool {
-  boards(trip, journal, bus, at, student) or journal.history(bus).get(at) is some(:unloaded)
+  boards(trip, journal, bus, at, student)
+    or journal.history(bus).get(at) is some(:unloaded)
+    or (journal.history(bus).get(at) is some(:undid(slip)) and concerns(slip, student))
 }
 
 // Whether the answer to each offer was learned before the offering bus next unloaded, or its
@@ -290,6 +345,7 @@ pub proof fn seats_keep_following(
   later: Journal,
   bus: Bus,
   event: Event,
+  got_off: [Student],
 ) {
   require transfers_follow(was, earlier), transfers_follow(now, later), later.continues(earlier)
   require later.history(bus) == earlier.history(bus) + [event]
@@ -297,7 +353,8 @@ pub proof fn seats_keep_following(
     other == bus or later.history(other) == earlier.history(other)
   }
 
-  require now.has_moved_by(was, bus, event)
+  require if event is :undid(:stop) { are_those_who_got_off(got_off, was, earlier, bus) }
+  require now.has_moved_by(was, bus, event, got_off)
   require now.has_regrouped_by(was, bus, event), now.has_excused_by(was, bus, event)
   require if is_in_order(was, earlier) { seats_follow(was, earlier) }
 
@@ -315,8 +372,8 @@ pub proof fn seats_keep_following(
     }
 
     prove every student: Student, seat: Bus {
-      place_in(now, student, seat)
-        == place_after(now, later, seat, later.history(seat).size, student)
+      place = place_after(now, later, seat, later.history(seat).size, student)
+      place_in(now, student, seat) == Place { ..place, got_off: false }
     } by {
       count = earlier.history(seat).size
       if event is :accepted(id)

@@ -114,6 +114,6 @@ pub fn State.record(edit self, bus: Bus, event: Event) {
   @journal.append(bus, event)
   @trip.apply(bus, event, got_off)
   proof if (old self).is_consistent() {
-    seats_keep_following(old @trip, old @journal, @trip, @journal, bus, event)
+    seats_keep_following(old @trip, old @journal, @trip, @journal, bus, event, got_off)
   }
 }

@@ -153,9 +153,9 @@ pub fn Trip.apply(edit self, bus: Bus, event: Event, got_off: [Student] = []) {
   }
 
   // A sign-in or a sign-out changes that one seat, and a stop empties that one bus. An acceptance
-  // moves its student from the offering bus to the receiving one. Nobody else moves, and no other
-  // event moves anyone.
-  claim @has_moved_by(old self, bus, event)
+  // moves its student from the offering bus to the receiving one. An undo moves its own students
+  // back. Nobody else moves, and no other event moves anyone.
+  claim @has_moved_by(old self, bus, event, got_off)
 
   claim @has_regrouped_by(old self, bus, event) and @has_excused_by(old self, bus, event)
 
@@ -203,7 +203,7 @@ pub fn Trip.apply(edit self, bus: Bus, event: Event, got_off: [Student] = []) {
   }
 
   match event {
-    :signed_in(student) | :undid(:sign_out(student)) => @board(student, bus)
+    :signed_in(student) => @board(student, bus)
     :signed_out(student) => @unseat(student, bus)
     :offered(student, to) | :offered_member(student, to) => {
       offer = Transfer(student, bus, to, is_member: event is :offered_member(_, _))
@@ -228,18 +228,24 @@ pub fn Trip.apply(edit self, bus: Bus, event: Event, got_off: [Student] = []) {
       @unseat(student, bus)
       if was_excused { @groups.excuse(student, bus) }
     }
+    :undid(:sign_out(student)) => @seat(student, bus)
     :undid(:excusal(student)) => @groups.end_excusal(student, bus)
-    // Whoever joined the group at the stop stays in it, since only a transfer takes anyone out.
-    :undid(:stop) => for rider in got_off { @seat(rider, bus) }
+    :undid(:stop) => @reload(bus, got_off)
   }
 }
 
-pub spec fn Trip.has_moved_by(self, was: Trip, bus: Bus, event: Event) -> Bool {
+pub spec fn Trip.has_moved_by(self, was: Trip, bus: Bus, event: Event, got_off: [Student]) -> Bool {
   every student: Student, seat: Bus {
+    gets_on = event == :signed_in(student)
+      or event == :undid(:sign_out(student))
+      or (event is :undid(:stop) and got_off.has(student))
+    gets_off = event == :signed_out(student)
+      or event is :unloaded
+      or (event is :undid(:sign_in(named, _)) and named == student)
     @is_aboard(student, seat)
-      == if event == :signed_in(student) and seat == bus {
+      == if gets_on and seat == bus {
         true
-      } else if (event == :signed_out(student) or event is :unloaded) and seat == bus {
+      } else if gets_off and seat == bus {
         false
       } else if was.completed_by(bus, event) is some(offer)
           and offer.student == student
@@ -267,13 +273,15 @@ pub spec fn Trip.has_regrouped_by(self, was: Trip, bus: Bus, event: Event) -> Bo
   }
 }
 
-// Only a bus's own events excuse a student from it, and that lasts until they board it.
+// Only a bus's own events excuse a student from it, and that lasts until they board it, or it's
+// undone. Undoing a sign-in can bring it back.
 pub spec fn Trip.has_excused_by(self, was: Trip, bus: Bus, event: Event) -> Bool {
   every student: Student, group: Bus {
     has_boarded = event == :signed_in(student) or was.completed_by(bus, event)?.student == student
+    begins = event == :excused(student) or event == :undid(:sign_in(student, true))
     @groups.is_excused(student, group)
-      == if group == bus and (has_boarded or event == :excused(student)) {
-        not has_boarded
+      == if group == bus and (begins or has_boarded or event == :undid(:excusal(student))) {
+        begins
       } else {
         was.groups.is_excused(student, group)
       }
@@ -321,7 +329,7 @@ fn Trip.hand_over(edit self, offer: Transfer) {
 
 fn Trip.unload(edit self, bus: Bus) {
   claim identical(@transfers, old @transfers) and identical(@doors, old @doors)
-  claim @has_moved_by(old self, bus, :unloaded)
+  claim @has_moved_by(old self, bus, :unloaded, [])
     and @has_regrouped_by(old self, bus, :unloaded)
     and @has_excused_by(old self, bus, :unloaded)
 
@@ -339,5 +347,20 @@ fn Trip.unload(edit self, bus: Bus) {
 
     @unseat(rider, bus)
     @groups.set_member(rider, bus, true)
+  }
+}
+
+// Whoever joined the group at the stop stays in it, since only a transfer takes anyone out.
+fn Trip.reload(edit self, bus: Bus, got_off: [Student]) {
+  claim identical(self, Trip { ..old self, seats: @seats })
+  claim @has_moved_by(old self, bus, :undid(:stop), got_off)
+
+  for done, rider in got_off {
+    invariant every student: Student, seat: Bus {
+      @is_aboard(student, seat)
+        == ((old self).is_aboard(student, seat) or (seat == bus and got_off[..done].has(student)))
+    }
+
+    @seat(rider, bus)
   }
 }
