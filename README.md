@@ -22,6 +22,7 @@ A chaperone connects to their own control port on 127.0.0.1, with a TCP client s
 | `in STUDENT`, `out STUDENT` | Signs a student in or out. `out` on the wrong bus ends a conflict |
 | `unload` | At a stop, signs out everyone aboard this bus, and adds them to its group |
 | `excuse STUDENT` | Stops waiting for a student who is due, until they next board this bus |
+| `undo` | Takes back this bus's latest command, if that was `in`, `out`, `excuse` or `unload` |
 | `offer STUDENT BUS` | Offers a student who is aboard or due, and who stays so until the other bus accepts |
 | `accept STUDENT BUS` | Signs in the student that a bus has offered. A member of that bus's group moves to this one's |
 | `decline STUDENT BUS`, `cancel STUDENT` | Calls a transfer off. It takes both: the receiving bus declines and the offering bus cancels, in either order |
@@ -75,6 +76,19 @@ Red can stop waiting for Bo in three ways, and then `close` and ask `leave` agai
 
 A child who gets off at an `unload` joins that bus's group without leaving any other, so two buses may wait for them. One `unload` has to fit in 64 MiB, which is enough for 250,000 students with the longest identifiers. Beyond that it says `ERR not_saved`, and nobody gets off.
 
+## Taking back a slip
+
+`undo` puts the students of this bus's latest successful command back as they were with this bus. Queries, refused commands, restarts and what other buses have done since don't count.
+
+    red>  unload
+    OK 2 got off, 2 due on red
+    red>  undo
+    OK undone: unload, 2 back aboard
+    red>  undo
+    ERR cannot_undo: only the latest command can be undone, if it was in, out, excuse or unload
+
+A student who comes back aboard, and whom another bus has signed in meanwhile, is a conflict. One whom the `unload` added to the group stays in it, since only a transfer takes anyone out of a group.
+
 ## When something goes wrong
 
 - **The column `bus` is wrong.** It's fixed for a count, so a server with a different one is ignored, and its folder doesn't open with another. Move the student by a transfer, or start a new count, with a new trip name and new folders. A column with any other heading, even `Bus`, makes no groups, so check `due` before the first departure.
@@ -90,6 +104,7 @@ A child who gets off at an `unload` joins that bus's group without leaving any o
 - **Messages** (src/exchange.stet). Whatever a bus does is a numbered event, which is saved before anyone hears of it. Four times a second, each server polls the others with how many events it has from each bus, and is sent what it lacks, including a third bus's events. So a lost message is asked for again, and a repeated or late one adds nothing. Each datagram is sealed with the trip's key, for one bus.
 - **Doors** (src/doors.stet). A bus can't tell a lost offer from no offer. So it's cleared only when every other bus has acknowledged its closed doors, or has closed its own. Either comes after all of that bus's offers, and stops it from making more.
 - **Groups** (src/groups.stet). A server keeps what has changed since the roster. A stop is one event, however many get off, and an offer says whether its student is in the offering bus's group.
+- **Undo** (src/undo.stet). An undo is one more event, and the slip stays in the record. For a stop, each server works out who got off by replaying that bus's events.
 - **Restarts.** A server reads its events and its disputes from its data folder, and catches up by polling.
 
 ## What's proved
@@ -99,8 +114,8 @@ The proofs assume that the store's tables work. They say nothing of a call that 
 **Across the trip.** src/network.stet models any number of servers that run the real commands and the real exchange. Any news that was ever sent may arrive at any time, any number of times, or never. After any sequence of steps:
 
 - While a bus is cleared, each offer from it or to it was accepted by the receiving chaperone, or called off by both. That includes an offer that it never heard of.
-- While a bus is cleared, each student whom its server has in its group is aboard it, or was excused by its own chaperone and hasn't boarded since.
-- Two servers with the same events and the same roster agree on who is aboard, in the group of, excused by and due on each bus, and on every transfer, in whatever order they learned them.
+- While a bus is cleared, each student whom its server has in its group is aboard it, or was excused by its own chaperone and hasn't boarded since. An excusal or a sign-in that was undone doesn't count.
+- Two servers with the same events and the same roster agree on who is aboard, in the group of, excused by and due on each bus, and on every transfer, in whatever order they learned them. That includes what each undo did.
 - No server has an event that its bus didn't make, and news with nothing new for its server changes nothing there.
 - A student whose offer awaits an answer is still aboard the offering bus or due on it, as they were when offered, by that bus's own count. The offer is right about whether they're in its group.
 
@@ -112,7 +127,8 @@ The model assumes that no server loses what it has saved, that all have the same
 - A command that succeeds records the one event that was asked for, and one that's refused changes nothing. Unless the server is recovering, a command that the rules allow isn't refused. For `accept`, `decline` and `cancel`, that assumes that the student is on the roster, and on just one open offer from that bus.
 - An offer makes one transfer, from the bus that made it to the one that it names. An acceptance moves that student between those buses, and nobody else. An offer or a calling-off moves nobody.
 - A stop signs out everyone on that bus and adds just them to its group. An acceptance of a member moves them to the receiving bus's group. No other event changes a group, so nobody leaves one without being in another.
-- Only a bus's own event excuses a student from it, and only their boarding it ends that. A student is listed as due exactly when they're a member who is neither aboard nor excused.
+- Only a bus's own event excuses a student from it, and only their boarding it, or its undo, ends that. A student is listed as due exactly when they're a member who is neither aboard nor excused.
+- An undo takes back the bus's latest command, if that was `in`, `out`, `excuse` or `unload`. Each of its students is then aboard that bus, and excused by it, exactly if they were just before that command, whatever news has come since. It moves nobody else, and changes no group. This relies on the order in which news is learned, which is proved in the model.
 - Only the receiving bus's event answers a transfer, and only the offering bus's cancels it. An answer never changes, and nothing that's said about the transfer afterward moves anyone.
 - `leave` says `CLEARED` exactly when the doors are closed, every other bus has acknowledged that or closed its own, no unsettled transfer or conflict involves the bus, nobody is due on it, it isn't recovering, and it has no dispute. Those are all read from the saved state. A dispute that's noted but not yet saved rules out `CLEARED` too. No other command or query is answered `CLEARED`.
 - While a server runs, a dispute that it has noted only ends on a report from that bus which repeats a token. The token changes each time that bus is disputed, and never because of another.
@@ -121,16 +137,16 @@ The model assumes that no server loses what it has saved, that all have the same
 - News that shows that the server has lost events starts a recovery, unless it's disputed. No news ends one.
 - No change to the saved state removes an event or alters one.
 
-The reasoning is in src/history.stet, src/door_rule.stet, src/seats.stet and src/seat_order.stet. The server runs none of those, nor the model.
+The reasoning is in src/history.stet, src/door_rule.stet, src/seats.stet, src/seat_order.stet and src/undo_rule.stet. The server runs none of those, nor the model.
 
 ## What's only tested
 
 - That all agree once messages get through, and that a transfer of a student who is aboard just the offering bus never makes them look missing or in conflict on any server. Three buses are compared with an observer who sees everything, on a network that loses, repeats, reorders and cuts off news.
-- That what was saved survives. The real server runs through simulated crashes, power cuts, disk faults and partitions, around a sign-in, a closing, a reopening, an acknowledgment, an excusal, a stop, an offer that races a closing, an acceptance that races a cancellation, and the start and the end of a dispute.
+- That what was saved survives. The real server runs through simulated crashes, power cuts, disk faults and partitions, around a sign-in, a closing, a reopening, an acknowledgment, an excusal, a stop, the undoing of a stop, which has to be all or nothing, an offer that races a closing, an acceptance that races a cancellation, and the start and the end of a dispute.
 - The rest of recovering a lost data folder. That a dispute is noticed, is saved before it's shown, is read back after a restart, and ends once the records agree. The real server is tried with cut and slow links, with a failing disk, and with earlier datagrams repeated.
 - That fingerprints match exactly when the rosters agree on identifiers, names and groups, and that a data folder opens when only names have changed.
 - Reading the roster and commands, reading the state afresh for each query, the numbers and words in replies, and sealing and checking datagrams.
-- The built program on a lossy network, through a stop with 2,000 students, and with 32 buses. slow/close_together.py, which `stet test` doesn't run, closes all 32 at once.
+- The built program on a lossy network, through a stop and an undone stop with 2,000 students, and with 32 buses. slow/close_together.py, which `stet test` doesn't run, closes all 32 at once.
 
 ## What's checked as it runs
 
