@@ -79,6 +79,8 @@ pub proof fn same_events_give_same_seats(one: State, other: State) {
   } by {
     same_events_give_same_transfers(one, other)
     count = one.journal.history(bus).size
+
+    // Each event has the same effect on both servers.
     prove every at in 0..count {
       effect_at(one.trip, one.journal, bus, at, student)
         == effect_at(other.trip, other.journal, bus, at, student)

@@ -41,10 +41,7 @@ pub proof fn offers_stay_spared(setup: Setup, was: State, now: State) {
     prove latest_command_at(after) == latest_command_at(before)
       or (latest_command_at(after) == before.size and after.size == before.size + 1)
     no_new_offer_awaits(was, now, bus)
-    if latest_command_at(after) == latest_command_at(before) {
-      prove slip_to_undo(was.trip, was.journal, bus) is some(same)
-        and every student: Student { concerns(same, student) == concerns(slip, student) }
-    } else {
+    if latest_command_at(after) != latest_command_at(before) {
       prove is_allowed(setup, was.trip, was.journal, after[before.size])
     }
   }
@@ -69,7 +66,6 @@ proof fn no_new_offer_awaits(was: State, now: State, bus: Bus) {
   }
 
   the_past_stands(was.trip, was.journal, now.trip, now.journal)
-  prove offers(after) == offers(before) + offers(after[before.size..])
   prove offers(after[before.size..]).is_empty()
 }
 
@@ -98,6 +94,7 @@ pub proof fn undo_puts_back(
   claim now.trip.is_aboard(student, bus) == first.trip.is_aboard(student, bus)
   claim now.trip.groups.is_excused(student, bus) == first.trip.groups.is_excused(student, bus)
 
+  // The slip was allowed, so no acceptance can have moved the student since.
   prove not first.trip.is_on_offer(student, bus)
   place_stands(first, was, bus, student)
   place_stands(first, now, bus, student)
