@@ -109,33 +109,37 @@ A student who comes back aboard, and whom another bus has signed in meanwhile, i
 
 ## What's proved
 
-The proofs assume that the store's tables work. They say nothing of a call that panics, whose changes aren't saved.
+An *event* is one thing that a bus did, and *news* is a message that carries events. The proofs assume that the store's tables work. They say nothing of a call that panics, whose changes aren't saved. Those about groups take each student's starting group as given: that it's the one in the roster is only tested.
 
 **Across the trip.** src/network.stet models any number of servers that run the real commands and the real exchange. Any news that was ever sent may arrive at any time, any number of times, or never. After any sequence of steps:
 
 - While a bus is cleared, each offer from it or to it was accepted by the receiving chaperone, or called off by both. That includes an offer that it never heard of.
-- While a bus is cleared, each student whom its server has in its group is aboard it, or was excused by its own chaperone and hasn't boarded since. An excusal or a sign-in that was undone doesn't count.
-- Two servers with the same events and the same roster agree on who is aboard, in the group of, excused by and due on each bus, and on every transfer, in whatever order they learned them. That includes what each undo did.
-- No server has an event that its bus didn't make, and news with nothing new for its server changes nothing there.
-- A student whose offer awaits an answer is still aboard the offering bus or due on it, as they were when offered, by that bus's own count. The offer is right about whether they're in its group.
+- While a bus is cleared, each member of its group is signed in on it, or was excused by its own chaperone and hasn't boarded since. An excusal or a sign-in that was undone doesn't count.
+- Two servers with the same events and roster agree on every transfer, on what each undo did, and on each bus's group and who is aboard, excused and due there. The order in which they heard doesn't matter.
+- No server has an event that its bus didn't make, and news that a server already has changes nothing there.
+- Until an offer is answered, the offering bus still has the student aboard or due, and the offer is right about whether they're in its group.
 
-The model assumes that no server loses what it has saved, that all have the same list of buses, and that news arrives unaltered if it arrives. It doesn't show that news ever gets through. The server is proved to record events only by the model's steps, to run commands only from a chaperone's connection, and to build its news from saved state.
+These assume that no server loses what it has saved, so they don't cover a lost folder, even with `--recover`. They also assume that all have the same list of buses, and that news isn't altered on the way. They don't show that news ever gets through. The real server is proved to record events only by the model's steps, to run commands only from a chaperone's connection, and to send only events that it has saved.
 
-**On one server.**
+**On one server.** Each of these goes by what that server has heard. So two buses that are out of touch can both be cleared with the same student signed in.
 
+- `leave` says `CLEARED` exactly when the doors are closed, every other bus has acknowledged that or was last known to be closed itself, no unsettled transfer or conflict involves the bus, nobody is due on it, it isn't recovering, and it has no dispute, saved or not. No other command or query is answered `CLEARED`.
 - The total and the number missing add up to the roster. A student is missing exactly when no bus has them, and is a conflict exactly when two or more do.
-- A command that succeeds records the one event that was asked for, and one that's refused changes nothing. Unless the server is recovering, a command that the rules allow isn't refused. For `accept`, `decline` and `cancel`, that assumes that the student is on the roster, and on just one open offer from that bus.
+- A command that succeeds records the one event that was asked for, and one that the rules refuse changes nothing. `ERR unsure` isn't a refusal: the save went wrong, and the command may or may not have been kept.
+- A command that the rules allow isn't refused, unless the server is recovering or can't save it. For `accept`, `decline` and `cancel`, that assumes that the student is on the roster, and on just one open offer from that bus.
 - An offer makes one transfer, from the bus that made it to the one that it names. An acceptance moves that student between those buses, and nobody else. An offer or a calling-off moves nobody.
-- A stop signs out everyone on that bus and adds just them to its group. An acceptance of a member moves them to the receiving bus's group. No other event changes a group, so nobody leaves one without being in another.
-- Only a bus's own event excuses a student from it, and only their boarding it, or its undo, ends that. A student is listed as due exactly when they're a member who is neither aboard nor excused.
-- An undo takes back the bus's latest command, if that was `in`, `out`, `excuse` or `unload`. Each of its students is then aboard that bus, and excused by it, exactly if they were just before that command, whatever news has come since. It moves nobody else, and changes no group. This relies on the order in which news is learned, which is proved in the model.
-- Only the receiving bus's event answers a transfer, and only the offering bus's cancels it. An answer never changes, and nothing that's said about the transfer afterward moves anyone.
-- `leave` says `CLEARED` exactly when the doors are closed, every other bus has acknowledged that or closed its own, no unsettled transfer or conflict involves the bus, nobody is due on it, it isn't recovering, and it has no dispute. Those are all read from the saved state. A dispute that's noted but not yet saved rules out `CLEARED` too. No other command or query is answered `CLEARED`.
-- While a server runs, a dispute that it has noted only ends on a report from that bus which repeats a token. The token changes each time that bus is disputed, and never because of another.
-- News is only taken in if its sender's fingerprint of the trip, buses and roster matches this server's.
-- News names the events that it follows, by count and digest. It's only sent by a server that has those, and only recorded by one that has them too. Such a server records all of it, unless it reports a dispute.
-- News that shows that the server has lost events starts a recovery, unless it's disputed. No news ends one.
+- Only the receiving bus answers a transfer, and only the offering bus cancels it. An answer never changes, and nothing that's said about the transfer afterward moves anyone.
+- An `unload` signs out everyone on that bus and adds just them to its group. An acceptance of a member moves them to the receiving bus's group. No other event changes a group, so nobody leaves one without being in another.
+- Only a bus itself can excuse a student from it, and that lasts until they board it or it's undone. A student is listed as due exactly when they're a member who is neither aboard nor excused.
+- An undo takes back the bus's latest command, if that was `in`, `out`, `excuse` or `unload`. Each of its students is then aboard that bus, or excused by it, just as before that command, whatever news has come since. It moves nobody else, and changes no group. This rests on the model's assumptions too.
 - No change to the saved state removes an event or alters one.
+
+**When something has gone wrong,** only a part of each rule is proved.
+
+- A server ignores news from another trip, list of buses or roster. It's proved to compare fingerprints of those before it takes news in. That the fingerprints tell them apart is only tested.
+- News only builds on events that both servers have. It's proved that a server records news only if it has as many events as the news follows, and then records all of it or reports a dispute. Noticing that they're different events is only tested.
+- A dispute only ends on a fresh answer from that bus. It's proved that no other message is judged to be one, and that a dispute with one bus doesn't make another's answers stale. That the server acts on that judgment is only tested.
+- A server that has lost events recovers them before it carries on. It's proved that news which shows the loss starts a recovery, unless it's disputed, and that no news ends one. That commands are refused meanwhile, and that the recovery doesn't end too soon, are only tested.
 
 The reasoning is in src/history.stet, src/door_rule.stet, src/seats.stet, src/seat_order.stet and src/undo_rule.stet. The server runs none of those, nor the model.
 
