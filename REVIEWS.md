@@ -28,3 +28,54 @@ Each of these could hurt a user, worst first. README.md or NOTES.md allows for t
 ### What's called proved
 
 In a scratch copy, `stet prove` passed with each of these slips, so README.md now says that those parts are only tested: leaving some students out of the group that the roster gives them, overlooking some digests that differ, ending a dispute on any message from that bus, and taking commands while recovering from just one bus.
+
+## 2027-01-06, at 7fd87c9 (a second look)
+
+**Two bugs found.** In each, a bus is cleared while one of its children is also signed in on another bus, though that news had reached it.
+
+### 1. `--recover` clears a bus that was held for a conflict
+
+**Input.** There are three buses, and the roster puts s1 to s50 on red, s51 to s100 on blue, and s101 to s150 on green. News has time to arrive between steps, so every event has reached every bus.
+
+1. Red signs in its fifty, and closes.
+2. Blue and green sign in theirs.
+3. Blue does `in s1`. Red's `leave` says `HOLD`, for the conflict.
+4. Kill red, empty its folder, and start it with `--recover`. Keep asking it `leave`. It's easiest to see with each datagram delayed by 50 ms.
+
+**The right answer** is `HOLD` throughout, first for the recovery and then for the conflict, which nobody has ended. NOTES.md says that a conflict holds the buses that it names, and that rules 2 and 6 hold with `--recover`. Unlike in the last review's gap 1, no event was lost, and there's no command to repeat.
+
+**What it did.** Red says `CLEARED red may leave with 50 aboard`, and `the trip has 76 of 150 aboard, 74 missing, 0 in conflict`. Twice it said `150 of 150 aboard, 0 missing, 0 in conflict`, so nothing looked wrong. It was cleared in 25 of 30 tries: for about 2 ms with no delay, 0.2 s with the delay, and up to 0.9 s with 30% of datagrams lost as well. If red goes out of range just then, it stays cleared until it's back, even through a restart. Two buses of fifty are enough, with eight-digit identifiers.
+
+A completed transfer can go back in the same way. Have red do `offer s1 blue` in place of closing, and blue do `accept s1 red` in step 3. Red's `transfers` says `completed`. Cut red off as soon as its recovery ends, and it says `waiting for blue to accept or decline`, and `cancel s1` gets `OK`. Back in range, it's `completed` again.
+
+### 2. A bus with a full disk stays cleared after it's told of a conflict
+
+**Input.** Red and blue stay in range, with the last review's roster. Red does `in s1`, `in s2` and `close`, and is cleared. Its disk then fills up. Blue does `in s1`, and red asks `leave`. I made the data files' writes fail with `ENOSPC` through strace. `EIO`, a failing sync, or a file size limit of 0 on the running server does the same.
+
+**The right answer** is `HOLD`, or an error such as the `ERR not_saved` that an unsaved dispute gets. SPEC.md says that a sign-in on two buses is raised as a conflict. README.md says that a clearance goes by what the server has heard, and this one is told again and again.
+
+**What it did.** Red says `CLEARED red may leave with 2 aboard`, with `0 in conflict`, until its disk works again (I waited 30 s). Its `count` says `blue: 0 aboard, 1 due (heard 0s ago)`, while blue is held for the conflict. Only the log says `can't save another bus's news`.
+
+### What else was tried
+
+All on the built program, and nothing more was wrong:
+
+- About 26,000 random steps of transfers and doors on four buses, with loss, reordering, one-way cuts and 142 kills. None of the 7,875 `CLEARED` replies came with a transfer pending. All agreed after 110 recoveries, of up to three buses at once, with a kill soon after starting.
+- Two buses that hear each other only through a third, and a trip of one bus.
+- Local host names and IPv6 in `--peer`, ports in use, a wrong key, a `--peer` that points at itself, and odd bus names.
+- Commands on a full, failing or slow disk, a restart after `ERR unsure`, and a server paused for 75 s.
+- Folders written by four earlier builds, then opened, undone and recovered by this one.
+- 2,000 idle or half-typed control connections, a client that never reads, and an HTTP request.
+- README.md's limit of 250,000 students with the longest identifiers: `unload`, `undo` and a restart each took under 2 s, and a recovery under 30 s. With 32 buses of 50 and a stop, a recovery took 7 s.
+
+Not tried: a real network, and a slow or failing name server.
+
+### For the owner to decide
+
+Worst first, with the last review's roster.
+
+1. **Two servers for one bus make a dispute come and go.** Red does `in s1`. Start a second red on a new folder, without `--recover`, at an address that blue doesn't know, and have it do `offer s2 blue`. Blue does `in s3` and `close`. Its `leave` keeps changing between `HOLD` and `CLEARED` (133 of 500 times), while that offer waits. Should README.md warn against a spare laptop?
+2. **A bus on the previous build falls behind without a word.** Blue runs ed5e5d8, and does `in s3` and `close`. Red does `in s4`, `undo` and `in s3`. Blue stays `CLEARED`, with `red: 0 aboard, 2 due (heard 0s ago)`, until it's upgraded. README.md asks for the same build, but only under "A name is wrong". Should `count` say that builds differ?
+3. **Ditto marks can drop a child from the roster.** With the columns `id,name,bus,note`, the rows `s2,Bo,red,"` and `s3,Cy,red,"` are read as one, so Cy is never due or missing. That's valid CSV, but could be typed by hand. Should a cell that spans lines get a warning?
+4. **A stalled disk delays a conflict.** As in bug 2, but with one sync that takes 40 s, red stays `CLEARED` until it ends. Should `leave` wait for news that's being saved?
+5. **`DATA_THERE=1` refuses `--recover`.** README.md suggests both, but with an empty folder the server exits with code 2. Should README.md say to unset it for a recovery?
