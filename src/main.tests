@@ -945,11 +945,14 @@ fn with_slow_link(lag: Duration, scene: fn()) {
     for bus in buses { host(bus).write_file("roster.csv", roster_file) }
     for bus in ["blue", "green"] { host(bus).start_service(arguments(bus, buses)) }
     host("red").start_service("{arguments("red", ["green"])} --peer blue=tap:7000")
-    tasks.cancel_when(() => scene(), () => host("tap").run_function(() => pass_on_late(lag)))
+    tasks.cancel_when(
+      () => scene(),
+      () => host("tap").run_function(() => pass_on_late("blue", lag)),
+    )
   })
 }
 
-fn pass_on_late(lag: Duration) {
+fn pass_on_late(bus: Host, lag: Duration, percent_lost: Int = 0) {
   socket = net.listen_udp("0.0.0.0", 7000) catch _ { panic("that port is free") }
   tasks.workers<List<u8>>(
     () => {
@@ -957,8 +960,9 @@ fn pass_on_late(lag: Duration) {
       if Udp.receive(socket, edit received, 2_000) is :ok(_, _) { :ok(received) } else { :done }
     },
     received => {
+      if Random.below(100) < percent_lost { return }
       _ = tasks.sleep(lag)
-      _ = Udp.send(socket, "blue", 7000, received)
+      _ = Udp.send(socket, bus, 7000, received)
     },
   )
 }
@@ -1277,5 +1281,111 @@ test "when several people undo at once, just one command is taken back" {
 test "help lists undo" {
   with_buses(["red"], () => {
     expect ask("red", "help").any(line => line.starts_with("  undo "))
+  })
+}
+
+// Three buses, whose roster gives each of them fifty students in turn. What they send to red is
+// slow, and 30% of it is lost.
+fn with_fifty_each(scene: fn()) {
+  buses: [Str] = ["red", "blue", "green"]
+  rows = List.filled_by(150, index => "s{index + 1},Kid,{buses[index / 50]}\n")
+  lag = each(1ms, 20ms, 50ms, 120ms, 300ms)
+  with_buses([], () => {
+    _ = host("tap")
+    for bus in buses {
+      host(bus).write_file("roster.csv", "id,name,bus\n{rows.join("")}")
+    }
+
+    host("red").start_service(arguments("red", buses))
+    for bus in buses[1..] {
+      host(bus).start_service("{arguments(bus, buses[1..])} --peer red=tap:7000")
+    }
+
+    tasks.cancel_when(
+      () => scene(),
+      () => host("tap").run_function(() => pass_on_late("red", lag, percent_lost: 30)),
+    )
+  })
+}
+
+fn sign_in_fifty(bus: Str, first: Int) {
+  for number in first..first + 50 { tell(bus, ["in s{number}"]) }
+}
+
+// Empties red's folder, starts it with `--recover`, and cuts it off as soon as it takes commands.
+// Until then, `meanwhile` is called every 10 ms.
+fn recover_and_cut_off(meanwhile: fn()) {
+  lose_disk("red")
+  _ = host("red").start_command("{arguments("red", ["blue", "green"])} --recover")
+  wait(50ms)
+  for _ in 0..2_000 {
+    wait(10ms)
+    meanwhile()
+    if not is_refused("red", "in nobody", "recovering") { return partition([host("red")]) }
+  }
+
+  panic("the recovery didn't end")
+}
+
+test "a recovery doesn't forget a conflict" {
+  set_time_limit(120s)
+  with_fifty_each(() => {
+    sign_in_fifty("red", 1)
+    tell_and_wait("red", ["close"])
+    sign_in_fifty("blue", 51)
+    sign_in_fifty("green", 101)
+    tell_and_wait("blue", ["in s1"])
+    recover_and_cut_off(() => expect ask("red", "leave")[0] == "HOLD red may not leave")
+    tell("red", ["open"])
+    expect ask("red", "count")[0] == "OK 150 of 150 aboard, 0 missing, 1 in conflict"
+  })
+}
+
+test "a recovery doesn't forget that a transfer was completed" {
+  set_time_limit(120s)
+  with_fifty_each(() => {
+    sign_in_fifty("red", 1)
+    tell_and_wait("red", ["offer s1 blue"])
+    sign_in_fifty("blue", 51)
+    sign_in_fifty("green", 101)
+    tell_and_wait("blue", ["accept s1 red"])
+    recover_and_cut_off(() => {})
+    expect ask("red", "transfers")[0] == "OK 0 of 1 unsettled"
+    expect is_refused("red", "cancel s1", "no_offer")
+  })
+}
+
+test "a recovery ends while the other buses go on signing students in" {
+  set_time_limit(120s)
+  with_fifty_each(() => {
+    sign_in_fifty("blue", 51)
+    recover_and_cut_off(() => {
+      for bus in ["blue", "green"] { tell(bus, ["in s1", "out s1"]) }
+    })
+
+    expect ask("red", "missing").all(line => not line.contains("due on blue"))
+  })
+}
+
+test "a report from a server's earlier recovery doesn't end its next one" {
+  with_buses([], () => {
+    _ = host("tap")
+    for bus in ["red", "blue"] { host(bus).write_file("roster.csv", roster_file) }
+    host("red").start_service("{arguments("red")} --peer blue=tap:7000")
+    host("blue").start_service("{arguments("blue")} --peer red=tap:7000")
+
+    // Red's sign-in only reaches blue after red has recovered, which starts a second recovery.
+    delayed = overhear("red", () => tell_and_wait("red", ["in s1"]))
+    lose_disk("red")
+    first_recovery = overhear("red", () => start_afresh("red", ["blue"]))
+    expect is_refused("red", "in nobody", "unknown_student")
+    host("red").block_traffic_to(host("blue"))
+    for sealed in delayed { repeat_to("blue", sealed) }
+    _ = overhear("red", () => wait(1s))
+
+    for sealed in first_recovery {
+      repeat_to("red", sealed)
+      expect is_refused("red", "in nobody", "recovering")
+    }
   })
 }
