@@ -63,7 +63,7 @@ pub fn Fleet.news(self, from: Bus, to: Bus) -> News? {
   exchange.news_for(@servers[from].setup, @servers[from].state, to, @marks(to))
 }
 
-fn Fleet.marks(self, bus: Bus) -> List<Mark> {
+pub fn Fleet.marks(self, bus: Bus) -> List<Mark> {
   exchange.marks_of(@servers[bus].setup, @servers[bus].state)
 }
 
@@ -78,10 +78,22 @@ pub fn cut_off(news: News, count: Size) -> News {
 }
 
 // Has `from` report to `to`, which may be recovering.
-pub fn Fleet.report(edit self, from: Bus, to: Bus) {
-  marks = @marks(from)
+pub fn Fleet.report(edit self, from: Bus, to: Bus) { @deliver_report(from, @marks(from), to) }
+
+pub fn Fleet.deliver_report(edit self, from: Bus, marks: [Mark], to: Bus) {
   edit server = @servers[to]
   exchange.advance_recovery(server.setup, edit server.state, from, marks)
+}
+
+// The server loses its folder, and is started with `--recover`.
+pub fn Fleet.start_afresh(edit self, bus: Bus) {
+  edit server = @servers[bus]
+  server.state = State()
+  server.state.recovering_from = server.setup.peers
+}
+
+pub fn Fleet.is_recovering(self, bus: Bus) -> Bool {
+  not @servers[bus].state.recovering_from.is_empty()
 }
 
 // Tells `to` all that `from` knows.

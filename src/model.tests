@@ -4,6 +4,7 @@ import random
 import ./doors { trails }
 import ./exchange { News }
 import ./fleet { cut_off, Fleet }
+import ./journal { Mark }
 import ./names { Bus }
 import ./state { State }
 
@@ -144,28 +145,38 @@ fn World.deliver(edit self, news: News, to: Bus, edit rng: random.Rng) {
 }
 
 fn World.take_random_step(edit self, edit rng: random.Rng) {
+  if rng.below(8) < 3 { @pass_some_news(edit rng) } else { @act(@random_action(edit rng)) }
+}
+
+fn two_buses(edit rng: random.Rng) -> (Bus, Bus) {
   var order = copy all_buses
   rng.shuffle(edit order)
-  (bus, other) = (order[0], order[1])
-  match rng.below(8) {
-    0 | 1 => {
-      news = @buses.news(other, bus) else return
-      @sent.push((news, bus))
-      if rng.below(3) > 0 { @deliver(news, bus, edit rng) }
-    }
-    2 => if rng.choice(@sent) is some((news, to)) { @deliver(news, to, edit rng) }
-    else => {
-      verbs = Verb.all
-        .filter(verb => @has_groups or verb is not :excuse | :unload)
-        .filter(verb => @has_undo or verb is not :undo)
-      verb = verbs[rng.below(verbs.size)]
+  (order[0], order[1])
+}
 
-      // Without groups, s1 only moves by transfer after her first sign-in.
-      is_second = verb is :sign_in | :sign_out and not @has_groups
-      student = if is_second { students[1] } else { students[rng.below(2)] }
-      @act(Action { bus, verb, student, other })
-    }
+fn World.pass_some_news(edit self, edit rng: random.Rng) {
+  if rng.below(3) == 0 {
+    if rng.choice(@sent) is some((news, to)) { @deliver(news, to, edit rng) }
+    return
   }
+
+  (bus, other) = two_buses(edit rng)
+  news = @buses.news(other, bus) else return
+  @sent.push((news, bus))
+  if rng.below(3) > 0 { @deliver(news, bus, edit rng) }
+}
+
+fn World.random_action(self, edit rng: random.Rng) -> Action {
+  (bus, other) = two_buses(edit rng)
+  verbs = Verb.all
+    .filter(verb => @has_groups or verb is not :excuse | :unload)
+    .filter(verb => @has_undo or verb is not :undo)
+  verb = verbs[rng.below(verbs.size)]
+
+  // Without groups, s1 only moves by transfer after her first sign-in.
+  is_second = verb is :sign_in | :sign_out and not @has_groups
+  student = if is_second { students[1] } else { students[rng.below(2)] }
+  Action { bus, verb, student, other }
 }
 
 fn World.check_at_any_moment(edit self) {
@@ -278,4 +289,56 @@ test "the servers agree on who is due where, in whatever order the news came" {
 test "the servers agree on what each undo did, in whatever order the news came" {
   set_time_limit(120s)
   run_trip_with_groups(has_undo: true)
+}
+
+// A trip that's under way, on which red has just lost its folder. The observer can't know which of
+// red's commands went with it, so from here on the tests go by the servers alone.
+data Mishap { world: World, reports: List<(Bus, List<Mark>)> = [] }
+
+fn Mishap.new(edit rng: random.Rng) -> Mishap {
+  var world = World { buses: Fleet(all_buses), is_cutting: true }
+  for _ in 0..rng.below(200) { world.take_random_step(edit rng) }
+  world.buses.start_afresh("red")
+
+  // A lost event that reached another bus after the recovery would be a dispute.
+  world.sent.retain(((_, to)) => to == "red")
+  Mishap { world }
+}
+
+// A report, too, may arrive at any later time, any number of times or never.
+fn Mishap.take_random_step(edit self, edit rng: random.Rng) {
+  match rng.below(8) {
+    0 => {
+      peer = all_buses[1 + rng.below(2)]
+      @reports.push((peer, @world.buses.marks(peer)))
+    }
+    1 => if rng.choice(@reports) is some((peer, marks)) {
+      @world.buses.deliver_report(peer, marks, "red")
+    }
+    2 | 3 | 4 => @world.pass_some_news(edit rng)
+    else => {
+      action = @world.random_action(edit rng)
+      _ = @world.buses.ask(action.bus, action.line())
+    }
+  }
+}
+
+test "a recovery ends, with all that the other buses knew when it began" {
+  var rng = random.new(each(0..300))
+  var mishap = Mishap(edit rng)
+  before = copy mishap.world.buses
+  for _ in 0..5_000 {
+    mishap.take_random_step(edit rng)
+    if not mishap.world.buses.is_recovering("red") { break }
+  }
+
+  expect not mishap.world.buses.is_recovering("red")
+  recovered = mishap.world.buses.servers["red"].state.journal
+  for _, server in before.servers {
+    for bus in all_buses {
+      for number in 1..=server.state.journal.count(bus) {
+        expect recovered.event(bus, number) == server.state.journal.event(bus, number)
+      }
+    }
+  }
 }
