@@ -21,6 +21,7 @@ These assume that a restarted server has its folder, or is given `--recover`.
 13. Once messages get through, every bus agrees on who is due where, in whatever order the news came.
 14. An undo is all or nothing, even through a crash.
 15. Once messages get through, every bus agrees on what an undo did, whether or not it had heard of the slip.
+16. A recovery never ends with less than the other buses knew when it began. It still ends while they go on signing students in.
 
 ## Other rules
 - A bus is cleared only with its doors closed. It can't close them on a transfer that it knows is unsettled, and while they're closed it can only open them. If an offer crosses the closing, the bus is held until it opens and answers.
@@ -47,6 +48,7 @@ These assume that a restarted server has its folder, or is given `--recover`.
 - Students' names match exactly too, including case and spaces. A server with different ones is ignored, but a data folder still opens. The order of rows or columns, other columns, quoting and line endings don't matter.
 - A new folder doesn't wait for the other buses, unless it's given `--recover`.
 - A recovery gets back only the events that had reached another bus, so the chaperone has to repeat the rest. One that arrives there after the recovery can still cause a dispute. `--recover` is ignored if the folder has any of this bus's events.
+- A recovery doesn't wait for events that the other bus has since lost too.
 - A recovery or a dispute only ends on an answer that the server asked for, and never on a late message or on silence.
 - A late datagram may start an ended dispute again.
 - Once `leave` or `count` has shown a dispute, or shown that it has ended, that outlasts any restart or crash. Neither is shown until it's saved. While a new dispute can't be saved, `leave` says `ERR not_saved` where it would have said `CLEARED`.

@@ -141,7 +141,7 @@ pub fn absorb(setup: Setup, edit state: State, news: News) -> Bool fails Dispute
 
   can_follow = has_all(setup, state, news.after)
   if state.recovering_from.is_empty() and news.yours > state.journal.count(setup.bus) {
-    state.recovering_from = setup.peers
+    state.begin_recovery(setup.peers)
   }
 
   // News that was meant for this server before it lost its disk would leave a gap.
@@ -223,11 +223,12 @@ pub fn shows_loss(setup: Setup, state: State, marks: [Mark]) -> Bool fails Dispu
 
 // Waits for a peer that has some of this bus's lost events. A new recovery waits for all of them.
 pub fn recover_from(setup: Setup, edit state: State, peer: Bus) {
-  if state.recovering_from.is_empty() { state.recovering_from = setup.peers }
-  _ = state.recovering_from.push_unique(peer)
+  if state.recovering_from.is_empty() { state.begin_recovery(setup.peers) }
+  state.wait_for(peer)
 }
 
-// Stops waiting for a peer if its report shows that it has no more of this bus's events.
+// Stops waiting for a peer once this server has all that the peer had when it first reported. The
+// marks have to be from since this recovery began.
 pub fn advance_recovery(setup: Setup, edit state: State, peer: Bus, marks: [Mark]) fails Dispute {
   claim state.journal.extends(old state.journal) and adds_only([], setup.bus, old state, state)
   claim if (old state).is_consistent() {
@@ -236,9 +237,44 @@ pub fn advance_recovery(setup: Setup, edit state: State, peer: Bus, marks: [Mark
 
   claim if has_acknowledged(setup, old state) { has_acknowledged(setup, state) }
 
-  if shows_loss(setup, state, marks) { return }
-  state.recovering_from.retain(bus => bus != peer)
+  // Only this peer's wait can end. By then this server has as many of each bus's events as the peer
+  // has reported in this recovery, and all of its own that the peer has now.
+  claim every other in old state.recovering_from {
+    state.recovering_from.has(other)
+      or (other == peer and has_caught_up(setup, old state, peer, marks))
+  }
+
+  // A goal is made only of what that peer has reported.
+  claim every other, goal in state.recovery.goals {
+    (old state.recovery.goals).get(other) == goal
+      or (other == peer and is_reported(goal, old state, peer, marks))
+  }
+
+  _ = check_marks(setup, state, marks)
+  if not state.recovering_from.has(peer) { return }
+  goal = goal_for(setup, state, peer, marks)
+  if not has_all(setup, state, goal) { return state.set_goal(peer, goal) }
+  state.stop_waiting_for(peer)
   acknowledge_doors(setup, edit state)
+}
+
+// The peer may go on signing students in, so a goal doesn't grow with its reports, except for this
+// bus's own events. It does give way if the peer has lost its own folder, and those events with it.
+fn goal_for(setup: Setup, state: State, peer: Bus, marks: [Mark]) -> List<Mark> {
+  claim is_reported(result, state, peer, marks)
+  claim every index, bus in setup.buses() {
+    if bus == setup.bus { result.get(index) == marks.get(index) }
+  }
+
+  earlier = state.recovery.goals.get(peer) else return marks
+  var goal = List<Mark>()
+  for index, bus in setup.buses() {
+    (first, latest) = (earlier[index], marks[index])
+    still_stands = first.count < latest.count and not state.journal.contradicts(bus, first)
+    goal.push(if still_stands and bus != setup.bus { first } else { latest })
+  }
+
+  goal
 }
 
 // An acknowledgment is an event, so whoever has it also has every offer that this bus made before.
@@ -321,6 +357,26 @@ pub spec fn reaches(journal: Journal, buses: [Bus], marks: [Mark]) -> Bool {
 spec fn vouches_for(journal: Journal, buses: [Bus], marks: [Mark]) -> Bool {
   reaches(journal, buses, marks) and every index, bus in buses {
     marks.get(index) is some(mark) and not journal.contradicts(bus, mark)
+  }
+}
+
+// Whether each mark is from this report of the peer's, or from an earlier one in this recovery.
+spec fn is_reported(goal: [Mark], state: State, peer: Bus, marks: [Mark]) -> Bool {
+  every index, mark in goal {
+    marks.get(index) == mark
+      or (state.recovery.goals.get(peer) is some(earlier) and earlier.get(index) == mark)
+  }
+}
+
+spec fn has_caught_up(setup: Setup, state: State, peer: Bus, marks: [Mark]) -> Bool {
+  if not has_no_repeats(setup.buses()) { return true }
+  every index, bus in setup.buses() {
+    count = state.journal.history(bus).size
+    (marks.get(index) is some(latest) and latest.count <= count)
+      or (bus != setup.bus
+        and state.recovery.goals.get(peer) is some(earlier)
+        and earlier.get(index) is some(first)
+        and first.count <= count)
   }
 }
 

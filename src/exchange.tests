@@ -168,3 +168,42 @@ test "the largest event fits in news beside the most marks" {
 
   expect bytes.encode(news).size <= max_news_size
 }
+
+test "a recovery doesn't chase a bus that's always one event ahead" {
+  var buses = Fleet(["red", "blue"])
+  buses.tell("blue", ["in s1"])
+  buses.start_afresh("red")
+  buses.report("blue", "red")
+  expect buses.is_recovering("red")
+  buses.pass("blue", "red")
+  buses.tell("blue", ["in s2"])
+  buses.report("blue", "red")
+  expect not buses.is_recovering("red")
+}
+
+test "a recovery doesn't wait for events that the other bus has since lost too" {
+  var buses = Fleet(["red", "blue"])
+  buses.tell("blue", ["in s1", "out s1"])
+  buses.start_afresh("red")
+  buses.report("blue", "red")
+
+  // Blue ends up with fewer events than it lost, or as many, or more.
+  buses.servers["blue"].state = State()
+  buses.tell("blue", ["in s2", "in s3", "in s1"].first_items(each(0..=3)))
+  buses.pass("blue", "red")
+  buses.report("blue", "red")
+  expect not buses.is_recovering("red")
+}
+
+test "a recovery waits for a lost event that reaches another bus after its first report" {
+  var buses = Fleet(["red", "blue"])
+  buses.tell("red", ["in s1"])
+  late = buses.news("red", "blue")
+  buses.tell("blue", ["in s2"])
+  buses.start_afresh("red")
+  buses.report("blue", "red")
+  buses.pass("blue", "red")
+  expect buses.deliver(late, "blue")
+  buses.report("blue", "red")
+  expect buses.is_recovering("red")
+}

@@ -89,7 +89,7 @@ pub fn Fleet.deliver_report(edit self, from: Bus, marks: [Mark], to: Bus) {
 pub fn Fleet.start_afresh(edit self, bus: Bus) {
   edit server = @servers[bus]
   server.state = State()
-  server.state.recovering_from = server.setup.peers
+  server.state.begin_recovery(server.setup.peers)
 }
 
 pub fn Fleet.is_recovering(self, bus: Bus) -> Bool {

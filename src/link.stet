@@ -48,8 +48,18 @@ fn Link.keep_polling(self, peer: Bus) {
 fn Link.poll(self, peer: Bus) {
   @send(peer, :poll(@marks()))
   if database.state().recovering_from.has(peer) or Contacts.is_disputing(peer) {
-    @send(peer, :inquiry(Contacts.token(peer)))
+    @send(peer, :inquiry(current_token(peer)))
   }
+}
+
+// This changes with each dispute with the peer, and with each recovery, so a report that repeats it
+// was made since the latest of those began.
+fn current_token(peer: Bus) -> Int {
+  claim last Contacts.token(peer) returned token
+    and last saved_state.Database<State>.state(_) returned saved
+    and result == token +% saved.recovery.number
+
+  Contacts.token(peer) +% database.state().recovery.number
 }
 
 fn Link.marks(self) -> List<Mark> { exchange.marks_of(@setup, database.state()) }
@@ -104,7 +114,7 @@ fn Link.handle_envelope(self, envelope: Envelope) -> Standing fails Dispute {
   // A dispute only ends on a report that repeats its sender's current token.
   claim if succeeds and result is :in_step {
     envelope.message is :report(token, _)
-      and last Contacts.token(envelope.sender) returned current
+      and last current_token(envelope.sender) returned current
       and token == current
   }
 
@@ -124,11 +134,11 @@ fn Link.handle_envelope(self, envelope: Envelope) -> Standing fails Dispute {
     // This gets no answer, or two servers would answer each other forever.
     :dispute(dispute) => return :disputed(dispute.bus)
     :inquiry(token) => @send(sender, :report(token, @marks()))
-    :report(token, marks) => if token == Contacts.token(sender) {
+    :report(token, marks) => if token == current_token(sender) {
       @advance_recovery(sender, marks)
 
       // A dispute may have come in while that was saved.
-      if token == Contacts.token(sender) and exchange.has_all(@setup, database.state(), marks) {
+      if token == current_token(sender) and exchange.has_all(@setup, database.state(), marks) {
         return :in_step
       }
     }
@@ -163,10 +173,11 @@ fn Link.notice_loss(self, peer: Bus, marks: [Mark]) fails Dispute {
 
 fn Link.advance_recovery(self, peer: Bus, marks: [Mark]) fails Dispute {
   setup = @setup
-  database.change(
-    rules.no_caller(),
-    (state, _) => exchange.advance_recovery(setup, edit state, peer, marks),
-  ) catch error.Error(failure) {
+  number = database.state().recovery.number
+  database.change(rules.no_caller(), (state, _) => {
+    // Another recovery may have begun in a change that isn't yet on disk.
+    if state.recovery.number == number { exchange.advance_recovery(setup, edit state, peer, marks) }
+  }) catch error.Error(failure) {
     Log.line("can't save the progress of a recovery: {failure}")
   }
 }

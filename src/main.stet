@@ -96,7 +96,7 @@ fn begin_recovery(setup: Setup) {
     return
   }
 
-  database.change(rules.no_caller(), (state, _) => state.recovering_from = setup.peers)
+  database.change(rules.no_caller(), (state, _) => state.begin_recovery(setup.peers))
 }
 
 fn exchange_with_peers(link: Link) {

@@ -2,7 +2,7 @@
 import server/saved_state
 import server/store
 import ./history { doors_follow, have_same_events, transfers_follow }
-import ./journal { Journal }
+import ./journal { Journal, Mark }
 import ./names { Bus, Student }
 import ./seats {
   effect_at, is_in_order, place_in, same_effects_give_same_place, seats_follow,
@@ -21,14 +21,22 @@ pub data Disputes {
   revision: Int = 0,             // how many times that has changed
 }
 
+// The latest recovery of a lost folder.
+pub data Recovery {
+  number: Int = 0,  // how many have begun in this folder
+  // what's still being fetched from each bus that has reported
+  goals: Map<Bus, List<Mark>> = Map(),
+}
+
 pub type State {
   pub owner: Owner? = none,
   pub readonly journal: Journal = Journal(),
   pub readonly trip: Trip = Trip(),  // what the journal's events add up to
-  // After this server loses its disk, the buses that may still hold events that it made. It makes
+  // After this server loses its disk, the buses that may still hold events that it had. It makes
   // no more until there are none, or it could use a number twice.
-  pub recovering_from: List<Bus> = [],
+  pub readonly recovering_from: List<Bus> = [],
   pub readonly disputes: Disputes = Disputes {},
+  pub readonly recovery: Recovery = Recovery {},
 }
 
 pub State is store.Tables
@@ -96,6 +104,20 @@ pub proof fn same_events_give_same_seats(one: State, other: State) {
 // Saves that overlap may run in either order, so an earlier revision mustn't replace a later one.
 pub fn State.update_disputes(edit self, known: Disputes) {
   if known.revision > @disputes.revision { @disputes = known }
+}
+
+pub fn State.begin_recovery(edit self, peers: [Bus]) {
+  @recovering_from = peers
+  @recovery = Recovery { number: @recovery.number + 1 }
+}
+
+pub fn State.wait_for(edit self, peer: Bus) { _ = @recovering_from.push_unique(peer) }
+
+pub fn State.set_goal(edit self, peer: Bus, goal: [Mark]) { @recovery.goals[peer] = goal }
+
+pub fn State.stop_waiting_for(edit self, peer: Bus) {
+  @recovering_from.retain(bus => bus != peer)
+  _ = @recovery.goals.swap_remove(peer)
 }
 
 // Adds a bus's next event.
