@@ -1389,3 +1389,74 @@ test "a report from a server's earlier recovery doesn't end its next one" {
     }
   })
 }
+
+const held_for_loss: List<Text> = [
+  "HOLD red may not leave",
+  "  this server lost its records, so check aboard against the children, and close the doors afresh",
+]
+
+const doors_closed = "OK the doors are closed, but ask leave before you go"
+
+const closed_after_loss: List<Text> = [
+  doors_closed,
+  "  this server lost its records, so check aboard against the children",
+]
+
+// Red is cleared with Ann and Bo.
+fn with_red_cleared(scene: fn()) {
+  with_rosters(red: grouped, blue: grouped, () => {
+    tell_and_wait("red", ["in s1", "in s2", "close"])
+    expect is_cleared("red")
+    scene()
+  })
+}
+
+test "a recovered bus is held until it closes its doors afresh" {
+  buses: [Str] = ["red", "blue"]
+  with_red_cleared(() => {
+    partition([host("red")])
+    tell("red", ["open", "unload"])
+    lose_disk("red")
+    heal_network()
+    start_afresh("red", buses)
+    expect ask("red", "leave") == held_for_loss
+    expect is_refused("red", "close", "doors_closed")
+    kill_and_start("red")
+    expect ask("red", "leave") == held_for_loss
+
+    tell_and_wait("blue", ["in s3", "close"])
+    expect is_cleared("blue")
+
+    tell_and_wait("red", ["open"])
+    expect ask("red", "leave") == held_for_loss + ["  the doors are open"]
+    expect ask("red", "close") == closed_after_loss
+    expect ask("red", "leave")[0] == "CLEARED red may leave with 2 aboard"
+    host("red").kill()
+    start_afresh("red", buses)
+    expect ask("red", "leave")[0] == "CLEARED red may leave with 2 aboard"
+    tell("red", ["open"])
+    expect ask("red", "close") == [doors_closed]
+  })
+}
+
+test "a bus that takes up its old record unasked is held too" {
+  with_red_cleared(() => {
+    replace_disk("red")
+    for _ in 0..200 {
+      expect not is_cleared("red")
+      wait(5ms)
+    }
+
+    expect ask("red", "leave") == held_for_loss
+  })
+}
+
+test "a bus that has nobody to recover from is told to check as well" {
+  with_buses(["red"], () => {
+    lose_disk("red")
+    start_afresh("red", ["red"])
+    expect ask("red", "leave") == held_for_loss + ["  the doors are open"]
+    expect ask("red", "close") == closed_after_loss
+    expect is_cleared("red")
+  })
+}
