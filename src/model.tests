@@ -293,12 +293,25 @@ test "the servers agree on what each undo did, in whatever order the news came" 
 
 // A trip that's under way, on which red has just lost its folder. The observer can't know which of
 // red's commands went with it, so from here on the tests go by the servers alone.
-data Mishap { world: World, reports: List<(Bus, List<Mark>)> = [] }
+data Mishap {
+  world: World,
+  reports: List<(Bus, List<Mark>)> = [],
+  has_closed: Bool = false,  // whether red's chaperone has closed the doors since
+}
 
-fn Mishap.new(edit rng: random.Rng) -> Mishap {
+fn Mishap.new(edit rng: random.Rng, is_noticed: Bool) -> Mishap {
   var world = World { buses: Fleet(all_buses), is_cutting: true }
   for _ in 0..rng.below(200) { world.take_random_step(edit rng) }
-  world.buses.start_afresh("red")
+  if is_noticed {
+    world.buses.start_afresh("red")
+  } else {
+    // Blue's news has to show the loss before red acts, or there would be a dispute.
+    _ = world.buses.ask("red", "close")
+    _ = world.buses.ask("red", "in s3")
+    world.buses.pass("red", "blue")
+    world.buses.servers["red"].state = State()
+    world.deliver(world.buses.news("blue", "red") else panic("red lacks all"), "red", edit rng)
+  }
 
   // A lost event that reached another bus after the recovery would be a dispute.
   world.sent.retain(((_, to)) => to == "red")
@@ -318,14 +331,15 @@ fn Mishap.take_random_step(edit self, edit rng: random.Rng) {
     2 | 3 | 4 => @world.pass_some_news(edit rng)
     else => {
       action = @world.random_action(edit rng)
-      _ = @world.buses.ask(action.bus, action.line())
+      is_ok = @world.buses.ask(action.bus, action.line())[0].starts_with("OK")
+      if is_ok and action.bus == "red" and action.verb is :close { @has_closed = true }
     }
   }
 }
 
 test "a recovery ends, with all that the other buses knew when it began" {
   var rng = random.new(each(0..300))
-  var mishap = Mishap(edit rng)
+  var mishap = Mishap(edit rng, is_noticed: each(true, false))
   before = copy mishap.world.buses
   for _ in 0..5_000 {
     mishap.take_random_step(edit rng)
@@ -339,6 +353,20 @@ test "a recovery ends, with all that the other buses knew when it began" {
       for number in 1..=server.state.journal.count(bus) {
         expect recovered.event(bus, number) == server.state.journal.event(bus, number)
       }
+    }
+  }
+}
+
+test "a bus that lost its records is held for that until its chaperone closes it, and no other is" {
+  var rng = random.new(each(0..100))
+  var mishap = Mishap(edit rng, is_noticed: each(true, false))
+  for _ in 0..400 {
+    mishap.take_random_step(edit rng)
+    for bus in all_buses {
+      is_in_doubt = bus == "red" and not mishap.has_closed
+      reply = mishap.world.buses.ask(bus, "leave")
+      expect not (is_in_doubt and reply[0].starts_with("CLEARED"))
+      expect reply[1].starts_with("this server lost its records") == is_in_doubt
     }
   }
 }
