@@ -22,6 +22,7 @@ These assume that a restarted server has its folder, or is given `--recover`.
 14. An undo is all or nothing, even through a crash.
 15. Once messages get through, every bus agrees on what an undo did, whether or not it had heard of the slip.
 16. A recovery never ends with less than the other buses knew when it began. It still ends while they go on signing students in.
+17. A bus is never cleared on a closing from before it lost its records.
 
 ## Other rules
 - A bus is cleared only with its doors closed. It can't close them on a transfer that it knows is unsettled, and while they're closed it can only open them. If an offer crosses the closing, the bus is held until it opens and answers.
@@ -34,7 +35,6 @@ These assume that a restarted server has its folder, or is given `--recover`.
 - `unload` is all or nothing, and is refused whenever `close` would be.
 - Undoing an `unload` brings back just those who got off at it, and changes no group.
 - Another bus's offer to this one doesn't stop an `undo`, even of an `unload`.
-- After a recovery, `undo` goes by the latest command that was recovered, which may not be the last that was typed.
 - A due student can be offered, and stays due until accepted. Acceptance signs them in on the receiving bus, which raises a conflict if a third bus has them signed in.
 - A conflict holds the buses that it names, even if one has left.
 - Calling off a transfer takes both chaperones, and not just their servers.
@@ -47,7 +47,8 @@ These assume that a restarted server has its folder, or is given `--recover`.
 - The trip's name, identifiers, buses and column `bus` are fixed for a count. A server with different ones is ignored, and a data folder with different ones is refused.
 - Students' names match exactly too, including case and spaces. A server with different ones is ignored, but a data folder still opens. The order of rows or columns, other columns, quoting and line endings don't matter.
 - A new folder doesn't wait for the other buses, unless it's given `--recover`.
-- A recovery gets back only the events that had reached another bus, so the chaperone has to repeat the rest. One that arrives there after the recovery can still cause a dispute. `--recover` is ignored if the folder has any of this bus's events.
+- `--recover` holds a bus for a fresh `close` even if nothing was lost, or it's the only bus. While a recovery is under way, `leave` gives the buses that it's waiting for in place of that reason.
+- A lost event that reaches another bus only after the recovery can still cause a dispute. `--recover` is ignored if the folder has any of this bus's events.
 - A recovery doesn't wait for events that the other bus has since lost too.
 - A recovery or a dispute only ends on an answer that the server asked for, and never on a late message or on silence.
 - A late datagram may start an ended dispute again.

@@ -94,6 +94,7 @@ A student who comes back aboard, and whom another bus has signed in meanwhile, i
 - **The column `bus` is wrong.** It's fixed for a count, so a server with a different one is ignored, and its folder doesn't open with another. Move the student by a transfer, or start a new count, with a new trip name and new folders. A column with any other heading, even `Bus`, makes no groups, so check `due` before the first departure.
 - **A name is wrong.** Servers whose rosters give an identifier different names ignore each other, and `count` says so. Restart every bus with the corrected file, on the folder that it has. Sign-ins stay with their identifiers, so then check `aboard` against the children on each bus. Every bus also needs the same build.
 - **A data folder is lost.** Start the server with an empty one and `--recover`, and never with an older copy. It takes no commands, confirms nothing and isn't cleared until it has checked with every other bus, and has fetched all that they knew when it began.
+- **A recovery has ended.** Commands that reached no other bus are gone, and `undo` goes by the latest that came back, which may not be the last that was typed. Nobody can know what's gone. So after any recovery, asked for or not, the bus is held until a `close` succeeds, even through a restart. `open` the doors if they came back closed, check `aboard` against the children, put right what differs, and `close`. No other bus is held for this.
 - **A folder is lost, and nobody notices.** The rules assume that a restarted server has its folder or is given `--recover`. Otherwise it doesn't wait for the others, and only starts to recover once it hears from a bus that has some of its events. If it acts first, even just to acknowledge another bus's doors, there are two records of that bus. This is a *dispute*. It holds the buses that hear of it, but one that hasn't heard may be cleared with a transfer pending. On a restart, `DATA_THERE=1` in the environment makes a server refuse an empty folder.
 - **`leave` says that a bus has a different record of what red did.** Restarting doesn't end a dispute. Stop red's server, empty its folder, and start it with `--recover`, in range of the others. Red's chaperone then repeats what they did since the loss. If a third bus has taken up red's new events, start a new count, with a new trip name and new folders.
 - **A dispute comes back.** A late datagram may start an ended dispute again, since it looks just like a second lost folder. The next fresh answer from that bus ends it. But if that bus has left for good by then, the hold stays, even through a restart.
@@ -124,7 +125,7 @@ These assume that no server loses what it has saved, so they don't cover a lost 
 
 **On one server.** Each of these goes by what that server has heard. So two buses that are out of touch can both be cleared with the same student signed in.
 
-- `leave` says `CLEARED` exactly when the doors are closed, every other bus has acknowledged that or was last known to be closed itself, no unsettled transfer or conflict involves the bus, nobody is due on it, it isn't recovering, and it has no dispute, saved or not. No other command or query is answered `CLEARED`.
+- `leave` says `CLEARED` exactly when the doors are closed, every other bus has acknowledged that or was last known to be closed itself, no unsettled transfer or conflict involves the bus, nobody is due on it, it isn't recovering or held after a recovery, and it has no dispute, saved or not. No other command or query is answered `CLEARED`.
 - The total and the number missing add up to the roster. A student is missing exactly when no bus has them, and is a conflict exactly when two or more do.
 - A command that succeeds records the one event that was asked for, and one that the rules refuse changes nothing. `ERR unsure` isn't a refusal: the save went wrong, and the command may or may not have been kept.
 - A command that the rules allow isn't refused, unless the server is recovering or can't save it. For `accept`, `decline` and `cancel`, that assumes that the student is on the roster, and on just one open offer from that bus.
@@ -140,7 +141,8 @@ These assume that no server loses what it has saved, so they don't cover a lost 
 - A server ignores news from another trip, list of buses or roster. It's proved to compare fingerprints of those before it takes news in. That the fingerprints tell them apart is only tested.
 - News only builds on events that both servers have. It's proved that a server records news only if it has as many events as the news follows, and then records all of it or reports a dispute. Noticing that they're different events is only tested.
 - A dispute only ends on a fresh answer from that bus. It's proved that no other message is judged to be one, and that a dispute with one bus doesn't make another's answers stale. That the server acts on that judgment is only tested.
-- A server that has lost events recovers them before it carries on. It's proved that news which shows the loss starts a recovery, unless it's disputed, and that no news ends one. It's also proved that a report only ends the wait for the bus that sent it, and only once this server has as many of each bus's events as that bus has reported in this recovery. That those reports were made since the recovery began, that it ends at all, and that commands are refused meanwhile, are only tested.
+- A server that has lost events recovers them before it carries on. It's proved that news which shows the loss starts a recovery, unless it's disputed, and that no news ends one. It's also proved that a report only ends the wait for the bus that sent it, and only once this server has as many of each bus's events as that bus has reported in this recovery. That those reports were made since the recovery began, and that it ends at all, are only tested.
+- A bus isn't cleared on a closing from before it lost its records. It's proved that once a recovery has begun, every command is refused until it ends, and that only a `close` after that lifts the hold. That `--recover` or a poll begins one is only tested.
 
 The reasoning is in src/history.stet, src/door_rule.stet, src/seats.stet, src/seat_order.stet and src/undo_rule.stet. The server runs none of those, nor the model.
 

@@ -59,9 +59,16 @@ pub fn run(setup: Setup, edit state: State, command: Command) -> Event fails Ref
     has_acknowledged(setup, state)
   }
 
+  // The hold for lost records ends at the first closing after the recovery, and at nothing else.
+  claim if succeeds {
+    (old state.recovering_from).is_empty()
+      and state.is_in_doubt() == ((old state).is_in_doubt() and command is not :close_doors)
+  }
+
   if not state.recovering_from.is_empty() { fail :recovering }
   event = decide(setup, state.trip, state.journal, command)
   state.record(setup.bus, event)
+  if event is :closed_doors { state.finish_check() }
   event
 }
 

@@ -10,6 +10,7 @@ import ./trip { Trip }
 // A reason to stay.
 pub type Hold =
   | recovering_from(Bus)
+  | needs_check
   | doors_open
   | unconfirmed(Bus)
   | transfer(Transfer)
@@ -43,6 +44,7 @@ pub fn holds(setup: Setup, state: State) -> List<Hold> {
 
   trip = state.trip
   var found = state.recovering_from.map(peer => Hold.recovering_from(peer))
+  if found.is_empty() and state.recovery.needs_check { found.push(:needs_check) }
   if trip.doors.of(setup.bus).is_closed {
     unconfirmed = setup.peers.filter(peer => not trip.doors.has_all_offers(peer, setup.bus))
     found.append(unconfirmed.map(peer => Hold.unconfirmed(peer)))
@@ -59,11 +61,11 @@ pub fn holds(setup: Setup, state: State) -> List<Hold> {
   found
 }
 
-// The doors are closed, no offer can be on its way, nothing about this bus is left to settle, and
-// nobody is due on it.
+// The doors were closed since any loss of records, no offer can be on its way, nothing about this
+// bus is left to settle, and nobody is due on it.
 pub spec fn may_leave(setup: Setup, state: State) -> Bool {
   trip = state.trip
-  state.recovering_from.is_empty()
+  not state.is_in_doubt()
     and state.disputes.about.is_empty()
     and trip.doors.of(setup.bus).is_closed
     and every peer in setup.peers { trip.doors.has_all_offers(peer, setup.bus) }

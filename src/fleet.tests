@@ -35,7 +35,7 @@ pub fn Fleet.ask(edit self, bus: Bus, line: Str) -> List<Text> {
   reply = match controls.parse(line) else panic("tests type real commands") {
     :query(query) => replies.answer(server.setup, server.state, Map(), query)
     :command(command) => {
-      before = copy server.state.trip
+      before = copy server.state
       event = commands.run(server.setup, edit server.state, command) catch refusal {
         return ["ERR {refusal.name}"]
       }

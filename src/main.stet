@@ -28,6 +28,9 @@ claim never uses State.record except [commands.run, exchange.absorb, exchange.ad
 // Only a chaperone's line runs a command, so no timer or message can answer an offer for them.
 claim never uses commands.run except [talk.handle_connection]
 
+// Nor can one lift the hold on a bus that lost its records.
+claim never uses State.finish_check except [commands.run]
+
 // The saved disputes only ever follow what the other buses were heard to say.
 claim never uses State.update_disputes except [contacts.save_disputes]
 

@@ -666,6 +666,7 @@ test "neither silence nor a late datagram ends a dispute, but starting afresh do
       wait(1s)
       replace_disk("red")  // So green's reports are among the late datagrams.
       wait(1s)
+      tell_and_wait("red", ["open", "close"])
       expect is_cleared("red")
 
       // Green ends up with fewer events than it lost, or as many, or more.

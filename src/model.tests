@@ -276,6 +276,7 @@ fn run_trip_with_groups(has_undo: Bool) {
   for bus in ["blue", "green"] { world.buses.report(bus, "red") }
   world.check_groups()
 
+  _ = world.buses.ask("red", "open")  // A recovered bus has to close afresh.
   for bus in all_buses { _ = world.buses.ask(bus, "close") }
   world.buses.settle()
   world.check_once_settled()

@@ -11,6 +11,8 @@ import ./state { State }
 import ./transfer { Transfer }
 import ./trip { Event, Slip, Trip }
 
+const check_aboard = "this server lost its records, so check aboard against the children"
+
 pub data Reply { headline: Text, details: List<Text> = [] }
 
 // An empty line ends each reply.
@@ -29,7 +31,7 @@ pub fn refused(refusal: Refusal) -> Reply {
 }
 
 // The reply to the command that made this event, which `trip` includes and `before` doesn't.
-pub fn done(setup: Setup, before: Trip, trip: Trip, event: Event) -> Reply {
+pub fn done(setup: Setup, before: State, trip: Trip, event: Event) -> Reply {
   claim not is_clearance(result.headline)
 
   match event {
@@ -50,12 +52,15 @@ pub fn done(setup: Setup, before: Trip, trip: Trip, event: Event) -> Reply {
       Reply { headline: "OK {describe_transfer(setup, trip.transfer(id))}" }
     }
     :unloaded => {
-      got_off = headcount.aboard(setup.roster, before, setup.bus)
+      got_off = headcount.aboard(setup.roster, before.trip, setup.bus)
       due = headcount.due(setup.roster, trip, setup.bus)
       Reply { headline: "OK {got_off.size} got off, {due.size} due on {setup.bus}" }
     }
     :undid(slip) => Reply { headline: "OK undone: {describe_slip(setup, trip, slip)}" }
-    :closed_doors => Reply { headline: "OK the doors are closed, but ask leave before you go" }
+    :closed_doors => Reply {
+      headline: "OK the doors are closed, but ask leave before you go",
+      details: if before.recovery.needs_check { [check_aboard] } else { [] },
+    }
     :opened_doors => Reply { headline: "OK the doors are open" }
     :saw_doors(_, _) => panic("no command acknowledges another bus's doors")
   }
@@ -141,6 +146,7 @@ fn describe_hold(
       contact = describe_contact(state, heard, bus)
       "this server lost its records, and {bus} may have more ({contact})"
     }
+    :needs_check => "{check_aboard}, and close the doors afresh"
     :doors_open => "the doors are open"
     :unconfirmed(bus) => {
       contact = describe_contact(state, heard, bus)

@@ -23,9 +23,12 @@ pub data Disputes {
 
 // The latest recovery of a lost folder.
 pub data Recovery {
-  number: Int = 0,  // how many have begun in this folder
-  // what's still being fetched from each bus that has reported
+  // How many have begun in this folder.
+  number: Int = 0,
+  // What has to be fetched from each bus that has reported, and is still waited for.
   goals: Map<Bus, List<Mark>> = Map(),
+  // Nobody can know what was lost, so the chaperone has to check the bus, and close it afresh.
+  needs_check: Bool = false,
 }
 
 pub type State {
@@ -51,6 +54,13 @@ pub State is saved_state.Stored {
     // No change, now or added later, can lose an event, or set the trip apart from the events.
     proved require after.journal.extends(before.journal)
     proved require if before.is_consistent() { after.is_consistent() }
+
+    // Once records are lost, it takes a new closing to make up for it, after the recovery.
+    proved require if before.is_in_doubt() and not after.is_in_doubt() {
+      before.recovering_from.is_empty() and any bus: Bus {
+        after.journal.history(bus) == before.journal.history(bus) + [:closed_doors]
+      }
+    }
   }
 }
 
@@ -65,6 +75,11 @@ pub spec fn State.is_consistent(self) -> Bool {
     and doors_follow(@trip, @journal)
     and transfers_follow(@trip, @journal)
     and if is_in_order(@trip, @journal) { seats_follow(@trip, @journal) }
+}
+
+// Whether this server has lost its records since its chaperone last closed the doors.
+pub spec fn State.is_in_doubt(self) -> Bool {
+  not @recovering_from.is_empty() or @recovery.needs_check
 }
 
 pub proof fn new_state_is_consistent() { claim State().is_consistent() }
@@ -108,7 +123,7 @@ pub fn State.update_disputes(edit self, known: Disputes) {
 
 pub fn State.begin_recovery(edit self, peers: [Bus]) {
   @recovering_from = peers
-  @recovery = Recovery { number: @recovery.number + 1 }
+  @recovery = Recovery { number: @recovery.number + 1, needs_check: true }
 }
 
 pub fn State.wait_for(edit self, peer: Bus) { _ = @recovering_from.push_unique(peer) }
@@ -118,7 +133,10 @@ pub fn State.set_goal(edit self, peer: Bus, goal: [Mark]) { @recovery.goals[peer
 pub fn State.stop_waiting_for(edit self, peer: Bus) {
   @recovering_from.retain(bus => bus != peer)
   _ = @recovery.goals.swap_remove(peer)
+  @recovery.needs_check = true  // A build that didn't save this may have begun the recovery.
 }
+
+pub fn State.finish_check(edit self) { @recovery.needs_check = false }
 
 // Adds a bus's next event.
 pub fn State.record(edit self, bus: Bus, event: Event) {

@@ -83,7 +83,7 @@ fn run(setup: Setup, command: Command) -> Reply {
   claim not replies.is_clearance(result.headline)
 
   database.change(rules.no_caller(), (state, _) => {
-    before = copy state.trip
+    before = copy state
     event = commands.run(setup, edit state, command)
     replies.done(setup, before, state.trip, event)
   }) catch e {
