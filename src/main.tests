@@ -848,8 +848,7 @@ test "a dispute that can't be saved isn't shown, and the bus isn't cleared" {
     host("blue").set_disk_fault(each(:full, :error))
     heal_network()
     wait(1s)
-    expect ask("blue", "leave")
-      == ["ERR not_saved: don't leave or restart this server, and try again"]
+    expect ask("blue", "leave") == not_saved
     expect is_ok(ask("blue", "count")) and not shows_dispute()
 
     partition([host("red")])
@@ -1459,5 +1458,40 @@ test "a bus that has nobody to recover from is told to check as well" {
     expect ask("red", "leave") == held_for_loss + ["  the doors are open"]
     expect ask("red", "close") == closed_after_loss
     expect is_cleared("red")
+  })
+}
+
+const not_saved: List<Text> = ["ERR not_saved: don't leave or restart this server, and try again"]
+
+const held_for_ann: List<Text> = [
+  "HOLD red may not leave",
+  "  conflict: s1 (Ann) is signed in on blue and red",
+]
+
+test "a full disk doesn't hide a conflict" {
+  with_red_cleared(() => {
+    host("red").set_disk_fault(:full)
+    tell_and_wait("blue", ["in s1"])
+    expect ask("red", "leave") == not_saved
+    partition([host("blue")])
+    wait(1m)
+    expect ask("red", "leave") == not_saved
+
+    host("red").set_disk_fault(:ok)
+    heal_network()
+    wait(1s)
+    expect ask("red", "leave") == held_for_ann
+    tell_and_wait("blue", ["out s1"])
+    expect is_cleared("red")
+  })
+}
+
+test "nor does a stalled disk" {
+  with_red_cleared(() => {
+    host("red").set_disk_fault(:slow(8s))
+    tell("blue", ["in s1"])
+    wait(3s)
+    replies = simulate(only: [], () => tasks.map_index(3, _ => ask("red", "leave")))
+    expect replies.all(reply => reply == held_for_ann)
   })
 }
