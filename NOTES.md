@@ -23,6 +23,7 @@ These assume that a restarted server has its folder, or is given `--recover`.
 15. Once messages get through, every bus agrees on what an undo did, whether or not it had heard of the slip.
 16. A recovery never ends with less than the other buses knew when it began. It still ends while they go on signing students in.
 17. A bus is never cleared on a closing from before it lost its records.
+18. A running server never clears its bus while it has news that it hasn't saved.
 
 ## Other rules
 - A bus is cleared only with its doors closed. It can't close them on a transfer that it knows is unsettled, and while they're closed it can only open them. If an offer crosses the closing, the bus is held until it opens and answers.
@@ -53,5 +54,7 @@ These assume that a restarted server has its folder, or is given `--recover`.
 - A recovery or a dispute only ends on an answer that the server asked for, and never on a late message or on silence.
 - A late datagram may start an ended dispute again.
 - Once `leave` or `count` has shown a dispute, or shown that it has ended, that outlasts any restart or crash. Neither is shown until it's saved. While a new dispute can't be saved, `leave` says `ERR not_saved` where it would have said `CLEARED`.
+- A poll that shows a server to have lost events counts as news, until the start of its recovery is saved. News that it already has doesn't.
+- A server doesn't answer another's recovery while it has unsaved events of that bus, so its failing disk can hold that recovery up.
 - A datagram that reaches the wrong bus, by a replay or a wrong `--peer` address, is ignored.
 - Anyone on a chaperone's machine can use its controls, and anyone with the trip's key can speak for any bus. A line that isn't a command closes the connection.

@@ -93,6 +93,7 @@ A student who comes back aboard, and whom another bus has signed in meanwhile, i
 
 - **The column `bus` is wrong.** It's fixed for a count, so a server with a different one is ignored, and its folder doesn't open with another. Move the student by a transfer, or start a new count, with a new trip name and new folders. A column with any other heading, even `Bus`, makes no groups, so check `due` before the first departure.
 - **A name is wrong.** Servers whose rosters give an identifier different names ignore each other, and `count` says so. Restart every bus with the corrected file, on the folder that it has. Sign-ins stay with their identifiers, so then check `aboard` against the children on each bus. Every bus also needs the same build.
+- **A disk is full, failing or slow.** While a server has news that it couldn't save, `leave` says `ERR not_saved` where it would have said `CLEARED`, even if the sender has gone out of range. While news is being saved, `leave` waits for it. The server keeps trying, so mend the disk and ask again. **A restart may forget unsaved news,** and clear the bus until it's sent again. A server that can't save is only sent the next datagram's worth from each bus, so stay in range until it has caught up.
 - **A data folder is lost.** Start the server with an empty one and `--recover`, and never with an older copy. It takes no commands, confirms nothing and isn't cleared until it has checked with every other bus, and has fetched all that they knew when it began.
 - **A recovery has ended.** Commands that reached no other bus are gone, and `undo` goes by the latest that came back, which may not be the last that was typed. Nobody can know what's gone. So after any recovery, asked for or not, the bus is held until a `close` succeeds, even through a restart. `open` the doors if they came back closed, check `aboard` against the children, put right what differs, and `close`. No other bus is held for this.
 - **A folder is lost, and nobody notices.** The rules assume that a restarted server has its folder or is given `--recover`. Otherwise it doesn't wait for the others, and only starts to recover once it hears from a bus that has some of its events. If it acts first, even just to acknowledge another bus's doors, there are two records of that bus. This is a *dispute*. It holds the buses that hear of it, but one that hasn't heard may be cleared with a transfer pending. On a restart, `DATA_THERE=1` in the environment makes a server refuse an empty folder.
@@ -103,6 +104,7 @@ A student who comes back aboard, and whom another bus has signed in meanwhile, i
 ## How it works
 
 - **Messages** (src/exchange.stet). Whatever a bus does is a numbered event, which is saved before anyone hears of it. Four times a second, each server polls the others with how many events it has from each bus, and is sent what it lacks, including a third bus's events. So a lost message is asked for again, and a repeated or late one adds nothing. Each datagram is sealed with the trip's key, for one bus.
+- **Unsaved news** (src/inbox.stet). News stays in memory until it's saved, and no bus is cleared while any does.
 - **Doors** (src/doors.stet). A bus can't tell a lost offer from no offer. So it's cleared only when every other bus has acknowledged its closed doors, or has closed its own. Either comes after all of that bus's offers, and stops it from making more.
 - **Groups** (src/groups.stet). A server keeps what has changed since the roster. A stop is one event, however many get off, and an offer says whether its student is in the offering bus's group.
 - **Undo** (src/undo.stet). An undo is one more event, and the slip stays in the record. For a stop, each server works out who got off by replaying that bus's events.
@@ -125,7 +127,8 @@ These assume that no server loses what it has saved, so they don't cover a lost 
 
 **On one server.** Each of these goes by what that server has heard. So two buses that are out of touch can both be cleared with the same student signed in.
 
-- `leave` says `CLEARED` exactly when the doors are closed, every other bus has acknowledged that or was last known to be closed itself, no unsettled transfer or conflict involves the bus, nobody is due on it, it isn't recovering or held after a recovery, and it has no dispute, saved or not. No other command or query is answered `CLEARED`.
+- `leave` says `CLEARED` exactly when the doors are closed, every other bus has acknowledged that or was last known to be closed itself, no unsettled transfer or conflict involves the bus, nobody is due on it, it isn't recovering or held after a recovery, and it has no unsaved news and no dispute, saved or not. No other command or query is answered `CLEARED`.
+- News that a server lacks counts as unsaved from when it's read until a save of it succeeds, or it's raised as a dispute.
 - The total and the number missing add up to the roster. A student is missing exactly when no bus has them, and is a conflict exactly when two or more do.
 - A command that succeeds records the one event that was asked for, and one that the rules refuse changes nothing. `ERR unsure` isn't a refusal: the save went wrong, and the command may or may not have been kept.
 - A command that the rules allow isn't refused, unless the server is recovering or can't save it. For `accept`, `decline` and `cancel`, that assumes that the student is on the roster, and on just one open offer from that bus.
@@ -150,6 +153,7 @@ The reasoning is in src/history.stet, src/door_rule.stet, src/seats.stet, src/se
 
 - That all agree once messages get through, and that a transfer of a student who is aboard just the offering bus never makes them look missing or in conflict on any server. Three buses are compared with an observer who sees everything, on a network that loses, repeats, reorders and cuts off news.
 - That what was saved survives. The real server runs through simulated crashes, power cuts, disk faults and partitions, around a sign-in, a closing, a reopening, an acknowledgment, an excusal, a stop, the undoing of a stop, which has to be all or nothing, an offer that races a closing, an acceptance that races a cancellation, and the start and the end of a dispute.
+- That `leave` waits for news that's being saved, that a save which fails is tried again, and that a healthy disk never gives `ERR not_saved`. The real server is tried with full, failing and stalled disks.
 - The rest of recovering a lost data folder. That a dispute is noticed, is saved before it's shown, is read back after a restart, and ends once the records agree. The real server is tried with cut and slow links, with a failing disk, and with earlier datagrams repeated.
 - That fingerprints match exactly when the rosters agree on identifiers, names and groups, and that a data folder opens when only names have changed.
 - Reading the roster and commands, reading the state afresh for each query, the numbers and words in replies, and sealing and checking datagrams.
@@ -158,4 +162,4 @@ The reasoning is in src/history.stet, src/door_rule.stet, src/seats.stet, src/se
 ## What's checked as it runs
 
 - Every save is also checked not to change or remove an event.
-- News is refused if it skips a number, or answers an offer that the server doesn't have. The proofs rely on both checks.
+- News is refused if it skips a number, or answers an offer that the server doesn't have. The proofs rely on both checks. News of the second kind, which no server sends, stays unsaved.

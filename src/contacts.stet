@@ -82,12 +82,15 @@ pub fn Logbook.as_of(self, now: MonotonicTime) -> Map<Bus, Contact> {
 
 // Brings the saved disputes up to date. If that fails, the next call tries again.
 pub fn save_disputes() {
-  known = Contacts.disputes()
-  if known.revision == database.state().disputes.revision { return }
-  database.change(rules.no_caller(), (state, tx) => {
-    tx.allow_when_full()
-    state.update_disputes(known)
-  }) catch failure {
-    Log.line("can't save the start or the end of a dispute: {failure}")
+  // They may change again while they're being saved.
+  loop {
+    known = Contacts.disputes()
+    if known.revision == database.state().disputes.revision { return }
+    database.change(rules.no_caller(), (state, tx) => {
+      tx.allow_when_full()
+      state.update_disputes(known)
+    }) catch failure {
+      return Log.line("can't save the start or the end of a dispute: {failure}")
+    }
   }
 }

@@ -88,6 +88,15 @@ fn common_marks(setup: Setup, state: State, marks: [Mark]) -> List<Mark> {
   common
 }
 
+// Whether the news has anything for `absorb` to record or to dispute.
+pub fn is_new(setup: Setup, state: State, news: News) -> Bool fails Dispute {
+  claim if succeeds and state.is_consistent() { result == not is_stale(setup, state, news) }
+
+  _ = check_marks(setup, state, news.after)
+  news.yours > state.journal.count(setup.bus)
+    or news.entries.any(entry => state.journal.event(entry.bus, entry.number) != entry.event)
+}
+
 // Records the events that are new to this server, and returns whether there were any. If this
 // fails, discard the state.
 pub fn absorb(setup: Setup, edit state: State, news: News) -> Bool fails Dispute {
@@ -216,9 +225,9 @@ pub fn has_all(setup: Setup, state: State, marks: [Mark]) -> Bool fails Dispute 
   check_marks(setup, state, marks).all((bus, mark) => mark.count <= state.journal.count(bus))
 }
 
-// Whether the server with these marks has events of this bus's that this one lacks.
-pub fn shows_loss(setup: Setup, state: State, marks: [Mark]) -> Bool fails Dispute {
-  check_marks(setup, state, marks)[setup.bus].count > state.journal.count(setup.bus)
+// How many of this bus's own events the server with these marks has.
+pub fn own_count(setup: Setup, state: State, marks: [Mark]) -> Size fails Dispute {
+  check_marks(setup, state, marks)[setup.bus].count
 }
 
 // Waits for a peer that has some of this bus's lost events. A new recovery waits for all of them.

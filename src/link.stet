@@ -1,5 +1,5 @@
-// Carries the exchange over UDP. A datagram that can't be sent, read or saved is as good as lost,
-// and the next poll makes up for it.
+// Carries the exchange over UDP. A datagram that can't be sent or read is as good as lost, and the
+// next poll makes up for it.
 import error
 import keys
 import net
@@ -9,7 +9,8 @@ import server/rules
 import server/saved_state
 import ./contacts { Contacts, Standing }
 import ./datagram { Envelope }
-import ./exchange { Dispute, Message, News }
+import ./exchange { Dispute, Message }
+import ./inbox { Delivery, Inbox }
 import ./journal { Mark }
 import ./names { Bus }
 import ./setup { Setup }
@@ -19,6 +20,9 @@ const poll_interval = 250ms
 
 // In a flood, the rest wait in the socket's buffer, or are lost.
 const max_datagrams_at_once = 64
+
+// The rest wait in the inbox.
+const max_saves_at_once = 64
 
 pub data Link {
   setup: Setup,
@@ -34,8 +38,7 @@ pub fn Link.run(self) {
     () => @receive_all(),
     () => {
       // Each peer has its own task, so that a slow lookup of one host doesn't delay the others.
-      _ = tasks.map(@setup.peers, peer => @keep_polling(peer))
-      _ = tasks.sleep(forever)  // A trip may have only one bus.
+      _ = tasks.all(() => tasks.map(@setup.peers, peer => @keep_polling(peer)), () => @save_all())
     },
   )
 }
@@ -93,12 +96,14 @@ fn Link.next_datagram(self) -> tasks.Next<List<u8>> {
 fn Link.handle_datagram(self, received: [u8]) {
   envelope = datagram.open(@key, @setup.bus, received) else return
   if not @setup.peers.has(envelope.sender) { return }
-  standing = @handle_envelope(envelope) catch dispute {
-    @send(envelope.sender, :dispute(dispute))
-    Standing.disputed(dispute.bus)
-  }
-
+  standing = @handle_envelope(envelope) catch dispute { return @raise(envelope.sender, dispute) }
   Contacts.note(envelope.sender, standing, Clock.monotonic())
+  contacts.save_disputes()
+}
+
+fn Link.raise(self, peer: Bus, dispute: Dispute) {
+  Contacts.note(peer, :disputed(dispute.bus), Clock.monotonic())
+  @send(peer, :dispute(dispute))
   contacts.save_disputes()
 }
 
@@ -109,7 +114,13 @@ fn Link.handle_envelope(self, envelope: Envelope) -> Standing fails Dispute {
   }
 
   // News is only taken in from a server that has the same trip, buses and roster.
-  claim before Link.save(_, _) { envelope.fingerprint == @fingerprint }
+  claim before Inbox.add(_) { envelope.fingerprint == @fingerprint }
+
+  // News that's taken in goes in the inbox, unless the saved state already has it.
+  claim if succeeds and result is :heard and envelope.message is :news(news) {
+    exchange.is_new(_, _, news) returned false
+      or Inbox.add(Delivery { sender: envelope.sender, content: :news(news) }) called
+  }
 
   // A dispute only ends on a report that repeats its sender's current token.
   claim if succeeds and result is :in_step {
@@ -129,11 +140,15 @@ fn Link.handle_envelope(self, envelope: Envelope) -> Standing fails Dispute {
       news = exchange.news_for(@setup, database.state(), sender, marks)
       if news is some(found) { @send(sender, :news(found)) }
     }
-    // There may be more. Asking only after progress keeps repeated news from multiplying.
-    :news(news) => if @save(news) { @poll(sender) }
+    :news(news) => if exchange.is_new(@setup, database.state(), news) {
+      Inbox.add(Delivery { sender, content: :news(news) })
+    }
     // This gets no answer, or two servers would answer each other forever.
     :dispute(dispute) => return :disputed(dispute.bus)
-    :inquiry(token) => @send(sender, :report(token, @marks()))
+    // The sender's recovery mustn't end without its lost events that are still to be saved here.
+    :inquiry(token) => if not Inbox.has_events_of(sender) {
+      @send(sender, :report(token, @marks()))
+    }
     :report(token, marks) => if token == current_token(sender) {
       @advance_recovery(sender, marks)
 
@@ -147,27 +162,11 @@ fn Link.handle_envelope(self, envelope: Envelope) -> Standing fails Dispute {
   :heard
 }
 
-// Returns whether anything new was saved.
-fn Link.save(self, news: News) -> Bool fails Dispute {
-  setup = @setup
-  database.change(
-    rules.no_caller(),
-    (state, _) => exchange.absorb(setup, edit state, news),
-  ) catch error.Error(failure) {
-    Log.line("can't save another bus's news: {failure}")
-    false
-  }
-}
-
 fn Link.notice_loss(self, peer: Bus, marks: [Mark]) fails Dispute {
-  setup = @setup
-  if not exchange.shows_loss(setup, database.state(), marks) { return }
-  if database.state().recovering_from.has(peer) { return }
-  database.change(
-    rules.no_caller(),
-    (state, _) => exchange.recover_from(setup, edit state, peer),
-  ) catch failure {
-    Log.line("can't save the start of a recovery: {failure}")
+  state = database.state()
+  count = exchange.own_count(@setup, state, marks)
+  if count > state.journal.count(@setup.bus) and not state.recovering_from.has(peer) {
+    Inbox.add(Delivery { sender: peer, content: :loss(count) })
   }
 }
 
@@ -180,4 +179,64 @@ fn Link.advance_recovery(self, peer: Bus, marks: [Mark]) fails Dispute {
   }) catch error.Error(failure) {
     Log.line("can't save the progress of a recovery: {failure}")
   }
+}
+
+// This has its own tasks, so that a stalled disk doesn't leave news unread in the socket.
+fn Link.save_all(self) {
+  tasks.workers<Delivery>(
+    max_tasks: max_saves_at_once,
+    () => inbox.added.wait_for_item(() => Inbox.take_untried()),
+    delivery => @keep_trying(delivery),
+  )
+}
+
+fn Link.keep_trying(self, delivery: Delivery) {
+  // News only leaves the inbox once it's saved, or has been raised as a dispute.
+  claim before Inbox.remove(removed) {
+    removed == delivery and (Link.save_isolated returned _ or Link.raise called)
+  }
+
+  var has_failed = false
+  loop {
+    has_learned = @save_isolated(delivery) catch e {
+      if e is Dispute(dispute) {
+        @raise(delivery.sender, dispute)
+        return Inbox.remove(delivery)
+      }
+
+      if not has_failed { Log.line("can't save another bus's news: {e}") }
+      has_failed = true
+      Inbox.note_failure()
+      _ = inbox.retry_wanted.wait(poll_interval)
+      if tasks.is_canceled() { return }
+      continue
+    }
+
+    Inbox.remove(delivery)
+
+    // There may be more. Asking only after progress keeps repeated news from multiplying.
+    if has_learned { @poll(delivery.sender) }
+    return
+  }
+}
+
+// A panic counts as a failure to save.
+fn Link.save_isolated(self, delivery: Delivery) -> Bool {
+  tasks.isolated(limits: tasks.request_limits, () => @save(delivery))
+}
+
+// Returns whether any events were new.
+fn Link.save(self, delivery: Delivery) -> Bool {
+  setup = @setup
+  database.change(rules.no_caller(), (state, _) => match delivery.content {
+    :news(news) => exchange.absorb(setup, edit state, news)
+    :loss(count) => {
+      // The events may have been fetched since the poll came.
+      if count > state.journal.count(setup.bus) {
+        exchange.recover_from(setup, edit state, delivery.sender)
+      }
+
+      false
+    }
+  })
 }

@@ -13,6 +13,7 @@ import server/saved_state
 import ./commands
 import ./contacts { Contacts, Logbook }
 import ./exchange
+import ./inbox { Inbox, Tray }
 import ./link { Link }
 import ./names { Bus }
 import ./roster
@@ -37,8 +38,12 @@ claim never uses State.update_disputes except [contacts.save_disputes]
 // News is only made where it's proved to come from the saved state.
 claim never uses exchange.news_for except [Link.handle_envelope]
 
-// It's only taken in where its sender's fingerprint is proved to match.
-claim never uses exchange.absorb except [Link.handle_envelope]
+// It's only taken in where its sender's fingerprint is proved to match, and saved from the inbox.
+claim never uses Inbox.add except [Link.handle_envelope]
+claim never uses exchange.absorb except [Link.keep_trying]
+
+// It only leaves the inbox where it's proved to be saved or disputed.
+claim never uses Inbox.remove except [Link.keep_trying]
 
 // Keeps one bus's headcount, and reconciles it with the other buses on the trip.
 data Options {
@@ -141,7 +146,7 @@ fn main() {
   with saved_state.Store = database.open_in(options.data.path()) {
     claim_records(Owner { bus: setup.bus, fingerprint: setup.folder_fingerprint() })
     if options.recover { begin_recovery(setup) }
-    with Contacts = Logbook(database.state().disputes) {
+    with Contacts = Logbook(database.state().disputes), Inbox = Tray() {
       database.upkeep().run(() => serve(options, link))
     }
   }

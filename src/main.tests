@@ -1499,14 +1499,16 @@ test "nor does a stalled disk" {
 test "whatever keeps news from being saved, and whatever came before it, the bus isn't cleared" {
   set_time_limit(120s)
   fault = each<scenarios.DiskFault>(:full, :error, :slow(8s), :slow(25s))
-  harmless_count = each(0, 1, 35)
-  is_sender_gone = each(false, true)
+  (harmless_count, gap) = each((0, 0s), (1, 300ms), (10, 1s), (35, 300ms))
+
+  // With more than a datagram's worth before it, the conflict isn't sent until that's saved.
+  is_sender_gone = harmless_count < 35 and each(false, true)
   with_red_cleared(() => {
     host("red").set_disk_fault(fault)
     for _ in 0..harmless_count {
       for line in ["in s3", "out s3"] {
         tell("blue", [line])
-        wait(300ms)
+        wait(gap)
       }
     }
 
@@ -1538,7 +1540,6 @@ test "news that changes nothing for a bus only keeps it from being cleared until
     expect ask("red", "leave") == not_saved
     partition([host("blue")])
     host("red").set_disk_fault(:ok)
-    wait(1s)
     expect is_cleared("red")
   })
 }

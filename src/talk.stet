@@ -2,6 +2,7 @@
 // only what's on disk.
 import error
 import net
+import tasks
 import server/listener
 import server/rules
 import server/saved_state
@@ -9,11 +10,15 @@ import ./commands { Refusal }
 import ./contacts { Contacts }
 import ./controls { Command, Query }
 import ./departure
+import ./inbox { Inbox }
 import ./replies { Reply }
 import ./setup { Setup }
 import ./state { database, State }
 
 const max_line_size = 1_024
+
+// While `leave` waits for news to be saved, this is how often it looks for a hold.
+const hold_check_interval = 250ms
 
 pub const options: listener.Options = listener.Options {
   idle_timeout: 12h,  // A chaperone may keep one connection open all day.
@@ -33,6 +38,11 @@ pub fn handle_connection(edit connection: listener.Connection, setup: Setup) {
     if replies.is_clearance(text) {
       last Contacts.disputes() returned known and known.about.is_empty()
     }
+  }
+
+  // Nor while there's news that hasn't been saved.
+  claim before listener.Connection.send(_, text) {
+    if replies.is_clearance(text) { last Inbox.is_empty() returned true }
   }
 
   loop {
@@ -61,22 +71,43 @@ pub fn send_goodbye(socket: net.Conn, reason: listener.EndReason) {
 }
 
 fn answer(setup: Setup, query: Query) -> Reply {
-  // Only a known dispute withholds a clearance that the saved state allows.
+  // Only a known dispute or unsaved news withholds a clearance that the saved state allows.
   claim last saved_state.Database<State>.state(_) returned saved
     and last Contacts.disputes() returned known
+    and last Inbox.is_empty() returned has_saved_all
     and replies.is_clearance(result.headline)
-      == (query is :leave and departure.may_leave(setup, saved) and known.about.is_empty())
+      == (query is :leave
+        and departure.may_leave(setup, saved)
+        and known.about.is_empty()
+        and has_saved_all)
 
   if query is :leave | :count { contacts.save_disputes() }
-  state = database.state()
+  if query is :leave { wait_for_news(setup) }
 
-  // A dispute that isn't saved rules out CLEARED, but a HOLD for it wouldn't outlast a restart.
+  // News goes from the inbox to the state or the disputes, so the inbox has to be read first.
+  has_saved_news = Inbox.is_empty()
+  state = database.state()
   known = Contacts.disputes()
-  if query is :leave and not known.about.is_empty() and departure.holds(setup, state).is_empty() {
+
+  // What isn't saved rules out CLEARED, but a HOLD for it wouldn't outlast a restart.
+  is_behind = not has_saved_news or not known.about.is_empty()
+  if query is :leave and is_behind and departure.holds(setup, state).is_empty() {
     return Reply { headline: "ERR not_saved: don't leave or restart this server, and try again" }
   }
 
   replies.answer(setup, state, Contacts.as_of(Clock.monotonic()), query)
+}
+
+// Waits until the news is saved or a fresh try fails, unless the bus is held whatever the news may
+// say.
+fn wait_for_news(setup: Setup) {
+  failures = Inbox.failure_count()
+  while Inbox.is_saving(failures) and departure.holds(setup, database.state()).is_empty() {
+    inbox.retry_wanted.wake_all()
+    _ = inbox.settled.wait_until(hold_check_interval, () => not Inbox.is_saving(failures))
+    if tasks.is_canceled() { return }
+    contacts.save_disputes()
+  }
 }
 
 fn run(setup: Setup, command: Command) -> Reply {

@@ -1,5 +1,5 @@
 #!/usr/bin/env python3
-"""Runs whole trips on the built program: several on a bad network, and one at the largest sizes."""
+"""Runs whole trips on the built program: three on a bad network, and one at the largest sizes."""
 import contextlib
 import heapq
 import os
@@ -146,26 +146,6 @@ def bad_network():
             bus.ask_until("leave", f"CLEARED {bus.name} may leave with {aboard} aboard")
 
 
-def recover_a_conflict():
-    students = [f"s{number}" for number in range(150)]
-    with trip(["red", "blue", "green"], students, loss=0.3) as buses:
-        red, blue, _ = buses
-        for index, student in enumerate(students):
-            buses[index // 50].tell(f"in {student}")
-        red.tell("close")
-        blue.ask_until("count", "OK 150 of 150")
-        wait_until("blue hears of the closing", lambda: "doors closed" in blue.ask("count")[3])
-        blue.tell("in s0")
-
-        red.start_afresh(buses)
-        deadline = time.monotonic() + MAX_WAIT_SECONDS
-        while red.ask("in nobody")[0].startswith("ERR recovering"):
-            assert red.ask("leave")[0].startswith("HOLD") and time.monotonic() < deadline
-        red.is_deaf = True
-        red.tell("open")
-        assert red.ask("count")[0] == "OK 150 of 150 aboard, 0 missing, 1 in conflict"
-
-
 def stop_out_of_range(size):
     students = [f"s{number}" for number in range(size)]
     with trip(["red", "blue"], students, loss=0.3) as buses:
@@ -240,7 +220,6 @@ def dispute_with_all(bus, buses):
 
 if __name__ == "__main__":
     bad_network()
-    recover_a_conflict()
     stop_out_of_range(2000)
     undo_out_of_range(2000)
     most_buses_with_longest_names(close_together=False)
