@@ -1615,3 +1615,32 @@ test "a recovery waits for lost events that another bus has yet to save" {
     expect ask("red", "aboard") == ["OK 1 aboard red", "  s1 (Ann)"]
   })
 }
+
+test "a heading's case, and spaces around it, don't turn groups off" {
+  rows = "\ns1,Ann,red\ns2,Bo,red\n"
+  heading = each("id,name,Bus", "id,name, bus", "ID,Name,BUS")
+  with_rosters(red: heading + rows, blue: "id,name,bus{rows}", () => {
+    expect ask("red", "due")[0] == "OK 2 due on red"
+    tell_and_wait("red", ["in s1"])
+    expect ask("blue", "missing") == ["OK 1 missing", "  s2 (Bo): due on red"]
+  })
+}
+
+test "a column with another heading makes no groups" {
+  coaches = "id,name,coach\ns1,Ann,red\ns2,Bo,red\n"
+  with_rosters(red: coaches, blue: coaches, () => expect ask("red", "due") == ["OK 0 due on red"])
+}
+
+fn expect_refusal(roster: Str, words: [Str]) {
+  with_buses([], () => {
+    host("red").write_file("roster.csv", roster)
+    process = host("red").start_command(arguments("red", ["blue"]))
+    expect process.wait_for_exit(1s) == 2
+    stderr = host("red").run_command(arguments("red", ["blue"])).stderr
+    for word in words { expect stderr.contains(word) }
+  })
+}
+
+test "a server doesn't start if two headings match the same one" {
+  expect_refusal("id,name,bus,Bus\ns1,Ann,red,red\ns2,Bo,red,red\n", ["column"])
+}
