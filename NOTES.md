@@ -44,7 +44,7 @@ These assume that a restarted server has its folder, or is given `--recover`.
 - While a bus has a student on offer, it can't sign them in or out, excuse them, offer them again or accept them from another bus. For one who is aboard, `in` says `already_aboard` and `excuse` says `not_due`.
 - Signing in a student who is on another bus isn't refused. It raises the conflict.
 - Identifiers and bus names match exactly, including case, and are one word of at most 64 and 32 bytes. A trip has at most 32 buses, so that a message fits in one datagram. A roster that's empty or repeats an identifier is refused.
-- The column `bus` and its cells match exactly too. A cell of only spaces is blank, and a roster without the column is all blanks. A roster that names a bus that isn't on the trip is refused.
+- The cells of the column `bus` match exactly too. A cell of only spaces is blank, and a roster without the column is all blanks. A roster that names a bus that isn't on the trip is refused.
 - The trip's name, identifiers, buses and column `bus` are fixed for a count. A server with different ones is ignored, and a data folder with different ones is refused.
 - Students' names match exactly too, including case and spaces. A server with different ones is ignored, but a data folder still opens. The order of rows or columns, other columns, quoting and line endings don't matter.
 - A new folder doesn't wait for the other buses, unless it's given `--recover`.

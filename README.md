@@ -13,7 +13,7 @@ Build it with `stet build`. Every bus needs the same roster, trip name and secre
     tmp/main --trip zoo --roster tmp/roster.csv --bus blue --data tmp/blue \
       --control 7102 --listen 127.0.0.1:7002 --peer red=127.0.0.1:7001 &
 
-The column `bus` is optional. It puts each student in that bus's *group*, or in none if it's blank. A member is *due* on their bus unless they're aboard it or it has excused them, and a bus isn't cleared while anyone is due on it.
+The headings `id`, `name` and `bus` match whatever their case, and whatever spaces are around them. A roster in which two headings match the same one is refused. The column `bus` is optional. It puts each student in that bus's *group*, or in none if it's blank. A member is *due* on their bus unless they're aboard it or it has excused them, and a bus isn't cleared while anyone is due on it.
 
 A chaperone connects to their own control port on 127.0.0.1, with a TCP client such as nc or telnet, and types commands. A reply begins with `OK`, `ERR`, `CLEARED` or `HOLD`, and ends with an empty line.
 
@@ -91,7 +91,7 @@ A student who comes back aboard, and whom another bus has signed in meanwhile, i
 
 ## When something goes wrong
 
-- **The column `bus` is wrong.** It's fixed for a count, so a server with a different one is ignored, and its folder doesn't open with another. Move the student by a transfer, or start a new count, with a new trip name and new folders. A column with any other heading, even `Bus`, makes no groups, so check `due` before the first departure.
+- **The column `bus` is wrong.** It's fixed for a count, so a server with a different one is ignored, and its folder doesn't open with another. Move the student by a transfer, or start a new count, with a new trip name and new folders. A column with another heading, such as `coach`, makes no groups, so check `due` before the first departure. A folder from a build that overlooked a heading such as `Bus` has no groups, so it opens only with that column renamed.
 - **A name is wrong.** Servers whose rosters give an identifier different names ignore each other, and `count` says so. Restart every bus with the corrected file, on the folder that it has. Sign-ins stay with their identifiers, so then check `aboard` against the children on each bus. Every bus also needs the same build.
 - **A disk is full, failing or slow.** While a server has news that it couldn't save, `leave` says `ERR not_saved` where it would have said `CLEARED`, even if the sender has gone out of range. While news is being saved, `leave` waits for it. The server keeps trying, so mend the disk and ask again. **A restart may forget unsaved news,** and clear the bus until it's sent again. A server that can't save is only sent the next datagram's worth from each bus, so stay in range until it has caught up.
 - **A data folder is lost.** Start the server with an empty one and `--recover`, and never with an older copy. It takes no commands, confirms nothing and isn't cleared until it has checked with every other bus, and has fetched all that they knew when it began.

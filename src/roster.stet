@@ -1,5 +1,6 @@
 // The students on the trip, read from a CSV file with the columns `id`, `name` and perhaps `bus`.
 import csv
+import unicode
 import ./names { Bus, Student }
 
 // A name is printed on one line of a reply.
@@ -26,8 +27,12 @@ InvalidRoster is Shown {
 }
 
 pub fn parse(text: Str, buses: [Bus]) -> Roster {
-  var roster = Map<Student, Listing>()
-  for row in csv.decode<Row>(text, ',', csv.RecordOptions { allow_missing: ["bus"] }) {
+  var roster = Map<Student, Listing>(), reader = csv.named_reader(text, ',')
+  reader.rename_columns(match_heading)
+  while reader.next() {
+    if reader.row.all(cell => cell.is_empty()) { continue }  // A spreadsheet's blank row.
+    row = reader.decode<Row>(csv.RecordOptions { allow_missing: ["bus"] })
+
     // Two children with one identifier would be counted as one.
     if roster.has(row.id) { fail InvalidRoster.repeated(row.id) }
     roster[row.id] = Listing { name: row.name, home: find_home(row, buses) }
@@ -38,6 +43,12 @@ pub fn parse(text: Str, buses: [Bus]) -> Roster {
 }
 
 pub fn home_of(roster: Roster, student: Student) -> Bus? { (try roster.get(student)).home }
+
+// Any other heading is left as it is, so that `note` and `Note` aren't refused as one.
+fn match_heading(heading: Str) -> Text {
+  plain = unicode.trim(heading).lower_ascii()
+  if plain is "id" | "name" | "bus" { plain } else { heading }
+}
 
 fn find_home(row: Row, buses: [Bus]) -> Bus? {
   if row.bus.is_blank() { return none }
