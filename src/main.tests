@@ -1644,3 +1644,16 @@ fn expect_refusal(roster: Str, words: [Str]) {
 test "a server doesn't start if two headings match the same one" {
   expect_refusal("id,name,bus,Bus\ns1,Ann,red,red\ns2,Bo,red,red\n", ["column"])
 }
+
+test "a server doesn't start if ditto marks join two rows of the roster" {
+  roster = each(
+    "id,name,bus,note\ns1,Ann,red,lunch\ns2,Bo,red,\"\ns3,Cy,red,\"\n",
+    "id,note,name,bus\ns1,lunch,Ann,red\ns2,\",Bo,red\ns3,\",Cy,red\n",
+  )
+  expect_refusal(roster.replace("\n", each("\n", "\r\n")), ["line 3", "ditto marks"])
+}
+
+test "a note that spans lines is no ditto mark" {
+  roster = "id,name,bus,note\ns1,Ann,red,\"nuts\neggs\"\ns2,Bo,red,\n"
+  with_rosters(red: roster, blue: roster, () => expect ask("red", "due")[0] == "OK 2 due on red")
+}
