@@ -15,6 +15,8 @@ Build it with `stet build`. Every bus needs the same roster, trip name and secre
 
 The headings `id`, `name` and `bus` match whatever their case, and whatever spaces are around them. A roster in which two headings match the same one is refused. The column `bus` is optional. It puts each student in that bus's *group*, or in none if it's blank. A member is *due* on their bus unless they're aboard it or it has excused them, and a bus isn't cleared while anyone is due on it.
 
+Don't use ditto marks in the roster, since CSV reads all that's between two of them as one cell. A roster is refused if it has a cell that spans lines, and whose opening quote is followed directly by a comma or the end of the line. The server exits with code 2, and names the line where that cell begins. Other cells may span lines, so a ditto mark with a space after it isn't noticed.
+
 A chaperone connects to their own control port on 127.0.0.1, with a TCP client such as nc or telnet, and types commands. A reply begins with `OK`, `ERR`, `CLEARED` or `HOLD`, and ends with an empty line.
 
 | Command | What it does |
