@@ -1,7 +1,7 @@
 # Notes
 
 ## Open questions
-- Should undoing an `unload` also take a student out of the group that it put them in? The ticket puts students back "as they were", but rule 12, which it doesn't name, lets them leave a group only by a transfer. For now the rule wins: they come back aboard, and stay in the group. So if they're later signed out, the bus waits for them until it excuses or transfers them.
+- Should a bus be held while another's polls show that it's behind? A server that can't save is only sent one datagram's worth of news from each bus. For now a clearance goes by the news that was sent. So once that much is saved, the bus can be cleared until the rest arrives, or for good if the sender has gone.
 
 ## Rules that must always hold
 These assume that a restarted server has its folder, or is given `--recover`.
@@ -34,7 +34,7 @@ These assume that a restarted server has its folder, or is given `--recover`.
 - A student joins a group by the roster's column `bus`, by being aboard at an `unload`, or by a completed transfer from a bus whose group they were in. So they can be in several.
 - An excusal lasts through later stops, until the student boards that bus by `in` or `accept`, or it's undone. Undoing that `in` brings it back. It leaves them in the group, and they can't be offered meanwhile.
 - `unload` is all or nothing, and is refused whenever `close` would be.
-- Undoing an `unload` brings back just those who got off at it, and changes no group.
+- Undoing an `unload` brings back just those who got off at it, and changes no group. One whom it added to the group stays in it.
 - Another bus's offer to this one doesn't stop an `undo`, even of an `unload`.
 - A due student can be offered, and stays due until accepted. Acceptance signs them in on the receiving bus, which raises a conflict if a third bus has them signed in.
 - A conflict holds the buses that it names, even if one has left.
@@ -48,7 +48,7 @@ These assume that a restarted server has its folder, or is given `--recover`.
 - The trip's name, identifiers, buses and column `bus` are fixed for a count. A server with different ones is ignored, and a data folder with different ones is refused.
 - Students' names match exactly too, including case and spaces. A server with different ones is ignored, but a data folder still opens. The order of rows or columns, other columns, quoting and line endings don't matter.
 - A new folder doesn't wait for the other buses, unless it's given `--recover`.
-- `--recover` holds a bus for a fresh `close` even if nothing was lost, or it's the only bus. While a recovery is under way, `leave` gives the buses that it's waiting for in place of that reason.
+- A recovery holds a bus for a fresh `close` even if nothing was lost, or it's the only bus. While one is under way, `leave` gives the buses that it's waiting for in place of that reason.
 - A lost event that reaches another bus only after the recovery can still cause a dispute. `--recover` is ignored if the folder has any of this bus's events.
 - A recovery doesn't wait for events that the other bus has since lost too.
 - A recovery or a dispute only ends on an answer that the server asked for, and never on a late message or on silence.

@@ -129,8 +129,7 @@ These assume that no server loses what it has saved, so they don't cover a lost 
 
 **On one server.** Each of these goes by what that server has heard. So two buses that are out of touch can both be cleared with the same student signed in.
 
-- `leave` says `CLEARED` exactly when the doors are closed, every other bus has acknowledged that or was last known to be closed itself, no unsettled transfer or conflict involves the bus, nobody is due on it, it isn't recovering or held after a recovery, and it has no unsaved news and no dispute, saved or not. No other command or query is answered `CLEARED`.
-- News that a server lacks counts as unsaved from when it's read until a save of it succeeds, or it's raised as a dispute.
+- `leave` says `CLEARED` exactly when the doors are closed, every other bus has acknowledged that or was last known to be closed itself, no unsettled transfer or conflict involves the bus, nobody is due on it, it isn't recovering or held after a recovery, its inbox of unsaved news is empty, and it has no dispute, saved or not. No other command or query is answered `CLEARED`.
 - The total and the number missing add up to the roster. A student is missing exactly when no bus has them, and is a conflict exactly when two or more do.
 - A command that succeeds records the one event that was asked for, and one that the rules refuse changes nothing. `ERR unsure` isn't a refusal: the save went wrong, and the command may or may not have been kept.
 - A command that the rules allow isn't refused, unless the server is recovering or can't save it. For `accept`, `decline` and `cancel`, that assumes that the student is on the roster, and on just one open offer from that bus.
@@ -146,7 +145,8 @@ These assume that no server loses what it has saved, so they don't cover a lost 
 - A server ignores news from another trip, list of buses or roster. It's proved to compare fingerprints of those before it takes news in. That the fingerprints tell them apart is only tested.
 - News only builds on events that both servers have. It's proved that a server records news only if it has as many events as the news follows, and then records all of it or reports a dispute. Noticing that they're different events is only tested.
 - A dispute only ends on a fresh answer from that bus. It's proved that no other message is judged to be one, and that a dispute with one bus doesn't make another's answers stale. That the server acts on that judgment is only tested.
-- A server that has lost events recovers them before it carries on. It's proved that news which shows the loss starts a recovery, unless it's disputed, and that no news ends one. It's also proved that a report only ends the wait for the bus that sent it, and only once this server has as many of each bus's events as that bus has reported in this recovery. That those reports were made since the recovery began, and that it ends at all, are only tested.
+- A server that has lost events recovers them before it carries on. It's proved that news which shows the loss starts a recovery, unless it's disputed, and that no news ends one. It's also proved that it waits for each other bus until it has as many of every bus's events as one of that bus's reports gave. That the server uses just the reports which that bus made since the recovery began, and that the recovery ends at all, are only tested.
+- A bus isn't cleared while it has news that it hasn't saved. It's proved that news which the server lacks goes in the inbox, and is only taken out once the call that saves it has succeeded, or it's raised as a dispute. The inbox's own bookkeeping, and that this call saves it, are only tested.
 - A bus isn't cleared on a closing from before it lost its records. It's proved that once a recovery has begun, every command is refused until it ends, and that only a `close` after that lifts the hold. That `--recover` or a poll begins one is only tested.
 
 The reasoning is in src/history.stet, src/door_rule.stet, src/seats.stet, src/seat_order.stet and src/undo_rule.stet. The server runs none of those, nor the model.
@@ -159,7 +159,7 @@ The reasoning is in src/history.stet, src/door_rule.stet, src/seats.stet, src/se
 - The rest of recovering a lost data folder. That a dispute is noticed, is saved before it's shown, is read back after a restart, and ends once the records agree. The real server is tried with cut and slow links, with a failing disk, and with earlier datagrams repeated.
 - That fingerprints match exactly when the rosters agree on identifiers, names and groups, and that a data folder opens when only names have changed.
 - Reading the roster and commands, reading the state afresh for each query, the numbers and words in replies, and sealing and checking datagrams.
-- The built program on a lossy network, through a stop and an undone stop with 2,000 students, and with 32 buses. slow/close_together.py, which `stet test` doesn't run, closes all 32 at once.
+- The built program on a lossy network, through a recovery and a full disk, through a stop and an undone stop with 2,000 students, and with 32 buses. slow/close_together.py, which `stet test` doesn't run, closes all 32 at once.
 
 ## What's checked as it runs
 

@@ -32,6 +32,10 @@ claim never uses commands.run except [talk.handle_connection]
 // Nor can one lift the hold on a bus that lost its records.
 claim never uses State.finish_check except [commands.run]
 
+// A recovery only moves on where that's proved to follow from a report.
+claim never uses State.set_goal except [exchange.advance_recovery]
+claim never uses State.stop_waiting_for except [exchange.advance_recovery]
+
 // The saved disputes only ever follow what the other buses were heard to say.
 claim never uses State.update_disputes except [contacts.save_disputes]
 

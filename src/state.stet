@@ -122,6 +122,10 @@ pub fn State.update_disputes(edit self, known: Disputes) {
 }
 
 pub fn State.begin_recovery(edit self, peers: [Bus]) {
+  // Nothing that was reported before counts for this one.
+  claim @recovery.goals.is_empty() and @recovery.number > old @recovery.number
+  claim @recovering_from == peers and @is_in_doubt()
+
   @recovering_from = peers
   @recovery = Recovery { number: @recovery.number + 1, needs_check: true }
 }
