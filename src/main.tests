@@ -1,67 +1,14 @@
 // These tests run the real main on simulated machines, each with its own disk and clock.
-import streams
 import server/scenarios { heal_network, host, partition, wait }
 import ./fleet { grouped }
+import ./scenes/helpers {
+  ann_and_bo, arguments, ask, catch_up, cut_links, expect_agreement, expect_refusal, has_closed,
+  is_cleared, is_ok, is_refused, kill_and_start, leaves, lose_disk, not_saved, overhear,
+  pass_on_late, repeat_to, replace_disk, restart_alone, roster_file, start_afresh, tell,
+  tell_and_wait, with_buses, with_red_cleared, with_rosters, with_tapped_buses,
+}
 
 with scenarios
-
-const roster_file = "id,name\ns1,Ann\ns2,Bo\ns3,Cy\n"
-
-fn arguments(
-  bus: Str,
-  buses: [Str] = [],
-  trip: Str = "zoo",
-  key: Str = "0123456789abcdef",
-) -> Text {
-  peers = buses.filter(other => other != bus).map(other => " --peer {other}={other}:7000").join("")
-  "TRIP_KEY={key} --trip {trip} --bus {bus} --roster roster.csv --data data"
-    + " --control 8090 --listen 0.0.0.0:7000{peers}"
-}
-
-// Each bus runs on the machine of the same name.
-fn with_buses(buses: [Str], scene: fn()) {
-  scenarios.run(main, autostart: false, () => {
-    for bus in buses {
-      host(bus).write_file("roster.csv", roster_file)
-      host(bus).start_service(arguments(bus, buses))
-    }
-
-    scene()
-  })
-}
-
-// Types one line at a bus's server, and returns the lines of the reply. There are none if the
-// server is down.
-fn ask(bus: Str, line: Str) -> List<Text> {
-  host(bus).run_function(() => ask_locally(line) catch _ { List<Text>() })
-}
-
-fn ask_locally(line: Str) -> List<Text> {
-  connection = net.connect("127.0.0.1", 8090)
-  connection.add("{line}\n")
-  var reader = streams.LineReader.new(1_024), lines = List<Text>()
-  while connection.next_line(edit reader) and not reader.line().is_empty() {
-    lines.push(reader.line().utf8_lossy())
-  }
-
-  lines
-}
-
-fn is_ok(reply: [Text]) -> Bool {
-  reply.first() is some(headline) and headline.starts_with("OK")
-}
-
-fn is_cleared(bus: Str) -> Bool { ask(bus, "leave")[0].starts_with("CLEARED") }
-
-// The same, but the server may be down.
-fn leaves(bus: Str) -> Bool {
-  ask(bus, "leave").first() is some(headline) and headline.starts_with("CLEARED")
-}
-
-// Types lines that have to succeed.
-fn tell(bus: Str, lines: [Str]) {
-  for line in lines { expect is_ok(ask(bus, line)) }
-}
 
 test "a chaperone signs students in and out" {
   with_buses(["red"], () => {
@@ -228,12 +175,6 @@ test "neither silence nor a restart clears a bus whose offer was lost" {
   })
 }
 
-// A simulation may pause a server until after it has ended, so the time starts when both answer.
-fn catch_up() {
-  for bus in ["red", "blue"] { tell(bus, ["help"]) }
-  wait(1s)
-}
-
 test "whatever fails as an acceptance races a cancellation, the buses end up agreeing" {
   set_time_limit(120s)
   with_buses(["red", "blue"], () => {
@@ -251,29 +192,6 @@ test "whatever fails as an acceptance races a cancellation, the buses end up agr
     expect ask("red", "aboard").has("  s1 (Ann)") != has_moved
     expect has_moved or not is_ok(acceptance)
   })
-}
-
-// A server that had forgotten an event which the other has would be disputed, or be recovering.
-fn expect_agreement() {
-  heal_network()
-  catch_up()
-  expect ask("red", "transfers") == ask("blue", "transfers")
-  for bus in ["red", "blue"] {
-    expect has_closed(bus, according_to: "red") == has_closed(bus, according_to: "blue")
-    expect ask(bus, "count").any(line => line.ends_with("(heard 0s ago)"))
-  }
-}
-
-// Whatever the bus had only in memory is lost.
-fn restart_alone(bus: Str) {
-  partition([host(bus)])
-  host(bus).power_loss()
-  host(bus).start()
-}
-
-fn has_closed(bus: Str, according_to: Str) -> Bool {
-  ask(according_to, "count")
-    .any(line => line.starts_with("  {bus}:") and line.contains("doors closed"))
 }
 
 test "whatever fails as a bus closes, one that leaves on its word is never offered anyone" {
@@ -376,17 +294,6 @@ test "a server doesn't start on the records of another bus or trip" {
   })
 }
 
-fn lose_disk(bus: Str) {
-  host(bus).send_sigterm()
-  host(bus).edit_disk(disk => disk.files.retain((path, _) => not path.starts_with("data/")))
-}
-
-// The server isn't told.
-fn replace_disk(bus: Str) {
-  lose_disk(bus)
-  host(bus).start()
-}
-
 test "a server that lost its disk gets its records back from the others" {
   with_buses(["red", "blue"], () => {
     tell("red", ["in s1", "offer s1 blue"])
@@ -434,48 +341,6 @@ test "a server that lost its disk and carried on alone is held, until it starts 
     wait(1s)
     tell("red", ["cancel s1"])
   })
-}
-
-// Green's datagrams for red go to a fourth machine, and only get through during `overhear`.
-fn with_tapped_buses(scene: fn()) {
-  buses: [Str] = ["red", "blue", "green"]
-  with_buses([], () => {
-    _ = host("tap")
-    for bus in buses { host(bus).write_file("roster.csv", roster_file) }
-    for bus in ["red", "blue"] { host(bus).start_service(arguments(bus, buses)) }
-    host("green").start_service("{arguments("green", ["blue"])} --peer red=tap:7000")
-    scene()
-  })
-}
-
-// Passes on to a bus what the tap is sent during the scene, and returns it.
-fn overhear(bus: Host, scene: fn()) -> List<List<u8>> {
-  var heard = List<List<u8>>()
-  tasks.cancel_when_with(
-    edit heard,
-    () => scene(),
-    lent => host("tap").run_function(() => pass_on(bus, edit lent)),
-  )
-  heard
-}
-
-fn pass_on(bus: Host, edit heard: List<List<u8>>) {
-  socket = net.listen_udp("0.0.0.0", 7000) catch _ { panic("that port is free") }
-  loop {
-    var received = List<u8>()
-    :ok(_, _) = Udp.receive(socket, edit received, 2_000) else return
-    _ = Udp.send(socket, bus, 7000, received)
-    heard.push(received)
-  }
-}
-
-fn repeat_to(bus: Host, sealed: [u8]) {
-  host("tap").run_function(() => {
-    :ok(socket) = Udp.connect(bus, 7000) else panic("that needs no answer")
-    expect Udp.write(socket, sealed) is :sent
-  })
-
-  wait(20ms)
 }
 
 // Red's reopening and its offer reach only green.
@@ -567,12 +432,6 @@ test "any one poll or news from a bus that has a server's lost events starts its
   })
 }
 
-// Does what README.md says to, for a folder that's known to be lost.
-fn start_afresh(bus: Str, buses: [Str]) {
-  _ = host(bus).start_command("{arguments(bus, buses)} --recover")
-  wait(1s)
-}
-
 test "a server that's started afresh doesn't set the others at odds by acknowledging too soon" {
   buses: [Str] = ["red", "blue", "green"]
   with_buses(buses, () => {
@@ -588,14 +447,6 @@ test "a server that's started afresh doesn't set the others at odds by acknowled
     wait(1s)
     expect is_cleared("blue")
   })
-}
-
-fn cut_links(links: [(Str, Str)]) {
-  heal_network()
-  for (one, other) in links {
-    host(one).block_traffic_to(host(other))
-    host(other).block_traffic_to(host(one))
-  }
 }
 
 test "whoever is in touch before and after a server is started afresh, all end up agreeing" {
@@ -692,8 +543,6 @@ test "neither silence nor a late datagram ends a dispute, but starting afresh do
   })
 }
 
-const ann_and_bo = "id,name\ns1,Ann\ns2,Bo\n"
-
 const held_for_dispute: List<Text> = [
   "HOLD blue may not leave",
   "  red has a different record of what red did, which may hide a transfer",
@@ -713,11 +562,6 @@ fn shows_dispute() -> Bool {
     line => line.starts_with("  red:")
       and line.ends_with("(ignored: its record of what red did differs from ours)")
   )
-}
-
-fn kill_and_start(bus: Str) {
-  host(bus).kill()
-  host(bus).start()
 }
 
 test "a dispute outlasts restarts and late datagrams, and so does its end" {
@@ -875,16 +719,6 @@ test "a dispute is shown until its end can be saved" {
 
 const ignored_for_roster = "(ignored: its trip name, roster or list of buses differs from ours)"
 
-fn with_rosters(red: Str, blue: Str, scene: fn()) {
-  buses: [Str] = ["red", "blue"]
-  with_buses([], () => {
-    host("red").write_file("roster.csv", red)
-    host("blue").write_file("roster.csv", blue)
-    for bus in buses { host(bus).start_service(arguments(bus, buses)) }
-    scene()
-  })
-}
-
 fn restart_with_roster(bus: Str, roster: Str) {
   host(bus).send_sigterm()
   host(bus).write_file("roster.csv", roster)
@@ -950,21 +784,6 @@ fn with_slow_link(lag: Duration, scene: fn()) {
       () => host("tap").run_function(() => pass_on_late("blue", lag)),
     )
   })
-}
-
-fn pass_on_late(bus: Host, lag: Duration, percent_lost: Int = 0) {
-  socket = net.listen_udp("0.0.0.0", 7000) catch _ { panic("that port is free") }
-  tasks.workers<List<u8>>(
-    () => {
-      var received = List<u8>()
-      if Udp.receive(socket, edit received, 2_000) is :ok(_, _) { :ok(received) } else { :done }
-    },
-    received => {
-      if Random.below(100) < percent_lost { return }
-      _ = tasks.sleep(lag)
-      _ = Udp.send(socket, bus, 7000, received)
-    },
-  )
 }
 
 // The buses that blue is ignoring for a dispute.
@@ -1059,16 +878,6 @@ test "when a sign-in races two stops, each student gets off once, or is still ab
     expect ask("red", "due")[0] == "OK {got_off} due on red"
     expect ask("red", "aboard")[0] == "OK {2 - got_off} aboard red"
   })
-}
-
-// Types lines that have to succeed, and lets the news arrive.
-fn tell_and_wait(bus: Str, lines: [Str]) {
-  tell(bus, lines)
-  wait(1s)
-}
-
-fn is_refused(bus: Str, line: Str, code: Str) -> Bool {
-  ask(bus, line)[0].starts_with("ERR {code}:")
 }
 
 fn wait_for_a_member() {
@@ -1402,15 +1211,6 @@ const closed_after_loss: List<Text> = [
   "  this server lost its records, so check aboard against the children",
 ]
 
-// Red is cleared with Ann and Bo.
-fn with_red_cleared(scene: fn()) {
-  with_rosters(red: grouped, blue: grouped, () => {
-    tell_and_wait("red", ["in s1", "in s2", "close"])
-    expect is_cleared("red")
-    scene()
-  })
-}
-
 test "a recovered bus is held until it closes its doors afresh" {
   buses: [Str] = ["red", "blue"]
   with_red_cleared(() => {
@@ -1460,8 +1260,6 @@ test "a bus that has nobody to recover from is told to check as well" {
     expect is_cleared("red")
   })
 }
-
-const not_saved: List<Text> = ["ERR not_saved: don't leave or restart this server, and try again"]
 
 const held_for_ann: List<Text> = [
   "HOLD red may not leave",
@@ -1629,16 +1427,6 @@ test "a heading's case, and spaces around it, don't turn groups off" {
 test "a column with another heading makes no groups" {
   coaches = "id,name,coach\ns1,Ann,red\ns2,Bo,red\n"
   with_rosters(red: coaches, blue: coaches, () => expect ask("red", "due") == ["OK 0 due on red"])
-}
-
-fn expect_refusal(roster: Str, words: [Str]) {
-  with_buses([], () => {
-    host("red").write_file("roster.csv", roster)
-    process = host("red").start_command(arguments("red", ["blue"]))
-    expect process.wait_for_exit(1s) == 2
-    stderr = host("red").run_command(arguments("red", ["blue"])).stderr
-    for word in words { expect stderr.contains(word) }
-  })
 }
 
 test "a server doesn't start if two headings match the same one" {

@@ -1,0 +1,235 @@
+// What the scenes share. A scene runs the real main on simulated machines, each with its own disk
+// and clock. A helper that serves only one subject is in that subject's file.
+import net
+import streams
+import tasks
+import server/scenarios { heal_network, host, partition, wait }
+import ../fleet { grouped }
+import ../main
+
+// Starting servers.
+
+pub const roster_file = "id,name\ns1,Ann\ns2,Bo\ns3,Cy\n"
+
+pub const ann_and_bo = "id,name\ns1,Ann\ns2,Bo\n"
+
+pub fn arguments(
+  bus: Str,
+  buses: [Str] = [],
+  trip: Str = "zoo",
+  key: Str = "0123456789abcdef",
+) -> Text {
+  peers = buses.filter(other => other != bus).map(other => " --peer {other}={other}:7000").join("")
+  "TRIP_KEY={key} --trip {trip} --bus {bus} --roster roster.csv --data data"
+    + " --control 8090 --listen 0.0.0.0:7000{peers}"
+}
+
+// Each bus runs on the machine of the same name.
+pub fn with_buses(buses: [Str], scene: fn()) {
+  scenarios.run(main.main, autostart: false, () => {
+    for bus in buses {
+      host(bus).write_file("roster.csv", roster_file)
+      host(bus).start_service(arguments(bus, buses))
+    }
+
+    scene()
+  })
+}
+
+pub fn with_rosters(red: Str, blue: Str, scene: fn()) {
+  buses: [Str] = ["red", "blue"]
+  with_buses([], () => {
+    host("red").write_file("roster.csv", red)
+    host("blue").write_file("roster.csv", blue)
+    for bus in buses { host(bus).start_service(arguments(bus, buses)) }
+    scene()
+  })
+}
+
+// Red is cleared with Ann and Bo.
+pub fn with_red_cleared(scene: fn()) {
+  with_rosters(red: grouped, blue: grouped, () => {
+    tell_and_wait("red", ["in s1", "in s2", "close"])
+    expect is_cleared("red")
+    scene()
+  })
+}
+
+pub fn expect_refusal(roster: Str, words: [Str]) {
+  with_buses([], () => {
+    host("red").write_file("roster.csv", roster)
+    process = host("red").start_command(arguments("red", ["blue"]))
+    expect process.wait_for_exit(1s) == 2
+    stderr = host("red").run_command(arguments("red", ["blue"])).stderr
+    for word in words { expect stderr.contains(word) }
+  })
+}
+
+// Typing at a bus's server.
+
+pub const not_saved: List<Text> = [
+  "ERR not_saved: don't leave or restart this server, and try again",
+]
+
+// Types one line at a bus's server, and returns the lines of the reply. There are none if the
+// server is down.
+pub fn ask(bus: Str, line: Str) -> List<Text> {
+  host(bus).run_function(() => ask_locally(line) catch _ { List<Text>() })
+}
+
+fn ask_locally(line: Str) -> List<Text> {
+  connection = net.connect("127.0.0.1", 8090)
+  connection.add("{line}\n")
+  var reader = streams.LineReader.new(1_024), lines = List<Text>()
+  while connection.next_line(edit reader) and not reader.line().is_empty() {
+    lines.push(reader.line().utf8_lossy())
+  }
+
+  lines
+}
+
+// Types lines that have to succeed.
+pub fn tell(bus: Str, lines: [Str]) {
+  for line in lines { expect is_ok(ask(bus, line)) }
+}
+
+// Types lines that have to succeed, and lets the news arrive.
+pub fn tell_and_wait(bus: Str, lines: [Str]) {
+  tell(bus, lines)
+  wait(1s)
+}
+
+pub fn is_ok(reply: [Text]) -> Bool {
+  reply.first() is some(headline) and headline.starts_with("OK")
+}
+
+pub fn is_refused(bus: Str, line: Str, code: Str) -> Bool {
+  ask(bus, line)[0].starts_with("ERR {code}:")
+}
+
+pub fn is_cleared(bus: Str) -> Bool { ask(bus, "leave")[0].starts_with("CLEARED") }
+
+// The same, but the server may be down.
+pub fn leaves(bus: Str) -> Bool {
+  ask(bus, "leave").first() is some(headline) and headline.starts_with("CLEARED")
+}
+
+pub fn has_closed(bus: Str, according_to: Str) -> Bool {
+  ask(according_to, "count")
+    .any(line => line.starts_with("  {bus}:") and line.contains("doors closed"))
+}
+
+// Restarts and lost folders.
+
+pub fn kill_and_start(bus: Str) {
+  host(bus).kill()
+  host(bus).start()
+}
+
+// Whatever the bus had only in memory is lost.
+pub fn restart_alone(bus: Str) {
+  partition([host(bus)])
+  host(bus).power_loss()
+  host(bus).start()
+}
+
+pub fn lose_disk(bus: Str) {
+  host(bus).send_sigterm()
+  host(bus).edit_disk(disk => disk.files.retain((path, _) => not path.starts_with("data/")))
+}
+
+// The server isn't told.
+pub fn replace_disk(bus: Str) {
+  lose_disk(bus)
+  host(bus).start()
+}
+
+// Does what README.md says to, for a folder that's known to be lost.
+pub fn start_afresh(bus: Str, buses: [Str]) {
+  _ = host(bus).start_command("{arguments(bus, buses)} --recover")
+  wait(1s)
+}
+
+// The network.
+
+// A simulation may pause a server until after it has ended, so the time starts when both answer.
+pub fn catch_up() {
+  for bus in ["red", "blue"] { tell(bus, ["help"]) }
+  wait(1s)
+}
+
+// A server that had forgotten an event which the other has would be disputed, or be recovering.
+pub fn expect_agreement() {
+  heal_network()
+  catch_up()
+  expect ask("red", "transfers") == ask("blue", "transfers")
+  for bus in ["red", "blue"] {
+    expect has_closed(bus, according_to: "red") == has_closed(bus, according_to: "blue")
+    expect ask(bus, "count").any(line => line.ends_with("(heard 0s ago)"))
+  }
+}
+
+pub fn cut_links(links: [(Str, Str)]) {
+  heal_network()
+  for (one, other) in links {
+    host(one).block_traffic_to(host(other))
+    host(other).block_traffic_to(host(one))
+  }
+}
+
+// Green's datagrams for red go to a fourth machine, and only get through during `overhear`.
+pub fn with_tapped_buses(scene: fn()) {
+  buses: [Str] = ["red", "blue", "green"]
+  with_buses([], () => {
+    _ = host("tap")
+    for bus in buses { host(bus).write_file("roster.csv", roster_file) }
+    for bus in ["red", "blue"] { host(bus).start_service(arguments(bus, buses)) }
+    host("green").start_service("{arguments("green", ["blue"])} --peer red=tap:7000")
+    scene()
+  })
+}
+
+// Passes on to a bus what the tap is sent during the scene, and returns it.
+pub fn overhear(bus: Host, scene: fn()) -> List<List<u8>> {
+  var heard = List<List<u8>>()
+  tasks.cancel_when_with(
+    edit heard,
+    () => scene(),
+    lent => host("tap").run_function(() => pass_on(bus, edit lent)),
+  )
+  heard
+}
+
+fn pass_on(bus: Host, edit heard: List<List<u8>>) {
+  socket = net.listen_udp("0.0.0.0", 7000) catch _ { panic("that port is free") }
+  loop {
+    var received = List<u8>()
+    :ok(_, _) = Udp.receive(socket, edit received, 2_000) else return
+    _ = Udp.send(socket, bus, 7000, received)
+    heard.push(received)
+  }
+}
+
+pub fn pass_on_late(bus: Host, lag: Duration, percent_lost: Int = 0) {
+  socket = net.listen_udp("0.0.0.0", 7000) catch _ { panic("that port is free") }
+  tasks.workers<List<u8>>(
+    () => {
+      var received = List<u8>()
+      if Udp.receive(socket, edit received, 2_000) is :ok(_, _) { :ok(received) } else { :done }
+    },
+    received => {
+      if Random.below(100) < percent_lost { return }
+      _ = tasks.sleep(lag)
+      _ = Udp.send(socket, bus, 7000, received)
+    },
+  )
+}
+
+pub fn repeat_to(bus: Host, sealed: [u8]) {
+  host("tap").run_function(() => {
+    :ok(socket) = Udp.connect(bus, 7000) else panic("that needs no answer")
+    expect Udp.write(socket, sealed) is :sent
+  })
+
+  wait(20ms)
+}
