@@ -2,10 +2,10 @@
 import server/scenarios { heal_network, host, partition, wait }
 import ./fleet { grouped }
 import ./scenes/helpers {
-  ann_and_bo, arguments, ask, catch_up, cut_links, expect_agreement, expect_refusal, has_closed,
-  is_cleared, is_ok, is_refused, kill_and_start, leaves, lose_disk, not_saved, overhear,
-  pass_on_late, repeat_to, replace_disk, restart_alone, roster_file, start_afresh, tell,
-  tell_and_wait, with_buses, with_red_cleared, with_rosters, with_tapped_buses,
+  ann_and_bo, arguments, ask, ask_on, catch_up, cut_links, expect_agreement, expect_refusal,
+  has_closed, is_cleared, is_ok, is_refused, kill_and_start, leaves, lose_disk, not_saved, overhear,
+  repeat_to, replace_disk, restart_alone, start_afresh, start_bus, tell, tell_and_wait, with_buses,
+  with_red_cleared,
 }
 
 with scenarios
@@ -51,39 +51,30 @@ test "whatever fails, a sign-in that was confirmed is kept" {
 }
 
 test "a connection that stays open is told when a clearance ends" {
-  scenarios.run(main, autostart: false, () => {
-    scenarios.write_file("roster.csv", roster_file)
-    scenarios.main_host().start_service(arguments("red"))
+  with_buses(["red"], () => host("red").run_function(() => {
+    connection = net.connect("127.0.0.1", 8090)
     for (line, reply) in [
       ("close", "OK"),
       ("leave", "CLEARED"),
       ("open", "OK"),
       ("leave", "HOLD"),
     ] {
-      expect scenarios.write("chaperone", "{line}\n", 1s)[0].body.starts_with(reply)
+      expect ask_on(connection, line)[0].starts_with(reply)
     }
-  })
+  }))
 }
 
 test "a server doesn't start with a bad roster" {
-  with_buses([], () => {
-    host("red").write_file("roster.csv", "id,name\ns1,Ann\ns1,Bo\n")
-    run = host("red").run_command(arguments("red"))
-    expect run.exit_code == 2 and run.stderr.contains("twice")
-  })
+  with_buses([], () => expect_refusal(arguments("red"), ["twice"], "id,name\ns1,Ann\ns1,Bo\n"))
 }
 
 test "a server doesn't start with a short key, or two buses of one name" {
-  with_buses([], () => {
-    host("red").write_file("roster.csv", roster_file)
-    (line, reason) = each(
-      (arguments("red", key: "short"), "TRIP_KEY"),
-      (arguments("red", ["blue", "blue"]), "a name of its own"),
-      ("{arguments("red")} --peer red=blue:7000", "a name of its own"),
-    )
-    run = host("red").run_command(line)
-    expect run.exit_code == 2 and run.stderr.contains(reason)
-  })
+  (line, reason) = each(
+    (arguments("red", key: "short"), "TRIP_KEY"),
+    (arguments("red", ["blue", "blue"]), "a name of its own"),
+    ("{arguments("red")} --peer red=blue:7000", "a name of its own"),
+  )
+  with_buses([], () => expect_refusal(line, [reason]))
 }
 
 test "buses that were cut off from each other reconcile, and raise a conflict" {
@@ -122,10 +113,9 @@ test "a restarted server catches up, even on a bus that has since gone quiet" {
 
 test "a server with another key or another trip isn't believed" {
   with_buses([], () => {
-    for bus in ["red", "blue", "green"] { host(bus).write_file("roster.csv", roster_file) }
-    host("red").start_service(arguments("red", ["blue", "green"]))
-    host("blue").start_service(arguments("blue", ["red", "green"], key: "fedcba9876543210"))
-    host("green").start_service(arguments("green", ["red", "blue"], trip: "farm"))
+    start_bus("red", arguments("red", ["blue", "green"]))
+    start_bus("blue", arguments("blue", ["red", "green"], key: "fedcba9876543210"))
+    start_bus("green", arguments("green", ["red", "blue"], trip: "farm"))
     tell("blue", ["in s1"])
     tell("green", ["in s2"])
     wait(1s)
@@ -289,8 +279,7 @@ test "a server doesn't start on the records of another bus or trip" {
     host("red").send_sigterm()
     line =
       each(arguments("blue", ["red"]), arguments("red", ["blue"], trip: "farm"), arguments("red"))
-    run = host("red").run_command(line)
-    expect run.exit_code == 2 and run.stderr.contains("the data folder is for another")
+    expect_refusal(line, ["the data folder is for another"])
   })
 }
 
@@ -366,7 +355,7 @@ fn is_waiting_for_green() -> Bool {
 }
 
 test "a late poll doesn't end a recovery" {
-  with_tapped_buses(() => {
+  with_buses(["red", "blue", "green"], taps: [("green", "red")], () => {
     tell("red", ["in s1", "close"])
     wait(1s)
     polls = overhear("red", () => wait(300ms))
@@ -379,7 +368,7 @@ test "a late poll doesn't end a recovery" {
 }
 
 test "nothing that was sent before a disk was lost ends the recovery, even from an earlier one" {
-  with_tapped_buses(() => {
+  with_buses(["red", "blue", "green"], taps: [("green", "red")], () => {
     sent = overhear("red", () => {
       tell("green", ["in s2"])
       tell("red", ["in s1", "close"])
@@ -414,7 +403,7 @@ test "a server that lost its disk takes no commands once it's polled, even if it
 }
 
 test "any one poll or news from a bus that has a server's lost events starts its recovery" {
-  with_tapped_buses(() => {
+  with_buses(["red", "blue", "green"], taps: [("green", "red")], () => {
     tell("red", ["in s1"])
     wait(1s)
     partition([host("blue")])
@@ -510,7 +499,7 @@ test "a bus isn't cleared on a closing that the other bus no longer has" {
 }
 
 test "neither silence nor a late datagram ends a dispute, but starting afresh does" {
-  with_tapped_buses(() => {
+  with_buses(["red", "blue", "green"], taps: [("green", "red")], () => {
     sent = overhear("red", () => {
       tell("green", ["in s1", "close"])
       tell("red", ["close"])
@@ -566,11 +555,7 @@ fn shows_dispute() -> Bool {
 
 test "a dispute outlasts restarts and late datagrams, and so does its end" {
   buses: [Str] = ["red", "blue"]
-  with_buses([], () => {
-    _ = host("tap")
-    for bus in buses { host(bus).write_file("roster.csv", ann_and_bo) }
-    host("blue").start_service(arguments("blue", buses))
-    host("red").start_service("{arguments("red")} --peer blue=tap:7000")
+  with_buses(buses, ann_and_bo, taps: [("red", "blue")], () => {
     sent = overhear("blue", () => {
       offer_after_losing_a_closing()
       heal_network()
@@ -727,7 +712,9 @@ fn restart_with_roster(bus: Str, roster: Str) {
 }
 
 test "buses whose rosters swap two names ignore each other, until one is corrected" {
-  with_rosters(red: ann_and_bo, blue: "id,name\ns1,Bo\ns2,Ann\n", () => {
+  with_buses([], () => {
+    start_bus("red", arguments("red", ["blue"]), ann_and_bo)
+    start_bus("blue", arguments("blue", ["red"]), "id,name\ns1,Bo\ns2,Ann\n")
     tell("red", ["in s1"])
     wait(1s)
     expect ask("blue", "missing") == ["OK 2 missing", "  s1 (Bo)", "  s2 (Ann)"]
@@ -747,7 +734,9 @@ test "buses whose rosters swap two names ignore each other, until one is correct
 }
 
 test "a roster's layout doesn't matter, and a spelling is corrected by restarting every bus" {
-  with_rosters(red: ann_and_bo, blue: "name,class,id\r\n\"Bo\",4b,s2\r\nAnn,4a,s1\r\n", () => {
+  with_buses([], () => {
+    start_bus("red", arguments("red", ["blue"]), ann_and_bo)
+    start_bus("blue", arguments("blue", ["red"]), "name,class,id\r\n\"Bo\",4b,s2\r\nAnn,4a,s1\r\n")
     tell("red", ["in s1"])
     wait(1s)
     expect ask("blue", "missing") == ["OK 1 missing", "  s2 (Bo)"]
@@ -772,20 +761,6 @@ test "a roster's layout doesn't matter, and a spelling is corrected by restartin
   })
 }
 
-// Red's datagrams for blue take `lag` to arrive.
-fn with_slow_link(lag: Duration, scene: fn()) {
-  buses: [Str] = ["red", "blue", "green"]
-  with_buses([], () => {
-    for bus in buses { host(bus).write_file("roster.csv", roster_file) }
-    for bus in ["blue", "green"] { host(bus).start_service(arguments(bus, buses)) }
-    host("red").start_service("{arguments("red", ["green"])} --peer blue=tap:7000")
-    tasks.cancel_when(
-      () => scene(),
-      () => host("tap").run_function(() => pass_on_late("blue", lag)),
-    )
-  })
-}
-
 // The buses that blue is ignoring for a dispute.
 fn disputed_buses() -> List<Text> {
   ask("blue", "count")
@@ -794,51 +769,50 @@ fn disputed_buses() -> List<Text> {
 }
 
 test "a dispute with one bus ends while a dispute with another goes on" {
-  with_slow_link(300ms, () => {
-    // Blue gets red's closing, and green gets what red did after it lost that.
-    partition([host("green")])
-    tell("red", ["close"])
-    wait(2s)
-    lose_disk("red")
-    heal_network()
-    partition([host("blue")])
-    host("red").start()
-    tell("red", ["in s1"])
-    wait(2s)
-    heal_network()
-    wait(2s)
-    expect disputed_buses() == ["green", "red"]
+  with_buses(["red", "blue", "green"], taps: [("red", "blue")], () => {
+    _ = overhear("blue", lag: 300ms, () => {
+      // Blue gets red's closing, and green gets what red did after it lost that.
+      partition([host("green")])
+      tell("red", ["close"])
+      wait(2s)
+      lose_disk("red")
+      heal_network()
+      partition([host("blue")])
+      host("red").start()
+      tell("red", ["in s1"])
+      wait(2s)
+      heal_network()
+      wait(2s)
+      expect disputed_buses() == ["green", "red"]
 
-    cut_links([("red", "green")])
-    replace_disk("red")
-    wait(5s)
-    expect disputed_buses() == ["green"]
+      cut_links([("red", "green")])
+      replace_disk("red")
+      wait(5s)
+      expect disputed_buses() == ["green"]
+    })
   })
 }
 
 test "a server doesn't start if the roster names a bus that isn't on the trip" {
-  with_buses([], () => {
-    host("red").write_file("roster.csv", grouped.replace("Ann,red", "Ann,pink"))
-    run = host("red").run_command(arguments("red", ["blue"]))
-    expect run.exit_code == 2 and run.stderr.contains("s1")
-  })
+  roster = grouped.replace("Ann,red", "Ann,pink")
+  with_buses([], () => expect_refusal(arguments("red", ["blue"]), ["s1"], roster))
 }
 
 test "a server with other groups is ignored, and a folder with other groups is refused" {
   regrouped = grouped.replace("Ann,red", "Ann,blue")
-  with_rosters(red: grouped, blue: regrouped, () => {
+  with_buses([], () => {
+    start_bus("red", arguments("red", ["blue"]), grouped)
+    start_bus("blue", arguments("blue", ["red"]), regrouped)
     wait(1s)
     expect ask("blue", "count")[2].ends_with(ignored_for_roster)
     host("red").send_sigterm()
-    host("red").write_file("roster.csv", regrouped)
-    run = host("red").run_command(arguments("red", ["blue"]))
-    expect run.exit_code == 2 and run.stderr.contains("the data folder is for another")
+    expect_refusal(arguments("red", ["blue"]), ["the data folder is for another"], regrouped)
   })
 }
 
 test "a column of blanks is the same as no column" {
   blanks = "id,name,bus\ns1,Ann,\ns2,Bo,\n"
-  with_rosters(red: ann_and_bo, blue: ann_and_bo, () => {
+  with_buses(["red", "blue"], ann_and_bo, () => {
     restart_with_roster("red", blanks)
     tell("red", ["in s1"])
     wait(1s)
@@ -848,7 +822,7 @@ test "a column of blanks is the same as no column" {
 
 test "whatever fails at a stop, everyone gets off or nobody does, and both buses agree" {
   set_time_limit(120s)
-  with_rosters(red: grouped, blue: grouped, () => {
+  with_buses(["red", "blue"], grouped, () => {
     tell("red", ["in s1", "in s4"])
     wait(500ms)
     (excusal, stop) = simulate(() => {
@@ -954,7 +928,7 @@ fn recover_the_group() {
 }
 
 test "each bus waits for its own group, through a stop, transfers and a lost folder" {
-  with_rosters(red: grouped, blue: grouped, () => {
+  with_buses(["red", "blue"], grouped, () => {
     wait_for_a_member()
     excuse_the_member()
     make_a_stop()
@@ -1034,7 +1008,7 @@ fn recover_an_undo() {
 }
 
 test "a chaperone takes back each kind of slip, through a restart and a lost folder" {
-  with_rosters(red: grouped, blue: grouped, () => {
+  with_buses(["red", "blue"], grouped, () => {
     undo_a_sign_in()
     undo_a_sign_out()
     undo_an_excusal()
@@ -1060,7 +1034,7 @@ test "a slip from before a folder was lost can be undone, but not until the reco
 
 test "whatever fails as a stop is undone, everyone is back or nobody is, and both buses agree" {
   set_time_limit(120s)
-  with_rosters(red: grouped, blue: grouped, () => {
+  with_buses(["red", "blue"], grouped, () => {
     tell("red", ["in s1", "in s4", "unload"])
     reply = simulate(() => {
       undone = ask("red", "undo")
@@ -1099,22 +1073,12 @@ fn with_fifty_each(scene: fn()) {
   buses: [Str] = ["red", "blue", "green"]
   rows = List.filled_by(150, index => "s{index + 1},Kid,{buses[index / 50]}\n")
   lag = each(1ms, 20ms, 50ms, 120ms, 300ms)
-  with_buses([], () => {
-    _ = host("tap")
-    for bus in buses {
-      host(bus).write_file("roster.csv", "id,name,bus\n{rows.join("")}")
-    }
-
-    host("red").start_service(arguments("red", buses))
-    for bus in buses[1..] {
-      host(bus).start_service("{arguments(bus, buses[1..])} --peer red=tap:7000")
-    }
-
-    tasks.cancel_when(
-      () => scene(),
-      () => host("tap").run_function(() => pass_on_late("red", lag, percent_lost: 30)),
-    )
-  })
+  with_buses(
+    buses,
+    "id,name,bus\n{rows.join("")}",
+    taps: [("blue", "red"), ("green", "red")],
+    () => { _ = overhear("red", lag, percent_lost: 30, scene) },
+  )
 }
 
 fn sign_in_fifty(bus: Str, first: Int) {
@@ -1177,12 +1141,7 @@ test "a recovery ends while the other buses go on signing students in" {
 }
 
 test "a report from a server's earlier recovery doesn't end its next one" {
-  with_buses([], () => {
-    _ = host("tap")
-    for bus in ["red", "blue"] { host(bus).write_file("roster.csv", roster_file) }
-    host("red").start_service("{arguments("red")} --peer blue=tap:7000")
-    host("blue").start_service("{arguments("blue")} --peer red=tap:7000")
-
+  with_buses(["red", "blue"], taps: [("red", "blue"), ("blue", "red")], () => {
     // Red's sign-in only reaches blue after red has recovered, which starts a second recovery.
     delayed = overhear("red", () => tell_and_wait("red", ["in s1"]))
     lose_disk("red")
@@ -1362,7 +1321,7 @@ test "a healthy disk never keeps a bus from being cleared, whenever news arrives
 }
 
 test "a full disk doesn't keep a bus from being cleared by news that it already has" {
-  with_tapped_buses(() => {
+  with_buses(["red", "blue", "green"], taps: [("green", "red")], () => {
     sent = overhear("red", () => {
       tell("green", ["in s1"])
       tell_and_wait("red", ["close"])
@@ -1402,7 +1361,7 @@ test "a bus that can't save the start of a recovery isn't cleared on its old clo
 }
 
 test "a recovery waits for lost events that another bus has yet to save" {
-  with_rosters(red: grouped, blue: grouped, () => {
+  with_buses(["red", "blue"], grouped, () => {
     host("blue").set_disk_fault(:full)
     tell_and_wait("red", ["in s1"])
     lose_disk("red")
@@ -1417,7 +1376,9 @@ test "a recovery waits for lost events that another bus has yet to save" {
 test "a heading's case, and spaces around it, don't turn groups off" {
   rows = "\ns1,Ann,red\ns2,Bo,red\n"
   heading = each("id,name,Bus", "id,name, bus", "ID,Name,BUS")
-  with_rosters(red: heading + rows, blue: "id,name,bus{rows}", () => {
+  with_buses([], () => {
+    start_bus("red", arguments("red", ["blue"]), heading + rows)
+    start_bus("blue", arguments("blue", ["red"]), "id,name,bus{rows}")
     expect ask("red", "due")[0] == "OK 2 due on red"
     tell_and_wait("red", ["in s1"])
     expect ask("blue", "missing") == ["OK 1 missing", "  s2 (Bo): due on red"]
@@ -1426,22 +1387,26 @@ test "a heading's case, and spaces around it, don't turn groups off" {
 
 test "a column with another heading makes no groups" {
   coaches = "id,name,coach\ns1,Ann,red\ns2,Bo,red\n"
-  with_rosters(red: coaches, blue: coaches, () => expect ask("red", "due") == ["OK 0 due on red"])
+  with_buses(["red", "blue"], coaches, () => expect ask("red", "due") == ["OK 0 due on red"])
 }
 
 test "a server doesn't start if two headings match the same one" {
-  expect_refusal("id,name,bus,Bus\ns1,Ann,red,red\ns2,Bo,red,red\n", ["column"])
+  roster = "id,name,bus,Bus\ns1,Ann,red,red\ns2,Bo,red,red\n"
+  with_buses([], () => expect_refusal(arguments("red", ["blue"]), ["column"], roster))
 }
 
 test "a server doesn't start if ditto marks join two rows of the roster" {
-  roster = each(
+  rows = each(
     "id,name,bus,note\ns1,Ann,red,lunch\ns2,Bo,red,\"\ns3,Cy,red,\"\n",
     "id,note,name,bus\ns1,lunch,Ann,red\ns2,\",Bo,red\ns3,\",Cy,red\n",
   )
-  expect_refusal(roster.replace("\n", each("\n", "\r\n")), ["line 3", "ditto marks"])
+  roster = rows.replace("\n", each("\n", "\r\n"))
+  with_buses([], () => {
+    expect_refusal(arguments("red", ["blue"]), ["line 3", "ditto marks"], roster)
+  })
 }
 
 test "a note that spans lines is no ditto mark" {
   roster = "id,name,bus,note\ns1,Ann,red,\"nuts\neggs\"\ns2,Bo,red,\n"
-  with_rosters(red: roster, blue: roster, () => expect ask("red", "due")[0] == "OK 2 due on red")
+  with_buses(["red", "blue"], roster, () => expect ask("red", "due")[0] == "OK 2 due on red")
 }

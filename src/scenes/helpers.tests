@@ -9,60 +9,61 @@ import ../main
 
 // Starting servers.
 
-pub const roster_file = "id,name\ns1,Ann\ns2,Bo\ns3,Cy\n"
+pub const ungrouped = "id,name\ns1,Ann\ns2,Bo\ns3,Cy\n"
 
 pub const ann_and_bo = "id,name\ns1,Ann\ns2,Bo\n"
 
+// The command line for one of these buses. What it sends to the buses in `tapped` goes to the
+// machine `tap` instead, and only gets through during `overhear`.
 pub fn arguments(
   bus: Str,
   buses: [Str] = [],
   trip: Str = "zoo",
   key: Str = "0123456789abcdef",
+  tapped: [Str] = [],
 ) -> Text {
-  peers = buses.filter(other => other != bus).map(other => " --peer {other}={other}:7000").join("")
+  peers = buses
+    .filter(other => other != bus)
+    .map(other => " --peer {other}={if tapped.has(other) { "tap" } else { other }}:7000")
   "TRIP_KEY={key} --trip {trip} --bus {bus} --roster roster.csv --data data"
-    + " --control 8090 --listen 0.0.0.0:7000{peers}"
+    + " --control 8090 --listen 0.0.0.0:7000{peers.join("")}"
 }
 
 // Each bus runs on the machine of the same name.
-pub fn with_buses(buses: [Str], scene: fn()) {
+pub fn start_bus(bus: Str, command_line: Str, roster: Str = ungrouped) {
+  host(bus).write_file("roster.csv", roster)
+  host(bus).start_service(command_line)
+}
+
+// Runs a scene with a server for each of these buses. `taps` has the sender and the receiver of
+// each link that's tapped. If the servers have to differ, list none, and call `start_bus` for each.
+pub fn with_buses(buses: [Str], roster: Str = ungrouped, taps: [(Str, Str)] = [], scene: fn()) {
   scenarios.run(main.main, autostart: false, () => {
+    if not taps.is_empty() { _ = host("tap") }
     for bus in buses {
-      host(bus).write_file("roster.csv", roster_file)
-      host(bus).start_service(arguments(bus, buses))
+      tapped = taps.filter(((from, _)) => from == bus).map(((_, to)) => to)
+      start_bus(bus, arguments(bus, buses, tapped: tapped), roster)
     }
 
     scene()
   })
 }
 
-pub fn with_rosters(red: Str, blue: Str, scene: fn()) {
-  buses: [Str] = ["red", "blue"]
-  with_buses([], () => {
-    host("red").write_file("roster.csv", red)
-    host("blue").write_file("roster.csv", blue)
-    for bus in buses { host(bus).start_service(arguments(bus, buses)) }
-    scene()
-  })
-}
-
 // Red is cleared with Ann and Bo.
 pub fn with_red_cleared(scene: fn()) {
-  with_rosters(red: grouped, blue: grouped, () => {
+  with_buses(["red", "blue"], grouped, () => {
     tell_and_wait("red", ["in s1", "in s2", "close"])
     expect is_cleared("red")
     scene()
   })
 }
 
-pub fn expect_refusal(roster: Str, words: [Str]) {
-  with_buses([], () => {
-    host("red").write_file("roster.csv", roster)
-    process = host("red").start_command(arguments("red", ["blue"]))
-    expect process.wait_for_exit(1s) == 2
-    stderr = host("red").run_command(arguments("red", ["blue"])).stderr
-    for word in words { expect stderr.contains(word) }
-  })
+// Starts a server on red's machine, which has to exit at once, and say all of the words.
+pub fn expect_refusal(command_line: Str, words: [Str], roster: Str = ungrouped) {
+  host("red").write_file("roster.csv", roster)
+  process = host("red").start_command(command_line)
+  expect process.wait_for_exit(1s) == 2
+  for word in words { expect process.stderr().contains(word) }
 }
 
 // Typing at a bus's server.
@@ -74,11 +75,11 @@ pub const not_saved: List<Text> = [
 // Types one line at a bus's server, and returns the lines of the reply. There are none if the
 // server is down.
 pub fn ask(bus: Str, line: Str) -> List<Text> {
-  host(bus).run_function(() => ask_locally(line) catch _ { List<Text>() })
+  host(bus)
+    .run_function(() => ask_on(net.connect("127.0.0.1", 8090), line) catch _ { List<Text>() })
 }
 
-fn ask_locally(line: Str) -> List<Text> {
-  connection = net.connect("127.0.0.1", 8090)
+pub fn ask_on(connection: net.Conn, line: Str) -> List<Text> {
   connection.add("{line}\n")
   var reader = streams.LineReader.new(1_024), lines = List<Text>()
   while connection.next_line(edit reader) and not reader.line().is_empty() {
@@ -177,45 +178,38 @@ pub fn cut_links(links: [(Str, Str)]) {
   }
 }
 
-// Green's datagrams for red go to a fourth machine, and only get through during `overhear`.
-pub fn with_tapped_buses(scene: fn()) {
-  buses: [Str] = ["red", "blue", "green"]
-  with_buses([], () => {
-    _ = host("tap")
-    for bus in buses { host(bus).write_file("roster.csv", roster_file) }
-    for bus in ["red", "blue"] { host(bus).start_service(arguments(bus, buses)) }
-    host("green").start_service("{arguments("green", ["blue"])} --peer red=tap:7000")
-    scene()
-  })
-}
+type Recording { datagrams: List<List<u8>> = [] }
 
-// Passes on to a bus what the tap is sent during the scene, and returns it.
-pub fn overhear(bus: Host, scene: fn()) -> List<List<u8>> {
-  var heard = List<List<u8>>()
-  tasks.cancel_when_with(
-    edit heard,
-    () => scene(),
-    lent => host("tap").run_function(() => pass_on(bus, edit lent)),
-  )
-  heard
-}
+shared port Tap = Recording { add, all }
 
-fn pass_on(bus: Host, edit heard: List<List<u8>>) {
-  socket = net.listen_udp("0.0.0.0", 7000) catch _ { panic("that port is free") }
-  loop {
-    var received = List<u8>()
-    :ok(_, _) = Udp.receive(socket, edit received, 2_000) else return
-    _ = Udp.send(socket, bus, 7000, received)
-    heard.push(received)
+fn Recording.add(edit self, sealed: [u8]) { @datagrams.push(sealed) }
+
+fn Recording.all(self) -> List<List<u8>> { @datagrams }
+
+// Passes on to a bus what the tap is sent during the scene, and returns all that it was sent.
+pub fn overhear(
+  bus: Host,
+  lag: Duration = 0s,
+  percent_lost: Int = 0,
+  scene: fn(),
+) -> List<List<u8>> {
+  with Tap = Recording {} {
+    tasks.cancel_when(
+      () => scene(),
+      () => host("tap").run_function(() => pass_on(bus, lag, percent_lost)),
+    )
+    Tap.all()
   }
 }
 
-pub fn pass_on_late(bus: Host, lag: Duration, percent_lost: Int = 0) {
+fn pass_on(bus: Host, lag: Duration, percent_lost: Int) {
   socket = net.listen_udp("0.0.0.0", 7000) catch _ { panic("that port is free") }
   tasks.workers<List<u8>>(
     () => {
       var received = List<u8>()
-      if Udp.receive(socket, edit received, 2_000) is :ok(_, _) { :ok(received) } else { :done }
+      :ok(_, _) = Udp.receive(socket, edit received, 2_000) else return :done
+      Tap.add(received)
+      :ok(received)
     },
     received => {
       if Random.below(100) < percent_lost { return }
