@@ -3,9 +3,9 @@ import server/scenarios { heal_network, host, partition, wait }
 import ./fleet { grouped }
 import ./scenes/helpers {
   ann_and_bo, arguments, ask, ask_on, catch_up, cut_links, expect_agreement, expect_refusal,
-  has_closed, is_cleared, is_ok, is_refused, kill_and_start, leaves, lose_disk, not_saved, overhear,
-  repeat_to, replace_disk, restart_alone, start_afresh, start_bus, tell, tell_and_wait, with_buses,
-  with_red_cleared,
+  has_closed, is_cleared, is_ok, is_recovering, is_refused, kill_and_start, lose_disk, not_saved,
+  overhear, repeat_to, replace_disk, restart_alone, start_afresh, start_bus, tell, tell_and_wait,
+  with_buses, with_red_cleared,
 }
 
 with scenarios
@@ -102,8 +102,7 @@ test "a restarted server catches up, even on a bus that has since gone quiet" {
   with_buses(["red", "blue", "green"], () => {
     tell("red", ["in s1"])
     host("red").power_loss()
-    tell("blue", ["in s2"])
-    wait(1s)
+    tell_and_wait("blue", ["in s2"])
     host("blue").kill()
     host("red").start()
     wait(1s)
@@ -117,8 +116,7 @@ test "a server with another key or another trip isn't believed" {
     start_bus("blue", arguments("blue", ["red", "green"], key: "fedcba9876543210"))
     start_bus("green", arguments("green", ["red", "blue"], trip: "farm"))
     tell("blue", ["in s1"])
-    tell("green", ["in s2"])
-    wait(1s)
+    tell_and_wait("green", ["in s2"])
     expect ask("red", "count") == [
       "OK 0 of 3 aboard, 3 missing, 0 in conflict",
       "  blue: 0 aboard (not heard from)",
@@ -130,14 +128,12 @@ test "a server with another key or another trip isn't believed" {
 
 test "news that reaches the wrong bus doesn't make it think that it lost its records" {
   with_buses(["red", "blue", "green"], () => {
-    tell("blue", ["in s1"])
-    wait(1s)
+    tell_and_wait("blue", ["in s1"])
     host("blue").block_traffic_to(host("green"))
     host("red").send_sigterm()
     _ = host("red").start_command("{arguments("red", ["green"])} --peer blue=green:7000")
     wait(1s)
-    tell("red", ["in s2"])
-    wait(1s)
+    tell_and_wait("red", ["in s2"])
     expect ask("green", "in s3") == ["OK s3 (Cy) is aboard"]
   })
 }
@@ -158,8 +154,7 @@ test "neither silence nor a restart clears a bus whose offer was lost" {
     heal_network()
     wait(1s)
     expect not is_cleared("red") and not is_cleared("blue")
-    tell("blue", ["open", "accept s1 red", "close"])
-    wait(1s)
+    tell_and_wait("blue", ["open", "accept s1 red", "close"])
     tell("red", ["close"])
     expect is_cleared("red") and is_cleared("blue")
   })
@@ -202,7 +197,7 @@ test "whatever fails as a bus closes, one that leaves on its word is never offer
     expect has_left or not was_heard
     if is_ok(closing) or has_left {
       tell("red", ["open"])
-      expect ask("red", "offer s1 blue")[0].starts_with("ERR out_of_touch")
+      expect is_refused("red", "offer s1 blue", "out_of_touch")
     }
 
     expect_agreement()
@@ -217,13 +212,11 @@ test "whatever fails as a bus acknowledges another's closing, it keeps its word"
     has_left = simulate(() => {
       _ = ask("blue", "close")
       wait(600ms)
-      leaves("blue")
+      is_cleared("blue", may_be_down: true)
     })
 
     restart_alone("red")
-    if has_left {
-      expect ask("red", "offer s1 blue")[0].starts_with("ERR bus_closed")
-    }
+    if has_left { expect is_refused("red", "offer s1 blue", "bus_closed") }
 
     expect_agreement()
   })
@@ -237,7 +230,7 @@ test "whatever fails as an offer races a closing, the bus isn't cleared with the
     (offer, has_left) = simulate(() => {
       (reply, _) = tasks.all(() => ask("red", "offer s1 blue"), () => ask("blue", "close"))
       wait(600ms)
-      (reply, leaves("blue"))
+      (reply, is_cleared("blue", may_be_down: true))
     })
 
     expect_agreement()
@@ -254,8 +247,7 @@ test "whatever fails as a bus reopens, it isn't cleared again on the old acknowl
   set_time_limit(120s)
   with_buses(["red", "blue"], () => {
     tell("red", ["in s1"])
-    tell("blue", ["close"])
-    wait(1s)
+    tell_and_wait("blue", ["close"])
     expect is_cleared("blue")
     (opening, offer) = simulate(() => {
       reply = ask("blue", "open")
@@ -285,13 +277,11 @@ test "a server doesn't start on the records of another bus or trip" {
 
 test "a server that lost its disk gets its records back from the others" {
   with_buses(["red", "blue"], () => {
-    tell("red", ["in s1", "offer s1 blue"])
-    wait(1s)
+    tell_and_wait("red", ["in s1", "offer s1 blue"])
     replace_disk("red")
     wait(1s)
     expect ask("red", "transfers")[0] == "OK 1 of 1 unsettled"
-    tell("red", ["in s2"])
-    wait(1s)
+    tell_and_wait("red", ["in s2"])
     expect ask("blue", "missing") == ["OK 1 missing", "  s3 (Cy)"]
   })
 }
@@ -316,8 +306,7 @@ test "whatever fails while a server fetches its lost records, it gets them all" 
 
 test "a server that lost its disk and carried on alone is held, until it starts afresh" {
   with_buses(["red", "blue"], () => {
-    tell("red", ["in s1", "offer s1 blue"])
-    wait(1s)
+    tell_and_wait("red", ["in s1", "offer s1 blue"])
     partition([host("red")])
     replace_disk("red")
     tell("red", ["close"])
@@ -335,10 +324,8 @@ test "a server that lost its disk and carried on alone is held, until it starts 
 // Red's reopening and its offer reach only green.
 fn offer_without_blue() {
   partition([host("blue")])
-  tell("red", ["open"])
-  wait(1s)
-  tell("red", ["offer s1 green"])
-  wait(1s)
+  tell_and_wait("red", ["open"])
+  tell_and_wait("red", ["offer s1 green"])
 }
 
 // By blue's copy alone, red would be cleared.
@@ -356,8 +343,7 @@ fn is_waiting_for_green() -> Bool {
 
 test "a late poll doesn't end a recovery" {
   with_buses(["red", "blue", "green"], taps: [("green", "red")], () => {
-    tell("red", ["in s1", "close"])
-    wait(1s)
+    tell_and_wait("red", ["in s1", "close"])
     polls = overhear("red", () => wait(300ms))
     _ = overhear("red", offer_without_blue)
     recover_without_green()
@@ -371,8 +357,7 @@ test "nothing that was sent before a disk was lost ends the recovery, even from 
   with_buses(["red", "blue", "green"], taps: [("green", "red")], () => {
     sent = overhear("red", () => {
       tell("green", ["in s2"])
-      tell("red", ["in s1", "close"])
-      wait(1s)
+      tell_and_wait("red", ["in s1", "close"])
       replace_disk("red")
       wait(1s)
       offer_without_blue()
@@ -392,25 +377,20 @@ test "nothing that was sent before a disk was lost ends the recovery, even from 
 
 test "a server that lost its disk takes no commands once it's polled, even if it can't be heard" {
   with_buses(["red", "blue"], () => {
-    tell("red", ["in s1"])
-    wait(1s)
+    tell_and_wait("red", ["in s1"])
     host("red").block_traffic_to(host("blue"))
     replace_disk("red")
     wait(1s)
     expect ask("red", "count")[1] == "  blue: 0 aboard (heard 0s ago)"
-    expect ask("red", "in s2")[0].starts_with("ERR recovering")
+    expect is_refused("red", "in s2", "recovering")
   })
 }
 
 test "any one poll or news from a bus that has a server's lost events starts its recovery" {
   with_buses(["red", "blue", "green"], taps: [("green", "red")], () => {
-    tell("red", ["in s1"])
-    wait(1s)
+    tell_and_wait("red", ["in s1"])
     partition([host("blue")])
-    sent = overhear("red", () => {
-      tell("green", ["in s2", "close"])
-      wait(1s)
-    })
+    sent = overhear("red", () => { tell_and_wait("green", ["in s2", "close"]) })
 
     expect not sent.is_empty()
     for sealed in sent {
@@ -426,8 +406,7 @@ test "a server that's started afresh doesn't set the others at odds by acknowled
   with_buses(buses, () => {
     partition([host("blue")])
     tell("red", ["in s1"])
-    tell("blue", ["close"])
-    wait(1s)
+    tell_and_wait("blue", ["close"])
     lose_disk("red")
     heal_network()
     partition([host("green")])
@@ -447,8 +426,7 @@ test "whoever is in touch before and after a server is started afresh, all end u
   with_buses(buses, () => {
     cut_links(cut_before)
     tell("red", ["in s1"])
-    tell("blue", ["close"])
-    wait(1s)
+    tell_and_wait("blue", ["close"])
     was_heard = ["blue", "green"].any(bus => not ask(bus, "missing").has("  s1 (Ann)"))
     lose_disk("red")
     cut_links(cut_after)
@@ -470,8 +448,7 @@ test "whoever is in touch before and after a server is started afresh, all end u
 test "a server that has recovered doesn't wait again if it's restarted by the same command" {
   buses: [Str] = ["red", "blue"]
   with_buses(buses, () => {
-    tell("blue", ["close"])
-    wait(1s)
+    tell_and_wait("blue", ["close"])
     lose_disk("red")
     start_afresh("red", buses)
     for bus in buses { host(bus).power_loss() }
@@ -483,18 +460,14 @@ test "a server that has recovered doesn't wait again if it's restarted by the sa
 
 test "a bus isn't cleared on a closing that the other bus no longer has" {
   with_buses(["red", "blue"], () => {
-    tell("red", ["in s1", "close"])
-    wait(1s)
+    tell_and_wait("red", ["in s1", "close"])
     partition([host("red")])
     replace_disk("red")
     tell("red", ["in s1", "offer s1 blue"])
     heal_network()
     wait(1s)
     tell("blue", ["close"])
-    expect ask("blue", "leave") == [
-      "HOLD blue may not leave",
-      "  red has a different record of what red did, which may hide a transfer",
-    ]
+    expect ask("blue", "leave") == held_for_dispute
   })
 }
 
@@ -502,8 +475,7 @@ test "neither silence nor a late datagram ends a dispute, but starting afresh do
   with_buses(["red", "blue", "green"], taps: [("green", "red")], () => {
     sent = overhear("red", () => {
       tell("green", ["in s1", "close"])
-      tell("red", ["close"])
-      wait(1s)
+      tell_and_wait("red", ["close"])
       replace_disk("red")  // So green's reports are among the late datagrams.
       wait(1s)
       tell_and_wait("red", ["open", "close"])
@@ -539,8 +511,7 @@ const held_for_dispute: List<Text> = [
 
 // Blue has red's closing. Out of range, red has lost that, and has offered blue a student.
 fn offer_after_losing_a_closing() {
-  tell("red", ["close"])
-  wait(1s)
+  tell_and_wait("red", ["close"])
   partition([host("red")])
   replace_disk("red")
   tell("red", ["in s1", "offer s1 blue"])
@@ -633,7 +604,7 @@ test "whatever fails as a dispute ends, one that was shown to be over doesn't co
     has_left = simulate(() => {
       heal_network()
       wait(300ms)
-      leaves("blue")
+      is_cleared("blue", may_be_down: true)
     })
 
     restart_alone("blue")
@@ -715,13 +686,11 @@ test "buses whose rosters swap two names ignore each other, until one is correct
   with_buses([], () => {
     start_bus("red", arguments("red", ["blue"]), ann_and_bo)
     start_bus("blue", arguments("blue", ["red"]), "id,name\ns1,Bo\ns2,Ann\n")
-    tell("red", ["in s1"])
-    wait(1s)
+    tell_and_wait("red", ["in s1"])
     expect ask("blue", "missing") == ["OK 2 missing", "  s1 (Bo)", "  s2 (Ann)"]
     expect ask("blue", "count")[2] == "  red: 0 aboard {ignored_for_roster}"
     expect ask("red", "count")[1] == "  blue: 0 aboard {ignored_for_roster}"
-    tell("blue", ["close"])
-    wait(1s)
+    tell_and_wait("blue", ["close"])
     expect ask("blue", "leave") == [
       "HOLD blue may not leave",
       "  red has yet to confirm that it has no offer for this bus {ignored_for_roster}",
@@ -737,15 +706,13 @@ test "a roster's layout doesn't matter, and a spelling is corrected by restartin
   with_buses([], () => {
     start_bus("red", arguments("red", ["blue"]), ann_and_bo)
     start_bus("blue", arguments("blue", ["red"]), "name,class,id\r\n\"Bo\",4b,s2\r\nAnn,4a,s1\r\n")
-    tell("red", ["in s1"])
-    wait(1s)
+    tell_and_wait("red", ["in s1"])
     expect ask("blue", "missing") == ["OK 1 missing", "  s2 (Bo)"]
 
     corrected = "id,name\ns1,Anne\ns2,Bo\n"
     restart_with_roster("red", corrected)
     expect ask("red", "aboard") == ["OK 1 aboard red", "  s1 (Anne)"]
-    tell("red", ["in s2"])
-    wait(1s)
+    tell_and_wait("red", ["in s2"])
     expect ask("blue", "count") == [
       "OK 1 of 2 aboard, 1 missing, 0 in conflict",
       "  blue: 0 aboard (this bus)",
@@ -814,8 +781,7 @@ test "a column of blanks is the same as no column" {
   blanks = "id,name,bus\ns1,Ann,\ns2,Bo,\n"
   with_buses(["red", "blue"], ann_and_bo, () => {
     restart_with_roster("red", blanks)
-    tell("red", ["in s1"])
-    wait(1s)
+    tell_and_wait("red", ["in s1"])
     expect ask("blue", "missing") == ["OK 1 missing", "  s2 (Bo)"]
   })
 }
@@ -1089,12 +1055,11 @@ fn sign_in_fifty(bus: Str, first: Int) {
 // Until then, `meanwhile` is called every 10 ms.
 fn recover_and_cut_off(meanwhile: fn()) {
   lose_disk("red")
-  _ = host("red").start_command("{arguments("red", ["blue", "green"])} --recover")
-  wait(50ms)
+  start_afresh("red", ["blue", "green"], then_wait: 50ms)
   for _ in 0..2_000 {
     wait(10ms)
     meanwhile()
-    if not is_refused("red", "in nobody", "recovering") { return partition([host("red")]) }
+    if not is_recovering("red") { return partition([host("red")]) }
   }
 
   panic("the recovery didn't end")
@@ -1146,14 +1111,14 @@ test "a report from a server's earlier recovery doesn't end its next one" {
     delayed = overhear("red", () => tell_and_wait("red", ["in s1"]))
     lose_disk("red")
     first_recovery = overhear("red", () => start_afresh("red", ["blue"]))
-    expect is_refused("red", "in nobody", "unknown_student")
+    expect not is_recovering("red")
     host("red").block_traffic_to(host("blue"))
     for sealed in delayed { repeat_to("blue", sealed) }
     _ = overhear("red", () => wait(1s))
 
     for sealed in first_recovery {
       repeat_to("red", sealed)
-      expect is_refused("red", "in nobody", "recovering")
+      expect is_recovering("red")
     }
   })
 }
@@ -1271,11 +1236,11 @@ test "whatever keeps news from being saved, and whatever came before it, the bus
 
     // One chaperone may be waiting from before the conflict, and the others ask after it.
     (early, _) = tasks.all(
-      () => harmless_count > 0 and leaves("red"),
+      () => harmless_count > 0 and is_cleared("red", may_be_down: true),
       () => {
         tell_and_wait("blue", ["in s1"])
         if is_sender_gone { partition([host("blue")]) }
-        expect not leaves("red")
+        expect not is_cleared("red", may_be_down: true)
       },
     )
     expect not early

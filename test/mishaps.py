@@ -19,7 +19,7 @@ def recover_a_conflict():
 
         red.start_afresh(buses)
         deadline = time.monotonic() + MAX_WAIT_SECONDS
-        while red.ask("in nobody")[0].startswith("ERR recovering"):
+        while red.is_recovering():
             assert red.ask("leave")[0].startswith("HOLD") and time.monotonic() < deadline
         red.is_deaf = True
         red.tell("open")

@@ -72,6 +72,10 @@ class Bus:
         reply = self.ask(line)
         assert reply[0].startswith("OK"), (self.name, line, reply)
 
+    def is_recovering(self):
+        """A recovering server refuses every command. Any other refuses this one for its own reason."""
+        return self.ask("in nobody")[0].startswith("ERR recovering")
+
     def ask_until(self, line, start):
         wait_until(f"{self.name} says {start} to {line}", lambda: self.ask(line)[0].startswith(start))
 

@@ -108,11 +108,19 @@ pub fn is_refused(bus: Str, line: Str, code: Str) -> Bool {
   ask(bus, line)[0].starts_with("ERR {code}:")
 }
 
-pub fn is_cleared(bus: Str) -> Bool { ask(bus, "leave")[0].starts_with("CLEARED") }
+// The server has to answer, unless it may be down.
+pub fn is_cleared(bus: Str, may_be_down: Bool = false) -> Bool {
+  reply = ask(bus, "leave")
+  expect may_be_down or not reply.is_empty()
+  reply.first() is some(headline) and headline.starts_with("CLEARED")
+}
 
-// The same, but the server may be down.
-pub fn leaves(bus: Str) -> Bool {
-  ask(bus, "leave").first() is some(headline) and headline.starts_with("CLEARED")
+// A recovering server refuses every command. Any other refuses this one for a reason of its own, so
+// asking changes nothing.
+pub fn is_recovering(bus: Str) -> Bool {
+  code = ask(bus, "in nobody")[0].cut(':').0
+  expect code is "ERR recovering" | "ERR unknown_student" | "ERR doors_closed"
+  code == "ERR recovering"
 }
 
 pub fn has_closed(bus: Str, according_to: Str) -> Bool {
@@ -146,9 +154,9 @@ pub fn replace_disk(bus: Str) {
 }
 
 // Does what README.md says to, for a folder that's known to be lost.
-pub fn start_afresh(bus: Str, buses: [Str]) {
+pub fn start_afresh(bus: Str, buses: [Str], then_wait: Duration = 1s) {
   _ = host(bus).start_command("{arguments(bus, buses)} --recover")
-  wait(1s)
+  wait(then_wait)
 }
 
 // The network.
