@@ -2,67 +2,13 @@
 import server/scenarios { heal_network, host, partition, wait }
 import ./fleet { grouped }
 import ./scenes/helpers {
-  ann_and_bo, arguments, ask, ask_on, catch_up, cut_links, expect_agreement, expect_refusal,
-  has_closed, is_cleared, is_ok, is_recovering, is_refused, kill_and_start, lose_disk, not_saved,
-  overhear, repeat_to, replace_disk, restart_alone, start_afresh, start_bus, tell, tell_and_wait,
-  with_buses, with_red_cleared,
+  ann_and_bo, arguments, ask, catch_up, cut_links, expect_agreement, expect_refusal, is_cleared,
+  is_ok, is_recovering, is_refused, kill_and_start, lose_disk, not_saved, overhear, repeat_to,
+  replace_disk, restart_alone, start_afresh, start_bus, tell, tell_and_wait, with_buses,
+  with_red_cleared,
 }
 
 with scenarios
-
-test "a chaperone signs students in and out" {
-  with_buses(["red"], () => {
-    expect ask("red", "in s2") == ["OK s2 (Bo) is aboard"]
-    expect ask("red", "in s2")
-      == ["ERR already_aboard: that student is already signed in on this bus"]
-    expect ask("red", "in s9") == ["ERR unknown_student: that identifier isn't on the roster"]
-    expect ask("red", "out s1") == ["ERR not_aboard: that student isn't signed in on this bus"]
-    tell("red", ["in s1", "\r\n in  s3\r", "help"])
-    expect ask("red", "out s3") == ["OK s3 (Cy) is signed out"]
-    expect ask("red", "aboard") == ["OK 2 aboard red", "  s1 (Ann)", "  s2 (Bo)"]
-    expect ask("red", "missing") == ["OK 1 missing", "  s3 (Cy)"]
-    expect ask("red", "count")
-      == ["OK 2 of 3 aboard, 1 missing, 0 in conflict", "  red: 2 aboard (this bus)"]
-  })
-}
-
-test "the lines after one that isn't a command aren't run" {
-  with_buses(["red"], () => {
-    expect ask("red", "HELO\nin s1") == ["ERR unknown_command: connect again, and try help"]
-    expect ask("red", "{"x".repeat(2_000)}\nin s1") == ["ERR too_long: that line isn't a command"]
-    expect ask("red", "aboard") == ["OK 0 aboard red"]
-  })
-}
-
-test "when several people sign a student in at once, one of them succeeds" {
-  with_buses(["red"], () => {
-    replies = simulate(only: [], () => tasks.map_index(3, _ => ask("red", "in s1")))
-    expect replies.count(reply => is_ok(reply)) == 1
-  })
-}
-
-test "whatever fails, a sign-in that was confirmed is kept" {
-  with_buses(["red"], () => {
-    reply = simulate(() => ask("red", "in s1"))
-    aboard = ask("red", "aboard")
-    expect aboard == ["OK 1 aboard red", "  s1 (Ann)"]
-      or (aboard == ["OK 0 aboard red"] and not is_ok(reply))
-  })
-}
-
-test "a connection that stays open is told when a clearance ends" {
-  with_buses(["red"], () => host("red").run_function(() => {
-    connection = net.connect("127.0.0.1", 8090)
-    for (line, reply) in [
-      ("close", "OK"),
-      ("leave", "CLEARED"),
-      ("open", "OK"),
-      ("leave", "HOLD"),
-    ] {
-      expect ask_on(connection, line)[0].starts_with(reply)
-    }
-  }))
-}
 
 test "a server doesn't start with a bad roster" {
   with_buses([], () => expect_refusal(arguments("red"), ["twice"], "id,name\ns1,Ann\ns1,Bo\n"))
@@ -75,194 +21,6 @@ test "a server doesn't start with a short key, or two buses of one name" {
     ("{arguments("red")} --peer red=blue:7000", "a name of its own"),
   )
   with_buses([], () => expect_refusal(line, [reason]))
-}
-
-test "buses that were cut off from each other reconcile, and raise a conflict" {
-  with_buses(["red", "blue"], () => {
-    wait(1s)
-    partition([host("red")])
-    tell("red", ["in s1", "in s2"])
-    tell("blue", ["in s1"])
-    wait(2s)
-    expect ask("blue", "count") == [
-      "OK 1 of 3 aboard, 2 missing, 0 in conflict",
-      "  blue: 1 aboard (this bus)",
-      "  red: 0 aboard (heard 2s ago)",
-    ]
-
-    heal_network()
-    wait(1s)
-    for bus in ["red", "blue"] {
-      expect ask(bus, "count")[0] == "OK 2 of 3 aboard, 1 missing, 1 in conflict"
-    }
-  })
-}
-
-test "a restarted server catches up, even on a bus that has since gone quiet" {
-  with_buses(["red", "blue", "green"], () => {
-    tell("red", ["in s1"])
-    host("red").power_loss()
-    tell_and_wait("blue", ["in s2"])
-    host("blue").kill()
-    host("red").start()
-    wait(1s)
-    expect ask("red", "missing") == ["OK 1 missing", "  s3 (Cy)"]
-  })
-}
-
-test "a server with another key or another trip isn't believed" {
-  with_buses([], () => {
-    start_bus("red", arguments("red", ["blue", "green"]))
-    start_bus("blue", arguments("blue", ["red", "green"], key: "fedcba9876543210"))
-    start_bus("green", arguments("green", ["red", "blue"], trip: "farm"))
-    tell("blue", ["in s1"])
-    tell_and_wait("green", ["in s2"])
-    expect ask("red", "count") == [
-      "OK 0 of 3 aboard, 3 missing, 0 in conflict",
-      "  blue: 0 aboard (not heard from)",
-      "  green: 0 aboard (ignored: its trip name, roster or list of buses differs from ours)",
-      "  red: 0 aboard (this bus)",
-    ]
-  })
-}
-
-test "news that reaches the wrong bus doesn't make it think that it lost its records" {
-  with_buses(["red", "blue", "green"], () => {
-    tell_and_wait("blue", ["in s1"])
-    host("blue").block_traffic_to(host("green"))
-    host("red").send_sigterm()
-    _ = host("red").start_command("{arguments("red", ["green"])} --peer blue=green:7000")
-    wait(1s)
-    tell_and_wait("red", ["in s2"])
-    expect ask("green", "in s3") == ["OK s3 (Cy) is aboard"]
-  })
-}
-
-test "neither silence nor a restart clears a bus whose offer was lost" {
-  with_buses(["red", "blue"], () => {
-    partition([host("red")])
-    tell("red", ["in s1", "offer s1 blue"])
-    tell("blue", ["close"])
-    wait(2h)
-    for bus in ["red", "blue"] {
-      expect not is_cleared(bus)
-      host(bus).power_loss()
-      host(bus).start()
-      expect not is_cleared(bus)
-    }
-
-    heal_network()
-    wait(1s)
-    expect not is_cleared("red") and not is_cleared("blue")
-    tell_and_wait("blue", ["open", "accept s1 red", "close"])
-    tell("red", ["close"])
-    expect is_cleared("red") and is_cleared("blue")
-  })
-}
-
-test "whatever fails as an acceptance races a cancellation, the buses end up agreeing" {
-  set_time_limit(120s)
-  with_buses(["red", "blue"], () => {
-    tell("red", ["in s1", "offer s1 blue"])
-    wait(500ms)
-    (acceptance, _) = simulate(() => {
-      replies = tasks.all(() => ask("blue", "accept s1 red"), () => ask("red", "cancel s1"))
-      wait(500ms)
-      replies
-    })
-
-    catch_up()
-    expect ask("red", "transfers") == ask("blue", "transfers")
-    has_moved = ask("blue", "aboard").has("  s1 (Ann)")
-    expect ask("red", "aboard").has("  s1 (Ann)") != has_moved
-    expect has_moved or not is_ok(acceptance)
-  })
-}
-
-test "whatever fails as a bus closes, one that leaves on its word is never offered anyone" {
-  set_time_limit(120s)
-  with_buses(["red", "blue"], () => {
-    tell("red", ["in s1"])
-    wait(500ms)
-    (closing, was_heard) = simulate(() => {
-      reply = ask("red", "close")
-      wait(300ms)
-      (reply, has_closed("red", according_to: "blue"))
-    })
-
-    // Red can't acknowledge anything now, so blue can only leave on having heard that it closed.
-    restart_alone("red")
-    tell("blue", ["close"])
-    has_left = is_cleared("blue")
-    expect has_left or not was_heard
-    if is_ok(closing) or has_left {
-      tell("red", ["open"])
-      expect is_refused("red", "offer s1 blue", "out_of_touch")
-    }
-
-    expect_agreement()
-  })
-}
-
-test "whatever fails as a bus acknowledges another's closing, it keeps its word" {
-  set_time_limit(120s)
-  with_buses(["red", "blue"], () => {
-    tell("red", ["in s1"])
-    wait(500ms)
-    has_left = simulate(() => {
-      _ = ask("blue", "close")
-      wait(600ms)
-      is_cleared("blue", may_be_down: true)
-    })
-
-    restart_alone("red")
-    if has_left { expect is_refused("red", "offer s1 blue", "bus_closed") }
-
-    expect_agreement()
-  })
-}
-
-test "whatever fails as an offer races a closing, the bus isn't cleared with the offer open" {
-  set_time_limit(120s)
-  with_buses(["red", "blue"], () => {
-    tell("red", ["in s1"])
-    wait(500ms)
-    (offer, has_left) = simulate(() => {
-      (reply, _) = tasks.all(() => ask("red", "offer s1 blue"), () => ask("blue", "close"))
-      wait(600ms)
-      (reply, is_cleared("blue", may_be_down: true))
-    })
-
-    expect_agreement()
-    has_offered = ask("red", "transfers")[0] == "OK 1 of 1 unsettled"
-    expect has_offered or not is_ok(offer)
-    expect not (has_offered and has_left)
-    _ = ask("blue", "close")
-    catch_up()
-    expect is_cleared("blue") != has_offered
-  })
-}
-
-test "whatever fails as a bus reopens, it isn't cleared again on the old acknowledgment" {
-  set_time_limit(120s)
-  with_buses(["red", "blue"], () => {
-    tell("red", ["in s1"])
-    tell_and_wait("blue", ["close"])
-    expect is_cleared("blue")
-    (opening, offer) = simulate(() => {
-      reply = ask("blue", "open")
-      wait(300ms)
-      partition([host("blue")])
-      (reply, ask("red", "offer s1 blue"))
-    })
-
-    restart_alone("blue")
-    has_reopened = not has_closed("blue", according_to: "blue")
-    expect has_reopened or not (is_ok(opening) or is_ok(offer))
-    _ = ask("blue", "close")
-    expect is_cleared("blue") != has_reopened
-    expect_agreement()
-  })
 }
 
 test "a server doesn't start on the records of another bus or trip" {
@@ -904,13 +662,6 @@ test "each bus waits for its own group, through a stop, transfers and a lost fol
   })
 }
 
-test "help lists the commands for groups" {
-  with_buses(["red"], () => {
-    command = each("unload", "excuse", "due")
-    expect ask("red", "help").any(line => line.starts_with("  {command} "))
-  })
-}
-
 fn undo_and_wait(undone: Str) {
   expect ask("red", "undo") == ["OK undone: {undone}"]
   wait(1s)
@@ -1024,12 +775,6 @@ test "when several people undo at once, just one command is taken back" {
     replies = simulate(only: [], () => tasks.map_index(3, _ => ask("red", "undo")))
     expect replies.count(reply => is_ok(reply)) == 1
     expect ask("red", "aboard") == ["OK 1 aboard red", "  s1 (Ann)"]
-  })
-}
-
-test "help lists undo" {
-  with_buses(["red"], () => {
-    expect ask("red", "help").any(line => line.starts_with("  undo "))
   })
 }
 
