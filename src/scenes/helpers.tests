@@ -59,10 +59,10 @@ pub fn with_red_cleared(scene: fn()) {
 }
 
 // Starts a server on red's machine, which has to exit at once, and say all of the words.
-pub fn expect_refusal(command_line: Str, words: [Str], roster: Str = ungrouped) {
+pub fn expect_refusal(command_line: Str, words: [Str], roster: Str = ungrouped, code: Int = 2) {
   host("red").write_file("roster.csv", roster)
   process = host("red").start_command(command_line)
-  expect process.wait_for_exit(1s) == 2
+  expect process.wait_for_exit(1s) == code
   for word in words { expect process.stderr().contains(word) }
 }
 

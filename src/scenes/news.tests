@@ -1,6 +1,7 @@
 // How news gets from bus to bus, and whose is believed.
 import server/scenarios { heal_network, host, partition, wait }
-import ./helpers { arguments, ask, start_bus, tell, tell_and_wait, with_buses }
+import ../fleet { grouped }
+import ./helpers { arguments, ask, is_cleared, start_bus, tell, tell_and_wait, with_buses }
 
 with scenarios
 
@@ -21,6 +22,26 @@ test "buses that were cut off from each other reconcile, and raise a conflict" {
     wait(1s)
     for bus in ["red", "blue"] {
       expect ask(bus, "count")[0] == "OK 2 of 3 aboard, 1 missing, 1 in conflict"
+    }
+  })
+}
+
+test "buses that are out of touch can both be cleared with one student, until they hear" {
+  buses: [Str] = ["red", "blue"]
+  with_buses(buses, grouped, () => {
+    tell_and_wait("red", ["in s1", "in s2", "close"])
+    tell_and_wait("blue", ["in s3", "close"])
+    partition([host("red")])
+    for bus in buses {
+      tell_and_wait(bus, ["open", "in s4", "close"])
+      expect is_cleared(bus)
+    }
+
+    heal_network()
+    wait(1s)
+    for bus in buses {
+      expect ask(bus, "leave")
+        == ["HOLD {bus} may not leave", "  conflict: s4 (Di) is signed in on blue and red"]
     }
   })
 }

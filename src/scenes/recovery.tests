@@ -347,3 +347,28 @@ test "a bus that has nobody to recover from is told to check as well" {
     expect is_cleared("red")
   })
 }
+
+test "a recovered bus has to settle its transfers before it can close afresh" {
+  buses: [Str] = ["red", "blue"]
+  with_buses(buses, grouped, () => {
+    tell_and_wait("red", ["in s1", "offer s1 blue"])
+    tell_and_wait("blue", ["in s1"])
+    host("red").kill()
+    lose_disk("red")
+    start_afresh("red", buses)
+    expect is_refused("red", "close", "unsettled")
+    expect ask("red", "leave")
+      == held_for_loss + [
+        "  the doors are open",
+        "  s1 (Ann) from red to blue: waiting for blue to accept or decline",
+        "  conflict: s1 (Ann) is signed in on blue and red",
+        "  s2 (Bo) is due on this bus",
+      ]
+
+    tell_and_wait("blue", ["accept s1 red"])
+    tell_and_wait("red", ["in s2"])
+    expect ask("red", "close") == closed_after_loss
+    wait(1s)
+    expect ask("red", "leave")[0] == "CLEARED red may leave with 1 aboard"
+  })
+}

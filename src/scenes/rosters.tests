@@ -22,6 +22,11 @@ test "a server doesn't start with a bad roster" {
   with_buses([], () => expect_refusal(arguments("red"), ["twice"], "id,name\ns1,Ann\ns1,Bo\n"))
 }
 
+test "a server doesn't start with an identifier of 65 bytes" {
+  roster = "id,name\n{"s".repeat(65)},Ann\n"
+  with_buses([], () => expect_refusal(arguments("red"), ["at most 64 bytes"], roster))
+}
+
 test "a server doesn't start if the roster names a bus that isn't on the trip" {
   roster = grouped.replace("Ann,red", "Ann,pink")
   with_buses([], () => expect_refusal(arguments("red", ["blue"]), ["s1"], roster))

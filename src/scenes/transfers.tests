@@ -1,12 +1,22 @@
 // Transfers, and the doors that keep an offer from being overlooked.
 import tasks
 import server/scenarios { heal_network, host, partition, wait }
+import ../fleet { grouped }
 import ./helpers {
   ask, catch_up, expect_agreement, has_closed, is_cleared, is_ok, is_refused, restart_alone, tell,
   tell_and_wait, with_buses,
 }
 
 with scenarios
+
+test "a third bus doesn't list a transfer, and a student's or a bus's case matters" {
+  with_buses(["red", "blue", "green"], grouped, () => {
+    tell_and_wait("red", ["offer s1 blue"])
+    expect ask("green", "transfers") == ["OK 0 of 0 unsettled"]
+    expect is_refused("red", "in S2", "unknown_student")
+    expect is_refused("red", "offer s2 Blue", "unknown_bus")
+  })
+}
 
 test "neither silence nor a restart clears a bus whose offer was lost" {
   with_buses(["red", "blue"], () => {

@@ -1,6 +1,7 @@
 // News that's waiting in the inbox, because the disk is full, failing or slow.
 import tasks
 import server/scenarios { heal_network, host, partition, wait }
+import ../fleet { grouped }
 import ./helpers {
   ask, is_cleared, is_refused, not_saved, overhear, repeat_to, restart_alone, tell, tell_and_wait,
   with_buses, with_red_cleared,
@@ -145,5 +146,21 @@ test "a bus that can't save the start of a recovery isn't cleared on its old clo
     host("red").set_disk_fault(:ok)
     wait(1s)
     expect is_refused("red", "open", "recovering")
+  })
+}
+
+test "a bus that's held anyway says why, and saves its news unasked once the disk is mended" {
+  with_buses(["red", "blue"], grouped, () => {
+    tell_and_wait("red", ["in s1"])
+    host("red").set_disk_fault(:full)
+    tell_and_wait("blue", ["in s3"])
+    expect ask("red", "leave")
+      == ["HOLD red may not leave", "  the doors are open", "  s2 (Bo) is due on this bus"]
+    expect ask("red", "count")[0] == "OK 1 of 4 aboard, 3 missing, 0 in conflict"
+
+    partition([host("blue")])
+    host("red").set_disk_fault(:ok)
+    wait(2s)
+    expect ask("red", "count")[0] == "OK 2 of 4 aboard, 2 missing, 0 in conflict"
   })
 }
