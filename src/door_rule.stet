@@ -1,5 +1,6 @@
-// Why a bus that thinks it has all of another's offers really does. This is only for proofs.
-import ./doors { trails }
+// Why a bus that thinks it has all of another's offers really does. This is only for proofs. Every
+// step keeps `keeps_door_rule`, `no_offer_is_on_its_way` follows from that, and network.stet's
+// `cleared_bus_owes_nothing` concludes that no bus is cleared with a transfer pending.
 import ./history { door_turns, ends_closed, turn_seen }
 import ./journal { Journal }
 import ./names { Bus }
@@ -59,16 +60,6 @@ pub proof fn doors_only_advance(earlier: [Event], later: [Event]) {
 // Whether what one server has heard of a bus is the start of what that bus really did.
 pub spec fn has_heard_truly(heard: Journal, own: Journal, bus: Bus) -> Bool {
   heard.history(bus).is_prefix_of(own.history(bus))
-}
-
-// This is what `no_offer_is_overlooked` assumes.
-pub proof fn servers_trail(at_from: State, at_to: State, from: Bus, to: Bus) {
-  require at_from.is_consistent(), at_to.is_consistent(), keeps_door_rule(at_from.journal, from)
-  require has_heard_truly(at_to.journal, at_from.journal, from)
-
-  claim trails(at_to.trip.doors, at_from.trip.doors, from, to)
-
-  doors_only_advance(at_to.journal.history(from), at_from.journal.history(from))
 }
 
 // However much of `from`'s history is still on its way, none of that is an offer to `to`.

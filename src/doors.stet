@@ -1,6 +1,6 @@
 // A bus can't tell a lost offer from no offer. So before it leaves, it closes its doors, and waits
 // until it knows that no other bus can have made one. `can_offer` and `has_all_offers` are the two
-// halves of that rule, and have to change together.
+// halves of that rule, and have to change together. door_rule.stet proves that it's enough.
 import server/store
 import ./names { Bus }
 
@@ -44,18 +44,4 @@ pub fn Doors.turn(edit self, bus: Bus, is_closed: Bool) {
 
 pub fn Doors.acknowledge(edit self, witness: Bus, bus: Bus, turn: Size) {
   @seen.put((witness, bus), turn)
-}
-
-// What `other`'s server has heard about `bus` is what that bus's own server says, or once said.
-pub fn trails(heard: Doors, own: Doors, bus: Bus, other: Bus) -> Bool {
-  (heard.of(bus) == own.of(bus) or heard.of(bus).turn < own.of(bus).turn)
-    and heard.turn_seen(bus, other) <= own.of(other).turn
-}
-
-// However far behind each server is, one never allows an offer while the other thinks that it has
-// them all.
-pub proof fn no_offer_is_overlooked(at_from: Doors, at_to: Doors, from: Bus, to: Bus) {
-  require trails(at_to, at_from, from, to), trails(at_from, at_to, to, from)
-
-  claim not (at_from.can_offer(from, to) and at_to.has_all_offers(from, to))
 }

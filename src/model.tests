@@ -1,7 +1,7 @@
 // Checks the servers against an observer who sees every chaperone at once. The observer is written
 // from the spec, and goes only by what was typed and whether the reply was OK.
 import random
-import ./doors { trails }
+import ./doors { Doors }
 import ./exchange { News }
 import ./fleet { cut_off, Fleet }
 import ./journal { Mark }
@@ -177,6 +177,12 @@ fn World.random_action(self, edit rng: random.Rng) -> Action {
   is_second = verb is :sign_in | :sign_out and not @has_groups
   student = if is_second { students[1] } else { students[rng.below(2)] }
   Action { bus, verb, student, other }
+}
+
+// What `other`'s server has heard about `bus` is what that bus's own server says, or once said.
+fn trails(heard: Doors, own: Doors, bus: Bus, other: Bus) -> Bool {
+  (heard.of(bus) == own.of(bus) or heard.of(bus).turn < own.of(bus).turn)
+    and heard.turn_seen(bus, other) <= own.of(other).turn
 }
 
 fn World.check_at_any_moment(edit self) {

@@ -5,8 +5,7 @@
 import ./commands
 import ./controls { Command }
 import ./departure { may_leave }
-import ./door_rule { door_rule_lasts, keeps_door_rule, no_offer_is_on_its_way, servers_trail }
-import ./doors { trails }
+import ./door_rule { door_rule_lasts, keeps_door_rule, no_offer_is_on_its_way }
 import ./exchange { adds_only, has_acknowledged, has_no_repeats, is_from, News }
 import ./history { have_same_events, offers }
 import ./journal { Entry, Journal, Mark }
@@ -246,17 +245,6 @@ pub proof fn servers_converge(network: Network, one: Bus, other: Bus) {
 
   prove have_same_events(ours.journal, theirs.journal)
   same_events_give_same_seats(ours, theirs)
-}
-
-// The door proof's assumption holds between any two servers.
-pub proof fn doors_trail(network: Network, bus: Bus, other: Bus) {
-  require network.servers.has(bus), network.servers.has(other)
-
-  spec (own, heard) = (network.servers[bus].state, network.servers[other].state)
-
-  claim trails(heard.trip.doors, own.trip.doors, bus, other)
-
-  servers_trail(own, heard, bus, other)
 }
 
 // Whether the receiving chaperone accepted the transfer, or both chaperones called it off.
