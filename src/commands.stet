@@ -6,7 +6,7 @@ import ./roster { home_of }
 import ./setup { Setup }
 import ./state { State }
 import ./transfer { Transfer, TransferId }
-import ./trip { Event, Trip }
+import ./trip { Event, Offer, Trip }
 import ./undo { latest_slip, slip_to_undo }
 import ./journal { Journal }
 
@@ -118,11 +118,7 @@ fn decide(setup: Setup, trip: Trip, journal: Journal, command: Command) -> Event
         fail if trip.doors.of(to).is_closed { :bus_closed } else { :out_of_touch }
       }
 
-      if is_member(setup, trip, student) {
-        :offered_member(student, to)
-      } else {
-        :offered(student, to)
-      }
+      Offer { student, to, is_member: is_member(setup, trip, student) }.event()
     }
     :accept(id, name) => {
       student = find_student(setup, id)
@@ -164,8 +160,8 @@ spec fn means(setup: Setup, trip: Trip, command: Command, event: Event) -> Bool 
     (:sign_in(typed), :signed_in(student)) | (:sign_out(typed), :signed_out(student)) =>
       student == typed
     (:excuse(typed), :excused(student)) => student == typed
-    (:offer(typed, name), :offered(student, to) | :offered_member(student, to)) =>
-      student == typed and to == name
+    (:offer(typed, name), _) =>
+      event.offer() is some(offer) and offer.student == typed and offer.to == name
     (:accept(typed, name), :accepted(id)) | (:decline(typed, name), :called_off(id)) => id.0 == name
       and setup.peers.has(id.0)
       and trip.transfers.row(id) is some(offer)
@@ -190,11 +186,6 @@ pub spec fn is_allowed(setup: Setup, trip: Trip, journal: Journal, event: Event)
     :signed_in(student) => can_change(setup, trip, student) and not trip.is_aboard(student, bus)
     :signed_out(student) => can_change(setup, trip, student) and trip.is_aboard(student, bus)
     :excused(student) => can_change(setup, trip, student) and is_due(setup, trip, student)
-    :offered(student, to) | :offered_member(student, to) => can_change(setup, trip, student)
-      and (trip.is_aboard(student, bus) or is_due(setup, trip, student))
-      and (event is :offered_member(_, _)) == is_member(setup, trip, student)
-      and setup.peers.has(to)
-      and trip.doors.can_offer(bus, to)
     :accepted(_) => trip.completed_by(bus, event) is some(offer)
       and not offer.is_canceled
       and not trip.is_on_offer(offer.student, bus)
@@ -202,6 +193,12 @@ pub spec fn is_allowed(setup: Setup, trip: Trip, journal: Journal, event: Event)
     :unloaded | :closed_doors => trip.has_settled_all(bus)
     :undid(slip) => slip_to_undo(trip, journal, bus) == slip
     :opened_doors | :saw_doors(_, _) => false
+    else => event.offer() is some(offer)
+      and can_change(setup, trip, offer.student)
+      and (trip.is_aboard(offer.student, bus) or is_due(setup, trip, offer.student))
+      and offer.is_member == is_member(setup, trip, offer.student)
+      and setup.peers.has(offer.to)
+      and trip.doors.can_offer(bus, offer.to)
   }
 }
 

@@ -54,12 +54,13 @@ fn is_in_sequence(buses: [Bus], news: News) -> Bool {
 fn belongs(setup: Setup, event: Event) -> Bool {
   match event {
     :signed_in(student) | :signed_out(student) | :excused(student) => setup.roster.has(student)
-    :offered(student, to) | :offered_member(student, to) =>
-      setup.roster.has(student) and setup.buses().has(to)
     :accepted((from, _)) | :called_off((from, _)) => setup.buses().has(from)
     :saw_doors(bus, _) => setup.buses().has(bus)
     :undid(:sign_in(student, _) | :sign_out(student) | :excusal(student)) =>
       setup.roster.has(student)
     :closed_doors | :opened_doors | :unloaded | :undid(:stop) => true
+    else => event.offer() is some(offer)
+      and setup.roster.has(offer.student)
+      and setup.buses().has(offer.to)
   }
 }

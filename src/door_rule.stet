@@ -34,8 +34,8 @@ pub spec fn keeps_door_rule(journal: Journal, bus: Bus) -> Bool {
     highest_turn_seen(own, other) <= door_turns(journal.history(other))
   }
     and every at, event in own {
-      if event is :offered(_, to) | :offered_member(_, to) {
-        was_free_to_offer(own[..at], journal.history(to), bus, to)
+      if event.offer() is some(offer) {
+        was_free_to_offer(own[..at], journal.history(offer.to), bus, offer.to)
       }
     }
 }
@@ -71,9 +71,7 @@ pub proof fn no_offer_is_on_its_way(at_from: State, at_to: State, from: Bus, to:
   require at_to.trip.doors.has_all_offers(from, to)
 
   claim every at, event in at_from.journal.history(from) {
-    if event is :offered(_, bus) | :offered_member(_, bus) and bus == to {
-      at < at_to.journal.history(from).size
-    }
+    if event.is_offer_to(to) { at < at_to.journal.history(from).size }
   } by {
     doors_only_advance(at_from.journal.history(to), at_to.journal.history(to))
     if at >= at_to.journal.history(from).size {
@@ -88,8 +86,8 @@ pub proof fn door_rule_lasts(was: Journal, now: Journal, bus: Bus) {
   require every at in was.history(bus).size..now.history(bus).size {
     event = now.history(bus)[at]
     (if event is :saw_doors(other, turn) { turn <= door_turns(now.history(other)) })
-      and (if event is :offered(_, to) | :offered_member(_, to) {
-        was_free_to_offer(now.history(bus)[..at], was.history(to), bus, to)
+      and (if event.offer() is some(offer) {
+        was_free_to_offer(now.history(bus)[..at], was.history(offer.to), bus, offer.to)
       })
   }
 

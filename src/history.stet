@@ -3,7 +3,7 @@
 import ./journal { Journal }
 import ./names { Bus }
 import ./transfer { Answer, Transfer, TransferId }
-import ./trip { Event, Trip }
+import ./trip { Event, Offer, Trip }
 
 pub spec fn door_turns(events: [Event]) -> Int {
   events.count(event => event is :closed_doors | :opened_doors)
@@ -34,17 +34,11 @@ pub spec fn latest_command_at(events: [Event]) -> Int {
   latest_command_at(events[..events.size - 1])
 }
 
-pub spec fn offers(events: [Event]) -> [Event] {
-  events.filter(event => event is :offered(_, _) | :offered_member(_, _))
-}
+pub spec fn offers(events: [Event]) -> [Event] { events.filter(event => event.is_offer()) }
 
 // The event that makes this offer.
 pub spec fn event_of(offer: Transfer) -> Event {
-  if offer.is_member {
-    :offered_member(offer.student, offer.to)
-  } else {
-    :offered(offer.student, offer.to)
-  }
+  Offer { student: offer.student, to: offer.to, is_member: offer.is_member }.event()
 }
 
 // The first thing that the receiving bus said about a transfer.

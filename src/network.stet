@@ -258,9 +258,7 @@ spec fn Network.is_agreed(self, id: TransferId, to: Bus) -> Bool {
 pub proof fn cleared_bus_owes_nothing(network: Network, bus: Bus, id: TransferId, to: Bus) {
   require network.servers.has(bus), network.servers.has(id.0), network.servers.has(to)
   require may_leave(network.servers[bus].setup, network.servers[bus].state)
-  require offers(deeds(network.servers, id.0)).get(id.1 - 1)
-      is some(:offered(_, named) | :offered_member(_, named))
-    and named == to
+  require offers(deeds(network.servers, id.0)).get(id.1 - 1) is some(made) and made.is_offer_to(to)
   require bus == id.0 or bus == to
 
   claim network.is_agreed(id, to)
@@ -298,10 +296,10 @@ pub proof fn cleared_bus_has_its_group(network: Network, bus: Bus, student: Stud
 proof fn offer_is_in_prefix(heard: [Event], own: [Event], index: Int, to: Bus) {
   require heard.is_prefix_of(own)
   require every at, event in own {
-    if event is :offered(_, bus) | :offered_member(_, bus) and bus == to { at < heard.size }
+    if event.is_offer_to(to) { at < heard.size }
   }
 
-  require offers(own).get(index) is some(:offered(_, bus) | :offered_member(_, bus)) and bus == to
+  require offers(own).get(index) is some(made) and made.is_offer_to(to)
 
   claim offers(heard).get(index) == offers(own).get(index)
 }

@@ -44,9 +44,9 @@ pub fn done(setup: Setup, before: State, trip: Trip, event: Event) -> Reply {
     }
     :signed_out(student) => Reply { headline: "OK {label(setup, student)} is signed out" }
     :excused(student) => Reply { headline: "OK {label(setup, student)} is excused" }
-    :offered(student, to) | :offered_member(student, to) => {
-      offer = Transfer(student, setup.bus, to, is_member: event is :offered_member(_, _))
-      Reply { headline: "OK {describe_transfer(setup, offer)}" }
+    _ if event.offer() is some(offer) => {
+      begun = Transfer(offer.student, setup.bus, offer.to, offer.is_member)
+      Reply { headline: "OK {describe_transfer(setup, begun)}" }
     }
     :accepted(id) | :called_off(id) => {
       Reply { headline: "OK {describe_transfer(setup, trip.transfer(id))}" }
@@ -62,7 +62,7 @@ pub fn done(setup: Setup, before: State, trip: Trip, event: Event) -> Reply {
       details: if before.recovery.needs_check { [check_aboard] } else { [] },
     }
     :opened_doors => Reply { headline: "OK the doors are open" }
-    :saw_doors(_, _) => panic("no command acknowledges another bus's doors")
+    else => panic("no command makes any other event")
   }
 }
 

@@ -115,7 +115,7 @@ pub spec fn effect_at(trip: Trip, journal: Journal, bus: Bus, at: Int, student: 
     :excused(named) if named == student => :excusal
     :unloaded => :stop
     :undid(slip) if concerns(slip, student) => :undoes(slip)
-    :offered(_, _) | :offered_member(_, _) => {
+    event if event.is_offer() => {
       offer = offer_at(trip, journal, bus, at) else return :nothing
       if offer.student == student and offer.answer is :accepted {
         :moves(offer.is_member)
@@ -283,7 +283,7 @@ pub proof fn effect_stands(
   require transfers_follow(was, earlier), transfers_follow(now, later), later.extends(earlier)
   require 0 <= at < earlier.history(bus).size
 
-  claim if earlier.history(bus)[at] is :offered(_, _) | :offered_member(_, _)
+  claim if earlier.history(bus)[at].is_offer()
       and offer_at(was, earlier, bus, at) is some(offer)
       and offer.student == student
       and offer.answer is :awaited

@@ -19,7 +19,7 @@ pub type Event =
   | excused(Student)
   | unloaded
   // An offer of a member of the bus's own group. A new field in `offered` would change the digests
-  // of the events that are already saved.
+  // of the events that are already saved. Other modules see either as an `Offer`.
   | offered_member(student: Student, to: Bus)
   | undid(Slip)
 
@@ -31,6 +31,29 @@ pub type Slip =
   | stop  // Those who got off might not fit in a datagram, so each server works them out.
 
 pub Event is Bytes
+
+// `is_member` is whether the student is in the offering bus's group.
+pub data Offer { student: Student, to: Bus, is_member: Bool }
+
+pub fn Offer.event(self) -> Event {
+  claim result.offer() == self
+
+  if @is_member { :offered_member(@student, @to) } else { :offered(@student, @to) }
+}
+
+pub fn Event.offer(self) -> Offer? {
+  match self {
+    :offered(student, to) => Offer { student, to, is_member: false }
+    :offered_member(student, to) => Offer { student, to, is_member: true }
+    else => none
+  }
+}
+
+pub fn Event.is_offer(self) -> Bool { @offer() is not none }
+
+pub spec fn Event.is_offer_to(self, bus: Bus) -> Bool {
+  @offer() is some(offer) and offer.to == bus
+}
 
 pub type Trip {
   // The buses that have each student signed in.
@@ -129,14 +152,13 @@ pub fn Trip.apply(edit self, bus: Bus, event: Event, got_off: [Student] = []) {
   // An offer makes one transfer, from the bus that made it to the bus that it names, and nothing
   // else makes any.
   claim every id: TransferId {
-    if event is :offered(student, to) | :offered_member(student, to)
-        and id == (bus, (old self).offer_count(bus) + 1) {
+    if event.offer() is some(offer) and id == (bus, (old self).offer_count(bus) + 1) {
       (old self).transfers.row(id) is none
         and @transfers.row(id) is some(now)
-        and now.student == student
+        and now.student == offer.student
         and now.from == bus
-        and now.to == to
-        and now.is_member == (event is :offered_member(_, _))
+        and now.to == offer.to
+        and now.is_member == offer.is_member
     } else {
       (@transfers.row(id) is none) == ((old self).transfers.row(id) is none)
     }
@@ -172,8 +194,7 @@ pub fn Trip.apply(edit self, bus: Bus, event: Event, got_off: [Student] = []) {
 
   claim every other: Bus {
     @offer_count(other)
-      == (old self).offer_count(other)
-        + if other == bus and event is :offered(_, _) | :offered_member(_, _) { 1 } else { 0 }
+      == (old self).offer_count(other) + if other == bus and event.is_offer() { 1 } else { 0 }
   }
 
   // Only a bus's own events move its doors, or acknowledge another's.

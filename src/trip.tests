@@ -31,3 +31,11 @@ test "a transfer is off only when both of its buses say so" {
   expect trip.transfer(first_offer).stage() == :off
   expect trip.buses_of("s1").keys() == ["red"]
 }
+
+// If this changed, the offers that are already saved would be misread.
+test "each shape of offer says whether its student is a member" {
+  (event, is_member) =
+    each<(Event, Bool)>((:offered("s1", "blue"), false), (:offered_member("s1", "blue"), true))
+  offer = Offer { student: "s1", to: "blue", is_member }
+  expect offer.event() == event and event.offer() == offer
+}

@@ -69,7 +69,7 @@ fn Past.apply(edit self, trip: Trip, journal: Journal, bus: Bus, at: Size) {
     :signed_in(student) => @board(student)
     :signed_out(student) => @aboard.swap_remove(student)
     // The bus does nothing to a student on offer, so an acceptance can count from the offer.
-    :offered(_, _) | :offered_member(_, _) => {
+    event if event.is_offer() => {
       @offer_count += 1
       offer = trip.transfer((bus, @offer_count))
       if offer.answer is :accepted { @aboard.swap_remove(offer.student) }
@@ -92,7 +92,7 @@ fn Past.apply(edit self, trip: Trip, journal: Journal, bus: Bus, at: Size) {
       @got_off.add_all(@aboard)
       @aboard = replace(edit @got_off, Set())
     }
-    :closed_doors | :opened_doors | :saw_doors(_, _) => {}
+    else => {}  // The doors move nobody.
   }
 }
 

@@ -52,9 +52,7 @@ proof fn no_new_offer_awaits(was: State, now: State, bus: Bus) {
 
   spec (before, after) = (was.journal.history(bus), now.journal.history(bus))
 
-  require every at in before.size..after.size {
-    after[at] is not :offered(_, _) | :offered_member(_, _)
-  }
+  require every at in before.size..after.size { not after[at].is_offer() }
 
   claim every id: TransferId {
     if id.0 == bus and now.trip.transfers.row(id) is some(offer) and offer.answer is :awaited {
