@@ -1,5 +1,5 @@
 // Carries the exchange over UDP. A datagram that can't be sent or read is as good as lost, and the
-// next poll makes up for it.
+// next poll makes up for it. News that arrives is left in the inbox, which saves it.
 import error
 import keys
 import net
@@ -21,9 +21,6 @@ const poll_interval = 250ms
 // In a flood, the rest wait in the socket's buffer, or are lost.
 const max_datagrams_at_once = 64
 
-// The rest wait in the inbox.
-const max_saves_at_once = 64
-
 pub data Link {
   setup: Setup,
   fingerprint: u64,  // the setup's, which takes a while to work out for a long roster
@@ -32,23 +29,15 @@ pub data Link {
   key: keys.Key,
 }
 
-// Returns when the task is canceled, or the socket fails.
-pub fn Link.run(self) {
-  tasks.cancel_when(
-    () => @receive_all(),
-    () => {
-      // Each peer has its own task, so that a slow lookup of one host doesn't delay the others.
-      _ = tasks.all(() => tasks.map(@setup.peers, peer => @keep_polling(peer)), () => @save_all())
-    },
-  )
-}
+// Each peer has its own task, so that a slow lookup of one host doesn't delay the others.
+pub fn Link.poll_all(self) { _ = tasks.map(@setup.peers, peer => @keep_polling(peer)) }
 
 fn Link.keep_polling(self, peer: Bus) {
   @poll(peer)
   while tasks.sleep(poll_interval) is :woke { @poll(peer) }
 }
 
-fn Link.poll(self, peer: Bus) {
+pub fn Link.poll(self, peer: Bus) {
   @send(peer, :poll(@marks()))
   if database.state().recovering_from.has(peer) or Contacts.is_disputing(peer) {
     @send(peer, :inquiry(current_token(peer)))
@@ -75,7 +64,8 @@ fn Link.send(self, peer: Bus, message: Message) {
   _ = Udp.send(@socket, address.host, address.port, sealed)
 }
 
-fn Link.receive_all(self) {
+// Returns when the task is canceled, or the socket fails.
+pub fn Link.receive_all(self) {
   tasks.workers<List<u8>>(
     max_tasks: max_datagrams_at_once,
     limits: tasks.request_limits,
@@ -101,7 +91,7 @@ fn Link.handle_datagram(self, received: [u8]) {
   contacts.save_disputes()
 }
 
-fn Link.raise(self, peer: Bus, dispute: Dispute) {
+pub fn Link.raise(self, peer: Bus, dispute: Dispute) {
   Contacts.note(peer, :disputed(dispute.bus), Clock.monotonic())
   @send(peer, :dispute(dispute))
   contacts.save_disputes()
@@ -179,64 +169,4 @@ fn Link.advance_recovery(self, peer: Bus, marks: [Mark]) fails Dispute {
   }) catch error.Error(failure) {
     Log.line("can't save the progress of a recovery: {failure}")
   }
-}
-
-// This has its own tasks, so that a stalled disk doesn't leave news unread in the socket.
-fn Link.save_all(self) {
-  tasks.workers<Delivery>(
-    max_tasks: max_saves_at_once,
-    () => inbox.added.wait_for_item(() => Inbox.take_untried()),
-    delivery => @keep_trying(delivery),
-  )
-}
-
-fn Link.keep_trying(self, delivery: Delivery) {
-  // News only leaves the inbox once it's saved, or has been raised as a dispute.
-  claim before Inbox.remove(removed) {
-    removed == delivery and (Link.save_isolated returned _ or Link.raise called)
-  }
-
-  var has_failed = false
-  loop {
-    has_learned = @save_isolated(delivery) catch e {
-      if e is Dispute(dispute) {
-        @raise(delivery.sender, dispute)
-        return Inbox.remove(delivery)
-      }
-
-      if not has_failed { Log.line("can't save another bus's news: {e}") }
-      has_failed = true
-      Inbox.note_failure()
-      _ = inbox.retry_wanted.wait(poll_interval)
-      if tasks.is_canceled() { return }
-      continue
-    }
-
-    Inbox.remove(delivery)
-
-    // There may be more. Asking only after progress keeps repeated news from multiplying.
-    if has_learned { @poll(delivery.sender) }
-    return
-  }
-}
-
-// A panic counts as a failure to save.
-fn Link.save_isolated(self, delivery: Delivery) -> Bool {
-  tasks.isolated(limits: tasks.request_limits, () => @save(delivery))
-}
-
-// Returns whether any events were new.
-fn Link.save(self, delivery: Delivery) -> Bool {
-  setup = @setup
-  database.change(rules.no_caller(), (state, _) => match delivery.content {
-    :news(news) => exchange.absorb(setup, edit state, news)
-    :loss(count) => {
-      // The events may have been fetched since the poll came.
-      if count > state.journal.count(setup.bus) {
-        exchange.recover_from(setup, edit state, delivery.sender)
-      }
-
-      false
-    }
-  })
 }

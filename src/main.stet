@@ -44,10 +44,10 @@ claim never uses exchange.news_for except [Link.handle_envelope]
 
 // It's only taken in where its sender's fingerprint is proved to match, and saved from the inbox.
 claim never uses Inbox.add except [Link.handle_envelope]
-claim never uses exchange.absorb except [Link.keep_trying]
+claim never uses exchange.absorb except [inbox.keep_trying]
 
 // It only leaves the inbox where it's proved to be saved or disputed.
-claim never uses Inbox.remove except [Link.keep_trying]
+claim never uses Inbox.remove except [inbox.keep_trying]
 
 // Keeps one bus's headcount, and reconciles it with the other buses on the trip.
 data Options {
@@ -112,7 +112,10 @@ fn begin_recovery(setup: Setup) {
 }
 
 fn exchange_with_peers(link: Link) {
-  link.run()
+  tasks.cancel_when(
+    () => link.receive_all(),
+    () => _ = tasks.all(() => link.poll_all(), () => inbox.save_all(link)),
+  )
   if not tasks.is_canceled() {
     Log.line("the socket for the other buses failed")
     tasks.quit(1)

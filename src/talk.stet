@@ -2,7 +2,6 @@
 // only what's on disk.
 import error
 import net
-import tasks
 import server/listener
 import server/rules
 import server/saved_state
@@ -16,9 +15,6 @@ import ./setup { Setup }
 import ./state { database, State }
 
 const max_line_size = 1_024
-
-// While `leave` waits for news to be saved, this is how often it looks for a hold.
-const hold_check_interval = 250ms
 
 pub const options: listener.Options = listener.Options {
   idle_timeout: 12h,  // A chaperone may keep one connection open all day.
@@ -55,6 +51,7 @@ pub fn handle_connection(edit connection: listener.Connection, setup: Setup) {
       else return connection.send("ERR unknown_command: connect again, and try help\n\n")
     reply = match request {
       :command(command) => run(setup, command)
+      :query(:leave) => answer_leave(setup)
       :query(query) => answer(setup, query)
     }
 
@@ -71,43 +68,40 @@ pub fn send_goodbye(socket: net.Conn, reason: listener.EndReason) {
 }
 
 fn answer(setup: Setup, query: Query) -> Reply {
+  proved require query is not :leave
+
+  claim not replies.is_clearance(result.headline)
+
+  if query is :count { contacts.save_disputes() }  // It only shows a dispute that's saved.
+  replies.answer(setup, database.state(), Contacts.as_of(Clock.monotonic()), query)
+}
+
+// This is the one query that also goes by what the server has yet to save.
+fn answer_leave(setup: Setup) -> Reply {
   // Only a known dispute or unsaved news withholds a clearance that the saved state allows.
   claim last saved_state.Database<State>.state(_) returned saved
     and last Contacts.disputes() returned known
     and last Inbox.is_empty() returned has_saved_all
     and replies.is_clearance(result.headline)
-      == (query is :leave
-        and departure.may_leave(setup, saved)
-        and known.about.is_empty()
-        and has_saved_all)
+      == (departure.may_leave(setup, saved) and known.about.is_empty() and has_saved_all)
 
-  if query is :leave | :count { contacts.save_disputes() }
-  if query is :leave { wait_for_news(setup) }
+  contacts.save_disputes()
+
+  // A bus that's held anyway needn't wait to hear what the news says.
+  inbox.wait_until_saved(is_needed: () => departure.holds(setup, database.state()).is_empty())
 
   // News goes from the inbox to the state or the disputes, so the inbox has to be read first.
-  has_saved_news = Inbox.is_empty()
+  has_unsaved_news = not Inbox.is_empty()
   state = database.state()
-  known = Contacts.disputes()
+  has_dispute = not Contacts.disputes().about.is_empty()
 
-  // What isn't saved rules out CLEARED, but a HOLD for it wouldn't outlast a restart.
-  is_behind = not has_saved_news or not known.about.is_empty()
-  if query is :leave and is_behind and departure.holds(setup, state).is_empty() {
+  // A saved dispute would be among the holds. What isn't saved rules out CLEARED, but a HOLD for it
+  // wouldn't outlast a restart.
+  if (has_unsaved_news or has_dispute) and departure.holds(setup, state).is_empty() {
     return Reply { headline: "ERR not_saved: don't leave or restart this server, and try again" }
   }
 
-  replies.answer(setup, state, Contacts.as_of(Clock.monotonic()), query)
-}
-
-// Waits until the news is saved or a fresh try fails, unless the bus is held whatever the news may
-// say.
-fn wait_for_news(setup: Setup) {
-  failures = Inbox.failure_count()
-  while Inbox.is_saving(failures) and departure.holds(setup, database.state()).is_empty() {
-    inbox.retry_wanted.wake_all()
-    _ = inbox.settled.wait_until(hold_check_interval, () => not Inbox.is_saving(failures))
-    if tasks.is_canceled() { return }
-    contacts.save_disputes()
-  }
+  replies.answer(setup, state, Contacts.as_of(Clock.monotonic()), :leave)
 }
 
 fn run(setup: Setup, command: Command) -> Reply {
