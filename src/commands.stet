@@ -43,7 +43,7 @@ pub fn run(setup: Setup, edit state: State, command: Command) -> Event fails Ref
   }
 
   claim every event: Event {
-    if (old state.recovering_from).is_empty()
+    if not (old state).is_recovering()
         and means(setup, old state.trip, command, event)
         and is_allowed(setup, old state.trip, old state.journal, event)
         and is_unambiguous(setup, old state.trip, event) {
@@ -61,14 +61,16 @@ pub fn run(setup: Setup, edit state: State, command: Command) -> Event fails Ref
 
   // The hold for lost records ends at the first closing after the recovery, and at nothing else.
   claim if succeeds {
-    (old state.recovering_from).is_empty()
-      and state.is_in_doubt() == ((old state).is_in_doubt() and command is not :close_doors)
+    not (old state).is_recovering()
+      and not state.is_recovering()
+      and state.needs_fresh_close()
+        == ((old state).needs_fresh_close() and command is not :close_doors)
   }
 
-  if not state.recovering_from.is_empty() { fail :recovering }
+  if state.is_recovering() { fail :recovering }
   event = decide(setup, state.trip, state.journal, command)
   state.record(setup.bus, event)
-  if event is :closed_doors { state.finish_check() }
+  if event is :closed_doors { state.note_fresh_close() }
   event
 }
 

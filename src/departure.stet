@@ -10,7 +10,7 @@ import ./trip { Trip }
 // A reason to stay.
 pub type Hold =
   | recovering_from(Bus)
-  | needs_check
+  | needs_fresh_close
   | doors_open
   | unconfirmed(Bus)
   | transfer(Transfer)
@@ -43,8 +43,8 @@ pub fn holds(setup: Setup, state: State) -> List<Hold> {
   claim result.is_empty() == may_leave(setup, state)
 
   trip = state.trip
-  var found = state.recovering_from.map(peer => Hold.recovering_from(peer))
-  if found.is_empty() and state.recovery.needs_check { found.push(:needs_check) }
+  var found = state.awaited_buses().map(peer => Hold.recovering_from(peer))
+  if state.needs_fresh_close() { found.push(:needs_fresh_close) }
   if trip.doors.of(setup.bus).is_closed {
     unconfirmed = setup.peers.filter(peer => not trip.doors.has_all_offers(peer, setup.bus))
     found.append(unconfirmed.map(peer => Hold.unconfirmed(peer)))
@@ -65,7 +65,8 @@ pub fn holds(setup: Setup, state: State) -> List<Hold> {
 // bus is left to settle, and nobody is due on it.
 pub spec fn may_leave(setup: Setup, state: State) -> Bool {
   trip = state.trip
-  not state.is_in_doubt()
+  not state.is_recovering()
+    and not state.needs_fresh_close()
     and state.disputes.about.is_empty()
     and trip.doors.of(setup.bus).is_closed
     and every peer in setup.peers { trip.doors.has_all_offers(peer, setup.bus) }

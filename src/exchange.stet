@@ -93,7 +93,7 @@ pub fn is_new(setup: Setup, state: State, news: News) -> Bool fails Dispute {
   claim if succeeds and state.is_consistent() { result == not is_stale(setup, state, news) }
 
   _ = check_marks(setup, state, news.after)
-  news.yours > state.journal.count(setup.bus)
+  state.has_lost_events(setup, news.yours)
     or news.entries.any(entry => state.journal.event(entry.bus, entry.number) != entry.event)
 }
 
@@ -133,12 +133,12 @@ pub fn absorb(setup: Setup, edit state: State, news: News) -> Bool fails Dispute
 
   // News starts a recovery exactly when it shows a loss, and never ends one.
   claim if succeeds {
-    state.recovering_from
-      == if (old state.recovering_from).is_empty()
+    state.awaited_buses()
+      == if not (old state).is_recovering()
           and news.yours > (old state.journal).history(setup.bus).size {
             setup.peers
           } else {
-            old state.recovering_from
+            (old state).awaited_buses()
           }
   }
 
@@ -149,9 +149,7 @@ pub fn absorb(setup: Setup, edit state: State, news: News) -> Bool fails Dispute
   }
 
   can_follow = has_all(setup, state, news.after)
-  if state.recovering_from.is_empty() and news.yours > state.journal.count(setup.bus) {
-    state.begin_recovery(setup.peers)
-  }
+  state.notice_loss(setup, news.yours)
 
   // News that was meant for this server before it lost its disk would leave a gap.
   if not can_follow { return false }
@@ -170,7 +168,7 @@ fn record_new_entries(edit state: State, entries: [Entry]) -> Bool fails Dispute
   claim state.journal.extends(old state.journal)
     and comes_from(entries, old state.journal, state.journal)
   claim if succeeds and not result { identical(state, old state) }
-  claim state.recovering_from == old state.recovering_from
+  claim state.awaited_buses() == (old state).awaited_buses()
   claim if (old state).is_consistent()
       and every entry in entries { (old state.journal).has(entry) } {
     succeeds and not result
@@ -225,69 +223,8 @@ pub fn has_all(setup: Setup, state: State, marks: [Mark]) -> Bool fails Dispute 
   check_marks(setup, state, marks).all((bus, mark) => mark.count <= state.journal.count(bus))
 }
 
-// How many of this bus's own events the server with these marks has.
-pub fn own_count(setup: Setup, state: State, marks: [Mark]) -> Size fails Dispute {
-  check_marks(setup, state, marks)[setup.bus].count
-}
-
-// Waits for a peer that has some of this bus's lost events. A new recovery waits for all of them.
-pub fn recover_from(setup: Setup, edit state: State, peer: Bus) {
-  if state.recovering_from.is_empty() { state.begin_recovery(setup.peers) }
-  state.wait_for(peer)
-}
-
-// Stops waiting for a peer once this server has all that the peer had when it first reported. The
-// marks have to be from since this recovery began.
-pub fn advance_recovery(setup: Setup, edit state: State, peer: Bus, marks: [Mark]) fails Dispute {
-  claim state.journal.extends(old state.journal) and adds_only([], setup.bus, old state, state)
-  claim if (old state).is_consistent() {
-    state.is_consistent() and state.journal.continues(old state.journal)
-  }
-
-  claim if has_acknowledged(setup, old state) { has_acknowledged(setup, state) }
-
-  // Only this peer's wait can end. By then this server has as many of each bus's events as the peer
-  // has reported in this recovery, and all of its own that the peer has now.
-  claim every other in old state.recovering_from {
-    state.recovering_from.has(other)
-      or (other == peer and has_caught_up(setup, old state, peer, marks))
-  }
-
-  // A goal is made only of what that peer has reported.
-  claim every other, goal in state.recovery.goals {
-    (old state.recovery.goals).get(other) == goal
-      or (other == peer and is_reported(goal, old state, peer, marks))
-  }
-
-  _ = check_marks(setup, state, marks)
-  if not state.recovering_from.has(peer) { return }
-  goal = goal_for(setup, state, peer, marks)
-  if not has_all(setup, state, goal) { return state.set_goal(peer, goal) }
-  state.stop_waiting_for(peer)
-  acknowledge_doors(setup, edit state)
-}
-
-// The peer may go on signing students in, so a goal doesn't grow with its reports, except for this
-// bus's own events. It does give way if the peer has lost its own folder, and those events with it.
-fn goal_for(setup: Setup, state: State, peer: Bus, marks: [Mark]) -> List<Mark> {
-  claim is_reported(result, state, peer, marks)
-  claim every index, bus in setup.buses() {
-    if bus == setup.bus { result.get(index) == marks.get(index) }
-  }
-
-  earlier = state.recovery.goals.get(peer) else return marks
-  var goal = List<Mark>()
-  for index, bus in setup.buses() {
-    (first, latest) = (earlier[index], marks[index])
-    still_stands = first.count < latest.count and not state.journal.contradicts(bus, first)
-    goal.push(if still_stands and bus != setup.bus { first } else { latest })
-  }
-
-  goal
-}
-
 // An acknowledgment is an event, so whoever has it also has every offer that this bus made before.
-fn acknowledge_doors(setup: Setup, edit state: State) {
+pub fn acknowledge_doors(setup: Setup, edit state: State) {
   claim has_acknowledged(setup, state)
   claim if (old state).is_consistent() {
     state.is_consistent() and state.journal.continues(old state.journal)
@@ -300,7 +237,7 @@ fn acknowledge_doors(setup: Setup, edit state: State) {
     bus == setup.bus or state.journal.history(bus) == (old state.journal).history(bus)
   }
 
-  if not state.recovering_from.is_empty() { return }
+  if state.is_recovering() { return }
   for peer in setup.peers {
     if not state.trip.doors.has_seen(setup.bus, peer) {
       state.record(setup.bus, :saw_doors(peer, state.trip.doors.of(peer).turn))
@@ -309,7 +246,7 @@ fn acknowledge_doors(setup: Setup, edit state: State) {
 }
 
 // Pairs each bus with its mark.
-fn check_marks(setup: Setup, state: State, marks: [Mark]) -> Map<Bus, Mark> fails Dispute {
+pub fn check_marks(setup: Setup, state: State, marks: [Mark]) -> Map<Bus, Mark> fails Dispute {
   claim if succeeds and has_no_repeats(setup.buses()) {
     every index, bus in setup.buses() { index < marks.size and result.get(bus) == marks[index] }
   }
@@ -369,26 +306,6 @@ spec fn vouches_for(journal: Journal, buses: [Bus], marks: [Mark]) -> Bool {
   }
 }
 
-// Whether each mark is from this report of the peer's, or from an earlier one in this recovery.
-spec fn is_reported(goal: [Mark], state: State, peer: Bus, marks: [Mark]) -> Bool {
-  every index, mark in goal {
-    marks.get(index) == mark
-      or (state.recovery.goals.get(peer) is some(earlier) and earlier.get(index) == mark)
-  }
-}
-
-spec fn has_caught_up(setup: Setup, state: State, peer: Bus, marks: [Mark]) -> Bool {
-  if not has_no_repeats(setup.buses()) { return true }
-  every index, bus in setup.buses() {
-    count = state.journal.history(bus).size
-    (marks.get(index) is some(latest) and latest.count <= count)
-      or (bus != setup.bus
-        and state.recovery.goals.get(peer) is some(earlier)
-        and earlier.get(index) is some(first)
-        and first.count <= count)
-  }
-}
-
 // Whether this server already has all that the news carries or mentions.
 spec fn is_stale(setup: Setup, state: State, news: News) -> Bool {
   news.yours <= state.journal.history(setup.bus).size
@@ -397,8 +314,7 @@ spec fn is_stale(setup: Setup, state: State, news: News) -> Bool {
 
 // Whether this bus owes no acknowledgment. A server that's recovering makes none.
 pub spec fn has_acknowledged(setup: Setup, state: State) -> Bool {
-  not state.recovering_from.is_empty()
-    or every peer in setup.peers { state.trip.doors.has_seen(setup.bus, peer) }
+  state.is_recovering() or every peer in setup.peers { state.trip.doors.has_seen(setup.bus, peer) }
 }
 
 // Whether each new event is one of the entries.

@@ -82,7 +82,7 @@ pub fn Fleet.report(edit self, from: Bus, to: Bus) { @deliver_report(from, @mark
 
 pub fn Fleet.deliver_report(edit self, from: Bus, marks: [Mark], to: Bus) {
   edit server = @servers[to]
-  exchange.advance_recovery(server.setup, edit server.state, from, marks)
+  server.state.advance_recovery(server.setup, from, marks)
 }
 
 // The server loses its folder, and is started with `--recover`.
@@ -92,9 +92,7 @@ pub fn Fleet.start_afresh(edit self, bus: Bus) {
   server.state.begin_recovery(server.setup.peers)
 }
 
-pub fn Fleet.is_recovering(self, bus: Bus) -> Bool {
-  not @servers[bus].state.recovering_from.is_empty()
-}
+pub fn Fleet.is_recovering(self, bus: Bus) -> Bool { @servers[bus].state.is_recovering() }
 
 // Tells `to` all that `from` knows.
 pub fn Fleet.pass(edit self, from: Bus, to: Bus) {

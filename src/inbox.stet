@@ -138,11 +138,7 @@ fn save(setup: Setup, delivery: Delivery) -> Bool {
   database.change(rules.no_caller(), (state, _) => match delivery.content {
     :news(news) => exchange.absorb(setup, edit state, news)
     :loss(count) => {
-      // The events may have been fetched since the poll came.
-      if count > state.journal.count(setup.bus) {
-        exchange.recover_from(setup, edit state, delivery.sender)
-      }
-
+      state.notice_polled_loss(setup, delivery.sender, count)
       false
     }
   })

@@ -1,11 +1,9 @@
 // Carries the exchange over UDP. A datagram that can't be sent or read is as good as lost, and the
 // next poll makes up for it. News that arrives is left in the inbox, which saves it.
-import error
 import keys
 import net
 import settings
 import tasks
-import server/rules
 import server/saved_state
 import ./contacts { Contacts, Standing }
 import ./datagram { Envelope }
@@ -14,7 +12,7 @@ import ./inbox { Delivery, Inbox }
 import ./journal { Mark }
 import ./names { Bus }
 import ./setup { Setup }
-import ./state { database, State }
+import ./state { database, save_report, State }
 
 const poll_interval = 250ms
 
@@ -39,7 +37,7 @@ fn Link.keep_polling(self, peer: Bus) {
 
 pub fn Link.poll(self, peer: Bus) {
   @send(peer, :poll(@marks()))
-  if database.state().recovering_from.has(peer) or Contacts.is_disputing(peer) {
+  if database.state().awaited_buses().has(peer) or Contacts.is_disputing(peer) {
     @send(peer, :inquiry(current_token(peer)))
   }
 }
@@ -49,9 +47,9 @@ pub fn Link.poll(self, peer: Bus) {
 fn current_token(peer: Bus) -> Int {
   claim last Contacts.token(peer) returned token
     and last saved_state.Database<State>.state(_) returned saved
-    and result == token +% saved.recovery.number
+    and result == token +% saved.recovery_number()
 
-  Contacts.token(peer) +% database.state().recovery.number
+  Contacts.token(peer) +% database.state().recovery_number()
 }
 
 fn Link.marks(self) -> List<Mark> { exchange.marks_of(@setup, database.state()) }
@@ -126,7 +124,10 @@ fn Link.handle_envelope(self, envelope: Envelope) -> Standing fails Dispute {
 
   match message {
     :poll(marks) => {
-      @notice_loss(sender, marks)
+      if database.state().loss_in_poll(@setup, sender, marks) is some(count) {
+        Inbox.add(Delivery { sender, content: :loss(count) })
+      }
+
       news = exchange.news_for(@setup, database.state(), sender, marks)
       if news is some(found) { @send(sender, :news(found)) }
     }
@@ -140,7 +141,7 @@ fn Link.handle_envelope(self, envelope: Envelope) -> Standing fails Dispute {
       @send(sender, :report(token, @marks()))
     }
     :report(token, marks) => if token == current_token(sender) {
-      @advance_recovery(sender, marks)
+      save_report(@setup, sender, marks)
 
       // A dispute may have come in while that was saved.
       if token == current_token(sender) and exchange.has_all(@setup, database.state(), marks) {
@@ -150,23 +151,4 @@ fn Link.handle_envelope(self, envelope: Envelope) -> Standing fails Dispute {
   }
 
   :heard
-}
-
-fn Link.notice_loss(self, peer: Bus, marks: [Mark]) fails Dispute {
-  state = database.state()
-  count = exchange.own_count(@setup, state, marks)
-  if count > state.journal.count(@setup.bus) and not state.recovering_from.has(peer) {
-    Inbox.add(Delivery { sender: peer, content: :loss(count) })
-  }
-}
-
-fn Link.advance_recovery(self, peer: Bus, marks: [Mark]) fails Dispute {
-  setup = @setup
-  number = database.state().recovery.number
-  database.change(rules.no_caller(), (state, _) => {
-    // Another recovery may have begun in a change that isn't yet on disk.
-    if state.recovery.number == number { exchange.advance_recovery(setup, edit state, peer, marks) }
-  }) catch error.Error(failure) {
-    Log.line("can't save the progress of a recovery: {failure}")
-  }
 }

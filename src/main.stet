@@ -18,23 +18,23 @@ import ./link { Link }
 import ./names { Bus }
 import ./roster
 import ./setup { max_buses, Setup }
-import ./state { database, Owner, State }
+import ./state { database, Owner, recover_lost_folder, State }
 import ./talk
 
 const min_key_size = 16
 
 // Events are only recorded by the three steps that network.stet's proofs cover.
-claim never uses State.record except [commands.run, exchange.absorb, exchange.advance_recovery]
+claim never uses State.record except [commands.run, exchange.absorb, State.advance_recovery]
 
 // Only a chaperone's line runs a command, so no timer or message can answer an offer for them.
 claim never uses commands.run except [talk.handle_connection]
 
 // Nor can one lift the hold on a bus that lost its records.
-claim never uses State.finish_check except [commands.run]
+claim never uses State.note_fresh_close except [commands.run]
 
 // A recovery only moves on where that's proved to follow from a report.
-claim never uses State.set_goal except [exchange.advance_recovery]
-claim never uses State.stop_waiting_for except [exchange.advance_recovery]
+claim never uses State.set_goal except [State.advance_recovery]
+claim never uses State.stop_waiting_for except [State.advance_recovery]
 
 // The saved disputes only ever follow what the other buses were heard to say.
 claim never uses State.update_disputes except [contacts.save_disputes]
@@ -100,17 +100,6 @@ fn claim_records(owner: Owner) {
   }
 }
 
-// An empty folder looks like the start of a count, so only the chaperone can say that it was lost.
-// Once it has this bus's events again, a restart mustn't wait for buses that may have left.
-fn begin_recovery(setup: Setup) {
-  if database.state().journal.count(setup.bus) > 0 {
-    Log.line("ignoring --recover, since the data folder isn't empty")
-    return
-  }
-
-  database.change(rules.no_caller(), (state, _) => state.begin_recovery(setup.peers))
-}
-
 fn exchange_with_peers(link: Link) {
   tasks.cancel_when(
     () => link.receive_all(),
@@ -152,7 +141,7 @@ fn main() {
 
   with saved_state.Store = database.open_in(options.data.path()) {
     claim_records(Owner { bus: setup.bus, fingerprint: setup.folder_fingerprint() })
-    if options.recover { begin_recovery(setup) }
+    if options.recover { recover_lost_folder(setup) }
     with Contacts = Logbook(database.state().disputes), Inbox = Tray() {
       database.upkeep().run(() => serve(options, link))
     }

@@ -370,10 +370,10 @@ test "a bus that lost its records is held for that until its chaperone closes it
   for _ in 0..400 {
     mishap.take_random_step(edit rng)
     for bus in all_buses {
-      is_in_doubt = bus == "red" and not mishap.has_closed
+      is_held_for_loss = bus == "red" and not mishap.has_closed
       reply = mishap.world.buses.ask(bus, "leave")
-      expect not (is_in_doubt and reply[0].starts_with("CLEARED"))
-      expect reply[1].starts_with("this server lost its records") == is_in_doubt
+      expect not (is_held_for_loss and reply[0].starts_with("CLEARED"))
+      expect reply[1].starts_with("this server lost its records") == is_held_for_loss
     }
   }
 }

@@ -144,17 +144,17 @@ pub fn Network.deliver(edit self, index: Size, bus: Bus) {
   @save(bus, state)
 }
 
-pub fn Network.recover_from(edit self, bus: Bus, peer: Bus) {
+pub fn Network.notice_polled_loss(edit self, bus: Bus, peer: Bus, count: Size) {
   Server { setup, state: was } = copy @servers[bus]
   var state = copy was
-  exchange.recover_from(setup, edit state, peer)
+  state.notice_polled_loss(setup, peer, count)
   @save(bus, state)
 }
 
 pub fn Network.advance_recovery(edit self, bus: Bus, peer: Bus, marks: [Mark]) {
   Server { setup, state: was } = copy @servers[bus]
   var state = copy was
-  exchange.advance_recovery(setup, edit state, peer, marks) catch _ { return }
+  state.advance_recovery(setup, peer, marks) catch _ { return }
   proof learning_stays_true(self, bus, state, [])
   proof seats_stay_sound(setup, was, state)
   @save(bus, state)

@@ -59,7 +59,7 @@ pub fn done(setup: Setup, before: State, trip: Trip, event: Event) -> Reply {
     :undid(slip) => Reply { headline: "OK undone: {describe_slip(setup, trip, slip)}" }
     :closed_doors => Reply {
       headline: "OK the doors are closed, but ask leave before you go",
-      details: if before.recovery.needs_check { [check_aboard] } else { [] },
+      details: if before.needs_fresh_close() { [check_aboard] } else { [] },
     }
     :opened_doors => Reply { headline: "OK the doors are open" }
     else => panic("no command makes any other event")
@@ -146,7 +146,7 @@ fn describe_hold(
       contact = describe_contact(state, heard, bus)
       "this server lost its records, and {bus} may have more ({contact})"
     }
-    :needs_check => "{check_aboard}, and close the doors afresh"
+    :needs_fresh_close => "{check_aboard}, and close the doors afresh"
     :doors_open => "the doors are open"
     :unconfirmed(bus) => {
       contact = describe_contact(state, heard, bus)

@@ -1,6 +1,11 @@
 // What a server keeps on disk.
+part recovery
+
+import error
+import server/rules
 import server/saved_state
 import server/store
+import ./exchange { adds_only, Dispute, has_acknowledged, has_no_repeats }
 import ./history { doors_follow, have_same_events, transfers_follow }
 import ./journal { Journal, Mark }
 import ./names { Bus, Student }
@@ -8,6 +13,7 @@ import ./seats {
   effect_at, is_in_order, place_in, same_effects_give_same_place, seats_follow,
   seats_keep_following,
 }
+import ./setup { Setup }
 import ./transfer { TransferId }
 import ./trip { Event, Trip }
 import ./undo
@@ -21,25 +27,14 @@ pub data Disputes {
   revision: Int = 0,             // how many times that has changed
 }
 
-// The latest recovery of a lost folder.
-pub data Recovery {
-  // How many have begun in this folder.
-  number: Int = 0,
-  // What has to be fetched from each bus that has reported, and is still waited for.
-  goals: Map<Bus, List<Mark>> = Map(),
-  // Nobody can know what was lost, so the chaperone has to check the bus, and close it afresh.
-  needs_check: Bool = false,
-}
-
 pub type State {
   pub owner: Owner? = none,
   pub readonly journal: Journal = Journal(),
   pub readonly trip: Trip = Trip(),  // what the journal's events add up to
-  // After this server loses its disk, the buses that may still hold events that it had. It makes
-  // no more until there are none, or it could use a number twice.
-  pub readonly recovering_from: List<Bus> = [],
   pub readonly disputes: Disputes = Disputes {},
-  pub readonly recovery: Recovery = Recovery {},
+  // Only recovery.stet uses these. They're two fields because that's how folders have saved them.
+  recovering_from: List<Bus> = [],
+  recovery: Recovery = Recovery {},
 }
 
 pub State is store.Tables
@@ -56,11 +51,7 @@ pub State is saved_state.Stored {
     proved require if before.is_consistent() { after.is_consistent() }
 
     // Once records are lost, it takes a new closing to make up for it, after the recovery.
-    proved require if before.is_in_doubt() and not after.is_in_doubt() {
-      before.recovering_from.is_empty() and any bus: Bus {
-        after.journal.history(bus) == before.journal.history(bus) + [:closed_doors]
-      }
-    }
+    proved require keeps_recovery_hold(before, after)
   }
 }
 
@@ -75,11 +66,6 @@ pub spec fn State.is_consistent(self) -> Bool {
     and doors_follow(@trip, @journal)
     and transfers_follow(@trip, @journal)
     and if is_in_order(@trip, @journal) { seats_follow(@trip, @journal) }
-}
-
-// Whether this server has lost its records since its chaperone last closed the doors.
-pub spec fn State.is_in_doubt(self) -> Bool {
-  not @recovering_from.is_empty() or @recovery.needs_check
 }
 
 pub proof fn new_state_is_consistent() { claim State().is_consistent() }
@@ -120,27 +106,6 @@ pub proof fn same_events_give_same_seats(one: State, other: State) {
 pub fn State.update_disputes(edit self, known: Disputes) {
   if known.revision > @disputes.revision { @disputes = known }
 }
-
-pub fn State.begin_recovery(edit self, peers: [Bus]) {
-  // Nothing that was reported before counts for this one.
-  claim @recovery.goals.is_empty() and @recovery.number > old @recovery.number
-  claim @recovering_from == peers and @is_in_doubt()
-
-  @recovering_from = peers
-  @recovery = Recovery { number: @recovery.number + 1, needs_check: true }
-}
-
-pub fn State.wait_for(edit self, peer: Bus) { _ = @recovering_from.push_unique(peer) }
-
-pub fn State.set_goal(edit self, peer: Bus, goal: [Mark]) { @recovery.goals[peer] = goal }
-
-pub fn State.stop_waiting_for(edit self, peer: Bus) {
-  @recovering_from.retain(bus => bus != peer)
-  _ = @recovery.goals.swap_remove(peer)
-  @recovery.needs_check = true  // A build that didn't save this may have begun the recovery.
-}
-
-pub fn State.finish_check(edit self) { @recovery.needs_check = false }
 
 // Adds a bus's next event.
 pub fn State.record(edit self, bus: Bus, event: Event) {
