@@ -1,8 +1,9 @@
-// What this server has heard from each of the others. It tells a chaperone how fresh a count is,
-// and why a bus is silent. Of all that, only a dispute holds a bus, so only disputes are saved.
+// What this server has heard from each of the others. It shows how old a count is, why a bus is
+// silent, and which reports are fresh. Only a dispute holds a bus, so only disputes are saved.
 import server/rules
+import server/saved_state
 import ./names { Bus }
-import ./state { database, Disputes }
+import ./state { database, Disputes, State }
 
 // What a message shows about its sender.
 pub type Standing =
@@ -15,21 +16,21 @@ pub type Standing =
 pub data Contact { is_other_trip: Bool, age: Duration }
 
 pub type Logbook {
-  first_token: Int,
-  later_tokens: Map<Bus, Int> = Map(),
+  id: Int,  // drawn afresh each time that the server starts
+  times_disputed: Map<Bus, Int> = Map(),
   known: Disputes,  // The saved ones lag behind these until `save_disputes` succeeds.
   latest: Map<Bus, (Standing, MonotonicTime)> = Map(),
 }
 
-pub shared port Contacts = Logbook { token, disputes, is_disputing, note, as_of }
+pub shared port Contacts = Logbook { run_id, dispute_count, disputes, is_disputing, note, as_of }
 
 pub fn Logbook.new(saved: Disputes) -> Logbook {
-  Logbook { first_token: Random.below(Int.max_value()), known: saved }
+  Logbook { id: Random.below(Int.max_value()), known: saved }
 }
 
-// A report that repeats this was made since the server started, and since its latest dispute with
-// that bus.
-pub fn Logbook.token(self, bus: Bus) -> Int { @later_tokens.get(bus) else @first_token }
+pub fn Logbook.run_id(self) -> Int { @id }
+
+pub fn Logbook.dispute_count(self, bus: Bus) -> Int { @times_disputed.get(bus) else 0 }
 
 pub fn Logbook.disputes(self) -> Disputes { @known }
 
@@ -47,15 +48,16 @@ pub fn Logbook.note(edit self, bus: Bus, standing: Standing, now: MonotonicTime)
   }
 
   // A bus's reports go out of date exactly when it's disputed, whatever the others say.
-  claim every other: Bus {
-    (@token(other) != (old self).token(other)) == (other == bus and standing is :disputed(_))
+  claim @run_id() == (old self).run_id() and every other: Bus {
+    (@dispute_count(other) != (old self).dispute_count(other))
+      == (other == bus and standing is :disputed(_))
   }
 
   // No change to the disputes can be taken for one that's already saved.
   claim identical(@known, old @known) or @known.revision > (old @known).revision
 
   if standing is :disputed(about) {
-    @later_tokens[bus] = @token(bus) +% 1
+    @times_disputed[bus] = @dispute_count(bus) +% 1
     if @known.about.get(bus) == about { return }
     @known.revision += 1
     @known.about[bus] = about
@@ -78,6 +80,18 @@ pub fn Logbook.as_of(self, now: MonotonicTime) -> Map<Bus, Contact> {
   }
 
   contacts
+}
+
+// A server asks for a report with this, and only believes one that repeats it. Such a report was
+// made since the server started, since its latest dispute with that bus, and since its latest
+// recovery began.
+pub fn current_token(peer: Bus) -> Int {
+  claim last Contacts.run_id() returned run_id
+    and last Contacts.dispute_count(peer) returned disputes
+    and last saved_state.Database<State>.state(_) returned saved
+    and result == run_id +% disputes +% saved.recovery_number()
+
+  Contacts.run_id() +% Contacts.dispute_count(peer) +% database.state().recovery_number()
 }
 
 // Brings the saved disputes up to date. If that fails, the next call tries again.

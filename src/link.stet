@@ -38,18 +38,8 @@ fn Link.keep_polling(self, peer: Bus) {
 pub fn Link.poll(self, peer: Bus) {
   @send(peer, :poll(@marks()))
   if database.state().awaited_buses().has(peer) or Contacts.is_disputing(peer) {
-    @send(peer, :inquiry(current_token(peer)))
+    @send(peer, :inquiry(contacts.current_token(peer)))
   }
-}
-
-// This changes with each dispute with the peer, and with each recovery, so a report that repeats it
-// was made since the latest of those began.
-fn current_token(peer: Bus) -> Int {
-  claim last Contacts.token(peer) returned token
-    and last saved_state.Database<State>.state(_) returned saved
-    and result == token +% saved.recovery_number()
-
-  Contacts.token(peer) +% database.state().recovery_number()
 }
 
 fn Link.marks(self) -> List<Mark> { exchange.marks_of(@setup, database.state()) }
@@ -113,7 +103,7 @@ fn Link.handle_envelope(self, envelope: Envelope) -> Standing fails Dispute {
   // A dispute only ends on a report that repeats its sender's current token.
   claim if succeeds and result is :in_step {
     envelope.message is :report(token, _)
-      and last current_token(envelope.sender) returned current
+      and last contacts.current_token(envelope.sender) returned current
       and token == current
   }
 
@@ -140,11 +130,12 @@ fn Link.handle_envelope(self, envelope: Envelope) -> Standing fails Dispute {
     :inquiry(token) => if not Inbox.has_events_of(sender) {
       @send(sender, :report(token, @marks()))
     }
-    :report(token, marks) => if token == current_token(sender) {
+    :report(token, marks) => if token == contacts.current_token(sender) {
       save_report(@setup, sender, marks)
 
       // A dispute may have come in while that was saved.
-      if token == current_token(sender) and exchange.has_all(@setup, database.state(), marks) {
+      if token == contacts.current_token(sender)
+          and exchange.has_all(@setup, database.state(), marks) {
         return :in_step
       }
     }

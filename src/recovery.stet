@@ -73,7 +73,7 @@ pub fn State.is_recovering(self) -> Bool { not @recovering_from.is_empty() }
 // The buses that may still have events which this server had. `Link.poll` asks each for a report.
 pub fn State.awaited_buses(self) -> [Bus] { @recovering_from }
 
-// This goes into `contacts.token`, so that a report only counts in the recovery that asked for it.
+// `contacts.current_token` uses this, so a report only counts in the recovery that asked for it.
 pub fn State.recovery_number(self) -> Int { @recovery.number }
 
 // Takes in a report that has the peer's current token.
