@@ -32,7 +32,7 @@ SPEC.md and README.md give the rest.
 - A missing student in no group holds no bus.
 
 **Students and transfers**
-- Signing in or accepting a student whom some other bus has signed in isn't refused. It raises the conflict, unless that's the offering bus.
+- Signing in a student who is on another bus isn't refused, and nor is accepting one who is on a third. Either raises the conflict.
 - An acceptance wins over a cancellation that crosses it. Once the cancellation has arrived, the offer can only be declined.
 - While a bus has a student on offer, it can't sign them in or out, excuse them, offer them again or accept them from another bus. For one who is aboard, `in` says `already_aboard` and `excuse` says `not_due`.
 - An excused student stays in the group, and can't be offered. Undoing the `in` that ended an excusal brings it back.
@@ -43,7 +43,7 @@ SPEC.md and README.md give the rest.
 - The trip's name, identifiers and buses are fixed for a count. A server with different ones is ignored, and a data folder with different ones is refused. The order of a roster's rows or columns, its other columns, its quoting and its line endings don't matter.
 
 **Recoveries and disputes**
-- `--recover` is ignored if the folder has any of this bus's events.
+- A new folder doesn't wait for the other buses unless it's given `--recover`, which is ignored if the folder has any of this bus's events.
 - A recovery holds a bus for a fresh `close` even if nothing was lost, or it's the only bus. While one is under way, `leave` gives the buses that it's waiting for in place of that reason.
 - A recovery or a dispute only ends on an answer that the server asked for, and never on a late message or on silence.
 - A lost event that reaches another bus only after the recovery can still cause a dispute.

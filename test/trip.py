@@ -73,7 +73,7 @@ class Bus:
         assert reply[0].startswith("OK"), (self.name, line, reply)
 
     def is_recovering(self):
-        """A recovering server refuses every command. Any other refuses this one for its own reason."""
+        """A recovering server refuses every command. Any other has no such student."""
         return self.ask("in nobody")[0].startswith("ERR recovering")
 
     def ask_until(self, line, start):
